@@ -1,0 +1,150 @@
+// A carrier's weight rules, and the price that they give for one leg.
+//
+// All arithmetic is exact. A weight is rounded once, by the carrier's rule, and a price is rounded
+// once, to the nearest hundredth.
+import json { Json }
+
+pub type Kg = Decimal(3)
+pub type CubicMeters = Decimal(6)
+pub type Money = Decimal(2)
+pub type CubicCmPerKg = Decimal(3)
+pub type MoneyPerKg = Decimal(6)
+
+pub type Weight = Kg where it > 0, "must be above 0"
+pub type MinimumWeight = Kg where it >= 0, "can't be negative"
+pub type Volume = CubicMeters where it > 0, "must be above 0"
+pub type Price = Money where it >= 0, "can't be negative"
+pub type Divisor = CubicCmPerKg where it > 0, "must be above 0"
+pub type Rate = MoneyPerKg where it >= 0, "can't be negative"
+
+// `nearest` takes a weight that's exactly halfway to the step above.
+pub type Rounding = up | nearest | down
+
+pub data Tariff is Json {
+  divisor: Divisor,  // The cubic centimeters that count as one kilogram, such as 6000 by air.
+  rounding: Rounding,
+  step_kg: Weight,  // The chargeable weight is rounded to a multiple of this.
+  minimum_kg: MinimumWeight = 0,
+  minimum_charge: Price = 0,  // For each leg.
+}
+
+// The price of one leg, with each step of its working.
+pub data Charge {
+  volume_weight: Kg,  // Cut to whole grams to be shown. The price comes from the exact weight.
+  is_volume_weight_cut: Bool,
+  is_by_volume: Bool,     // Whether the volume weight is above the actual weight.
+  rounded_weight: Kg,     // The greater of those two, after the carrier's rounding.
+  chargeable_weight: Kg,  // After the carrier's minimum weight.
+  freight: Price,         // The chargeable weight times the rate.
+  price: Price,           // After the carrier's minimum charge.
+}
+
+// A weight or a price doesn't fit in 64 bits.
+pub data TooLarge {}
+
+// The fraction `grams / per`, as a multiple of `step`.
+pub spec fn stepped(grams: Int, per: Int, step: Int, rounding: Rounding) -> Int {
+  unit = per * step
+  if unit <= 0 { return 0 }
+  match rounding {
+    :up => (grams + unit - 1) / unit * step
+    :nearest => (2 * grams + unit) / (2 * unit) * step
+    :down => grams / unit * step
+  }
+}
+
+// The greater of the actual weight and the volume weight, after the carrier's rounding.
+pub spec fn rounded_grams(tariff: Tariff, weight: Weight, volume: Volume) -> Int {
+  if weight.units * tariff.divisor.units >= volume.units * 1_000_000 {
+    stepped(weight.units, 1, tariff.step_kg.units, tariff.rounding)
+  } else {
+    stepped(volume.units * 1_000_000, tariff.divisor.units, tariff.step_kg.units, tariff.rounding)
+  }
+}
+
+// A weight times a rate, in hundredths.
+pub spec fn freight_for(grams: Int, rate: Rate) -> Int {
+  stepped(grams * rate.units, 10_000_000, 1, :nearest)
+}
+
+// A leg's price, in hundredths.
+pub spec fn billed_price(tariff: Tariff, weight: Weight, volume: Volume, rate: Rate) -> Int {
+  opaque
+
+  claim result >= 0
+
+  chargeable = max(rounded_grams(tariff, weight, volume), tariff.minimum_kg.units)
+  max(freight_for(chargeable, rate), tariff.minimum_charge.units)
+}
+
+// A Volume's units are cm³ and a Divisor's are thousandths, so this turns their ratio into grams.
+const volume_scale = 1_000_000
+
+// Grams times a Rate's millionths, divided by this, are hundredths.
+const freight_scale = 10_000_000
+
+// Rounds the fraction `grams / per` to a multiple of `step`.
+fn round_to_step(grams: i128, per: Int, step: Int, rounding: Rounding) -> i128 {
+  require 0 <= grams <= 1 << 100, per > 0, step > 0
+  claim result == stepped(grams, per, step, rounding)
+
+  unit = i128(per) * step
+  left_over = grams % unit
+  goes_up = match rounding {
+    :up => left_over > 0
+    :nearest => left_over >= unit - left_over
+    :down => false
+  }
+
+  (grams / unit + if goes_up { 1 } else { 0 }) * step
+}
+
+pub fn Tariff.charge(self, weight: Weight, volume: Volume, rate: Rate) -> Charge {
+  claim if succeeds {
+    result.price.units == billed_price(self, weight, volume, rate)
+  }
+
+  // Each step of the working follows from the one before it.
+  claim if succeeds {
+    result.volume_weight.units == volume.units * 1_000_000 / @divisor.units
+      and result.is_by_volume == (volume.units * 1_000_000 > weight.units * @divisor.units)
+      and result.rounded_weight.units == rounded_grams(self, weight, volume)
+      and result.chargeable_weight == max(result.rounded_weight, @minimum_kg)
+      and result.freight.units == freight_for(result.chargeable_weight.units, rate)
+      and result.price == max(result.freight, @minimum_charge)
+  }
+
+  // A carrier that rounds up never bills less than the cargo weighs, by the scale or by volume.
+  claim if succeeds and @rounding is :up {
+    result.chargeable_weight >= weight
+      and result.chargeable_weight.units * @divisor.units >= volume.units * 1_000_000
+  }
+
+  // Unless the minimum applies, nobody is billed for a whole step more than the greater weight.
+  claim if succeeds and result.chargeable_weight > @minimum_kg {
+    spare = result.chargeable_weight.units - @step_kg.units
+    spare < weight.units or spare * @divisor.units < volume.units * 1_000_000
+  }
+
+  // The volume weight in grams is the fraction `scaled_volume / divisor`.
+  scaled_volume = i128(volume.units) * volume_scale
+  divisor = @divisor.units
+  is_by_volume = scaled_volume > i128(weight.units) * divisor
+  (grams, per) = if is_by_volume { (scaled_volume, divisor) } else { (i128(weight.units), 1) }
+
+  rounded_weight = Kg.units(narrow(round_to_step(grams, per, @step_kg.units, @rounding)))
+  chargeable_weight = max(rounded_weight, @minimum_kg)
+  exact_freight = i128(chargeable_weight.units) * rate.units
+  freight = Money.units(narrow((exact_freight + freight_scale / 2) / freight_scale))
+  Charge {
+    volume_weight: Kg.units(narrow(scaled_volume / divisor)),
+    is_volume_weight_cut: scaled_volume % divisor != 0,
+    is_by_volume,
+    rounded_weight,
+    chargeable_weight,
+    freight,
+    price: max(freight, @minimum_charge),
+  }
+}
+
+fn narrow(units: i128) -> Int { Int.of(units) else fail TooLarge {} }
