@@ -1,0 +1,154 @@
+// A timetable that has been checked and put in order, ready for any number of searches.
+import ./local_time { ZonedTime }
+import ./tariff { Rate, Tariff }
+import ./timetable { DepartureListing, Name, Terminal, Timetable }
+
+pub data Carrier { name: Name, tariff: Tariff, refuses: List<Name> }
+
+// `carrier`, `from` and `to` are positions in the schedule's lists.
+pub data Departure {
+  carrier: Size,
+  service: Name,
+  from: Size,
+  to: Size,
+  cutoff: ZonedTime,
+  departs: ZonedTime,
+  arrives: ZonedTime,
+  rate: Rate,
+}
+
+pub type Schedule {
+  pub readonly currency: Name,
+  pub readonly cargo_kinds: List<Name>,
+  pub readonly terminals: List<Terminal>,
+  pub readonly carriers: List<Carrier>,
+  pub readonly departures: List<Departure>,
+}
+  claim every departure in @departures { is_sound(departure, @terminals.size, @carriers.size) }
+  claim every later in 0..@departures.size {
+    every earlier in 0..later {
+      @departures[earlier].arrives.utc() <= @departures[later].arrives.utc()
+    }
+  }
+
+pub spec fn is_sound(departure: Departure, terminal_count: Int, carrier_count: Int) -> Bool {
+  departure.carrier < carrier_count
+    and departure.from < terminal_count
+    and departure.to < terminal_count
+    and departure.from != departure.to
+    and departure.cutoff.utc() <= departure.departs.utc() < departure.arrives.utc()
+}
+
+// `path` says where the mistake is, as in carriers[0].departures[2].from.
+pub data Invalid { path: Text, problem: Problem }
+
+pub type Problem =
+  | repeated(name: Text)
+  | unknown_terminal(code: Text)
+  | unknown_cargo(kind: Text)
+  | same_terminal
+  | cutoff_after_departure
+  | arrival_not_after_departure
+
+pub Invalid is Shown {
+  fn text(self) -> Text {
+    reason = match @problem {
+      :repeated(name) => "\"{name}\" is listed twice"
+      :unknown_terminal(code) => "\"{code}\" isn't one of the schedule's terminals"
+      :unknown_cargo(kind) => "\"{kind}\" isn't one of the schedule's cargo_kinds"
+      :same_terminal => "must differ from \"from\""
+      :cutoff_after_departure => "is after the departure"
+      :arrival_not_after_departure => "must be after the departure, once time zones are counted"
+    }
+
+    "\"{@path}\": {reason}"
+  }
+}
+
+pub fn Schedule.from_json(text: [u8]) -> Schedule { Schedule.of(Timetable.from_json(text)) }
+
+pub fn Schedule.of(given: Timetable) -> Schedule {
+  terminal_at = positions("terminals", given.terminals.map(terminal => terminal.code))
+  _ = positions("carriers", given.carriers.map(carrier => carrier.name))
+
+  var carriers = List<Carrier>(), departures = List<Departure>()
+  for at, carrier in given.carriers {
+    check_cargo("carriers[{at}].refuses", carrier.refuses, given.cargo_kinds)
+    carriers.push(Carrier { name: carrier.name, tariff: carrier.tariff, refuses: carrier.refuses })
+    for row, listing in carrier.departures {
+      departure = resolve(listing, at, given.terminals, terminal_at) catch e {
+        fail Invalid { ..e, path: "carriers[{at}].departures[{row}].{e.path}" }
+      }
+
+      departures.push(departure)
+    }
+  }
+
+  departures.sort_by_int(departure => departure.arrives.utc())
+  Schedule {
+    currency: given.currency,
+    cargo_kinds: given.cargo_kinds,
+    terminals: given.terminals,
+    carriers,
+    departures,
+  }
+}
+
+// Maps each name to its position, and fails if one is repeated.
+fn positions(path: Str, names: [Name]) -> Map<Text, Size> {
+  var found = Map<Text, Size>()
+  for at, name in names {
+    if found.has(name) {
+      fail Invalid { path: "{path}[{at}]", problem: :repeated(name) }
+    }
+
+    found[name] = at
+  }
+
+  found
+}
+
+// Fails unless each of `kinds` is declared.
+pub fn check_cargo(path: Str, kinds: [Name], declared: [Name]) {
+  for at, kind in kinds {
+    if not declared.has(kind) {
+      fail Invalid { path: "{path}[{at}]", problem: :unknown_cargo(kind) }
+    }
+  }
+}
+
+// Finds a departure's terminals, and reads each of its times on the clock where it happens.
+fn resolve(
+  listing: DepartureListing,
+  carrier: Size,
+  terminals: [Terminal],
+  terminal_at: Map<Text, Size>,
+) -> Departure {
+  from = terminal_at.get(listing.from)
+    else fail Invalid { path: "from", problem: :unknown_terminal(listing.from) }
+  to = terminal_at.get(listing.to)
+    else fail Invalid { path: "to", problem: :unknown_terminal(listing.to) }
+  if from == to { fail Invalid { path: "to", problem: :same_terminal } }
+
+  cutoff = listing.cutoff.at(terminals[from].utc_offset)
+  departs = listing.departs.at(terminals[from].utc_offset)
+  arrives = listing.arrives.at(terminals[to].utc_offset)
+  if cutoff.utc() > departs.utc() {
+    fail Invalid { path: "cutoff", problem: :cutoff_after_departure }
+  }
+
+  if arrives.utc() <= departs.utc() {
+    fail Invalid { path: "arrives", problem: :arrival_not_after_departure }
+  }
+
+  Departure {
+    carrier,
+    service: listing.service,
+    from,
+    to,
+    cutoff,
+    departs,
+    arrives,
+    rate: listing.rate_per_kg,
+  }
+}

@@ -1,0 +1,48 @@
+// Carriers' schedules as the user gives them, in JSON or in code. `Schedule.of` checks that the
+// parts fit together.
+//
+// Nothing that keeps cargo safe has a default, so a forgotten field is an error and not a guess.
+import json { Json }
+import ./local_time { LocalTime, UtcOffset }
+import ./tariff { Rate, Tariff }
+
+// Names are compared exactly, and printed as they are.
+pub type Name = Text where is_name(it), "can't be blank or hold control characters"
+
+pub fn is_name(text: Str) -> Bool {
+  not text.is_blank() and not text.chars.any(char => char.is_unsafe_to_print())
+}
+
+pub type Minutes = Int where it >= 0, "can't be negative"
+
+pub data Timetable is Json {
+  currency: Name,           // Every rate and minimum charge is in this one.
+  cargo_kinds: List<Name>,  // Declared, so that a misspelled kind can't slip past a refusal.
+  terminals: List<Terminal>,
+  carriers: List<CarrierListing>,
+}
+
+pub data Terminal is Json {
+  code: Name,
+  utc_offset: UtcOffset,
+  transfer_minutes: Minutes,  // From cargo's arrival until it can be handed in for another leg.
+}
+
+pub data CarrierListing is Json {
+  name: Name,
+  tariff: Tariff,
+  refuses: List<Name>,
+  departures: List<DepartureListing>,
+}
+
+pub data DepartureListing is Json {
+  service: Name,  // A flight or voyage number, which needn't be unique.
+  from: Name,
+  to: Name,
+  cutoff: LocalTime,   // At `from`.
+  departs: LocalTime,  // At `from`.
+  arrives: LocalTime,  // At `to`.
+  rate_per_kg: Rate,
+}
+
+pub fn Timetable.from_json(text: [u8]) -> Timetable { json.decode_strict<Timetable>(text) }
