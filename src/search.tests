@@ -1,0 +1,80 @@
+import ./query { Shipment }
+import ./samples { march, parcel, timetable_of }
+import ./schedule { Schedule }
+import ./tariff { TooLarge }
+
+// Returns a line such as "F1+F2 30.00" for each choice.
+fn found(shipment: Shipment, rows: [Str]) -> List<Text> {
+  schedule = Schedule.of(timetable_of(rows))
+  search(Query.of(schedule, shipment)).map(choice => {
+    services = choice.itinerary.map(leg => schedule.departures[leg.departure].service)
+    "{services.join("+")} {choice.price}"
+  })
+}
+
+test "an itinerary is dropped only if another beats it" {
+  expect found(parcel("A", "B"), [
+    "Air cheap A 01 08:00 B 03 12:00 1",
+    "Air later_for_no_less A 01 08:00 B 02 12:01 3",
+    "Air dearer_for_no_sooner A 01 08:00 B 02 12:00 3.001",
+    "Air middle A 01 08:00 B 02 12:00 3",
+    "Air worse_on_both A 01 08:00 B 04 12:00 9",
+    "Air fast A 01 08:00 B 01 12:00 5",
+  ]) == ["fast 50.00", "middle 30.00", "cheap 10.00"]
+}
+
+test "a dear first leg is kept for the connection that only it makes" {
+  expect found(parcel("A", "C"), [
+    "Air F1 A 01 08:00 B 01 09:00 5",
+    "Road T1 A 01 08:00 B 01 20:00 1",
+    "Air F2 B 01 12:00 C 01 14:00 2",
+    "Air F3 B 02 12:00 C 02 14:00 2",
+  ]) == ["F1+F2 70.00", "T1+F3 30.00"]
+}
+
+test "the origin's cutoff can be met to the minute, with no transfer time" {
+  rows = ["Air F1 East 01 08:00 A 01 12:00 1"]
+  expect found(Shipment { ..parcel("East", "A"), ready: march("01 08:00") }, rows) == ["F1 10.00"]
+  expect found(Shipment { ..parcel("East", "A"), ready: march("01 08:01") }, rows).is_empty()
+}
+
+test "a transfer is counted across the date line and midnight" {
+  expect found(parcel("East", "A"), [
+    "Air F1 East 02 14:00 West 01 23:30 1",
+    "Air missed West 02 00:29 A 02 20:00 1",
+    "Air made West 02 00:30 A 02 21:00 2",
+  ]) == ["F1+made 30.00"]
+}
+
+test "a transfer is counted across a change of the clocks" {
+  expect found(parcel("A", "C"), [
+    "Air F1 A 27 22:00 B 28 00:30 1",
+    "Air missed B 28 02:29+01:00 C 28 20:00 1",
+    "Air made B 28 02:30+01:00 C 28 21:00 2",
+  ]) == ["F1+made 30.00"]
+}
+
+test "a carrier that refuses the cargo is neither used nor allowed to beat another" {
+  rows = [
+    "Road T1 A 01 08:00 B 01 09:00 1",
+    "Air F2 B 01 12:00 C 01 14:00 1",
+    "Road T2 B 01 12:00 C 02 14:00 2",
+  ]
+
+  expect found(parcel("A", "C"), rows) == ["T1+F2 20.00"]
+  expect found(Shipment { ..parcel("A", "C"), cargo: ["general", "batteries"] }, rows)
+    == ["T1+T2 30.00"]
+}
+
+test "there may be no way at all" {
+  expect found(parcel("A", "C"), []).is_empty()
+  expect found(parcel("A", "C"), ["Air F1 A 01 08:00 B 01 09:00 1"]).is_empty()
+}
+
+test "a total that doesn't fit is refused" {
+  heavy = Shipment { ..parcel("A", "C"), weight_kg: 50_000_000_000 }
+  expect found(heavy, [
+    "Air F1 A 01 08:00 B 01 09:00 1000000",
+    "Air F2 B 01 12:00 C 01 14:00 1000000",
+  ]) fails TooLarge {}
+}
