@@ -12,3 +12,8 @@
 4. No unbeaten choice is kept from me. Only exact ties may be left out, and then I'm told.
 5. Each leg is priced by its own carrier's divisor, rounding and minimum, and the total is the sum of the legs.
 6. The working that I'm shown is the working that gave the price.
+
+## Other rules
+- Tied itineraries are listed by when they reach their last transfer terminal, earliest first, among those that end with the same leg.
+- Cargo is never sent back to its origin. That could only tie, and only on legs that are free.
+- A search is refused if a weight or a price that it works out doesn't fit in 64 bits, even on a leg that wouldn't have been shown.

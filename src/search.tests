@@ -3,12 +3,14 @@ import ./samples { march, parcel, timetable_of }
 import ./schedule { Schedule }
 import ./tariff { TooLarge }
 
-// Returns a line such as "F1+F2 30.00" for each choice.
-fn found(shipment: Shipment, rows: [Str]) -> List<Text> {
+// Returns a line such as "F1+F2 30.00" for each choice, with "or" between ties.
+fn found(shipment: Shipment, rows: [Str], max_ties: TieLimit = default_ties) -> List<Text> {
   schedule = Schedule.of(timetable_of(rows))
-  search(Query.of(schedule, shipment)).map(choice => {
-    services = choice.itinerary.map(leg => schedule.departures[leg.departure].service)
-    "{services.join("+")} {choice.price}"
+  search(Query.of(schedule, shipment), max_ties).map(choice => {
+    routes = choice.itineraries.map(
+      legs => legs.map(leg => schedule.departures[leg.departure].service).join("+")
+    )
+    "{routes.join(" or ")}{if choice.has_more_ties { " or more" } else { "" }} {choice.price}"
   })
 }
 
@@ -77,4 +79,27 @@ test "a total that doesn't fit is refused" {
     "Air F1 A 01 08:00 B 01 09:00 1000000",
     "Air F2 B 01 12:00 C 01 14:00 1000000",
   ]) fails TooLarge {}
+}
+
+test "exact ties are listed up to the limit, and any more are reported" {
+  rows = [
+    "Road late A 01 08:00 B 01 10:00 1",
+    "Road early A 01 07:00 B 01 09:00 1",
+    "Road too_late A 01 09:00 B 01 11:01 1",
+    "Air F B 01 12:00 C 01 14:00 2",
+    "Road direct A 01 08:00 C 01 14:00 3",
+  ]
+
+  expect found(parcel("A", "C"), rows, 3) == ["early+F or late+F or direct 30.00"]
+  expect found(parcel("A", "C"), rows, 2) == ["early+F or late+F or more 30.00"]
+  expect found(parcel("A", "C"), rows, 1) == ["early+F or more 30.00"]
+}
+
+test "a free round trip ties, but after the itinerary without it" {
+  expect found(parcel("A", "C"), [
+    "Road T A 01 01:00 B 01 02:00 1",
+    "Road out B 01 03:00 East 01 17:00 0",
+    "Road back East 01 18:00 B 01 06:00 0",
+    "Air F B 01 12:00 C 01 14:00 2",
+  ]) == ["T+F or T+out+back+F 30.00"]
 }
