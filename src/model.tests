@@ -1,0 +1,212 @@
+// Compares the search with a slow model that tries every chain of departures. The model is written
+// from the spec, works on the timetable as it was given, and calls none of the library's code.
+import random
+import time
+import ./local_time { LocalTime, UtcOffset }
+import ./query { Query, Shipment }
+import ./schedule { Schedule }
+import ./search { search }
+import ./tariff { CubicCmPerKg, CubicMeters, Kg, Money, MoneyPerKg, Rounding, Tariff }
+import ./timetable { CarrierListing, DepartureListing, Name, Terminal, Timetable }
+
+data Trip { services: List<Text>, leg_cents: List<Int>, arrives: Moment }
+
+fn Trip.beats(self, other: Trip) -> Bool {
+  price = @leg_cents.sum()
+  other_price = other.leg_cents.sum()
+  price <= other_price
+    and @arrives <= other.arrives
+    and (price < other_price or @arrives < other.arrives)
+}
+
+fn terminal_named(given: Timetable, code: Str) -> Terminal {
+  given.terminals.first_where(terminal => terminal.code == code) else panic("it's listed")
+}
+
+fn instant(local: LocalTime, terminal: Terminal) -> Moment {
+  offset = local.offset else terminal.utc_offset
+  local.date.start_of_day() + local.minute * 1m - offset.minutes * 1m
+}
+
+// Counts up a step at a time to the weight `grams / per`.
+fn count_up(grams: Int, per: Int, tariff: Tariff) -> Int {
+  step = tariff.step_kg.units
+  var below = 0
+  while (below + step) * per <= grams { below += step }
+  above = if below * per == grams { below } else { below + step }
+  match tariff.rounding {
+    :up => above
+    :down => below
+    :nearest => if grams - below * per < above * per - grams { below } else { above }
+  }
+}
+
+fn cents(tariff: Tariff, shipment: Shipment, rate: MoneyPerKg) -> Int {
+  actual = count_up(shipment.weight_kg.units, 1, tariff)
+  by_volume = count_up(shipment.volume_m3.units * 1_000_000, tariff.divisor.units, tariff)
+  grams = max(max(actual, by_volume), tariff.minimum_kg.units)
+  freight = grams.mul_div(rate.units, 10_000_000, :half_up) else panic("the numbers are small")
+  max(freight, tariff.minimum_charge.units)
+}
+
+// Returns every workable way to finish `so_far`, for cargo that can be handed in at `at` by
+// `ready`.
+fn finish(
+  given: Timetable,
+  shipment: Shipment,
+  so_far: Trip,
+  at: Str,
+  ready: Moment,
+) -> List<Trip> {
+  var trips = List<Trip>()
+  if at == shipment.to { trips.push(so_far) }
+  for carrier in given.carriers {
+    if carrier.refuses.any(kind => shipment.cargo.has(kind)) { continue }
+    for leg in carrier.departures {
+      if leg.from != at or instant(leg.cutoff, terminal_named(given, at)) < ready { continue }
+      end = terminal_named(given, leg.to)
+      longer = Trip {
+        services: so_far.services + [leg.service],
+        leg_cents: so_far.leg_cents + [cents(carrier.tariff, shipment, leg.rate_per_kg)],
+        arrives: instant(leg.arrives, end),
+      }
+
+      trips += finish(given, shipment, longer, leg.to, longer.arrives + end.transfer_minutes * 1m)
+    }
+  }
+
+  trips
+}
+
+fn returns_to_origin(given: Timetable, shipment: Shipment, trip: Trip) -> Bool {
+  given.carriers.any(
+    carrier => carrier.departures.any(
+      leg => leg.to == shipment.from and trip.services.has(leg.service)
+    )
+  )
+}
+
+fn unbeaten(given: Timetable, shipment: Shipment) -> List<Trip> {
+  ready = instant(shipment.ready, terminal_named(given, shipment.from))
+  start = Trip { services: [], leg_cents: [], arrives: ready }
+  trips = finish(given, shipment, start, shipment.from, ready)
+  trips.filter(
+    trip => not trips.any(other => other.beats(trip))
+      and not returns_to_origin(given, shipment, trip)
+  )
+}
+
+// The drawn worlds use few values, so that ties and connections made to the minute are common.
+const codes: List<Name> = ["A", "B", "C", "D"]
+const kinds: List<Name> = ["general", "batteries", "chilled"]
+const offsets: List<Int> = [-600, -210, 0, 345, 780]
+
+fn one_of<T: Copy>(edit rng: random.Rng, values: [T]) -> T { values[rng.below(values.size)] }
+
+// Writes a time, given in minutes from New Year's Eve in UTC, as it's read at this terminal.
+fn on_clock(edit rng: random.Rng, minutes: Int, terminal: Terminal) -> LocalTime {
+  own: UtcOffset? = if rng.below(8) == 0 { UtcOffset { minutes: 120 } } else { none }
+  shown = minutes + (own else terminal.utc_offset).minutes
+  eve = time.Date { year: 2027, month: 12, day: 31 }
+  date = eve.plus_days(shown.floor_div(1440)) else panic("it's within a few days")
+  LocalTime { date, minute: shown.floor_mod(1440), offset: own }
+}
+
+fn draw_carrier(edit rng: random.Rng, name: Name, terminals: [Terminal]) -> CarrierListing {
+  var departures = List<DepartureListing>()
+  for number in 0..rng.below(24) {
+    from = rng.below(4)
+    to = (from + one_of(edit rng, [1, 1, 1, 2, 3])) % 4
+    cutoff = (from * 2 + rng.below(6)) * 120
+    departs = cutoff + one_of(edit rng, [0, 60])
+    arrives = cutoff + one_of(edit rng, [120, 120, 240])
+    departures.push(DepartureListing {
+      service: "{name}{number}",
+      from: terminals[from].code,
+      to: terminals[to].code,
+      cutoff: on_clock(edit rng, cutoff, terminals[from]),
+      departs: on_clock(edit rng, departs, terminals[from]),
+      arrives: on_clock(edit rng, arrives, terminals[to]),
+      rate_per_kg: MoneyPerKg.units(one_of(edit rng, [0, 500_000, 500_000, 1_000_000, 3_333_333])),
+    })
+  }
+
+  tariff = Tariff {
+    divisor: CubicCmPerKg(1000 * (1 + rng.below(6))),
+    rounding: one_of(edit rng, Rounding.all),
+    step_kg: Kg.units(one_of(edit rng, [333, 500, 1000])),
+    minimum_kg: Kg(one_of(edit rng, [0, 0, 20])),
+    minimum_charge: Money(one_of(edit rng, [0, 0, 10])),
+  }
+
+  CarrierListing { name, tariff, refuses: kinds.filter(_ => rng.below(6) == 0), departures }
+}
+
+// Opens every leg and prices it only by where it goes, so that many itineraries tie.
+fn level_prices(edit carriers: List<CarrierListing>) {
+  for edit carrier in carriers {
+    carrier.tariff = Tariff { divisor: 6000, rounding: :up, step_kg: 1 }
+    carrier.refuses.clear()
+    for edit leg in carrier.departures {
+      leg.rate_per_kg = MoneyPerKg((Int(leg.to[0]) - leg.from[0]).pow(2))
+    }
+  }
+}
+
+fn draw_world(seed: Int) -> (Timetable, Shipment) {
+  var rng = random.new(seed)
+  terminals = codes.map(code => Terminal {
+    code,
+    utc_offset: UtcOffset { minutes: one_of(edit rng, offsets) },
+    transfer_minutes: one_of(edit rng, [0, 1, 120, 121]),
+  })
+
+  var carriers = ["x", "y", "z"].map(name => draw_carrier(edit rng, name, terminals))
+  if rng.below(2) == 0 { level_prices(edit carriers) }
+
+  shipment = Shipment {
+    from: "A",
+    to: one_of(edit rng, ["C", "D", "D"]),
+    ready: on_clock(edit rng, one_of(edit rng, [0, 0, 120, 121]), terminals[0]),
+    weight_kg: Kg.units(250 * (1 + rng.below(80))),
+    volume_m3: CubicMeters.units(1 + rng.below(60_000)),
+    cargo: kinds[rng.below(3)..],
+  }
+
+  (Timetable { currency: "USD", cargo_kinds: kinds, terminals, carriers }, shipment)
+}
+
+// Checks the search against the model in one world, and returns the size of each tie.
+fn compare(seed: Int, max_ties: Int) -> List<Int> {
+  (given, shipment) = draw_world(seed)
+  groups = unbeaten(given, shipment).sorted_by(trip => trip.arrives).group_by(trip => trip.arrives)
+  schedule = Schedule.of(given)
+  choices = search(Query.of(schedule, shipment), max_ties)
+  expect choices.size == groups.size
+
+  for at, tied in groups.values() {
+    choice = choices[at]
+    shown = choice.itineraries.map(legs => Trip {
+      services: legs.map(leg => schedule.departures[leg.departure].service),
+      leg_cents: legs.map(leg => leg.charge.price.units),
+      arrives: Moment.from_seconds(choice.arrives.utc() * 60),
+    })
+
+    expect choice.price.units == tied[0].leg_cents.sum()
+    expect shown.size == min(tied.size, max_ties)
+    expect shown.all(trip => tied.has(trip) and shown.count(other => other == trip) == 1)
+    expect choice.has_more_ties == (tied.size > max_ties)
+  }
+
+  groups.values().map(tied => tied.size)
+}
+
+test "the search finds just what the model does" (seed: Int) {
+  for max_ties in [1, 3, 10_000] { _ = compare(seed, max_ties) }
+}
+
+test "the drawn worlds often have several choices and large ties" {
+  worlds = List.filled_by(300, seed => compare(seed, 4))
+  expect worlds.count(ties => ties.size >= 2) >= 60
+  expect worlds.count(ties => ties.any(size => size > 4)) >= 10
+}
