@@ -1,0 +1,134 @@
+// Words a search's choices for a booker, with the working for each leg's price.
+import ./query { Query }
+import ./schedule { Departure }
+import ./search { Choice, Itinerary, Leg }
+import ./tariff { Charge, Price, Tariff }
+
+// Passes the report to `add` a piece at a time, since it can be long.
+pub fn write<E>(query: Query, choices: [Choice], add: fn([u8]) fails E) {
+  add(heading(query))
+  if choices.is_empty() { add("\nNo itinerary is workable.\n") }
+  for at, choice in choices {
+    total = money(query, choice.price)
+    add("\nChoice {at + 1} of {choices.size}: {total}, arrives {choice.arrives}\n")
+    for tie, legs in choice.itineraries {
+      if tie > 0 { add("\nOr, for the same price and arrival:\n") }
+      add(itinerary_text(query, legs))
+    }
+
+    if choice.has_more_ties {
+      add("\nMore itineraries have this price and arrival. Raise the limit on ties to see them.\n")
+    }
+  }
+}
+
+fn heading(query: Query) -> Text {
+  shipment = query.shipment
+  var text = "{shipment.from} to {shipment.to}, ready {query.ready}\n"
+  text += "Cargo: {shipment.cargo.join(", ")}; "
+  text += "{number(shipment.weight_kg)} kg, {number(shipment.volume_m3)} m³\n"
+  for at, carrier in query.schedule.carriers {
+    if query.refused_kind(at) is some(kind) { text += "Not used: {carrier.name} refuses {kind}\n" }
+  }
+
+  text
+}
+
+fn itinerary_text(query: Query, legs: Itinerary) -> Text {
+  departures = query.schedule.departures
+  var text = ""
+  for at, leg in legs {
+    if at > 0 {
+      text += transfer_line(query, departures[legs[at - 1].departure], departures[leg.departure])
+    }
+
+    text += leg_text(query, leg)
+  }
+
+  text
+}
+
+fn transfer_line(query: Query, inbound: Departure, outbound: Departure) -> Text {
+  terminal = query.schedule.terminals[inbound.to]
+  spare = outbound.cutoff.utc() - inbound.arrives.utc() - terminal.transfer_minutes
+  "  Transfer at {terminal.code}: {span(terminal.transfer_minutes)}, with {span(spare)} to spare\n"
+}
+
+fn leg_text(query: Query, leg: Leg) -> Text {
+  departure = query.schedule.departures[leg.departure]
+  carrier = query.schedule.carriers[departure.carrier]
+  from = query.schedule.terminals[departure.from].code
+  to = query.schedule.terminals[departure.to].code
+  lines = [
+    "  {from} to {to} by {carrier.name} {departure.service}: {money(query, leg.charge.price)}",
+    "    Cutoff             {departure.cutoff}",
+    "    Departs            {departure.departs}",
+    "    Arrives            {departure.arrives}",
+    "    Volume weight      {volume_working(query, carrier.tariff, leg.charge)}",
+    "    Chargeable weight  {weight_working(query, carrier.tariff, leg.charge)}",
+    "    Price              {price_working(query, departure, leg.charge)}",
+  ]
+
+  lines.join("\n") + "\n"
+}
+
+fn volume_working(query: Query, tariff: Tariff, charge: Charge) -> Text {
+  cubic_cm = query.shipment.volume_m3.units.with_commas()
+  "{cubic_cm} cm³ ÷ {number(tariff.divisor)} = {volume_weight(charge)} kg"
+}
+
+// The dots explain how a weight that seems to be on a step can still be rounded up.
+fn volume_weight(charge: Charge) -> Text {
+  if charge.is_volume_weight_cut {
+    "{charge.volume_weight.text().with_commas()}…"
+  } else {
+    number(charge.volume_weight)
+  }
+}
+
+fn weight_working(query: Query, tariff: Tariff, charge: Charge) -> Text {
+  greater = if charge.is_by_volume {
+    "{volume_weight(charge)} kg by volume"
+  } else {
+    "{number(query.shipment.weight_kg)} kg actual"
+  }
+
+  direction = match tariff.rounding {
+    :up => "up to the next"
+    :nearest => "to the nearest"
+    :down => "down to a whole"
+  }
+
+  var text = "{greater}, {direction} {number(tariff.step_kg)} kg"
+  text += " = {number(charge.rounded_weight)} kg"
+  if charge.chargeable_weight > charge.rounded_weight {
+    text += ", raised to the minimum of {number(charge.chargeable_weight)} kg"
+  }
+
+  text
+}
+
+fn price_working(query: Query, departure: Departure, charge: Charge) -> Text {
+  var text = "{number(charge.chargeable_weight)} kg × {number(departure.rate)}"
+  text += " = {money(query, charge.freight)}"
+  if charge.price > charge.freight {
+    text += ", raised to the minimum of {money(query, charge.price)}"
+  }
+
+  text
+}
+
+fn number<D: Decimal>(value: D) -> Text { value.text().without_trailing_zeros().with_commas() }
+
+fn money(query: Query, price: Price) -> Text {
+  "{price.text().with_commas()} {query.schedule.currency}"
+}
+
+// Writes a number of minutes as in "1d 2h 5m", leaving out the parts that are zero.
+fn span(minutes: Int) -> Text {
+  var parts = List<Text>()
+  if minutes >= 1440 { parts.push("{minutes / 1440}d") }
+  if minutes % 1440 >= 60 { parts.push("{minutes % 1440 / 60}h") }
+  if minutes % 60 > 0 or minutes == 0 { parts.push("{minutes % 60}m") }
+  parts.join(" ")
+}
