@@ -1,0 +1,105 @@
+#!/usr/bin/env python3
+"""Runs the built program, $PROGRAM, on large schedules. An argument sets the network's size."""
+import collections
+import datetime
+import json
+import os
+import random
+import re
+import subprocess
+import sys
+import time
+
+START = datetime.datetime(2027, 1, 1)
+
+
+def clock(minute, terminal):
+    local = START + datetime.timedelta(minutes=minute, hours=terminal % 25 - 12)
+    return local.isoformat(" ", "minutes")
+
+
+def run(terminal_count, legs, *options):
+    """Sends 1 kg from the first terminal to the last. A leg is (from, to, cutoff, arrival, price)."""
+    terminals = [
+        {"code": f"T{n}", "utc_offset": f"{n % 25 - 12:+03}:00", "transfer_minutes": 30}
+        for n in range(terminal_count)
+    ]
+    departures = [
+        {
+            "service": f"S{n}", "from": f"T{a}", "to": f"T{b}", "rate_per_kg": price,
+            "cutoff": clock(cutoff, a), "departs": clock(cutoff, a), "arrives": clock(arrival, b),
+        }
+        for n, (a, b, cutoff, arrival, price) in enumerate(legs)
+    ]
+    tariff = {"divisor": 6000, "rounding": "up", "step_kg": 1}
+    carrier = {"name": "C", "tariff": tariff, "refuses": [], "departures": departures}
+    schedule = {"currency": "USD", "cargo_kinds": ["g"], "terminals": terminals, "carriers": [carrier]}
+    shipment = {
+        "from": "T0", "to": f"T{terminal_count - 1}", "ready": clock(0, 0),
+        "weight_kg": 1, "volume_m3": 0.001, "cargo": ["g"],
+    }
+    for name, value in ("schedule.json", schedule), ("shipment.json", shipment):
+        with open(name, "w") as file:
+            file.write(json.dumps(value))
+
+    began = time.monotonic()
+    command = [os.environ["PROGRAM"], "schedule.json", "shipment.json", *options]
+    output = subprocess.run(command, check=True, capture_output=True, encoding="utf-8").stdout
+    print(f"{len(legs)} departures: {time.monotonic() - began:.1f} s")
+    return output
+
+
+def choices(output):
+    found = re.findall(r"^Choice .*: ([\d,]+)\.00 USD, arrives (.{16})", output, re.MULTILINE)
+    return [(int(price.replace(",", "")), arrives) for price, arrives in found]
+
+
+def expected_choices(legs, destination):
+    """Plays every cutoff and every end of a transfer in order, keeping the best price so far."""
+    events = [(leg[2], 1, n) for n, leg in enumerate(legs)]
+    events += [(leg[3] + 30, 0, n) for n, leg in enumerate(legs)]
+    waiting = collections.defaultdict(lambda: float("inf"), {0: 0})
+    aboard, best = {}, {}
+    for _, is_cutoff, n in sorted(events):
+        a, b, _, arrival, price = legs[n]
+        if is_cutoff:
+            aboard[n] = waiting[a] + price
+        elif aboard[n] < waiting[b]:
+            waiting[b] = aboard[n]
+            if b == destination:
+                best[arrival] = aboard[n]
+    return [(price, clock(arrival, destination)) for arrival, price in best.items()]
+
+
+def busy_network(size):
+    """The terminals are in a row and legs are short, so itineraries have many legs to trade off."""
+    rng = random.Random(1)
+    legs = []
+    for _ in range(size):
+        cutoff, length = rng.randrange(130_000), rng.randrange(60, 5_000)
+        price = rng.randrange(1, 100) + 2_000_000 // length
+        near = rng.randrange(71)
+        legs.append((*rng.sample(range(near, near + 30), 2), cutoff, cutoff + length, price))
+    expected = expected_choices(legs, 99)
+    assert len(expected) > 5
+    assert choices(run(100, legs)) == expected
+
+
+def long_chain_of_ties(length):
+    """Two equal departures for each leg make 2 ** length itineraries that all tie."""
+    legs = [(n, n + 1, n * 60, n * 60 + 30, 1) for n in range(length)] * 2
+    output = run(length + 1, legs, "--ties", "2")
+    assert choices(output) == [(length, clock(length * 60 - 30, length))]
+    assert output.count("Transfer at") == 2 * (length - 1)
+    assert "More itineraries" in output
+
+
+def every_departure_is_a_choice(size):
+    legs = [(0, 1, n, n + 60, size - n) for n in range(size)]
+    assert choices(run(2, legs)) == [(size - n, clock(n + 60, 1)) for n in range(size)]
+
+
+size = int(sys.argv[1]) if len(sys.argv) > 1 else 100_000
+busy_network(size)
+long_chain_of_ties(size // 4)
+every_departure_is_a_choice(size // 4)
