@@ -6,8 +6,13 @@
 //
 // Ties can multiply with each leg, so they're counted here and not listed. Labels with one price
 // stand side by side, and `route_to` turns a number back into a route.
+part proofs/fronts
+
 import ./local_time { UtcMinute }
 import ./query { Query }
+import ./rules {
+  arrival_of, can_follow, can_start, connects, end_of, leg_price, may_carry, price_of,
+}
 import ./tariff { Price, TooLarge }
 
 pub type Ways = Int where 1 <= it <= 1 << 32
@@ -25,8 +30,12 @@ pub type Front = List<Label>
 
 // Returns a front for each terminal. Ways are counted up to `max_ways`.
 pub fn scan(query: Query, max_ways: Ways) -> List<Front> {
+  claim if succeeds { are_sound(query, result, query.schedule.departures.size) }
+
   var fronts = List.filled(query.schedule.terminals.size, List<Label>())
   for at, departure in query.schedule.departures {
+    invariant are_sound(query, fronts, at)
+
     label = cheapest_label(query, fronts, at) else continue
     offer(edit fronts[departure.to], label, departure.to == query.destination, max_ways)
   }
@@ -36,6 +45,11 @@ pub fn scan(query: Query, max_ways: Ways) -> List<Front> {
 
 // Returns the cheapest way to travel on this departure, or none if the cargo can't.
 fn cheapest_label(query: Query, fronts: [Front], at: Size) -> Label? {
+  proved require at < query.schedule.departures.size and are_sound(query, fronts, at)
+  claim if succeeds and result is some(label) {
+    label.departure == at and is_fed(query, fronts, label)
+  }
+
   departure = query.schedule.departures[at]
   if departure.to == query.origin or query.refused_kind(departure.carrier) is not none {
     return none
@@ -65,6 +79,12 @@ fn cheapest_label(query: Query, fronts: [Front], at: Size) -> Label? {
 
 // Adds a label, which arrives no earlier than any in the front, unless it adds nothing to them.
 fn offer(edit front: Front, label: Label, is_destination: Bool, max_ways: Ways) {
+  proved require is_ordered(front, is_destination)
+  proved require every kept in front { kept.arrives <= label.arrives }
+  claim is_ordered(front, is_destination)
+  claim front == old front
+    or front.size > 0 and front == old front + [Label { ..label, ways: front[front.size - 1].ways }]
+
   var ways = label.ways
   if front.last() is some(last) and last.price <= label.price {
     // A later arrival at the same price ties if it goes on to make the same connection. At the
@@ -86,9 +106,27 @@ pub fn route_to(
   position: Size,
   way: Size,
 ) -> List<Size> {
+  proved require are_sound(query, fronts, query.schedule.departures.size)
+  proved require terminal < fronts.size and position < fronts[terminal].size
+  claim can_follow(query, result) and end_of(query, result) == terminal
+  claim price_of(query, result) == fronts[terminal][position].price.units
+  claim if terminal == query.destination {
+    arrival_of(query, result) == fronts[terminal][position].arrives
+  }
+
   var (label, rest) = pick(fronts[terminal], position, way)
   var backward: List<Size> = [label.departure]
+  spec last_leg = label.departure
   while label.feed is some(feed) {
+    invariant is_fed(query, fronts, label)
+    invariant backward.size > 0
+      and backward[0] == last_leg
+      and backward[backward.size - 1] == label.departure
+    invariant every leg in backward { may_carry(query, leg) }
+    invariant every at in 1..backward.size { connects(query, backward[at], backward[at - 1]) }
+    invariant price_of(query, backward) + label.price.units - leg_price(query, label.departure)
+      == fronts[terminal][position].price.units
+
     (label, rest) = pick(fronts[query.schedule.departures[label.departure].from], feed, rest)
     backward.push(label.departure)
   }
@@ -99,6 +137,10 @@ pub fn route_to(
 // Finds which label, of those with one price up to `position`, a way goes through. Returns it with
 // the way's number among that label's own.
 fn pick(front: [Label], position: Size, way: Size) -> (Label, Size) {
+  proved require position < front.size
+  claim any at in 0..=position { result.0 == front[at] }
+  claim result.0.price == front[position].price
+
   var at = position
   while at > 0 and front[at - 1].price == front[at].price {
     if way >= front[at - 1].ways { return (front[at], way - front[at - 1].ways) }

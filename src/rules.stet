@@ -1,0 +1,62 @@
+// What it means for a route to be workable, and what it costs. The search's claims are stated in
+// these terms, and none of this is built into the program.
+//
+// A route is a list of positions in the schedule's departures. Times are minutes in UTC, and prices
+// are hundredths.
+import ./query { Query }
+import ./tariff { billed_price }
+
+// The departure's carrier refuses none of the cargo.
+pub spec fn may_carry(query: Query, leg: Int) -> Bool {
+  departure = query.schedule.departures.get(leg) else return false
+  refused = query.schedule.carriers[departure.carrier].refuses
+  every kind in query.shipment.cargo { not refused.has(kind) }
+}
+
+// The departure leaves the origin, and the cargo is ready by its cutoff.
+pub spec fn can_start(query: Query, leg: Int) -> Bool {
+  departure = query.schedule.departures.get(leg) else return false
+  departure.from == query.origin and query.ready.utc() <= departure.cutoff.utc()
+}
+
+// Cargo from one departure makes the cutoff of the next, after the terminal's transfer time.
+pub spec fn connects(query: Query, leg: Int, next_leg: Int) -> Bool {
+  inbound = query.schedule.departures.get(leg) else return false
+  outbound = query.schedule.departures.get(next_leg) else return false
+  transfer = query.schedule.terminals[inbound.to].transfer_minutes
+  inbound.to == outbound.from and inbound.arrives.utc() + transfer <= outbound.cutoff.utc()
+}
+
+// The cargo can follow this route, wherever it ends.
+pub spec fn can_follow(query: Query, route: [Size]) -> Bool {
+  route.size > 0
+    and can_start(query, route[0])
+    and (every leg in route { may_carry(query, leg) })
+    and every at in 1..route.size { connects(query, route[at - 1], route[at]) }
+}
+
+pub spec fn is_workable(query: Query, route: [Size]) -> Bool {
+  can_follow(query, route) and end_of(query, route) == query.destination
+}
+
+pub spec fn end_of(query: Query, route: [Size]) -> Int {
+  leg = route.last() else return -1
+  departure = query.schedule.departures.get(leg) else return -1
+  departure.to
+}
+
+pub spec fn arrival_of(query: Query, route: [Size]) -> Int {
+  leg = route.last() else return 0
+  departure = query.schedule.departures.get(leg) else return 0
+  departure.arrives.utc()
+}
+
+pub spec fn leg_price(query: Query, leg: Int) -> Int {
+  claim result >= 0
+
+  departure = query.schedule.departures.get(leg) else return 0
+  tariff = query.schedule.carriers[departure.carrier].tariff
+  billed_price(tariff, query.shipment.weight_kg, query.shipment.volume_m3, departure.rate)
+}
+
+pub spec fn price_of(query: Query, route: [Size]) -> Int { route.sum(leg => leg_price(query, leg)) }
