@@ -31,12 +31,25 @@ pub type Front = List<Label>
 // Returns a front for each terminal. Ways are counted up to `max_ways`.
 pub fn scan(query: Query, max_ways: Ways) -> List<Front> {
   claim if succeeds { are_sound(query, result, query.schedule.departures.size) }
+  claim if succeeds {
+    every route: List<Size> { covers(query, result, query.schedule.departures.size, route) }
+  }
 
   var fronts = List.filled(query.schedule.terminals.size, List<Label>())
   for at, departure in query.schedule.departures {
     invariant are_sound(query, fronts, at)
+    invariant every route: List<Size> { covers(query, fronts, at, route) }
 
-    label = cheapest_label(query, fronts, at) else continue
+    found = cheapest_label(query, fronts, at)
+    prove every route: List<Size> {
+      if can_follow(query, route) and route[route.size - 1] == at and departure.to != query.origin {
+        costs_at_most(found, price_of(query, route))
+      }
+    } by {
+      beats_route(query, fronts, at, found, route)
+    }
+
+    label = found else continue
     offer(edit fronts[departure.to], label, departure.to == query.destination, max_ways)
   }
 
@@ -49,6 +62,8 @@ fn cheapest_label(query: Query, fronts: [Front], at: Size) -> Label? {
   claim if succeeds and result is some(label) {
     label.departure == at and is_fed(query, fronts, label)
   }
+
+  claim if succeeds { is_cheapest(query, fronts, at, result) }
 
   departure = query.schedule.departures[at]
   if departure.to == query.origin or query.refused_kind(departure.carrier) is not none {
@@ -82,6 +97,7 @@ fn offer(edit front: Front, label: Label, is_destination: Bool, max_ways: Ways) 
   proved require is_ordered(front, is_destination)
   proved require every kept in front { kept.arrives <= label.arrives }
   claim is_ordered(front, is_destination)
+  claim matches(front, label.arrives, label.price.units)
   claim front == old front
     or front.size > 0 and front == old front + [Label { ..label, ways: front[front.size - 1].ways }]
 

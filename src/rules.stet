@@ -60,3 +60,16 @@ pub spec fn leg_price(query: Query, leg: Int) -> Int {
 }
 
 pub spec fn price_of(query: Query, route: [Size]) -> Int { route.sum(leg => leg_price(query, leg)) }
+
+// At least as good on both price and arrival, and better on one.
+pub spec fn beats(query: Query, route: [Size], other: [Size]) -> Bool {
+  price_of(query, route) <= price_of(query, other)
+    and arrival_of(query, route) <= arrival_of(query, other)
+    and (price_of(query, route) < price_of(query, other)
+      or arrival_of(query, route) < arrival_of(query, other))
+}
+
+pub spec fn ties(query: Query, route: [Size], other: [Size]) -> Bool {
+  price_of(query, route) == price_of(query, other)
+    and arrival_of(query, route) == arrival_of(query, other)
+}

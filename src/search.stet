@@ -1,8 +1,10 @@
 // Finds the itineraries that no other beats on price and arrival time.
+part proofs/search
+
 import ./fronts { Front, are_sound, route_to, scan }
 import ./local_time { ZonedTime }
 import ./query { Query }
-import ./rules { arrival_of, is_workable, leg_price, price_of }
+import ./rules { arrival_of, beats, is_workable, leg_price, price_of, ties }
 import ./tariff { Charge, Price }
 
 // `departure` is a position in the schedule's departures.
@@ -23,26 +25,19 @@ pub type TieLimit = Int where 1 <= it <= 1_000_000_000
 
 pub const default_ties = 5
 
-pub spec fn route_of(legs: [Leg]) -> [Size] { legs.map(leg => leg.departure) }
-
-// The itinerary is workable, and really has the choice's price and arrival.
-pub spec fn delivers(query: Query, legs: [Leg], price: Price, arrives: Int) -> Bool {
-  is_workable(query, route_of(legs))
-    and price_of(query, route_of(legs)) == price.units
-    and arrival_of(query, route_of(legs)) == arrives
-    and every leg in legs { leg.charge.price.units == leg_price(query, leg.departure) }
-}
-
-pub spec fn is_real(query: Query, choice: Choice) -> Bool {
-  choice.itineraries.size > 0 and every legs in choice.itineraries {
-    delivers(query, legs, choice.price, choice.arrives.utc())
-  }
-}
-
 // Returns the choices from the earliest to the cheapest.
 pub fn search(query: Query, max_ties: TieLimit = default_ties) -> List<Choice> {
   claim if succeeds {
     every choice in result { is_real(query, choice) }
+  }
+
+  claim if succeeds { are_trade_offs(result) }
+  claim if succeeds {
+    every route: List<Size> {
+      if is_workable(query, route) {
+        beats_none(query, route, result) and is_shown_or_beaten(query, route, result)
+      }
+    }
   }
 
   all_fronts = scan(query, max_ties + 1)  // The extra one shows whether any are left out.
@@ -50,10 +45,29 @@ pub fn search(query: Query, max_ties: TieLimit = default_ties) -> List<Choice> {
   var choices = List<Choice>()
   for position, label in front {
     invariant every choice in choices { is_real(query, choice) }
+    invariant are_trade_offs(choices)
+    invariant every choice in choices {
+      every later in position..front.size {
+        choice.arrives.utc() < front[later].arrives and choice.price > front[later].price
+      }
+    }
+
+    invariant every done in 0..position {
+      has_match(choices, front[done].arrives, front[done].price.units)
+        or position < front.size and front[position].arrives == front[done].arrives
+    }
 
     // Of labels that arrive together, the last is the cheapest, and counts all its ties.
     if position + 1 < front.size and front[position + 1].arrives == label.arrives { continue }
     choices.push(choice_at(query, all_fronts, position, max_ties))
+  }
+
+  prove every route: List<Size> {
+    if is_workable(query, route) {
+      beats_none(query, route, choices) and is_shown_or_beaten(query, route, choices)
+    }
+  } by {
+    is_settled_by_match(query, route, choices)
   }
 
   choices

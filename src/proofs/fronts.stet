@@ -44,3 +44,70 @@ pub spec fn are_sound(query: Query, fronts: [Front], done: Int) -> Bool {
       }
     }
 }
+
+// Some label is at least as good as this arrival and price.
+pub spec fn matches(front: [Label], arrives: Int, price: Int) -> Bool {
+  any label in front { label.arrives <= arrives and label.price.units <= price }
+}
+
+// If the cargo can follow this route, and it ends with one of the first `done` departures, then the
+// front where it ends has a label that's at least as good. The origin needs none.
+pub spec fn covers(query: Query, fronts: [Front], done: Int, route: [Size]) -> Bool {
+  end = end_of(query, route)
+  if can_follow(query, route) and route[route.size - 1] < done and end != query.origin {
+    0 <= end < fronts.size
+      and matches(fronts[end], arrival_of(query, route), price_of(query, route))
+  }
+}
+
+// Time only moves forward along a route, so one that comes back to the origin gains nothing.
+proof fn is_ready_for_each_leg(query: Query, route: [Size], at: Int) {
+  require can_follow(query, route), 0 <= at < route.size
+  claim query.ready.utc() <= query.schedule.departures[route[at]].cutoff.utc()
+  decreases at
+
+  if at > 0 { is_ready_for_each_leg(query, route, at - 1) }
+}
+
+// A route without its last leg is a route too, and ends with an earlier departure.
+proof fn has_start(query: Query, route: [Size]) {
+  require can_follow(query, route), route.size > 1
+  claim can_follow(query, route[..route.size - 1])
+  claim connects(query, route[route.size - 2], route[route.size - 1])
+  claim route[route.size - 2] < route[route.size - 1]
+  claim price_of(query, route)
+    == price_of(query, route[..route.size - 1]) + leg_price(query, route[route.size - 1])
+}
+
+// Whenever the cargo can take this departure, straight from the origin or after a label, `found` is
+// a way to take it that costs no more.
+spec fn is_cheapest(query: Query, fronts: [Front], leg: Size, found: Label?) -> Bool {
+  departure = query.schedule.departures.get(leg) else return false
+  if not may_carry(query, leg) or departure.to == query.origin { return true }
+  if departure.from == query.origin {
+    return if can_start(query, leg) { costs_at_most(found, leg_price(query, leg)) }
+  }
+
+  transfer = query.schedule.terminals[departure.from].transfer_minutes
+  departure.from < fronts.size and every feed in fronts[departure.from] {
+    if feed.arrives + transfer <= departure.cutoff.utc() {
+      costs_at_most(found, feed.price.units + leg_price(query, leg))
+    }
+  }
+}
+
+spec fn costs_at_most(found: Label?, price: Int) -> Bool {
+  found is some(label) and label.price.units <= price
+}
+
+// The cheapest label for a departure is no dearer than any route that ends with it.
+proof fn beats_route(query: Query, fronts: [Front], leg: Size, found: Label?, route: [Size]) {
+  require can_follow(query, route), route[route.size - 1] == leg
+  require end_of(query, route) != query.origin
+  require is_cheapest(query, fronts, leg, found)
+  require covers(query, fronts, leg, route[..route.size - 1])
+  claim costs_at_most(found, price_of(query, route))
+
+  is_ready_for_each_leg(query, route, route.size - 1)
+  if route.size > 1 { has_start(query, route) }
+}
