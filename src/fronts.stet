@@ -11,7 +11,8 @@ part proofs/fronts
 import ./local_time { UtcMinute }
 import ./query { Query }
 import ./rules {
-  arrival_of, can_follow, can_start, connects, end_of, leg_price, may_carry, price_of,
+  arrival_of, can_follow, can_start, connects, end_of, leg_price, has_sane_prices, may_carry,
+  price_of, price_of_all,
 }
 import ./tariff { Price, TooLarge }
 
@@ -30,6 +31,7 @@ pub type Front = List<Label>
 
 // Returns a front for each terminal. Ways are counted up to `max_ways`.
 pub fn scan(query: Query, max_ways: Ways) -> List<Front> {
+  claim if has_sane_prices(query) { succeeds }
   claim if succeeds { are_sound(query, result, query.schedule.departures.size) }
   claim if succeeds {
     every route: List<Size> { covers(query, result, query.schedule.departures.size, route) }
@@ -40,6 +42,7 @@ pub fn scan(query: Query, max_ways: Ways) -> List<Front> {
     invariant are_sound(query, fronts, at)
     invariant every route: List<Size> { covers(query, fronts, at, route) }
 
+    proof price_of_all_grows(query, at)
     found = cheapest_label(query, fronts, at)
     prove every route: List<Size> {
       if can_follow(query, route) and route[route.size - 1] == at and departure.to != query.origin {
@@ -64,7 +67,10 @@ fn cheapest_label(query: Query, fronts: [Front], at: Size) -> Label? {
   }
 
   claim if succeeds { is_cheapest(query, fronts, at, result) }
+  claim if succeeds and result is some(label) { label.price.units <= price_of_all(query, at + 1) }
+  claim if has_sane_prices(query) { succeeds }
 
+  proof price_of_all_grows(query, at)
   departure = query.schedule.departures[at]
   if departure.to == query.origin or query.refused_kind(departure.carrier) is not none {
     return none

@@ -4,7 +4,7 @@
 // A route is a list of positions in the schedule's departures. Times are minutes in UTC, and prices
 // are hundredths.
 import ./query { Query }
-import ./tariff { billed_price }
+import ./tariff { billed_price, fits }
 
 // The departure's carrier refuses none of the cargo.
 pub spec fn may_carry(query: Query, leg: Int) -> Bool {
@@ -60,6 +60,20 @@ pub spec fn leg_price(query: Query, leg: Int) -> Int {
 }
 
 pub spec fn price_of(query: Query, route: [Size]) -> Int { route.sum(leg => leg_price(query, leg)) }
+
+// What it would cost to send the shipment on each of the first `count` departures.
+pub spec fn price_of_all(query: Query, count: Int) -> Int {
+  range_list(0, count).sum(leg => leg_price(query, leg))
+}
+
+// Every leg's working fits in 64 bits, and so does the price of all of them together.
+pub spec fn has_sane_prices(query: Query) -> Bool {
+  price_of_all(query, query.schedule.departures.size) < 1 << 63
+    and every departure in query.schedule.departures {
+      tariff = query.schedule.carriers[departure.carrier].tariff
+      fits(tariff, query.shipment.weight_kg, query.shipment.volume_m3, departure.rate)
+    }
+}
 
 // At least as good on both price and arrival, and better on one.
 pub spec fn beats(query: Query, route: [Size], other: [Size]) -> Bool {

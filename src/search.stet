@@ -4,7 +4,7 @@ part proofs/search
 import ./fronts { Front, are_sound, route_to, scan }
 import ./local_time { ZonedTime }
 import ./query { Query }
-import ./rules { arrival_of, beats, is_workable, leg_price, price_of, ties }
+import ./rules { arrival_of, beats, has_sane_prices, is_workable, leg_price, price_of, ties }
 import ./tariff { Charge, Price }
 
 // `departure` is a position in the schedule's departures.
@@ -27,6 +27,7 @@ pub const default_ties = 5
 
 // Returns the choices from the earliest to the cheapest.
 pub fn search(query: Query, max_ties: TieLimit = default_ties) -> List<Choice> {
+  claim if has_sane_prices(query) { succeeds }
   claim if succeeds {
     every choice in result { is_real(query, choice) }
   }
@@ -77,6 +78,7 @@ pub fn search(query: Query, max_ties: TieLimit = default_ties) -> List<Choice> {
 fn choice_at(query: Query, all_fronts: [Front], position: Size, max_ties: TieLimit) -> Choice {
   proved require are_sound(query, all_fronts, query.schedule.departures.size)
   proved require position < all_fronts[query.destination].size
+  claim if has_sane_prices(query) { succeeds }
   claim if succeeds {
     is_real(query, result)
       and result.price == all_fronts[query.destination][position].price
@@ -102,6 +104,7 @@ fn choice_at(query: Query, all_fronts: [Front], position: Size, max_ties: TieLim
 }
 
 fn priced(query: Query, route: [Size]) -> Itinerary {
+  claim if has_sane_prices(query) { succeeds }
   claim if succeeds { route_of(result) == route }
   claim if succeeds {
     every leg in result { leg.charge.price.units == leg_price(query, leg.departure) }

@@ -77,6 +77,15 @@ pub spec fn billed_price(tariff: Tariff, weight: Weight, volume: Volume, rate: R
   max(freight_for(chargeable, rate), tariff.minimum_charge.units)
 }
 
+// Each figure in a leg's working fits in 64 bits.
+pub spec fn fits(tariff: Tariff, weight: Weight, volume: Volume, rate: Rate) -> Bool {
+  opaque
+
+  volume.units * 1_000_000 / tariff.divisor.units < 1 << 63
+    and rounded_grams(tariff, weight, volume) < 1 << 63
+    and billed_price(tariff, weight, volume, rate) < 1 << 63
+}
+
 // A Volume's units are cm³ and a Divisor's are thousandths, so this turns their ratio into grams.
 const volume_scale = 1_000_000
 
@@ -100,6 +109,7 @@ fn round_to_step(grams: i128, per: Int, step: Int, rounding: Rounding) -> i128 {
 }
 
 pub fn Tariff.charge(self, weight: Weight, volume: Volume, rate: Rate) -> Charge {
+  claim succeeds == fits(self, weight, volume, rate)
   claim if succeeds {
     result.price.units == billed_price(self, weight, volume, rate)
   }

@@ -39,10 +39,18 @@ pub spec fn are_sound(query: Query, fronts: [Front], done: Int) -> Bool {
     and every terminal in 0..fronts.size {
       every label in fronts[terminal] {
         label.departure < done
+          and label.price.units <= price_of_all(query, done)
           and is_fed(query, fronts, label)
           and query.schedule.departures[label.departure].to == terminal
       }
     }
+}
+
+proof fn price_of_all_grows(query: Query, count: Int) {
+  require 0 <= count < query.schedule.departures.size
+  claim price_of_all(query, count) >= 0
+  claim price_of_all(query, count + 1) == price_of_all(query, count) + leg_price(query, count)
+  claim price_of_all(query, count + 1) <= price_of_all(query, query.schedule.departures.size)
 }
 
 // Some label is at least as good as this arrival and price.
