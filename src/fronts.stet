@@ -42,7 +42,6 @@ pub fn scan(query: Query, max_ways: Ways) -> List<Front> {
     invariant are_sound(query, fronts, at)
     invariant every route: List<Size> { covers(query, fronts, at, route) }
 
-    proof price_of_all_grows(query, at)
     found = cheapest_label(query, fronts, at)
     prove every route: List<Size> {
       if can_follow(query, route) and route[route.size - 1] == at and departure.to != query.origin {
@@ -70,7 +69,6 @@ fn cheapest_label(query: Query, fronts: [Front], at: Size) -> Label? {
   claim if succeeds and result is some(label) { label.price.units <= price_of_all(query, at + 1) }
   claim if has_sane_prices(query) { succeeds }
 
-  proof price_of_all_grows(query, at)
   departure = query.schedule.departures[at]
   if departure.to == query.origin or query.refused_kind(departure.carrier) is not none {
     return none

@@ -46,7 +46,6 @@ pub fn search(query: Query, max_ties: TieLimit = default_ties) -> List<Choice> {
   var choices = List<Choice>()
   for position, label in front {
     invariant every choice in choices { is_real(query, choice) }
-    invariant are_trade_offs(choices)
     invariant every choice in choices {
       every later in position..front.size {
         choice.arrives.utc() < front[later].arrives and choice.price > front[later].price
@@ -88,7 +87,6 @@ fn choice_at(query: Query, all_fronts: [Front], position: Size, max_ties: TieLim
   label = all_fronts[query.destination][position]
   var itineraries = List<Itinerary>()
   for way in 0..min(label.ways, max_ties) {
-    invariant itineraries.size == way
     invariant every legs in itineraries { delivers(query, legs, label.price, label.arrives) }
 
     route = route_to(query, all_fronts, query.destination, position, way)

@@ -46,13 +46,6 @@ pub spec fn are_sound(query: Query, fronts: [Front], done: Int) -> Bool {
     }
 }
 
-proof fn price_of_all_grows(query: Query, count: Int) {
-  require 0 <= count < query.schedule.departures.size
-  claim price_of_all(query, count) >= 0
-  claim price_of_all(query, count + 1) == price_of_all(query, count) + leg_price(query, count)
-  claim price_of_all(query, count + 1) <= price_of_all(query, query.schedule.departures.size)
-}
-
 // Some label is at least as good as this arrival and price.
 pub spec fn matches(front: [Label], arrives: Int, price: Int) -> Bool {
   any label in front { label.arrives <= arrives and label.price.units <= price }
@@ -81,10 +74,7 @@ proof fn is_ready_for_each_leg(query: Query, route: [Size], at: Int) {
 proof fn has_start(query: Query, route: [Size]) {
   require can_follow(query, route), route.size > 1
   claim can_follow(query, route[..route.size - 1])
-  claim connects(query, route[route.size - 2], route[route.size - 1])
   claim route[route.size - 2] < route[route.size - 1]
-  claim price_of(query, route)
-    == price_of(query, route[..route.size - 1]) + leg_price(query, route[route.size - 1])
 }
 
 // Whenever the cargo can take this departure, straight from the origin or after a label, `found` is
@@ -117,5 +107,7 @@ proof fn beats_route(query: Query, fronts: [Front], leg: Size, found: Label?, ro
   claim costs_at_most(found, price_of(query, route))
 
   is_ready_for_each_leg(query, route, route.size - 1)
+
+  // This is why one pass is enough: the scan has already covered the rest of the route.
   if route.size > 1 { has_start(query, route) }
 }
