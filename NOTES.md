@@ -17,3 +17,8 @@
 - Tied itineraries are listed by when they reach their last transfer terminal, earliest first, among those that end with the same leg.
 - Cargo is never sent back to its origin. That could only tie, and only on legs that are free.
 - A search is refused if a weight or a price that it works out doesn't fit in 64 bits, even on a leg that wouldn't have been shown.
+- Codes and kinds of cargo are compared exactly, case included. One that isn't declared is an error.
+- A schedule is refused if it repeats a terminal or a carrier, or if a departure goes nowhere, has its cutoff after it leaves, or doesn't arrive after it leaves.
+- A shipment needs two different terminals, a weight and a volume above 0, and at least one kind of cargo.
+- Every change of departure takes the transfer time and is billed as a new leg, even with the same carrier. A through service has to be listed as a departure of its own.
+- A rate may be 0, and a carrier that rounds down or to the nearest step with no minimum may bill a small shipment as 0 kg.
