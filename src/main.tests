@@ -1,5 +1,6 @@
 // These tests run the real main on a simulated machine.
 import server/scenarios { CommandResult, run_command, start_command, write_file }
+import ./timetable { Timetable }
 
 const schedule_json: Str = embed "../examples/schedule.json"
 const shipment_json: Str = embed "../examples/shipment.json"
@@ -60,6 +61,23 @@ test "bad input is refused, with its file and place" with scenarios {
       == refused(`broken: "carriers[2].departures[1].cutoff": is after the departure`)
     expect run_command("schedule shipment --ties 0").exit_code == 2
     expect run_command("--help").stdout.contains("usage")
+  })
+}
+
+test "five ties are listed, unless --ties says otherwise" with scenarios {
+  with_tool(() => {
+    var given = Timetable.from_json(schedule_json)
+    for _ in 0..5 {
+      given.carriers[0].departures.push(given.carriers[0].departures[0])
+    }
+
+    write_file("six", json.encode(given))
+
+    for (option, listed) in [("", 5), ("--ties 1", 1), ("--ties 6", 6), ("--ties 1000000000", 6)] {
+      output = run_command("six shipment {option}").stdout
+      expect output.count("by Tern Air TA10") == listed
+      expect output.contains("More itineraries") == (listed < 6)
+    }
   })
 }
 

@@ -2,7 +2,7 @@ import ./query { Shipment }
 import ./samples { parcel, timetable_of }
 import ./schedule { Schedule }
 import ./search { search }
-import ./timetable { Timetable }
+import ./timetable { CarrierListing, Timetable }
 
 fn report_for(given: Timetable, shipment: Shipment, max_ties: Int = 5) -> Text {
   schedule = Schedule.of(given)
@@ -71,6 +71,31 @@ test "a booker is told who refuses the cargo" {
     No itinerary is workable.
 
     """
+}
+
+test "every carrier that refuses the cargo is named, and no other" {
+  var given = timetable_of([])
+  given.cargo_kinds.push("chilled")
+  for (name, kind) in [("Rail", "chilled"), ("Sea", "batteries"), ("Post", "general")] {
+    given.carriers.push(CarrierListing { ..given.carriers[0], name, refuses: [kind] })
+  }
+
+  shipment = Shipment { ..parcel("A", "B"), cargo: ["batteries", "chilled"] }
+  expect report_for(given, shipment).lines().filter(line => line.starts_with("Not used")) == [
+    "Not used: Air refuses batteries",
+    "Not used: Rail refuses chilled",
+    "Not used: Sea refuses batteries",
+  ]
+}
+
+test "every price is in the schedule's currency" {
+  var given = Timetable { ..timetable_of(["Air F1 A 01 08:00 B 01 09:00 1"]), currency: "CHF" }
+  given.carriers[0].tariff.minimum_charge = 25
+  expect report_for(given, parcel("A", "B")).lines().filter(line => line.contains(".00 ")) == [
+    "Choice 1 of 1: 25.00 CHF, arrives 2027-03-01 09:00+00:00",
+    "  A to B by Air F1: 25.00 CHF",
+    "    Price              10 kg × 1 = 10.00 CHF, raised to the minimum of 25.00 CHF",
+  ]
 }
 
 expect [0, 59, 60, 1440, 1501].map(span) == ["0m", "59m", "1h", "1d", "1d 1h 1m"]

@@ -26,6 +26,13 @@ sed 's/2027-03-01/2027-04-01/' "$examples/shipment.json" > late.json
 expect_exit 1 "$PROGRAM" "$examples/schedule.json" late.json
 expect_text out 'No itinerary is workable.'
 
+# Lost output is reported, whether or not an itinerary was found.
+without_output() { "$@" >&-; }
+for shipment in "$examples/shipment.json" late.json; do
+  expect_exit 3 without_output "$PROGRAM" "$examples/schedule.json" "$shipment"
+  expect_text err 'the output is incomplete'
+done
+
 expect_exit 2 "$PROGRAM" missing late.json
 expect_text err 'no such file or folder'
 
