@@ -4,7 +4,7 @@
 // A route is a list of positions in the schedule's departures. Times are minutes in UTC, and prices
 // are hundredths.
 import ./query { Query }
-import ./tariff { billed_price, fits }
+import ./tariff { Charge, billed_price, fits, is_working }
 
 // The departure's carrier refuses none of the cargo.
 pub spec fn may_carry(query: Query, leg: Int) -> Bool {
@@ -57,6 +57,16 @@ pub spec fn leg_price(query: Query, leg: Int) -> Int {
   departure = query.schedule.departures.get(leg) else return 0
   tariff = query.schedule.carriers[departure.carrier].tariff
   billed_price(tariff, query.shipment.weight_kg, query.shipment.volume_m3, departure.rate)
+}
+
+// The charge has the leg's price, and all the working that its own carrier's rules give for it.
+pub spec fn is_charge_for(query: Query, leg: Int, charge: Charge) -> Bool {
+  departure = query.schedule.departures.get(leg) else return false
+  tariff = query.schedule.carriers[departure.carrier].tariff
+  charge.price.units == leg_price(query, leg)
+    and is_working(
+      charge, tariff, query.shipment.weight_kg, query.shipment.volume_m3, departure.rate,
+    )
 }
 
 pub spec fn price_of(query: Query, route: [Size]) -> Int { route.sum(leg => leg_price(query, leg)) }

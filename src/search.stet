@@ -4,7 +4,7 @@ part proofs/search
 import ./fronts { Front, are_sound, route_to, scan }
 import ./local_time { ZonedTime }
 import ./query { Query }
-import ./rules { arrival_of, beats, has_sane_prices, is_workable, leg_price, price_of, ties }
+import ./rules { arrival_of, beats, has_sane_prices, is_charge_for, is_workable, price_of, ties }
 import ./tariff { Charge, Price }
 
 // `departure` is a position in the schedule's departures.
@@ -105,7 +105,7 @@ fn priced(query: Query, route: [Size]) -> Itinerary {
   claim if has_sane_prices(query) { succeeds }
   claim if succeeds { route_of(result) == route }
   claim if succeeds {
-    every leg in result { leg.charge.price.units == leg_price(query, leg.departure) }
+    every leg in result { is_charge_for(query, leg.departure, leg.charge) }
   }
 
   route.map(at => Leg { departure: at, charge: query.charge(query.schedule.departures[at]) })

@@ -77,6 +77,25 @@ pub spec fn billed_price(tariff: Tariff, weight: Weight, volume: Volume, rate: R
   max(freight_for(chargeable, rate), tariff.minimum_charge.units)
 }
 
+// Each figure of the charge follows from the shipment, the tariff and the figures before it.
+pub spec fn is_working(
+  charge: Charge,
+  tariff: Tariff,
+  weight: Weight,
+  volume: Volume,
+  rate: Rate,
+) -> Bool {
+  opaque
+
+  charge.volume_weight.units == volume.units * 1_000_000 / tariff.divisor.units
+    and charge.is_volume_weight_cut == (volume.units * 1_000_000 % tariff.divisor.units != 0)
+    and charge.is_by_volume == (volume.units * 1_000_000 > weight.units * tariff.divisor.units)
+    and charge.rounded_weight.units == rounded_grams(tariff, weight, volume)
+    and charge.chargeable_weight == max(charge.rounded_weight, tariff.minimum_kg)
+    and charge.freight.units == freight_for(charge.chargeable_weight.units, rate)
+    and charge.price == max(charge.freight, tariff.minimum_charge)
+}
+
 // Each figure in a leg's working fits in 64 bits.
 pub spec fn fits(tariff: Tariff, weight: Weight, volume: Volume, rate: Rate) -> Bool {
   opaque
@@ -114,20 +133,27 @@ pub fn Tariff.charge(self, weight: Weight, volume: Volume, rate: Rate) -> Charge
     result.price.units == billed_price(self, weight, volume, rate)
   }
 
-  // Each step of the working follows from the one before it.
+  claim if succeeds { is_working(result, self, weight, volume, rate) }
+
+  // The volume weight that's shown is exact, unless it's marked as cut, and then it's under a gram
+  // short.
   claim if succeeds {
-    result.volume_weight.units == volume.units * 1_000_000 / @divisor.units
-      and result.is_by_volume == (volume.units * 1_000_000 > weight.units * @divisor.units)
-      and result.rounded_weight.units == rounded_grams(self, weight, volume)
-      and result.chargeable_weight == max(result.rounded_weight, @minimum_kg)
-      and result.freight.units == freight_for(result.chargeable_weight.units, rate)
-      and result.price == max(result.freight, @minimum_charge)
+    missing = volume.units * 1_000_000 - result.volume_weight.units * @divisor.units
+    if result.is_volume_weight_cut { 0 < missing < @divisor.units } else { missing == 0 }
   }
 
   // A carrier that rounds up never bills less than the cargo weighs, by the scale or by volume.
   claim if succeeds and @rounding is :up {
     result.chargeable_weight >= weight
       and result.chargeable_weight.units * @divisor.units >= volume.units * 1_000_000
+  }
+
+  // One that rounds down, or to the nearest step, adds nothing or at most half a step to the
+  // greater weight.
+  claim if succeeds and @rounding is not :up {
+    allowed = if @rounding is :nearest { @step_kg.units } else { 0 }
+    doubled = 2 * result.rounded_weight.units - allowed
+    doubled <= 2 * weight.units or doubled * @divisor.units <= 2 * volume.units * 1_000_000
   }
 
   // Unless the minimum applies, nobody is billed for a whole step more than the greater weight.

@@ -3,12 +3,13 @@ part of search
 
 pub spec fn route_of(legs: [Leg]) -> [Size] { legs.map(leg => leg.departure) }
 
-// The itinerary is workable, and really has the choice's price and arrival.
+// The itinerary is workable, really has the choice's price and arrival, and shows each leg's
+// working.
 pub spec fn delivers(query: Query, legs: [Leg], price: Price, arrives: Int) -> Bool {
   is_workable(query, route_of(legs))
     and price_of(query, route_of(legs)) == price.units
     and arrival_of(query, route_of(legs)) == arrives
-    and every leg in legs { leg.charge.price.units == leg_price(query, leg.departure) }
+    and every leg in legs { is_charge_for(query, leg.departure, leg.charge) }
 }
 
 pub spec fn is_real(query: Query, choice: Choice) -> Bool {
