@@ -1,7 +1,9 @@
 // A timetable that has been checked and put in order, ready for any number of searches.
-import ./local_time { ZonedTime }
+part proofs/schedule
+
+import ./local_time { LocalTime, ZonedTime }
 import ./tariff { Rate, Tariff }
-import ./timetable { DepartureListing, Name, Terminal, Timetable }
+import ./timetable { CarrierListing, DepartureListing, Name, Terminal, Timetable }
 
 pub data Carrier { name: Name, tariff: Tariff, refuses: List<Name> }
 
@@ -65,17 +67,36 @@ pub Invalid is Shown {
   }
 }
 
-pub fn Schedule.from_json(text: [u8]) -> Schedule { Schedule.of(Timetable.from_json(text)) }
+pub fn Schedule.from_json(text: [u8]) -> Schedule {
+  claim if succeeds { holds(result, Timetable.from_json(text)) }
+
+  Schedule.of(Timetable.from_json(text))
+}
 
 pub fn Schedule.of(given: Timetable) -> Schedule {
+  claim if succeeds { holds(result, given) }
+
   terminal_at = positions("terminals", given.terminals.map(terminal => terminal.code))
   _ = positions("carriers", given.carriers.map(carrier => carrier.name))
 
   var carriers = List<Carrier>(), departures = List<Departure>()
   for at, carrier in given.carriers {
+    invariant carriers.size == at
+    invariant every done in 0..at { is_same_carrier(carriers[done], given.carriers[done]) }
+    invariant departures.size == given.carriers[..at].sum(done => done.departures.size)
+    invariant every departure in departures { is_listed(departure, given) }
+    invariant has_listings(departures, given, at)
+
     check_cargo("carriers[{at}].refuses", carrier.refuses, given.cargo_kinds)
     carriers.push(Carrier { name: carrier.name, tariff: carrier.tariff, refuses: carrier.refuses })
     for row, listing in carrier.departures {
+      invariant departures.size == given.carriers[..at].sum(done => done.departures.size) + row
+      invariant every departure in departures { is_listed(departure, given) }
+      invariant has_listings(departures, given, at)
+      invariant every done in carrier.departures[..row] {
+        has_listing(departures, at, done, given.terminals)
+      }
+
       departure = resolve(listing, at, given.terminals, terminal_at) catch e {
         fail Invalid { ..e, path: "carriers[{at}].departures[{row}].{e.path}" }
       }
@@ -96,6 +117,10 @@ pub fn Schedule.of(given: Timetable) -> Schedule {
 
 // Maps each name to its position, and fails if one is repeated.
 fn positions(path: Str, names: [Name]) -> Map<Text, Size> {
+  claim if succeeds {
+    every name, at in result { at < names.size and names[at] == name }
+  }
+
   var found = Map<Text, Size>()
   for at, name in names {
     if found.has(name) {
@@ -124,6 +149,16 @@ fn resolve(
   terminals: [Terminal],
   terminal_at: Map<Text, Size>,
 ) -> Departure {
+  proved require every code, at in terminal_at {
+    at < terminals.size and terminals[at].code == code
+  }
+
+  claim if succeeds {
+    is_as_listed(result, listing, terminals) and result.carrier == carrier
+  }
+
+  claim if succeeds { is_sound(result, terminals.size, carrier + 1) }
+
   from = terminal_at.get(listing.from)
     else fail Invalid { path: "from", problem: :unknown_terminal(listing.from) }
   to = terminal_at.get(listing.to)

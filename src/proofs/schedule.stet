@@ -1,0 +1,72 @@
+// What it means for a schedule to hold just what a timetable says.
+part of schedule
+
+// The time has the date and the clock reading that were written. It's at the terminal's offset,
+// unless it was written with one of its own.
+pub spec fn is_read_at(zoned: ZonedTime, written: LocalTime, terminal: Terminal) -> Bool {
+  zoned.date == written.date
+    and zoned.minute == written.minute
+    and zoned.offset == (written.offset else terminal.utc_offset)
+}
+
+// The departure has all that the listing says, with each time read where it happens.
+pub spec fn is_as_listed(
+  departure: Departure,
+  listing: DepartureListing,
+  terminals: [Terminal],
+) -> Bool {
+  from = terminals.get(departure.from) else return false
+  to = terminals.get(departure.to) else return false
+  departure.service == listing.service
+    and departure.rate == listing.rate_per_kg
+    and from.code == listing.from
+    and to.code == listing.to
+    and is_read_at(departure.cutoff, listing.cutoff, from)
+    and is_read_at(departure.departs, listing.departs, from)
+    and is_read_at(departure.arrives, listing.arrives, to)
+}
+
+// The departure is one that its carrier lists.
+pub spec fn is_listed(departure: Departure, given: Timetable) -> Bool {
+  carrier = given.carriers.get(departure.carrier) else return false
+  any listing in carrier.departures { is_as_listed(departure, listing, given.terminals) }
+}
+
+// One of the departures is this listing of this carrier's.
+pub spec fn has_listing(
+  departures: [Departure],
+  carrier: Int,
+  listing: DepartureListing,
+  terminals: [Terminal],
+) -> Bool {
+  any departure in departures {
+    departure.carrier == carrier and is_as_listed(departure, listing, terminals)
+  }
+}
+
+// Every listing of the first `count` carriers is among the departures.
+pub spec fn has_listings(departures: [Departure], given: Timetable, count: Int) -> Bool {
+  every at, carrier in given.carriers {
+    if at < count {
+      every listing in carrier.departures { has_listing(departures, at, listing, given.terminals) }
+    }
+  }
+}
+
+pub spec fn is_same_carrier(carrier: Carrier, listing: CarrierListing) -> Bool {
+  carrier.name == listing.name
+    and carrier.tariff == listing.tariff
+    and carrier.refuses == listing.refuses
+}
+
+// The schedule has all that the timetable says, and nothing else.
+pub spec fn holds(schedule: Schedule, given: Timetable) -> Bool {
+  schedule.currency == given.currency
+    and schedule.cargo_kinds == given.cargo_kinds
+    and schedule.terminals == given.terminals
+    and schedule.carriers.size == given.carriers.size
+    and (every at, carrier in given.carriers { is_same_carrier(schedule.carriers[at], carrier) })
+    and schedule.departures.size == given.carriers.sum(carrier => carrier.departures.size)
+    and (every departure in schedule.departures { is_listed(departure, given) })
+    and has_listings(schedule.departures, given, given.carriers.size)
+}
