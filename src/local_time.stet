@@ -66,8 +66,16 @@ pub ZonedTime is Shown {
   }
 }
 
+// The minute in UTC that a written time means, at a terminal whose clock is normally at `usual`.
+pub spec fn instant(written: LocalTime, usual: UtcOffset) -> Int {
+  ahead_of_utc = (written.offset else usual).minutes
+  time.epoch_day(written.date) * 24 * 60 + written.minute - ahead_of_utc
+}
+
 // Returns this time at a terminal whose clock is normally at `usual`.
 pub fn LocalTime.at(self, usual: UtcOffset) -> ZonedTime {
+  claim result.utc() == instant(self, usual)
+
   ZonedTime { date: @date, minute: @minute, offset: @offset else usual }
 }
 

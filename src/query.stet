@@ -30,6 +30,11 @@ pub type Query {
 
 // Fails if the shipment names a terminal or a kind of cargo that the schedule doesn't know.
 pub fn Query.of(schedule: Schedule, shipment: Shipment) -> Query {
+  claim succeeds
+    == (shipment.from != shipment.to
+      and (any terminal in schedule.terminals { terminal.code == shipment.from })
+      and (any terminal in schedule.terminals { terminal.code == shipment.to })
+      and every kind in shipment.cargo { schedule.cargo_kinds.has(kind) })
   claim if succeeds {
     result.schedule == schedule
       and result.shipment == shipment

@@ -1,7 +1,7 @@
 // A timetable that has been checked and put in order, ready for any number of searches.
 part proofs/schedule
 
-import ./local_time { LocalTime, ZonedTime }
+import ./local_time { LocalTime, ZonedTime, instant }
 import ./tariff { Rate, Tariff }
 import ./timetable { CarrierListing, DepartureListing, Name, Terminal, Timetable }
 
@@ -26,6 +26,7 @@ pub type Schedule {
   pub readonly carriers: List<Carrier>,
   pub readonly departures: List<Departure>,
 }
+  claim @terminals.all_distinct(terminal => terminal.code)
   claim every departure in @departures { is_sound(departure, @terminals.size, @carriers.size) }
   claim every later in 0..@departures.size {
     every earlier in 0..later {
@@ -74,6 +75,7 @@ pub fn Schedule.from_json(text: [u8]) -> Schedule {
 }
 
 pub fn Schedule.of(given: Timetable) -> Schedule {
+  claim succeeds == is_valid(given)
   claim if succeeds { holds(result, given) }
 
   terminal_at = positions("terminals", given.terminals.map(terminal => terminal.code))
@@ -82,6 +84,7 @@ pub fn Schedule.of(given: Timetable) -> Schedule {
   var carriers = List<Carrier>(), departures = List<Departure>()
   for at, carrier in given.carriers {
     invariant carriers.size == at
+    invariant every done in 0..at { is_valid_carrier(given.carriers[done], given) }
     invariant every done in 0..at { is_same_carrier(carriers[done], given.carriers[done]) }
     invariant departures.size == given.carriers[..at].sum(done => done.departures.size)
     invariant every departure in departures { is_listed(departure, given) }
@@ -90,6 +93,7 @@ pub fn Schedule.of(given: Timetable) -> Schedule {
     check_cargo("carriers[{at}].refuses", carrier.refuses, given.cargo_kinds)
     carriers.push(Carrier { name: carrier.name, tariff: carrier.tariff, refuses: carrier.refuses })
     for row, listing in carrier.departures {
+      invariant every done in 0..row { is_valid_listing(carrier.departures[done], given.terminals) }
       invariant departures.size == given.carriers[..at].sum(done => done.departures.size) + row
       invariant every departure in departures { is_listed(departure, given) }
       invariant has_listings(departures, given, at)
@@ -117,12 +121,19 @@ pub fn Schedule.of(given: Timetable) -> Schedule {
 
 // Maps each name to its position, and fails if one is repeated.
 fn positions(path: Str, names: [Name]) -> Map<Text, Size> {
+  claim succeeds == names.all_distinct(name => name)
+  claim if succeeds {
+    every at, name in names { result.get(name) == at }
+  }
+
   claim if succeeds {
     every name, at in result { at < names.size and names[at] == name }
   }
 
   var found = Map<Text, Size>()
   for at, name in names {
+    invariant every seen, position in found { position < at and names[position] == seen }
+
     if found.has(name) {
       fail Invalid { path: "{path}[{at}]", problem: :repeated(name) }
     }
@@ -135,6 +146,8 @@ fn positions(path: Str, names: [Name]) -> Map<Text, Size> {
 
 // Fails unless each of `kinds` is declared.
 pub fn check_cargo(path: Str, kinds: [Name], declared: [Name]) {
+  claim succeeds == every kind in kinds { declared.has(kind) }
+
   for at, kind in kinds {
     if not declared.has(kind) {
       fail Invalid { path: "{path}[{at}]", problem: :unknown_cargo(kind) }
@@ -153,6 +166,8 @@ fn resolve(
     at < terminals.size and terminals[at].code == code
   }
 
+  proved require every at, terminal in terminals { terminal_at.get(terminal.code) == at }
+  claim succeeds == is_valid_listing(listing, terminals)
   claim if succeeds {
     is_as_listed(result, listing, terminals) and result.carrier == carrier
   }

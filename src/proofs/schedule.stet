@@ -1,5 +1,30 @@
-// What it means for a schedule to hold just what a timetable says.
+// What it means for a timetable to be valid, and for a schedule to hold just what it says.
 part of schedule
+
+// The listing joins two different terminals, and its times are in order.
+pub spec fn is_valid_listing(listing: DepartureListing, terminals: [Terminal]) -> Bool {
+  listing.from != listing.to and any from in terminals {
+    any to in terminals {
+      departs = instant(listing.departs, from.utc_offset)
+      from.code == listing.from
+        and to.code == listing.to
+        and instant(listing.cutoff, from.utc_offset)
+          <= departs
+          < instant(listing.arrives, to.utc_offset)
+    }
+  }
+}
+
+pub spec fn is_valid_carrier(carrier: CarrierListing, given: Timetable) -> Bool {
+  (every kind in carrier.refuses { given.cargo_kinds.has(kind) })
+    and every listing in carrier.departures { is_valid_listing(listing, given.terminals) }
+}
+
+pub spec fn is_valid(given: Timetable) -> Bool {
+  given.terminals.all_distinct(terminal => terminal.code)
+    and given.carriers.all_distinct(carrier => carrier.name)
+    and every carrier in given.carriers { is_valid_carrier(carrier, given) }
+}
 
 // The time has the date and the clock reading that were written. It's at the terminal's offset,
 // unless it was written with one of its own.
