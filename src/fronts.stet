@@ -6,7 +6,7 @@
 //
 // Ties can multiply with each leg, so they're counted here and not listed. Labels with one price
 // stand side by side, and `route_to` turns a number back into a route.
-part proofs/fronts
+part proofs/fronts, proofs/ties
 
 import ./local_time { UtcMinute }
 import ./query { Query }
@@ -33,14 +33,18 @@ pub type Front = List<Label>
 pub fn scan(query: Query, max_ways: Ways) -> List<Front> {
   claim if has_sane_prices(query) { succeeds }
   claim if succeeds { are_sound(query, result, query.schedule.departures.size) }
+  claim if succeeds { are_counted(query, result, max_ways) }
   claim if succeeds {
-    every route: List<Size> { covers(query, result, query.schedule.departures.size, route) }
+    every route: List<Size> {
+      covers(query, result, query.schedule.departures.size, max_ways, route)
+    }
   }
 
   var fronts = List.filled(query.schedule.terminals.size, List<Label>())
   for at, departure in query.schedule.departures {
     invariant are_sound(query, fronts, at)
-    invariant every route: List<Size> { covers(query, fronts, at, route) }
+    invariant are_counted(query, fronts, max_ways)
+    invariant every route: List<Size> { covers(query, fronts, at, max_ways, route) }
 
     found = cheapest_label(query, fronts, at)
     prove every route: List<Size> {
@@ -48,7 +52,7 @@ pub fn scan(query: Query, max_ways: Ways) -> List<Front> {
         costs_at_most(found, price_of(query, route))
       }
     } by {
-      beats_route(query, fronts, at, found, route)
+      beats_route(query, fronts, at, max_ways, found, route)
     }
 
     label = found else continue
@@ -63,6 +67,10 @@ fn cheapest_label(query: Query, fronts: [Front], at: Size) -> Label? {
   proved require at < query.schedule.departures.size and are_sound(query, fronts, at)
   claim if succeeds and result is some(label) {
     label.departure == at and is_fed(query, fronts, label)
+  }
+
+  claim if succeeds and result is some(label) {
+    has_last_feed(query, fronts, label) and label.ways == own_ways(query, fronts, label)
   }
 
   claim if succeeds { is_cheapest(query, fronts, at, result) }
@@ -101,7 +109,16 @@ fn offer(edit front: Front, label: Label, is_destination: Bool, max_ways: Ways) 
   proved require is_ordered(front, is_destination)
   proved require every kept in front { kept.arrives <= label.arrives }
   claim is_ordered(front, is_destination)
-  claim matches(front, label.arrives, label.price.units)
+  proved require label.ways <= max_ways and every kept in front { kept.ways <= max_ways }
+  claim any kept in front {
+    stands_for(kept, label.departure, label.arrives, label.price.units, is_destination, max_ways)
+  }
+
+  claim if front != old front {
+    before = ways_before(front, front.size - 1)
+    before < max_ways and front[front.size - 1].ways == min(before + label.ways, max_ways)
+  }
+
   claim front == old front
     or front.size > 0 and front == old front + [Label { ..label, ways: front[front.size - 1].ways }]
 

@@ -46,18 +46,39 @@ pub spec fn are_sound(query: Query, fronts: [Front], done: Int) -> Bool {
     }
 }
 
-// Some label is at least as good as this arrival and price.
-pub spec fn matches(front: [Label], arrives: Int, price: Int) -> Bool {
-  any label in front { label.arrives <= arrives and label.price.units <= price }
+// The label is at least as good as arriving by this leg at this price. Unless it's the leg's own
+// label, it's either better, or has already counted as many ties as are wanted.
+pub spec fn stands_for(
+  label: Label,
+  leg: Int,
+  arrives: Int,
+  price: Int,
+  is_destination: Bool,
+  max_ways: Int,
+) -> Bool {
+  label.arrives <= arrives
+    and label.price.units <= price
+    and (label.departure == leg
+      or label.price.units < price
+      or is_destination and label.arrives < arrives
+      or label.ways == max_ways)
 }
 
 // If the cargo can follow this route, and it ends with one of the first `done` departures, then the
-// front where it ends has a label that's at least as good. The origin needs none.
-pub spec fn covers(query: Query, fronts: [Front], done: Int, route: [Size]) -> Bool {
+// front where it ends has a label that stands for it. The origin needs none.
+pub spec fn covers(query: Query, fronts: [Front], done: Int, max_ways: Int, route: [Size]) -> Bool {
   end = end_of(query, route)
   if can_follow(query, route) and route[route.size - 1] < done and end != query.origin {
-    0 <= end < fronts.size
-      and matches(fronts[end], arrival_of(query, route), price_of(query, route))
+    0 <= end < fronts.size and any label in fronts[end] {
+      stands_for(
+        label,
+        route[route.size - 1],
+        arrival_of(query, route),
+        price_of(query, route),
+        end == query.destination,
+        max_ways,
+      )
+    }
   }
 }
 
@@ -99,11 +120,18 @@ spec fn costs_at_most(found: Label?, price: Int) -> Bool {
 }
 
 // The cheapest label for a departure is no dearer than any route that ends with it.
-proof fn beats_route(query: Query, fronts: [Front], leg: Size, found: Label?, route: [Size]) {
+proof fn beats_route(
+  query: Query,
+  fronts: [Front],
+  leg: Size,
+  max_ways: Int,
+  found: Label?,
+  route: [Size],
+) {
   require can_follow(query, route), route[route.size - 1] == leg
   require end_of(query, route) != query.origin
   require is_cheapest(query, fronts, leg, found)
-  require covers(query, fronts, leg, route[..route.size - 1])
+  require covers(query, fronts, leg, max_ways, route[..route.size - 1])
   claim costs_at_most(found, price_of(query, route))
 
   is_ready_for_each_leg(query, route, route.size - 1)
