@@ -11,8 +11,8 @@ part proofs/fronts, proofs/ties
 import ./local_time { UtcMinute }
 import ./query { Query }
 import ./rules {
-  arrival_of, can_follow, can_start, connects, end_of, leg_price, has_sane_prices, may_carry,
-  price_of, price_of_all,
+  arrival_of, avoids_origin, is_tie, can_follow, can_start, connects, end_of, leg_price,
+  has_sane_prices, may_carry, price_of, price_of_all,
 }
 import ./tariff { Price, TooLarge }
 

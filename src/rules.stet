@@ -97,3 +97,18 @@ pub spec fn ties(query: Query, route: [Size], other: [Size]) -> Bool {
   price_of(query, route) == price_of(query, other)
     and arrival_of(query, route) == arrival_of(query, other)
 }
+
+// No leg takes the cargo back to where it began.
+pub spec fn avoids_origin(query: Query, route: [Size]) -> Bool {
+  every leg in route {
+    query.schedule.departures.get(leg) is some(departure) and departure.to != query.origin
+  }
+}
+
+// The route is one of the ways to deliver at just this price and time.
+pub spec fn is_tie(query: Query, route: [Size], price: Int, arrives: Int) -> Bool {
+  is_workable(query, route)
+    and avoids_origin(query, route)
+    and price_of(query, route) == price
+    and arrival_of(query, route) == arrives
+}

@@ -61,3 +61,329 @@ pub spec fn are_counted(query: Query, fronts: [Front], max_ways: Int) -> Bool {
       every position in 0..front.size { is_counted(query, fronts, front, position, max_ways) }
     }
 }
+
+// All that's known of the fronts once the scan has ended.
+pub spec fn are_complete(query: Query, fronts: [Front], max_ways: Int) -> Bool {
+  are_sound(query, fronts, query.schedule.departures.size)
+    and are_counted(query, fronts, max_ways)
+    and every route: List<Size> {
+      covers(query, fronts, query.schedule.departures.size, max_ways, route)
+    }
+}
+
+// Where this leg's label is, in the front that it arrives at.
+spec fn position_of(query: Query, fronts: [Front], leg: Int) -> Int {
+  departure = query.schedule.departures.get(leg) else return -1
+  front = fronts.get(departure.to) else return -1
+  front.find_where(label => label.departure == leg) else -1
+}
+
+// How many tied routes are numbered ahead of those that arrive by this leg.
+spec fn ways_ahead_of(query: Query, fronts: [Front], leg: Int) -> Int {
+  opaque
+
+  claim result >= 0
+
+  departure = query.schedule.departures.get(leg) else return 0
+  front = fronts.get(departure.to) else return 0
+  ways_before(front, position_of(query, fronts, leg))
+}
+
+// The number that `route_to` turns into this route.
+pub spec fn number_of(query: Query, fronts: [Front], route: [Size]) -> Int {
+  route.sum(leg => ways_ahead_of(query, fronts, leg))
+}
+
+proof fn finds_label(query: Query, fronts: [Front], max_ways: Int, terminal: Size, position: Size) {
+  require are_sound(query, fronts, query.schedule.departures.size),
+    are_counted(query, fronts, max_ways)
+  require terminal < fronts.size, position < fronts[terminal].size
+  claim position_of(query, fronts, fronts[terminal][position].departure) == position
+  claim ways_ahead_of(query, fronts, fronts[terminal][position].departure)
+    == ways_before(fronts[terminal], position)
+  claim is_counted(query, fronts, fronts[terminal], position, max_ways)
+}
+
+// Among labels with one price, each one's routes are numbered after those of the ones before it.
+proof fn ways_add_up(
+  query: Query,
+  fronts: [Front],
+  max_ways: Int,
+  terminal: Size,
+  earlier: Size,
+  later: Size,
+) {
+  require are_sound(query, fronts, query.schedule.departures.size),
+    are_counted(query, fronts, max_ways)
+  require terminal < fronts.size, earlier < later < fronts[terminal].size
+  require fronts[terminal][earlier].price == fronts[terminal][later].price
+  claim fronts[terminal][earlier].ways
+    <= ways_before(fronts[terminal], later)
+    < fronts[terminal][later].ways
+  decreases later
+
+  finds_label(query, fronts, max_ways, terminal, later)
+  if earlier < later - 1 {
+    ways_add_up(query, fronts, max_ways, terminal, earlier, later - 1)
+  }
+}
+
+spec fn avoids_destination(query: Query, route: [Size]) -> Bool {
+  every leg in route {
+    query.schedule.departures.get(leg) is some(departure) and departure.from != query.destination
+  }
+}
+
+// The route has this label's price, and arrives before any label after it.
+spec fn ties_at(
+  query: Query,
+  fronts: [Front],
+  route: [Size],
+  terminal: Int,
+  position: Int,
+) -> Bool {
+  front = fronts.get(terminal) else return false
+  label = front.get(position) else return false
+  can_follow(query, route)
+    and avoids_origin(query, route)
+    and avoids_destination(query, route)
+    and end_of(query, route) == terminal
+    and price_of(query, route) == label.price.units
+    and (if terminal == query.destination { arrival_of(query, route) == label.arrives })
+    and every later in position + 1..front.size { front[later].arrives > arrival_of(query, route) }
+}
+
+// Unless the count reached its limit, a tied route's last leg has a label of its own.
+proof fn has_own_label(
+  query: Query,
+  fronts: [Front],
+  max_ways: Int,
+  route: List<Size>,
+  terminal: Size,
+  position: Size,
+) {
+  require are_complete(query, fronts, max_ways), ties_at(query, fronts, route, terminal, position)
+  require fronts[terminal][position].ways < max_ways
+
+  spec own = position_of(query, fronts, route[route.size - 1])
+  claim 0 <= own <= position
+    and fronts[terminal][own].departure == route[route.size - 1]
+    and fronts[terminal][own].price == fronts[terminal][position].price
+    and fronts[terminal][own].ways <= fronts[terminal][position].ways
+
+  prove covers(query, fronts, query.schedule.departures.size, max_ways, route)
+  found = fronts[terminal].find_where(
+    label => stands_for(
+      label,
+      route[route.size - 1],
+      arrival_of(query, route),
+      price_of(query, route),
+      terminal == query.destination,
+      max_ways,
+    )
+  )
+  if found is some(at) {
+    finds_label(query, fronts, max_ways, terminal, at)
+    if at < position { ways_add_up(query, fronts, max_ways, terminal, at, position) }
+  }
+}
+
+// Without its last leg, a tied route ties at the feed of that leg's label.
+proof fn ties_at_feed(
+  query: Query,
+  fronts: [Front],
+  max_ways: Int,
+  route: List<Size>,
+  terminal: Size,
+  own: Size,
+) {
+  require are_sound(query, fronts, query.schedule.departures.size),
+    are_counted(query, fronts, max_ways)
+  require can_follow(query, route), avoids_origin(query, route), avoids_destination(query, route)
+  require terminal < fronts.size, own < fronts[terminal].size
+
+  spec label = fronts[terminal][own]
+
+  require label.departure == route[route.size - 1], label.price.units == price_of(query, route)
+
+  spec from = query.schedule.departures[label.departure].from
+  spec start = route[..route.size - 1]
+  claim (label.feed is none) == (route.size == 1)
+  claim if label.feed is some(feed) { ties_at(query, fronts, start, from, feed) }
+  claim number_of(query, fronts, route)
+    == number_of(query, fronts, start) + ways_before(fronts[terminal], own)
+  claim label.ways
+    == min(ways_before(fronts[terminal], own) + own_ways(query, fronts, label), max_ways)
+
+  finds_label(query, fronts, max_ways, terminal, own)
+  if route.size > 1 { has_start(query, route) }
+}
+
+// A tied route's number is among those that its last leg's label counts.
+proof fn is_numbered(
+  query: Query,
+  fronts: [Front],
+  max_ways: Int,
+  route: List<Size>,
+  terminal: Size,
+  position: Size,
+) {
+  require are_complete(query, fronts, max_ways), ties_at(query, fronts, route, terminal, position)
+  require fronts[terminal][position].ways < max_ways
+
+  spec own = position_of(query, fronts, route[route.size - 1])
+  claim 0 <= own <= position
+    and ways_before(fronts[terminal], own)
+      <= number_of(query, fronts, route)
+      < fronts[terminal][own].ways
+      <= fronts[terminal][position].ways
+
+  decreases route.size
+
+  has_own_label(query, fronts, max_ways, route, terminal, position)
+  ties_at_feed(query, fronts, max_ways, route, terminal, own)
+  label = fronts[terminal][own]
+  if label.feed is some(feed) {
+    from = query.schedule.departures[label.departure].from
+    is_numbered(query, fronts, max_ways, route[..route.size - 1], from, feed)
+  }
+}
+
+// No two routes that tie at a label have the same number.
+proof fn has_own_number(
+  query: Query,
+  fronts: [Front],
+  max_ways: Int,
+  route: List<Size>,
+  other: List<Size>,
+  terminal: Size,
+  position: Size,
+) {
+  require are_complete(query, fronts, max_ways)
+  require ties_at(query, fronts, route, terminal, position),
+    ties_at(query, fronts, other, terminal, position)
+  require fronts[terminal][position].ways < max_ways
+  require number_of(query, fronts, route) == number_of(query, fronts, other)
+  claim route == other
+  decreases route.size
+
+  has_own_label(query, fronts, max_ways, route, terminal, position)
+  has_own_label(query, fronts, max_ways, other, terminal, position)
+  is_numbered(query, fronts, max_ways, route, terminal, position)
+  is_numbered(query, fronts, max_ways, other, terminal, position)
+  own = position_of(query, fronts, route[route.size - 1])
+  others = position_of(query, fronts, other[other.size - 1])
+  if own != others {
+    ways_add_up(query, fronts, max_ways, terminal, min(own, others), max(own, others))
+  }
+
+  prove own == others
+  ties_at_feed(query, fronts, max_ways, route, terminal, own)
+  ties_at_feed(query, fronts, max_ways, other, terminal, own)
+  label = fronts[terminal][own]
+  if label.feed is some(feed) {
+    from = query.schedule.departures[label.departure].from
+    has_own_number(
+      query,
+      fronts,
+      max_ways,
+      route[..route.size - 1],
+      other[..other.size - 1],
+      from,
+      feed,
+    )
+  }
+}
+
+// Each leg arrives later than the ones before it.
+proof fn arrives_later(query: Query, route: [Size], earlier: Int, later: Int) {
+  require can_follow(query, route), 0 <= earlier < later < route.size
+  claim query.schedule.departures[route[earlier]].arrives.utc()
+    < query.schedule.departures[route[later]].arrives.utc()
+  decreases later
+
+  if earlier < later - 1 { arrives_later(query, route, earlier, later - 1) }
+}
+
+// A route that left the destination again would be beaten by its own start.
+proof fn stays_at_destination(
+  query: Query,
+  fronts: [Front],
+  max_ways: Int,
+  route: List<Size>,
+  position: Size,
+  at: Size,
+) {
+  require are_complete(query, fronts, max_ways), position < fronts[query.destination].size
+
+  spec label = fronts[query.destination][position]
+
+  require is_tie(query, route, label.price.units, label.arrives), at < route.size
+
+  claim query.schedule.departures[route[at]].from != query.destination
+
+  if at > 0 {
+    arrives_later(query, route, at - 1, route.size - 1)
+    prove can_follow(query, route[..at])
+    prove price_of(query, route[..at]) <= price_of(query, route)
+    prove covers(query, fronts, query.schedule.departures.size, max_ways, route[..at])
+  }
+}
+
+// No label after this one arrives at the same time.
+pub spec fn is_last_to_arrive(front: [Label], position: Size) -> Bool {
+  position < front.size
+    and every later in position + 1..front.size { front[later].arrives > front[position].arrives }
+}
+
+proof fn ties_at_destination(
+  query: Query,
+  fronts: [Front],
+  max_ways: Int,
+  route: List<Size>,
+  position: Size,
+) {
+  require are_complete(query, fronts, max_ways),
+    is_last_to_arrive(fronts[query.destination], position)
+
+  spec label = fronts[query.destination][position]
+
+  require is_tie(query, route, label.price.units, label.arrives)
+
+  claim ties_at(query, fronts, route, query.destination, position)
+
+  prove every at in 0..route.size {
+    query.schedule.departures[route[at]].from != query.destination
+  } by {
+    stays_at_destination(query, fronts, max_ways, route, position, at)
+  }
+}
+
+// If the count didn't reach its limit, a list that has a tie for each number has them all.
+pub proof fn is_among(
+  query: Query,
+  fronts: [Front],
+  max_ways: Int,
+  route: List<Size>,
+  position: Size,
+  listed: [List<Size>],
+) {
+  require are_complete(query, fronts, max_ways),
+    is_last_to_arrive(fronts[query.destination], position)
+
+  spec label = fronts[query.destination][position]
+
+  require is_tie(query, route, label.price.units, label.arrives)
+  require listed.size == label.ways < max_ways
+  require every way, tie in listed {
+    is_tie(query, tie, label.price.units, label.arrives) and number_of(query, fronts, tie) == way
+  }
+
+  claim listed.has(route)
+
+  ties_at_destination(query, fronts, max_ways, route, position)
+  is_numbered(query, fronts, max_ways, route, query.destination, position)
+  tie = listed[number_of(query, fronts, route)]
+  ties_at_destination(query, fronts, max_ways, tie, position)
+  has_own_number(query, fronts, max_ways, route, tie, query.destination, position)
+}
