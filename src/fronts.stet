@@ -144,7 +144,12 @@ pub fn route_to(
   way: Size,
 ) -> List<Size> {
   proved require are_sound(query, fronts, query.schedule.departures.size)
+  proved require are_numbered(query, fronts)
   proved require terminal < fronts.size and position < fronts[terminal].size
+  proved require way < fronts[terminal][position].ways
+  claim never panics
+  claim terminates
+  claim number_of(query, fronts, result) == way and avoids_origin(query, result)
   claim can_follow(query, result) and end_of(query, result) == terminal
   claim price_of(query, result) == fronts[terminal][position].price.units
   claim if terminal == query.destination {
@@ -155,7 +160,12 @@ pub fn route_to(
   var backward: List<Size> = [label.departure]
   spec last_leg = label.departure
   while label.feed is some(feed) {
+    decreases label.departure
     invariant is_fed(query, fronts, label)
+    invariant rest < own_ways(query, fronts, label)
+      and number_of(query, fronts, backward) + rest == way
+    invariant avoids_origin(query, backward)
+    invariant backward.size + label.departure <= query.schedule.departures.size
     invariant backward.size > 0
       and backward[0] == last_leg
       and backward[backward.size - 1] == label.departure
@@ -174,8 +184,11 @@ pub fn route_to(
 // Finds which label, of those with one price up to `position`, a way goes through. Returns it with
 // the way's number among that label's own.
 fn pick(front: [Label], position: Size, way: Size) -> (Label, Size) {
-  proved require position < front.size
-  claim any at in 0..=position { result.0 == front[at] }
+  proved require position < front.size and way < front[position].ways
+  claim any at in 0..=position {
+    result.0 == front[at] and result.1 == way - ways_before(front, at) and way < front[at].ways
+  }
+
   claim result.0.price == front[position].price
 
   var at = position

@@ -1,10 +1,15 @@
 // Finds the itineraries that no other beats on price and arrival time.
 part proofs/search
 
-import ./fronts { Front, are_sound, route_to, scan }
+import ./fronts {
+  Front, are_complete, is_among, is_last_to_arrive, number_of, numbers_all, route_to, scan,
+}
 import ./local_time { ZonedTime }
 import ./query { Query }
-import ./rules { arrival_of, beats, has_sane_prices, is_charge_for, is_workable, price_of, ties }
+import ./rules {
+  arrival_of, avoids_origin, beats, is_tie, has_sane_prices, is_charge_for, is_workable, price_of,
+  ties,
+}
 import ./tariff { Charge, Price }
 
 // `departure` is a position in the schedule's departures.
@@ -32,6 +37,10 @@ pub fn search(query: Query, max_ties: TieLimit = default_ties) -> List<Choice> {
     every choice in result { is_real(query, choice) }
   }
 
+  claim if succeeds {
+    every choice in result { lists_ties(query, choice, max_ties) }
+  }
+
   claim if succeeds { are_trade_offs(result) }
   claim if succeeds {
     every route: List<Size> {
@@ -46,6 +55,7 @@ pub fn search(query: Query, max_ties: TieLimit = default_ties) -> List<Choice> {
   var choices = List<Choice>()
   for position, label in front {
     invariant every choice in choices { is_real(query, choice) }
+    invariant every choice in choices { lists_ties(query, choice, max_ties) }
     invariant every choice in choices {
       every later in position..front.size {
         choice.arrives.utc() < front[later].arrives and choice.price > front[later].price
@@ -75,30 +85,40 @@ pub fn search(query: Query, max_ties: TieLimit = default_ties) -> List<Choice> {
 
 // Spells out a label of the destination's front.
 fn choice_at(query: Query, all_fronts: [Front], position: Size, max_ties: TieLimit) -> Choice {
-  proved require are_sound(query, all_fronts, query.schedule.departures.size)
-  proved require position < all_fronts[query.destination].size
+  proved require are_complete(query, all_fronts, max_ties + 1)
+  proved require is_last_to_arrive(all_fronts[query.destination], position)
   claim if has_sane_prices(query) { succeeds }
+  claim if succeeds { lists_ties(query, result, max_ties) }
   claim if succeeds {
     is_real(query, result)
       and result.price == all_fronts[query.destination][position].price
       and result.arrives.utc() == all_fronts[query.destination][position].arrives
   }
 
+  proof numbers_all(query, all_fronts, max_ties + 1)
   label = all_fronts[query.destination][position]
   var itineraries = List<Itinerary>()
   for way in 0..min(label.ways, max_ties) {
     invariant every legs in itineraries { delivers(query, legs, label.price, label.arrives) }
+    invariant itineraries.size == way
+    invariant every number, legs in itineraries {
+      number_of(query, all_fronts, route_of(legs)) == number
+        and avoids_origin(query, route_of(legs))
+    }
 
     route = route_to(query, all_fronts, query.destination, position, way)
     itineraries.push(priced(query, route))
   }
 
-  Choice {
+  choice = Choice {
     price: label.price,
     arrives: query.schedule.departures[label.departure].arrives,
     itineraries,
     has_more_ties: label.ways > max_ties,
   }
+
+  proof has_listed_ties(query, all_fronts, position, max_ties, choice)
+  choice
 }
 
 fn priced(query: Query, route: [Size]) -> Itinerary {

@@ -18,6 +18,26 @@ pub spec fn is_real(query: Query, choice: Choice) -> Bool {
   }
 }
 
+pub spec fn is_listed(route: [Size], choice: Choice) -> Bool {
+  any legs in choice.itineraries { route_of(legs) == route }
+}
+
+// The choice lists different routes, as many as there are or as the limit allows, and says that
+// there are more just when there are. A route that goes back to the origin doesn't count.
+pub spec fn lists_ties(query: Query, choice: Choice, max_ties: Int) -> Bool {
+  opaque
+
+  listed = choice.itineraries
+  listed.all_distinct(legs => route_of(legs))
+    and (every legs in listed { avoids_origin(query, route_of(legs)) })
+    and listed.size <= max_ties
+    and (if choice.has_more_ties { listed.size == max_ties })
+    and choice.has_more_ties == any route: List<Size> {
+      is_tie(query, route, choice.price.units, choice.arrives.utc())
+        and not is_listed(route, choice)
+    }
+}
+
 // Each choice is later and cheaper than those before it.
 pub spec fn are_trade_offs(choices: [Choice]) -> Bool {
   every later in 0..choices.size {
@@ -56,4 +76,48 @@ proof fn is_settled_by_match(query: Query, route: [Size], choices: [Choice]) {
   require has_match(choices, arrival_of(query, route), price_of(query, route))
   claim beats_none(query, route, choices)
   claim is_shown_or_beaten(query, route, choices)
+}
+
+// Listing the routes by number, from 0 up to the limit, lists the ties.
+proof fn has_listed_ties(
+  query: Query,
+  all_fronts: [Front],
+  position: Size,
+  max_ties: TieLimit,
+  choice: Choice,
+) {
+  require are_complete(query, all_fronts, max_ties + 1)
+  require is_last_to_arrive(all_fronts[query.destination], position)
+
+  spec label = all_fronts[query.destination][position]
+
+  require choice.price == label.price, choice.arrives.utc() == label.arrives
+  require choice.itineraries.size == min(label.ways, max_ties),
+    choice.has_more_ties == (label.ways > max_ties)
+  require every number, legs in choice.itineraries {
+    is_tie(query, route_of(legs), label.price.units, label.arrives)
+      and number_of(query, all_fronts, route_of(legs)) == number
+  }
+
+  claim lists_ties(query, choice, max_ties)
+
+  if choice.has_more_ties {
+    numbers_all(query, all_fronts, max_ties + 1)
+    next = route_to(query, all_fronts, query.destination, position, max_ties)
+    prove is_tie(query, next, choice.price.units, choice.arrives.utc())
+      and not is_listed(next, choice)
+  } else {
+    prove every route: List<Size> {
+      if is_tie(query, route, choice.price.units, choice.arrives.utc()) { is_listed(route, choice) }
+    } by {
+      is_among(
+        query,
+        all_fronts,
+        max_ties + 1,
+        route,
+        position,
+        choice.itineraries.map(legs => route_of(legs)),
+      )
+    }
+  }
 }

@@ -104,6 +104,32 @@ proof fn finds_label(query: Query, fronts: [Front], max_ways: Int, terminal: Siz
   claim is_counted(query, fronts, fronts[terminal], position, max_ways)
 }
 
+// What `route_to` needs of the counts, whatever their limit was.
+pub spec fn are_numbered(query: Query, fronts: [Front]) -> Bool {
+  every front in fronts {
+    every position, label in front {
+      before = ways_before(front, position)
+      ways_ahead_of(query, fronts, label.departure) == before
+        and label.ways <= before + own_ways(query, fronts, label)
+        and avoids_origin(query, [label.departure])
+    }
+  }
+}
+
+pub proof fn numbers_all(query: Query, fronts: [Front], max_ways: Int) {
+  require are_complete(query, fronts, max_ways)
+  claim are_numbered(query, fronts)
+
+  prove every terminal in 0..fronts.size {
+    every position, label in fronts[terminal] {
+      ways_ahead_of(query, fronts, label.departure) == ways_before(fronts[terminal], position)
+        and is_counted(query, fronts, fronts[terminal], position, max_ways)
+    }
+  } by {
+    finds_label(query, fronts, max_ways, terminal, position)
+  }
+}
+
 // Among labels with one price, each one's routes are numbered after those of the ones before it.
 proof fn ways_add_up(
   query: Query,
