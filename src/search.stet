@@ -32,6 +32,8 @@ pub const default_ties = 5
 
 // Returns the choices from the earliest to the cheapest.
 pub fn search(query: Query, max_ties: TieLimit = default_ties) -> List<Choice> {
+  claim never panics
+  claim terminates
   claim if has_sane_prices(query) { succeeds }
   claim if succeeds {
     every choice in result { is_real(query, choice) }
