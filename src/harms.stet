@@ -1,0 +1,95 @@
+// What must never happen to a booker, said of the timetable and the shipment as they were given.
+// The claim follows a whole search, and is worded without rules.stet.
+import ./local_time { instant }
+import ./query { Query, Shipment }
+import ./rules { is_workable, may_carry, connects }
+import ./schedule { Departure, Schedule, holds, is_as_listed, is_listed, is_valid }
+import ./search { Leg, TieLimit, route_of, search }
+import ./timetable { DepartureListing, Timetable }
+
+// No carrier of this name refuses any of the cargo.
+spec fn is_allowed(given: Timetable, shipment: Shipment, name: Str) -> Bool {
+  every carrier in given.carriers {
+    if carrier.name == name {
+      every kind in carrier.refuses { not shipment.cargo.has(kind) }
+    }
+  }
+}
+
+// The departure leaves from where the cargo is, and its cutoff isn't before the cargo is ready.
+spec fn is_ready_for(given: Timetable, shipment: Shipment, first: Departure) -> Bool {
+  every listing: DepartureListing {
+    every origin in given.terminals {
+      if is_as_listed(first, listing, given.terminals) and origin.code == shipment.from {
+        listing.from == origin.code
+          and instant(shipment.ready, origin.utc_offset)
+            <= instant(listing.cutoff, origin.utc_offset)
+      }
+    }
+  }
+}
+
+// The next departure leaves from where this one arrives, with the transfer time before its cutoff.
+spec fn has_time_for(given: Timetable, departure: Departure, next: Departure) -> Bool {
+  every inbound: DepartureListing {
+    every outbound: DepartureListing {
+      every hub in given.terminals {
+        if is_as_listed(departure, inbound, given.terminals)
+            and is_as_listed(next, outbound, given.terminals)
+            and hub.code == inbound.to {
+          wait = instant(outbound.cutoff, hub.utc_offset) - instant(inbound.arrives, hub.utc_offset)
+          outbound.from == hub.code and wait >= hub.transfer_minutes
+        }
+      }
+    }
+  }
+}
+
+spec fn is_safe(given: Timetable, shipment: Shipment, schedule: Schedule, route: [Size]) -> Bool {
+  departures = schedule.departures
+  route.size > 0
+    and (every leg in route {
+      leg < departures.size
+        and is_listed(departures[leg], given)
+        and is_allowed(given, shipment, schedule.carriers[departures[leg].carrier].name)
+    })
+    and is_ready_for(given, shipment, departures[route[0]])
+    and (every at in 1..route.size {
+      has_time_for(given, departures[route[at - 1]], departures[route[at]])
+    })
+    and schedule.terminals[departures[route[route.size - 1]].to].code == shipment.to
+}
+
+// Cargo never travels with a carrier that refuses it, never misses a cutoff, and ends up where it
+// was sent.
+pub proof fn every_itinerary_is_safe(given: Timetable, shipment: Shipment, max_ties: TieLimit) {
+  claim if Schedule.of(given) returns schedule
+      and Query.of(schedule, shipment) returns query
+      and search(query, max_ties) returns choices {
+    every choice in choices {
+      every legs in choice.itineraries { is_safe(given, shipment, schedule, route_of(legs)) }
+    }
+  }
+
+  if Schedule.of(given) returns schedule
+      and Query.of(schedule, shipment) returns query
+      and search(query, max_ties) returns choices {
+    prove every choice in choices {
+      every legs in choice.itineraries { is_safe(given, shipment, schedule, route_of(legs)) }
+    } by {
+      workable_is_safe(given, query, route_of(legs))
+    }
+  }
+}
+
+proof fn workable_is_safe(given: Timetable, query: Query, route: [Size]) {
+  require is_valid(given), holds(query.schedule, given), is_workable(query, route)
+
+  spec origin = query.schedule.terminals[query.origin]
+
+  require origin.code == query.shipment.from,
+    query.ready.utc() == instant(query.shipment.ready, origin.utc_offset)
+  require query.schedule.terminals[query.destination].code == query.shipment.to
+
+  claim is_safe(given, query.shipment, query.schedule, route)
+}
