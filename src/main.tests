@@ -1,5 +1,7 @@
 // These tests run the real main on a simulated machine.
 import server/scenarios { CommandResult, run_command, start_command, write_file }
+import ./model { draw_world }
+import ./model_report { expect_report }
 import ./timetable { Timetable }
 
 const schedule_json: Str = embed "../examples/schedule.json"
@@ -77,6 +79,24 @@ test "five ties are listed, unless --ties says otherwise" with scenarios {
       output = run_command("six shipment {option}").stdout
       expect output.count("by Tern Air TA10") == listed
       expect output.contains("More itineraries") == (listed < 6)
+    }
+  })
+}
+
+test "from the files to the printed report, the command agrees with the model" with scenarios {
+  set_time_limit(120s)
+  with_tool(() => {
+    for seed in 0..100 {
+      (drawn, shipment) = draw_world(seed)
+      given = Timetable { ..drawn, currency: ["USD", "€", "Swiss francs"][seed % 3] }
+      max_ties = [1, 2, 3, 1000][seed % 4]
+      write_file("schedule", json.encode(given))
+      write_file("shipment", json.encode(shipment))
+
+      outcome = run_command("schedule shipment --ties {max_ties}")
+      expect_report(outcome.stdout, given, shipment, max_ties)
+      expect outcome.exit_code == if outcome.stdout.contains("\nChoice 1") { 0 } else { 1 }
+      expect outcome.stderr == ""
     }
   })
 }

@@ -9,7 +9,7 @@ import ./search { search }
 import ./tariff { CubicCmPerKg, CubicMeters, Kg, Money, MoneyPerKg, Rounding, Tariff }
 import ./timetable { CarrierListing, DepartureListing, Name, Terminal, Timetable }
 
-data Trip { services: List<Text>, leg_cents: List<Int>, arrives: Moment }
+pub data Trip { services: List<Text>, leg_cents: List<Int>, arrives: Moment }
 
 fn Trip.beats(self, other: Trip) -> Bool {
   price = @leg_cents.sum()
@@ -19,17 +19,17 @@ fn Trip.beats(self, other: Trip) -> Bool {
     and (price < other_price or @arrives < other.arrives)
 }
 
-fn terminal_named(given: Timetable, code: Str) -> Terminal {
+pub fn terminal_named(given: Timetable, code: Str) -> Terminal {
   given.terminals.first_where(terminal => terminal.code == code) else panic("it's listed")
 }
 
-fn instant(local: LocalTime, terminal: Terminal) -> Moment {
+pub fn instant(local: LocalTime, terminal: Terminal) -> Moment {
   offset = local.offset else terminal.utc_offset
   local.date.start_of_day() + local.minute * 1m - offset.minutes * 1m
 }
 
 // Counts up a step at a time to the weight `grams / per`.
-fn count_up(grams: Int, per: Int, tariff: Tariff) -> Int {
+pub fn count_up(grams: Int, per: Int, tariff: Tariff) -> Int {
   step = tariff.step_kg.units
   var below = 0
   while (below + step) * per <= grams { below += step }
@@ -86,7 +86,7 @@ fn returns_to_origin(given: Timetable, shipment: Shipment, trip: Trip) -> Bool {
   )
 }
 
-fn unbeaten(given: Timetable, shipment: Shipment) -> List<Trip> {
+pub fn unbeaten(given: Timetable, shipment: Shipment) -> List<Trip> {
   ready = instant(shipment.ready, terminal_named(given, shipment.from))
   start = Trip { services: [], leg_cents: [], arrives: ready }
   trips = finish(given, shipment, start, shipment.from, ready)
@@ -153,7 +153,7 @@ fn level_prices(edit carriers: List<CarrierListing>) {
   }
 }
 
-fn draw_world(seed: Int) -> (Timetable, Shipment) {
+pub fn draw_world(seed: Int) -> (Timetable, Shipment) {
   var rng = random.new(seed)
   terminals = codes.map(code => Terminal {
     code,
