@@ -98,4 +98,21 @@ test "every price is in the schedule's currency" {
   ]
 }
 
+test "large and fractional figures are shown in full" {
+  var given = timetable_of(["Air F1 A 01 08:00 B 01 09:00 1000.000001"])
+  given.carriers[0].tariff.divisor = 5999.999
+  shipment = Shipment { ..parcel("A", "B"), weight_kg: 2000.001, volume_m3: 12 }
+  expect report_for(given, shipment).lines().last_items(3) == [
+    "    Volume weight      12,000,000 cm³ ÷ 5,999.999 = 2,000.000… kg",
+    "    Chargeable weight  2,000.001 kg actual, up to the next 0.5 kg = 2,000.5 kg",
+    "    Price              2,000.5 kg × 1,000.000001 = 2,000,500.00 USD",
+  ]
+}
+
+test "every choice is printed, however many there are" {
+  rows = List.filled_by(50, at => "Air F{at} A 01 08:00 B 02 08:{at.zero_pad(2)} {50 - at}")
+  report = report_for(timetable_of(rows.map(row => row[..])), parcel("A", "B"))
+  expect report.count("\nChoice ") == 50 and report.contains("Choice 50 of 50: 10.00 USD")
+}
+
 expect [0, 59, 60, 1440, 1501].map(span) == ["0m", "59m", "1h", "1d", "1d 1h 1m"]
