@@ -31,9 +31,27 @@ test "what isn't a time is refused" {
     "2027-03-01 10:00+8",
     "2027-03-01 10:00 08:00",
     "2027-03-01 10:0é",
+    "2027-03-01_10:00",
+    "2027-03-01 10:00+08:00:30",
   )
 
   expect LocalTime.read(text) is none
+}
+
+test "what isn't an offset is refused" {
+  expect UtcOffset.read(each("", "+", "08:00", "+8:00", "+0800", "+24:00", "+08:60", "+-8:00"))
+    is none
+}
+
+test "every reading of a clock, and every offset, means what it says" {
+  for hour in 0..24 {
+    for minute in 0..60 {
+      (text, total) = ("{hour.zero_pad(2)}:{minute.zero_pad(2)}", hour * 60 + minute)
+      expect zoned("1970-01-01 {text}", "Z").utc() == total
+      expect zoned("1970-01-01 00:00", "+{text}").utc() == -total
+      expect zoned("1970-01-01 00:00-{text}", "+01:00").utc() == total
+    }
+  }
 }
 
 test "a time reads back as it's printed" (local: LocalTime) {

@@ -16,7 +16,12 @@ pub data Shipment is Json {
   cargo: Cargo,  // Every kind that's in the shipment.
 }
 
-pub fn Shipment.from_json(text: [u8]) -> Shipment { json.decode_strict<Shipment>(text) }
+pub fn Shipment.from_json(text: [u8]) -> Shipment {
+  // Nothing is added to what std's strict reader finds, or dropped from it.
+  claim if succeeds { result == json.decode_strict<Shipment>(text) }
+
+  json.decode_strict<Shipment>(text)
+}
 
 pub type Query {
   pub readonly schedule: read Schedule,

@@ -38,6 +38,30 @@ test "a shipment needs a weight, a volume and a kind of cargo" {
   expect Shipment.from_json(text.replace(`"general"`, "")) fails json.Error { path: "cargo", .. }
 }
 
+test "a shipment has each of its fields, and no other" {
+  fields = [
+    ("from", `"A"`),
+    ("to", `"B"`),
+    ("ready", `"2027-03-01 00:00"`),
+    ("weight_kg", "10"),
+    ("volume_m3", "0.001"),
+    ("cargo", `["general"]`),
+  ]
+
+  pairs = fields.map(((name, value)) => "\"{name}\": {value}")
+  expect Shipment.from_json("\{{pairs.join(", ")}}") == parcel("A", "B")
+  expect Shipment.from_json("\{{pairs.join(", ")}, \"also\": []}") fails json.Error { .. }
+
+  missing = each(0..fields.size)
+  others = pairs.filter(pair => pair != pairs[missing])
+  _ = Shipment.from_json("\{{others.join(", ")}}") catch e {
+    expect "{e}" == "\"{fields[missing].0}\": is needed"
+    return
+  }
+
+  panic("a shipment was read without one of its fields")
+}
+
 test "one refused kind is enough to rule a carrier out" {
   schedule = Schedule.of(empty_timetable())
   shipment = Shipment { ..parcel("A", "B"), cargo: ["general", "batteries"] }

@@ -85,6 +85,50 @@ test "a missing, misspelled or impossible value is refused" {
     == `"carriers[0].departures[1].service": can't be blank or hold control characters`
 }
 
+test "no field but the two minimums has a default" {
+  (name, value) = each(
+    ("currency", `"USD"`),
+    ("cargo_kinds", `["general", "batteries"]`),
+    ("code", `"AKL"`),
+    ("utc_offset", `"+13:00"`),
+    ("name", `"Tern Air"`),
+    ("divisor", "6000"),
+    ("rounding", `"up"`),
+    ("service", `"TA2"`),
+    ("from", `"AKL"`),
+    ("to", `"HNL"`),
+    ("cutoff", `"2027-03-01 22:00"`),
+    ("departs", `"2027-03-02 01:00"`),
+    ("arrives", `"2027-03-01 11:00"`),
+  )
+
+  expect refusal("\"{name}\": {value},", "").ends_with("{name}\": is needed")
+}
+
+test "nor has the last field of a terminal, a tariff or a departure" {
+  (name, value) = each(("transfer_minutes", "90"), ("step_kg", "0.5"), ("rate_per_kg", "2.5"))
+  expect refusal(", \"{name}\": {value}", "").ends_with("{name}\": is needed")
+}
+
+test "refusals can't be cancelled by a null, or by a second list" {
+  expect refusal(`["batteries"]`, "null") == `"carriers[0].refuses": is null`
+  expect refusal(`["batteries"]`, `["batteries"], "refuses": []`)
+    == `"carriers[0].refuses": appears twice`
+}
+
+test "a blank name, a step of 0 or a negative minimum is refused" {
+  expect refusal("Tern Air", " ") == `"carriers[0].name": can't be blank or hold control characters`
+  expect refusal("0.5", "0") == `"carriers[0].tariff.step_kg": must be above 0`
+  expect refusal("0.5", `0.5, "minimum_kg": -0.001`)
+    == `"carriers[0].tariff.minimum_kg": can't be negative`
+  expect refusal("0.5", `0.5, "minimum_charge": -0.01`)
+    == `"carriers[0].tariff.minimum_charge": can't be negative`
+}
+
+test "any timetable reads back as it's written" (given: Timetable) {
+  expect Timetable.from_json(json.encode(given)) == given
+}
+
 test "damaged input is read or refused" (position: u16, new_byte: u8?) {
   var input = copy sample.bytes
   at = Int(position) % input.size

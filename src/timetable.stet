@@ -45,4 +45,9 @@ pub data DepartureListing is Json {
   rate_per_kg: Rate,
 }
 
-pub fn Timetable.from_json(text: [u8]) -> Timetable { json.decode_strict<Timetable>(text) }
+pub fn Timetable.from_json(text: [u8]) -> Timetable {
+  // Nothing is added to what std's strict reader finds, or dropped from it.
+  claim if succeeds { result == json.decode_strict<Timetable>(text) }
+
+  json.decode_strict<Timetable>(text)
+}
