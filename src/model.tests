@@ -196,6 +196,14 @@ fn compare(seed: Int, max_ties: Int) -> List<Int> {
     expect shown.size == min(tied.size, max_ties)
     expect shown.all(trip => tied.has(trip) and shown.count(other => other == trip) == 1)
     expect choice.has_more_ties == (tied.size > max_ties)
+
+    // Ties that end with the same leg are listed by when they reach it.
+    connecting = choice.itineraries.filter(legs => legs.size > 1)
+    for _, sharing in connecting.group_by(legs => legs[legs.size - 1].departure) {
+      expect sharing
+        .map(legs => schedule.departures[legs[legs.size - 2].departure].arrives.utc())
+        .is_sorted()
+    }
   }
 
   groups.values().map(tied => tied.size)

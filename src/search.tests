@@ -81,6 +81,14 @@ test "a total that doesn't fit is refused" {
   ]) fails TooLarge {}
 }
 
+test "a price that doesn't fit is refused even on a leg that's beaten" {
+  heavy = Shipment { ..parcel("A", "B"), weight_kg: 100_000_000_000 }
+  expect found(heavy, [
+    "Air F1 A 01 08:00 B 01 09:00 1",
+    "Air F2 A 01 08:00 B 01 10:00 1000000",
+  ]) fails TooLarge {}
+}
+
 test "exact ties are listed up to the limit, and any more are reported" {
   rows = [
     "Road late A 01 08:00 B 01 10:00 1",
@@ -102,4 +110,16 @@ test "a free round trip ties, but after the itinerary without it" {
     "Road back East 01 18:00 B 01 06:00 0",
     "Air F B 01 12:00 C 01 14:00 2",
   ]) == ["T+F or T+out+back+F 30.00"]
+}
+
+test "a free round trip back to the origin is neither listed nor counted as a tie" {
+  expect found(
+    parcel("A", "C"),
+    [
+      "Road out A 01 01:00 B 01 02:00 0",
+      "Road back B 01 03:00 A 01 04:00 0",
+      "Air F A 01 12:00 C 01 14:00 2",
+    ],
+    1,
+  ) == ["F 20.00"]
 }

@@ -44,6 +44,11 @@ test "the minimum weight applies after rounding, and the minimum charge last" {
   expect tariff.charge(3, 0.001, 2).price == 90.4
 }
 
+test "with no minimum, a small shipment can be billed as 0 kg" {
+  charge = Tariff { ..air, rounding: each(Rounding.down, :nearest) }.charge(0.249, 0.001, 9)
+  expect charge.chargeable_weight == 0 and charge.price == 0
+}
+
 test "half a hundredth rounds up" {
   expect air.charge(1, 0.001, 0.004999).price == 0
   expect air.charge(1, 0.001, 0.005).price == 0.01
