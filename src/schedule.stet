@@ -84,8 +84,6 @@ pub fn Schedule.of(given: Timetable) -> Schedule {
   var carriers = List<Carrier>(), departures = List<Departure>()
   for at, carrier in given.carriers {
     invariant carriers.size == at
-    invariant every done in 0..at { is_valid_carrier(given.carriers[done], given) }
-    invariant every done in 0..at { is_same_carrier(carriers[done], given.carriers[done]) }
     invariant departures.size == given.carriers[..at].sum(done => done.departures.size)
     invariant every departure in departures { is_listed(departure, given) }
     invariant has_listings(departures, given, at)
@@ -94,12 +92,6 @@ pub fn Schedule.of(given: Timetable) -> Schedule {
     carriers.push(Carrier { name: carrier.name, tariff: carrier.tariff, refuses: carrier.refuses })
     for row, listing in carrier.departures {
       invariant every done in 0..row { is_valid_listing(carrier.departures[done], given.terminals) }
-      invariant departures.size == given.carriers[..at].sum(done => done.departures.size) + row
-      invariant every departure in departures { is_listed(departure, given) }
-      invariant has_listings(departures, given, at)
-      invariant every done in carrier.departures[..row] {
-        has_listing(departures, at, done, given.terminals)
-      }
 
       departure = resolve(listing, at, given.terminals, terminal_at) catch e {
         fail Invalid { ..e, path: "carriers[{at}].departures[{row}].{e.path}" }

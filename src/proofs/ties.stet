@@ -119,15 +119,6 @@ pub spec fn are_numbered(query: Query, fronts: [Front]) -> Bool {
 pub proof fn numbers_all(query: Query, fronts: [Front], max_ways: Int) {
   require are_complete(query, fronts, max_ways)
   claim are_numbered(query, fronts)
-
-  prove every terminal in 0..fronts.size {
-    every position, label in fronts[terminal] {
-      ways_ahead_of(query, fronts, label.departure) == ways_before(fronts[terminal], position)
-        and is_counted(query, fronts, fronts[terminal], position, max_ways)
-    }
-  } by {
-    finds_label(query, fronts, max_ways, terminal, position)
-  }
 }
 
 // Among labels with one price, each one's routes are numbered after those of the ones before it.
@@ -148,7 +139,6 @@ proof fn ways_add_up(
     < fronts[terminal][later].ways
   decreases later
 
-  finds_label(query, fronts, max_ways, terminal, later)
   if earlier < later - 1 {
     ways_add_up(query, fronts, max_ways, terminal, earlier, later - 1)
   }
@@ -197,7 +187,6 @@ proof fn has_own_label(
     and fronts[terminal][own].price == fronts[terminal][position].price
     and fronts[terminal][own].ways <= fronts[terminal][position].ways
 
-  prove covers(query, fronts, query.schedule.departures.size, max_ways, route)
   found = fronts[terminal].find_where(
     label => stands_for(
       label,
@@ -242,7 +231,6 @@ proof fn ties_at_feed(
     == min(ways_before(fronts[terminal], own) + own_ways(query, fronts, label), max_ways)
 
   finds_label(query, fronts, max_ways, terminal, own)
-  if route.size > 1 { has_start(query, route) }
 }
 
 // A tied route's number is among those that its last leg's label counts.
@@ -303,6 +291,7 @@ proof fn has_own_number(
     ways_add_up(query, fronts, max_ways, terminal, min(own, others), max(own, others))
   }
 
+  // Different labels have different ranges of numbers, so both routes end with the same leg.
   prove own == others
   ties_at_feed(query, fronts, max_ways, route, terminal, own)
   ties_at_feed(query, fronts, max_ways, other, terminal, own)
@@ -410,6 +399,5 @@ pub proof fn is_among(
   ties_at_destination(query, fronts, max_ways, route, position)
   is_numbered(query, fronts, max_ways, route, query.destination, position)
   tie = listed[number_of(query, fronts, route)]
-  ties_at_destination(query, fronts, max_ways, tie, position)
   has_own_number(query, fronts, max_ways, route, tie, query.destination, position)
 }
