@@ -4,6 +4,7 @@
 - **Is a carrier's "minimum" a weight or a price?** Both are in use, so a carrier may give either or both.
 - **Does the transfer time apply at the origin?** Taken as no: a shipment's ready time is when it can be handed in there. Nor is it added at the destination.
 - **How many exact ties should be shown?** Their number can grow exponentially with the legs. The caller chooses, five unless told otherwise, and is told whenever there are more.
+- **Is a free round trip back to the origin, before the real journey, a tie to be told of?** Taken as no: it isn't an itinerary, so it's neither listed nor counted. A free round trip from any other terminal on the way is both.
 
 ## Rules that must always hold
 1. My cargo never travels with a carrier that refuses any kind of it.

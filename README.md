@@ -72,21 +72,45 @@ command's wording. The search is one pass over the departures: a million of them
 under 2 seconds and about 700 MB.
 
 ## What's proved, and what's tested
-Proved of `search`, for every loaded schedule and shipment, in the terms of src/rules.stet:
+The proofs begin at a `Timetable` and a `Shipment`, and end at the choices that `search` returns.
+
+Proved of `Schedule.of` and `Query.of` (src/proofs/schedule.stet):
+- A schedule has the timetable's currency, kinds of cargo and terminals, and each carrier's name, tariff
+  and refusals. It has every listed departure and no other, with its carrier, terminals and rate.
+- Each time keeps its date and clock reading, and has its own offset or else that of the terminal
+  where it happens. Times are compared as instants.
+- A timetable is refused just when it repeats a terminal or a carrier, names a terminal or a kind of
+  cargo that isn't declared, or has a departure that goes nowhere or whose times are out of order.
+- A shipment is refused just when it goes nowhere, or names a terminal or a kind that isn't declared.
+
+Proved of `search`, in the terms of src/rules.stet:
 - Each itinerary runs from the origin to the destination, uses no carrier that refuses the cargo, and
-  makes every cutoff once transfer time is counted.
+  makes every cutoff once transfer time is counted. src/harms.stet proves this again in the terms of
+  the timetable and the shipment as they were given.
 - No workable itinerary beats one that's returned.
 - Every workable itinerary is beaten by one that's returned, or has the same price and arrival as one.
-- Each leg has the price that its own carrier's rules give, and a choice's price is the sum of its legs.
-- It doesn't refuse a search if each leg's figures, and all the legs' prices together, fit in 64 bits.
+- A choice lists different itineraries: all that tie, or else as many as the limit allows.
+  `has_more_ties` is true just when one is left out. A route that takes the cargo back to its origin
+  is never listed, and doesn't count as a tie.
+- Each leg has the price that its own carrier's rules give, and so has every figure of its working.
+  A choice's price is the sum of its legs.
+- It always ends, and never panics, given the memory. It doesn't refuse a search if each leg's figures,
+  and the prices of all the schedule's departures together, fit in 64 bits.
 
-Proved of `Tariff.charge`: each figure in the working follows from the one before, a carrier that
-rounds up never bills less than either weight, and only a minimum can add a whole step to the weight.
+Proved of `Tariff.charge`: each figure in the working follows from the one before, and the volume
+weight is exact unless it's marked as cut. A carrier that rounds up never bills less than either weight.
+Rounding down adds nothing to the greater weight, rounding to the nearest adds at most half a step, and
+only a minimum can add a whole step.
 
 Only tested:
-- Reading the files into a schedule, and turning local times into instants.
-- That exact ties are all listed, once each, up to the limit, and that any more are reported.
-- The printed report, and that nothing crashes.
+- Reading JSON, and the dates, times and numbers in it. All that's proved is that `from_json` passes on
+  what the standard library's strict reader gives it.
+- The order in which ties are listed.
+- The wording and figures of the printed report, the error messages, and the exit codes.
+- That nothing outside `search` crashes.
 
 The tests also compare whole searches, ties and time zones included, with a model that tries every
-chain of departures.
+chain of departures. They run the command on a hundred of those schedules, and check each line that it
+prints against that model.
+
+Checked at run time: the limits on single values, such as a weight above 0 or a name that isn't blank.
