@@ -92,7 +92,7 @@ Proved of `search`, in the terms of src/rules.stet:
 - A choice lists different itineraries: all that tie, or else as many as the limit allows.
   `has_more_ties` is true just when one is left out. A route that takes the cargo back to its origin
   is never listed, and doesn't count as a tie.
-- Each leg has the price that its own carrier's rules give, and so has every figure of its working.
+- Each leg's price, and every figure of its working, is the one that its own carrier's rules give.
   A choice's price is the sum of its legs.
 - It always ends, and never panics, given the memory. It doesn't refuse a search if each leg's figures,
   and the prices of all the schedule's departures together, fit in 64 bits.
