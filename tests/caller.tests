@@ -1,0 +1,94 @@
+// Does each thing that the README offers, seeing only what another project would.
+import itineraries {
+  CarrierListing, Choice, DepartureListing, Invalid, LocalTime, Query, Schedule, Shipment, Tariff,
+  Terminal, Timetable, TooLarge, UtcOffset, search, write_report,
+}
+import json
+
+fn march_first(clock: Str) -> LocalTime {
+  LocalTime.read("2027-03-01 {clock}") else panic("the test's time is valid")
+}
+
+// Six flights from A to B, which all tie.
+fn timetable() -> Timetable {
+  departures = List.filled_by(6, number => DepartureListing {
+    service: "F{number}",
+    from: "A",
+    to: "B",
+    cutoff: march_first("08:00"),
+    departs: march_first("09:00"),
+    arrives: march_first("12:00"),
+    rate_per_kg: 2000,
+  })
+
+  tariff = Tariff { divisor: 6000, rounding: :up, step_kg: 0.5 }
+  Timetable {
+    currency: "USD",
+    cargo_kinds: ["general", "batteries"],
+    terminals: [
+      Terminal { code: "A", utc_offset: UtcOffset { minutes: 0 }, transfer_minutes: 60 },
+      Terminal { code: "B", utc_offset: UtcOffset { minutes: 60 }, transfer_minutes: 60 },
+    ],
+    carriers: [CarrierListing { name: "Air", tariff, refuses: ["batteries"], departures }],
+  }
+}
+
+fn parcel() -> Shipment {
+  Shipment {
+    from: "A",
+    to: "B",
+    ready: march_first("00:00"),
+    weight_kg: 10.1,
+    volume_m3: 0.001,
+    cargo: ["general"],
+  }
+}
+
+fn only_choice(choices: [Choice]) -> Choice {
+  [choice] = choices else panic("all the flights tie")
+  choice
+}
+
+test "a caller can search without JSON, and follow each leg back to its carrier" {
+  schedule = Schedule.of(timetable())
+  shipment = parcel()
+  choice = only_choice(search(Query.of(schedule, shipment)))
+  expect choice.price == 21_000 and "{choice.arrives}" == "2027-03-01 12:00+01:00"
+
+  leg = choice.itineraries[0][0]
+  departure = schedule.departures[leg.departure]
+  expect leg.charge.chargeable_weight == 10.5
+  expect schedule.carriers[departure.carrier].name == "Air"
+  expect schedule.terminals[departure.to].code == "B"
+}
+
+test "a caller can choose how many ties are listed" {
+  schedule = Schedule.of(timetable())
+  shipment = parcel()
+  query = Query.of(schedule, shipment)
+  usual = only_choice(search(query))
+  expect usual.itineraries.size == 5 and usual.has_more_ties
+
+  all = only_choice(search(query, 6))
+  expect all.itineraries.size == 6 and not all.has_more_ties
+}
+
+test "a caller can get the command's wording" {
+  schedule = Schedule.from_json(json.encode(timetable()))
+  shipment = Shipment.from_json(json.encode(parcel()))
+  query = Query.of(schedule, shipment)
+  var output = List<u8>()
+  write_report(query, search(query), piece => output.extend(piece))
+  expect output.contains("\nChoice 1 of 1: 21,000.00 USD, arrives 2027-03-01 12:00+01:00\n")
+}
+
+test "a caller can tell the failures apart" {
+  expect Schedule.from_json("[]") fails json.Error { .. }
+
+  schedule = Schedule.of(timetable())
+  lost = Shipment { ..parcel(), to: "X" }
+  expect Query.of(schedule, lost) fails Invalid { path: "to", problem: :unknown_terminal("X") }
+
+  heavy = Shipment { ..parcel(), weight_kg: 100_000_000_000_000 }
+  expect search(Query.of(schedule, heavy)) fails TooLarge {}
+}
