@@ -47,12 +47,11 @@ places, and raised to `minimum_charge`. Halves round up. Weights and divisors ma
 places, and volumes and rates six.
 
 ## The library
-The modules in src/, apart from main, do no input or output. From a file beside them:
+It does no input or output. Add it to your project with `stet add DIR freight/itineraries`, where DIR
+is this folder. [itineraries.stet](itineraries.stet) lists what you can then import.
 
 ```stet
-import ./query { Query, Shipment }
-import ./schedule { Schedule }
-import ./search { search }
+import freight/itineraries { Query, Schedule, Shipment, search }
 
 pub fn print_prices(schedule_json: Str, shipment_json: Str) {
   schedule = Schedule.from_json(schedule_json)  // One schedule serves any number of searches.
@@ -67,7 +66,7 @@ pub fn print_prices(schedule_json: Str, shipment_json: Str) {
 }
 ```
 
-To do without JSON, build a `Timetable` for `Schedule.of`, and a `Shipment`. `report.write` gives the
+To do without JSON, build a `Timetable` for `Schedule.of`, and a `Shipment`. `write_report` gives the
 command's wording. The search is one pass over the departures: a million of them take the command
 under 2 seconds and about 700 MB.
 

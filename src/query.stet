@@ -2,7 +2,7 @@
 import json { Json }
 import ./local_time { LocalTime, ZonedTime }
 import ./schedule { Departure, Invalid, Schedule, check_cargo }
-import ./tariff { Charge, Volume, Weight, billed_price }
+import ./tariff { Charge, TooLarge, Volume, Weight, billed_price }
 import ./timetable { Name }
 
 pub type Cargo = List<Name> where it.size > 0, "must name at least one kind"
@@ -16,7 +16,7 @@ pub data Shipment is Json {
   cargo: Cargo,  // Every kind that's in the shipment.
 }
 
-pub fn Shipment.from_json(text: [u8]) -> Shipment {
+pub fn Shipment.from_json(text: [u8]) -> Shipment fails json.Error {
   // Nothing is added to what std's strict reader finds, or dropped from it.
   claim if succeeds { result == json.decode_strict<Shipment>(text) }
 
@@ -34,7 +34,7 @@ pub type Query {
   claim @origin != @destination
 
 // Fails if the shipment names a terminal or a kind of cargo that the schedule doesn't know.
-pub fn Query.of(schedule: Schedule, shipment: Shipment) -> Query {
+pub fn Query.of(schedule: Schedule, shipment: Shipment) -> Query fails Invalid {
   claim succeeds
     == (shipment.from != shipment.to
       and (any terminal in schedule.terminals { terminal.code == shipment.from })
@@ -65,7 +65,7 @@ pub fn Query.refused_kind(self, carrier: Size) -> read Name? {
 }
 
 // Prices the shipment on one departure, by the rules of that departure's carrier.
-pub fn Query.charge(self, departure: Departure) -> Charge {
+pub fn Query.charge(self, departure: Departure) -> Charge fails TooLarge {
   tariff = @schedule.carriers[departure.carrier].tariff
   tariff.charge(@shipment.weight_kg, @shipment.volume_m3, departure.rate)
 }

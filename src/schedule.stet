@@ -1,6 +1,7 @@
 // A timetable that has been checked and put in order, ready for any number of searches.
 part proofs/schedule
 
+import json
 import ./local_time { LocalTime, ZonedTime, instant }
 import ./tariff { Rate, Tariff }
 import ./timetable { CarrierListing, DepartureListing, Name, Terminal, Timetable }
@@ -68,13 +69,13 @@ pub Invalid is Shown {
   }
 }
 
-pub fn Schedule.from_json(text: [u8]) -> Schedule {
+pub fn Schedule.from_json(text: [u8]) -> Schedule fails json.Error | Invalid {
   claim if succeeds { holds(result, Timetable.from_json(text)) }
 
   Schedule.of(Timetable.from_json(text))
 }
 
-pub fn Schedule.of(given: Timetable) -> Schedule {
+pub fn Schedule.of(given: Timetable) -> Schedule fails Invalid {
   claim succeeds == is_valid(given)
   claim if succeeds { holds(result, given) }
 

@@ -31,7 +31,7 @@ pub type TieLimit = Int where 1 <= it <= 1_000_000_000
 pub const default_ties = 5
 
 // Returns the choices from the earliest to the cheapest.
-pub fn search(query: Query, max_ties: TieLimit = default_ties) -> List<Choice> {
+pub fn search(query: Query, max_ties: TieLimit) -> List<Choice> {
   claim never panics
   claim terminates
   claim if has_sane_prices(query) { succeeds }

@@ -127,7 +127,7 @@ fn round_to_step(grams: i128, per: Int, step: Int, rounding: Rounding) -> i128 {
   (grams / unit + if goes_up { 1 } else { 0 }) * step
 }
 
-pub fn Tariff.charge(self, weight: Weight, volume: Volume, rate: Rate) -> Charge {
+pub fn Tariff.charge(self, weight: Weight, volume: Volume, rate: Rate) -> Charge fails TooLarge {
   claim succeeds == fits(self, weight, volume, rate)
   claim if succeeds {
     result.price.units == billed_price(self, weight, volume, rate)

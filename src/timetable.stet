@@ -45,7 +45,7 @@ pub data DepartureListing is Json {
   rate_per_kg: Rate,
 }
 
-pub fn Timetable.from_json(text: [u8]) -> Timetable {
+pub fn Timetable.from_json(text: [u8]) -> Timetable fails json.Error {
   // Nothing is added to what std's strict reader finds, or dropped from it.
   claim if succeeds { result == json.decode_strict<Timetable>(text) }
 

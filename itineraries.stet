@@ -1,0 +1,75 @@
+// Finds every freight itinerary that no other beats on price and arrival time.
+//
+// This is what other projects import. The code, its comments and its proofs are in src/.
+pub module
+
+import ./src/local_time
+import ./src/query as queries
+import ./src/report
+import ./src/schedule
+import ./src/search as searching
+import ./src/tariff
+import ./src/timetable
+
+// What carriers offer, as it's given.
+pub type Timetable = timetable.Timetable
+pub type Terminal = timetable.Terminal
+pub type CarrierListing = timetable.CarrierListing
+pub type DepartureListing = timetable.DepartureListing
+pub type Tariff = tariff.Tariff
+pub type Rounding = tariff.Rounding
+
+// A timetable that has been checked, and a shipment to search it for.
+pub type Schedule = schedule.Schedule
+pub type Carrier = schedule.Carrier
+pub type Departure = schedule.Departure
+pub type Shipment = queries.Shipment
+pub type Query = queries.Query
+
+// What a search finds.
+pub type Choice = searching.Choice
+pub type Itinerary = searching.Itinerary
+pub type Leg = searching.Leg
+pub type Charge = tariff.Charge
+
+// Why input is refused.
+pub type Invalid = schedule.Invalid
+pub type Problem = schedule.Problem
+pub type TooLarge = tariff.TooLarge
+
+// Single values.
+pub type Name = timetable.Name
+pub type Minutes = timetable.Minutes
+pub type Cargo = queries.Cargo
+pub type TieLimit = searching.TieLimit
+pub type LocalTime = local_time.LocalTime
+pub type ZonedTime = local_time.ZonedTime
+pub type UtcOffset = local_time.UtcOffset
+pub type UtcMinute = local_time.UtcMinute
+pub type MinuteOfDay = local_time.MinuteOfDay
+pub type Weight = tariff.Weight
+pub type MinimumWeight = tariff.MinimumWeight
+pub type Volume = tariff.Volume
+pub type Divisor = tariff.Divisor
+pub type Rate = tariff.Rate
+pub type Price = tariff.Price
+
+// The units of those values.
+pub type Kg = tariff.Kg
+pub type CubicMeters = tariff.CubicMeters
+pub type CubicCmPerKg = tariff.CubicCmPerKg
+pub type Money = tariff.Money
+pub type MoneyPerKg = tariff.MoneyPerKg
+
+// Returns the choices from the earliest to the cheapest, each with up to `max_ties` itineraries.
+pub fn search(query: Query, max_ties: TieLimit = searching.default_ties) -> List<Choice>
+    fails TooLarge {
+  claim same as searching.search
+
+  searching.search(query, max_ties)
+}
+
+// Words the choices as the command does, and passes the text to `add` a piece at a time.
+pub fn write_report<E>(query: Query, choices: [Choice], add: fn([u8]) fails E) fails E {
+  report.write(query, choices, add)
+}
