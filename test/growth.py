@@ -1,0 +1,75 @@
+#!/usr/bin/env python3
+"""Checks that the time that $PROGRAM takes keeps in step with how much it reads and prints.
+
+Each run is compared with a plain one on the same machine, in processor time, so neither a slow
+machine nor a busy one matters.
+"""
+import datetime
+import json
+import os
+import resource
+import subprocess
+import sys
+
+START = datetime.datetime(2027, 1, 1)
+TARIFF = {"divisor": 6000, "rounding": "up", "step_kg": 1}
+
+
+def clock(minute):
+    return (START + datetime.timedelta(minutes=minute)).isoformat(" ", "minutes")
+
+
+def departure(start, end, minute, price=1):
+    return {
+        "service": "S", "from": start, "to": end, "rate_per_kg": price,
+        "cutoff": clock(minute), "departs": clock(minute), "arrives": clock(minute + 1),
+    }
+
+
+def names(prefix, count):
+    return [f"{prefix}{n:07}" for n in range(count)]
+
+
+def world(departures=1, refusals=1, cargo=1):
+    """A schedule and a shipment from A to Z. Nothing is refused, so no lookup can stop early."""
+    refused, carried = names("R", refusals), names("C", cargo)
+    legs = [departure("A", "Z", n) for n in range(departures)]
+    schedule = {
+        "currency": "USD",
+        "cargo_kinds": refused + carried,
+        "terminals": [{"code": code, "utc_offset": "Z", "transfer_minutes": 0} for code in "AZ"],
+        "carriers": [{"name": "Air", "tariff": TARIFF, "refuses": refused, "departures": legs}],
+    }
+    shipment = {
+        "from": "A", "to": "Z", "ready": clock(0),
+        "weight_kg": 1, "volume_m3": 0.001, "cargo": carried,
+    }
+    return schedule, shipment
+
+
+def run(schedule, shipment):
+    """Returns the processor time taken, and the megabytes read and printed."""
+    for name, value in ("schedule.json", schedule), ("shipment.json", shipment):
+        with open(name, "w") as file:
+            file.write(json.dumps(value))
+
+    before = resource.getrusage(resource.RUSAGE_CHILDREN).ru_utime
+    with open("out", "w") as out:
+        command = [os.environ["PROGRAM"], "schedule.json", "shipment.json"]
+        subprocess.run(command, check=True, stdout=out)
+    seconds = resource.getrusage(resource.RUSAGE_CHILDREN).ru_utime - before
+    return seconds, sum(map(os.path.getsize, ["schedule.json", "shipment.json", "out"])) / 1e6
+
+
+def cases():
+    yield "3,000 refused UN numbers", world(departures=100_000, refusals=3_000, cargo=10)
+
+
+plain_seconds, plain_size = run(*world(departures=100_000))
+is_too_slow = False
+for title, files in cases():
+    seconds, size = run(*files)
+    allowed = 0.5 + 10 * plain_seconds * size / plain_size
+    print(f"{title}: {seconds:.2f} s of {allowed:.2f} s{' TOO SLOW' * (seconds > allowed)}")
+    is_too_slow |= seconds > allowed
+sys.exit(is_too_slow)
