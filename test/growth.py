@@ -5,6 +5,7 @@ Each run is compared with a plain one on the same machine, in processor time, so
 machine nor a busy one matters.
 """
 import datetime
+import itertools
 import json
 import os
 import resource
@@ -30,15 +31,21 @@ def names(prefix, count):
     return [f"{prefix}{n:07}" for n in range(count)]
 
 
-def world(departures=1, refusals=1, cargo=1):
+def world(departures=1, terminals=1, carriers=1, kinds=1, refusals=1, cargo=1):
     """A schedule and a shipment from A to Z. Nothing is refused, so no lookup can stop early."""
     refused, carried = names("R", refusals), names("C", cargo)
+    codes = names("T", terminals) + ["A", "Z"]
     legs = [departure("A", "Z", n) for n in range(departures)]
+    idle = [
+        {"name": name, "tariff": TARIFF, "refuses": refused[-1:], "departures": []}
+        for name in names("Line", carriers)
+    ]
+    busy = {"name": "Air", "tariff": TARIFF, "refuses": refused, "departures": legs}
     schedule = {
         "currency": "USD",
-        "cargo_kinds": refused + carried,
-        "terminals": [{"code": code, "utc_offset": "Z", "transfer_minutes": 0} for code in "AZ"],
-        "carriers": [{"name": "Air", "tariff": TARIFF, "refuses": refused, "departures": legs}],
+        "cargo_kinds": names("K", kinds) + refused + carried,
+        "terminals": [{"code": code, "utc_offset": "Z", "transfer_minutes": 0} for code in codes],
+        "carriers": idle + [busy],
     }
     shipment = {
         "from": "A", "to": "Z", "ready": clock(0),
@@ -63,6 +70,11 @@ def run(schedule, shipment):
 
 def cases():
     yield "3,000 refused UN numbers", world(departures=100_000, refusals=3_000, cargo=10)
+
+    # Work for each item of one list that goes through another list, or the same one, shows here.
+    lists = ["departures", "terminals", "carriers", "kinds", "refusals", "cargo"]
+    for one, other in itertools.combinations(lists, 2):
+        yield f"many {one} and {other}", world(**{one: 50_000, other: 50_000})
 
 
 plain_seconds, plain_size = run(*world(departures=100_000))
