@@ -78,7 +78,7 @@ fn cheapest_label(query: Query, fronts: [Front], at: Size) -> Label? {
   claim if has_sane_prices(query) { succeeds }
 
   departure = query.schedule.departures[at]
-  if departure.to == query.origin or query.refused_kind(departure.carrier) is not none {
+  if departure.to == query.origin or query.refused_kinds[departure.carrier] is not none {
     return none
   }
 

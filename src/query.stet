@@ -29,9 +29,22 @@ pub type Query {
   pub readonly origin: Size,
   pub readonly destination: Size,
   pub readonly ready: ZonedTime,
+
+  // For each carrier, the first kind in the cargo that it refuses, or none if it takes them all.
+  pub readonly refused_kinds: List<Name?>,
 }
   claim @origin < @schedule.terminals.size and @destination < @schedule.terminals.size
   claim @origin != @destination
+  claim @refused_kinds.size == @schedule.carriers.size
+  claim every at, carrier in @schedule.carriers {
+    is_refusal(@refused_kinds[at], carrier.refuses, @shipment.cargo)
+  }
+
+// `found` is a kind of the cargo that's refused, and is none only if there's no such kind.
+spec fn is_refusal(found: Name?, refuses: [Name], cargo: [Name]) -> Bool {
+  refused = found else return every kind in cargo { not refuses.has(kind) }
+  cargo.has(refused) and refuses.has(refused)
+}
 
 // Fails if the shipment names a terminal or a kind of cargo that the schedule doesn't know.
 pub fn Query.of(schedule: Schedule, shipment: Shipment) -> Query fails Invalid {
@@ -53,15 +66,17 @@ pub fn Query.of(schedule: Schedule, shipment: Shipment) -> Query fails Invalid {
   destination = schedule.terminals.find_where(terminal => terminal.code == shipment.to)
     else fail Invalid { path: "to", problem: :unknown_terminal(shipment.to) }
   if origin == destination { fail Invalid { path: "to", problem: :same_terminal } }
-  check_cargo("cargo", shipment.cargo, schedule.cargo_kinds)
+  check_cargo("cargo", shipment.cargo, Set.of(schedule.cargo_kinds))
 
   ready = shipment.ready.at(schedule.terminals[origin].utc_offset)
-  Query { schedule, shipment, origin, destination, ready }
+  cargo = Set.of(shipment.cargo)
+  refused_kinds = schedule.carriers.map(carrier => first_refused(cargo, carrier.refuses))
+  Query { schedule, shipment, origin, destination, ready, refused_kinds }
 }
 
-// Returns a kind of the cargo that this carrier refuses, or none if it takes them all.
-pub fn Query.refused_kind(self, carrier: Size) -> read Name? {
-  @shipment.cargo.first_where(kind => @schedule.carriers[carrier].refuses.has(kind))
+// Goes through the refusals and not the cargo, so that many carriers don't multiply a long cargo.
+fn first_refused(cargo: Set<Name>, refuses: [Name]) -> Name? {
+  cargo.key_at(try refuses.filter_map(kind => cargo.position(kind)).min())
 }
 
 // Prices the shipment on one departure, by the rules of that departure's carrier.

@@ -66,8 +66,16 @@ test "one refused kind is enough to rule a carrier out" {
   schedule = Schedule.of(empty_timetable())
   shipment = Shipment { ..parcel("A", "B"), cargo: ["general", "batteries"] }
   query = Query.of(schedule, shipment)
-  expect query.refused_kind(0) == "batteries"
-  expect query.refused_kind(1) is none
+  expect query.refused_kinds == ["batteries", none]
+}
+
+test "of several refused kinds, the one that's named comes first in the shipment" {
+  var given = empty_timetable()
+  given.carriers[0].refuses = ["batteries", "general"]
+  given.carriers[1].refuses = ["general", "batteries"]
+  schedule = Schedule.of(given)
+  shipment = Shipment { ..parcel("A", "B"), cargo: ["general", "batteries", "general"] }
+  expect Query.of(schedule, shipment).refused_kinds == ["general", "general"]
 }
 
 test "each carrier bills the same shipment by its own divisor" {

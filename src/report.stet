@@ -28,7 +28,7 @@ fn heading(query: Query) -> Text {
   text += "Cargo: {shipment.cargo.join(", ")}; "
   text += "{number(shipment.weight_kg)} kg, {number(shipment.volume_m3)} m³\n"
   for at, carrier in query.schedule.carriers {
-    if query.refused_kind(at) is some(kind) { text += "Not used: {carrier.name} refuses {kind}\n" }
+    if query.refused_kinds[at] is some(kind) { text += "Not used: {carrier.name} refuses {kind}\n" }
   }
 
   text

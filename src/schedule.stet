@@ -81,6 +81,7 @@ pub fn Schedule.of(given: Timetable) -> Schedule fails Invalid {
 
   terminal_at = positions("terminals", given.terminals.map(terminal => terminal.code))
   _ = positions("carriers", given.carriers.map(carrier => carrier.name))
+  declared = Set.of(given.cargo_kinds)
 
   var carriers = List<Carrier>(), departures = List<Departure>()
   for at, carrier in given.carriers {
@@ -89,7 +90,7 @@ pub fn Schedule.of(given: Timetable) -> Schedule fails Invalid {
     invariant every departure in departures { is_listed(departure, given) }
     invariant has_listings(departures, given, at)
 
-    check_cargo("carriers[{at}].refuses", carrier.refuses, given.cargo_kinds)
+    check_cargo("carriers[{at}].refuses", carrier.refuses, declared)
     carriers.push(Carrier { name: carrier.name, tariff: carrier.tariff, refuses: carrier.refuses })
     for row, listing in carrier.departures {
       invariant every done in 0..row { is_valid_listing(carrier.departures[done], given.terminals) }
@@ -138,7 +139,7 @@ fn positions(path: Str, names: [Name]) -> Map<Text, Size> {
 }
 
 // Fails unless each of `kinds` is declared.
-pub fn check_cargo(path: Str, kinds: [Name], declared: [Name]) {
+pub fn check_cargo(path: Str, kinds: [Name], declared: Set<Name>) {
   claim succeeds == every kind in kinds { declared.has(kind) }
 
   for at, kind in kinds {
