@@ -54,6 +54,14 @@ def world(departures=1, terminals=1, carriers=1, kinds=1, refusals=1, cargo=1):
     return schedule, shipment
 
 
+def tied_world(legs):
+    """Has these departures, between A, M and Z."""
+    schedule, shipment = world()
+    schedule["terminals"].append({"code": "M", "utc_offset": "Z", "transfer_minutes": 0})
+    schedule["carriers"][-1]["departures"] = legs
+    return schedule, shipment
+
+
 def run(schedule, shipment):
     """Returns the processor time taken, and the megabytes read and printed."""
     for name, value in ("schedule.json", schedule), ("shipment.json", shipment):
@@ -62,7 +70,7 @@ def run(schedule, shipment):
 
     before = resource.getrusage(resource.RUSAGE_CHILDREN).ru_utime
     with open("out", "w") as out:
-        command = [os.environ["PROGRAM"], "schedule.json", "shipment.json"]
+        command = [os.environ["PROGRAM"], "schedule.json", "shipment.json", "--ties", "1000000"]
         subprocess.run(command, check=True, stdout=out)
     seconds = resource.getrusage(resource.RUSAGE_CHILDREN).ru_utime - before
     return seconds, sum(map(os.path.getsize, ["schedule.json", "shipment.json", "out"])) / 1e6
@@ -75,6 +83,9 @@ def cases():
     lists = ["departures", "terminals", "carriers", "kinds", "refusals", "cargo"]
     for one, other in itertools.combinations(lists, 2):
         yield f"many {one} and {other}", world(**{one: 50_000, other: 50_000})
+
+    feeders = [departure("A", "M", n) for n in range(150_000)]
+    yield "ties that meet for their last leg", tied_world(feeders + [departure("M", "Z", 150_000)])
 
 
 plain_seconds, plain_size = run(*world(departures=100_000))
