@@ -196,11 +196,9 @@ fn pick(front: [Label], position: Size, way: Size) -> (Label, Size) {
 
   claim result.0.price == front[position].price
 
-  var at = position
-  while at > 0 and front[at - 1].price == front[at].price {
-    if way >= front[at - 1].ways { return (front[at], way - front[at - 1].ways) }
-    at -= 1
-  }
-
-  (front[at], way)
+  // Dearer labels come first, and among those with this price, the counts only rise.
+  price = front[position].price
+  at = front[..position].partition_point(label => label.price != price or label.ways <= way)
+  before = if at > 0 and front[at - 1].price == price { front[at - 1].ways } else { 0 }
+  (front[at], way - before)
 }
