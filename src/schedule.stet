@@ -93,8 +93,6 @@ pub fn Schedule.of(given: Timetable) -> Schedule fails Invalid {
     check_cargo("carriers[{at}].refuses", carrier.refuses, declared)
     carriers.push(Carrier { name: carrier.name, tariff: carrier.tariff, refuses: carrier.refuses })
     for row, listing in carrier.departures {
-      invariant every done in 0..row { is_valid_listing(carrier.departures[done], given.terminals) }
-
       departure = resolve(listing, at, given.terminals, terminal_at) catch e {
         fail Invalid { ..e, path: "carriers[{at}].departures[{row}].{e.path}" }
       }

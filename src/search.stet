@@ -102,9 +102,9 @@ fn choice_at(query: Query, all_fronts: [Front], position: Size, max_ties: TieLim
   var itineraries = List<Itinerary>()
   for way in 0..min(label.ways, max_ties) {
     invariant every legs in itineraries { delivers(query, legs, label.price, label.arrives) }
+    invariant itineraries.size == way
 
     // Each route stands at its own number, so no two of them are the same.
-    invariant itineraries.size == way
     invariant every number, legs in itineraries {
       number_of(query, all_fronts, route_of(legs)) == number
         and avoids_origin(query, route_of(legs))
