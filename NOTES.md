@@ -5,6 +5,10 @@
 - **Does the transfer time apply at the origin?** Taken as no: a shipment's ready time is when it can be handed in there. Nor is it added at the destination.
 - **How many exact ties should be shown?** Their number can grow exponentially with the legs. The caller chooses, five unless told otherwise, and is told whenever there are more.
 - **Is a free round trip back to the origin, before the real journey, a tie to be told of?** Taken as no: it isn't an itinerary, so it's neither listed nor counted. A free round trip from any other terminal on the way is both.
+- **Should kinds of cargo that differ only in case or spacing be one kind?** Taken as no. So if a schedule declares both "lithium batteries" and "Lithium batteries", cargo of one travels, with no warning, on a carrier that refuses the other. Such a schedule could be refused instead.
+- **Should a terminal's offset be able to change on a date?** Taken as no: each time after a change of the clocks carries its own offset. If that's forgotten on a cutoff, the cutoff is read an hour out, and a connection that's really missed can be shown. Terminals could list their changes instead.
+- **Should a price that's too large refuse the search, when its leg wouldn't be shown?** Taken as yes. It takes about 9 × 10¹⁶, as from a placeholder rate of 999,999,999,999 on 100 tonnes, and the error doesn't name the leg. Such a leg could be passed over instead, unless it's unbeaten.
+- **May a leg be billed as 0 kg?** Taken as yes: a carrier that rounds down or to the nearest step, with no minimum, carries a small shipment for nothing, and may then beat the others. One step could be the least that's billed instead.
 
 ## Rules that must always hold
 1. My cargo never travels with a carrier that refuses any kind of it.
@@ -22,4 +26,5 @@
 - A schedule is refused if it repeats a terminal or a carrier, or if a departure goes nowhere, has its cutoff after it leaves, or doesn't arrive after it leaves.
 - A shipment needs two different terminals, a weight and a volume above 0, and at least one kind of cargo.
 - Every change of departure takes the transfer time and is billed as a new leg, even with the same carrier. A through service has to be listed as a departure of its own.
-- A rate may be 0, and a carrier that rounds down or to the nearest step with no minimum may bill a small shipment as 0 kg.
+- A rate may be 0.
+- Where ties write their arrival with different offsets, their choice shows it with one of those, which may be that of a tie that isn't listed.

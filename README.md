@@ -18,7 +18,8 @@ That prints three choices, from the earliest to the cheapest ([examples/output.t
         Price              183.5 kg × 6.8 = 1,247.80 USD
 
 Itineraries with exactly the same price and arrival are listed under one choice, up to five of them,
-or N with `--ties N`. The output says when there are more.
+or N with `--ties N`. The output says when there are more. Ties can double with each leg, and all that
+are listed are held in memory, so a very large N can use it up.
 
 It exits with 0 if it found an itinerary, 1 if none is workable, 2 for bad input and 3 if output was lost.
 
@@ -73,7 +74,7 @@ under 2 seconds and about 700 MB.
 ## What's proved, and what's tested
 The proofs begin at a `Timetable` and a `Shipment`, and end at the choices that `search` returns.
 
-Proved of `Schedule.of` and `Query.of` (src/proofs/schedule.stet):
+Proved of `Schedule.of` and `Query.of` (src/proofs/schedule.stet and src/query.stet):
 - A schedule has the timetable's currency, kinds of cargo and terminals, and each carrier's name, tariff
   and refusals. It has every listed departure and no other, with its carrier, terminals and rate.
 - Each time keeps its date and clock reading, and has its own offset or else that of the terminal
@@ -81,6 +82,8 @@ Proved of `Schedule.of` and `Query.of` (src/proofs/schedule.stet):
 - A timetable is refused just when it repeats a terminal or a carrier, names a terminal or a kind of
   cargo that isn't declared, or has a departure that goes nowhere or whose times are out of order.
 - A shipment is refused just when it goes nowhere, or names a terminal or a kind that isn't declared.
+- A carrier is marked as refusing the cargo just when it does, with a kind that's in the shipment and
+  that it refuses.
 
 Proved of `search`, in the terms of src/rules.stet:
 - Each itinerary runs from the origin to the destination, uses no carrier that refuses the cargo, and
@@ -95,6 +98,7 @@ Proved of `search`, in the terms of src/rules.stet:
   A choice's price is the sum of its legs.
 - It always ends, and never panics, given the memory. It doesn't refuse a search if each leg's figures,
   and the prices of all the schedule's departures together, fit in 64 bits.
+- Picking out a tie's departures takes a bounded number of steps for each leg, however many others tie.
 
 Proved of `Tariff.charge`: each figure in the working follows from the one before, and the volume
 weight is exact unless it's marked as cut. A carrier that rounds up never bills less than either weight.
@@ -104,7 +108,9 @@ only a minimum can add a whole step.
 Only tested:
 - Reading JSON, and the dates, times and numbers in it. All that's proved is that `from_json` passes on
   what the standard library's strict reader gives it.
-- The order in which ties are listed.
+- The order in which ties are listed, and which kind is named when a carrier refuses several.
+- That the command's time keeps in step with the size of its files and its report.
+- That another project can add the library, and run the example above.
 - The wording and figures of the printed report, the error messages, and the exit codes.
 - That nothing outside `search` crashes.
 
