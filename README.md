@@ -98,7 +98,6 @@ Proved of `search`, in the terms of src/rules.stet:
   A choice's price is the sum of its legs.
 - It always ends, and never panics, given the memory. It doesn't refuse a search if each leg's figures,
   and the prices of all the schedule's departures together, fit in 64 bits.
-- Picking out a tie's departures takes a bounded number of steps for each leg, however many others tie.
 
 Proved of `Tariff.charge`: each figure in the working follows from the one before, and the volume
 weight is exact unless it's marked as cut. A carrier that rounds up never bills less than either weight.

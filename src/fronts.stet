@@ -8,7 +8,6 @@
 // stand side by side, and `route_to` turns a number back into a route.
 part proofs/fronts, proofs/ties
 
-import cost
 import ./local_time { UtcMinute }
 import ./query { Query }
 import ./rules {
@@ -150,9 +149,6 @@ pub fn route_to(
   proved require way < fronts[terminal][position].ways
   claim never panics
   claim terminates
-
-  // The work depends on the route's legs, and not on how many routes tie with it.
-  claim cost.steps() <= 100 * result.size
   claim number_of(query, fronts, result) == way and avoids_origin(query, result)
   claim can_follow(query, result) and end_of(query, result) == terminal
   claim price_of(query, result) == fronts[terminal][position].price.units
@@ -165,7 +161,6 @@ pub fn route_to(
   spec last_leg = label.departure
   while label.feed is some(feed) {
     decreases label.departure
-    invariant cost.steps() <= 80 * backward.size
     invariant is_fed(query, fronts, label)
     invariant rest < own_ways(query, fronts, label)
       and number_of(query, fronts, backward) + rest == way

@@ -20,9 +20,9 @@ def clock(minute):
     return (START + datetime.timedelta(minutes=minute)).isoformat(" ", "minutes")
 
 
-def departure(start, end, minute, price=1):
+def departure(start, end, minute):
     return {
-        "service": "S", "from": start, "to": end, "rate_per_kg": price,
+        "service": "S", "from": start, "to": end, "rate_per_kg": 1,
         "cutoff": clock(minute), "departs": clock(minute), "arrives": clock(minute + 1),
     }
 
@@ -54,11 +54,13 @@ def world(departures=1, terminals=1, carriers=1, kinds=1, refusals=1, cargo=1):
     return schedule, shipment
 
 
-def tied_world(legs):
-    """Has these departures, between A, M and Z."""
-    schedule, shipment = world()
-    schedule["terminals"].append({"code": "M", "utc_offset": "Z", "transfer_minutes": 0})
-    schedule["carriers"][-1]["departures"] = legs
+def tied_world(counts):
+    """A route from A to Z, with this many equal departures for each of its legs."""
+    stops = ["A", *names("T", len(counts) - 1), "Z"]
+    schedule, shipment = world(terminals=len(counts) - 1)
+    schedule["carriers"][-1]["departures"] = [
+        departure(stops[leg], stops[leg + 1], leg) for leg, count in enumerate(counts) for _ in range(count)
+    ]
     return schedule, shipment
 
 
@@ -84,8 +86,9 @@ def cases():
     for one, other in itertools.combinations(lists, 2):
         yield f"many {one} and {other}", world(**{one: 50_000, other: 50_000})
 
-    feeders = [departure("A", "M", n) for n in range(150_000)]
-    yield "ties that meet for their last leg", tied_world(feeders + [departure("M", "Z", 150_000)])
+    # Ties can meet at a transfer or at the destination, or come from several legs at once.
+    for counts in [150_000, 1], [150_000], [1, 150_000], [75_000, 2]:
+        yield f"ties of {counts}", tied_world(counts)
 
 
 plain_seconds, plain_size = run(*world(departures=100_000))
