@@ -6,6 +6,7 @@ import ./timetable { Timetable }
 
 const schedule_json: Str = embed "../examples/schedule.json"
 const shipment_json: Str = embed "../examples/shipment.json"
+const example_output: Str = embed "../examples/output.txt"
 
 fn with_tool(scene: fn()) {
   files = [("schedule", schedule_json), ("shipment", shipment_json)]
@@ -63,6 +64,43 @@ test "bad input is refused, with its file and place" with scenarios {
       == refused(`broken: "carriers[2].departures[1].cutoff": is after the departure`)
     expect run_command("schedule shipment --ties 0").exit_code == 2
     expect run_command("--help").stdout.contains("usage")
+  })
+}
+
+// The example's schedule, with more kinds of cargo declared after its three.
+fn with_kinds(kinds: [Str]) -> Text {
+  var given = Timetable.from_json(schedule_json)
+  for kind in kinds { given.cargo_kinds.push(kind) }
+  json.encode(given)
+}
+
+test "refused cargo can't travel under another spelling" with scenarios {
+  with_tool(() => {
+    for kind in [
+      "Lithium batteries",
+      "lithium batteries ",
+      "lithiumbatteries",
+      "lithium\u{a0}batteries",
+    ] {
+      write_file("schedule", with_kinds([kind]))
+      expect run_changed("general", kind) == refused(
+        `schedule: "cargo_kinds[3]": `
+          + "\"{kind}\" differs from \"lithium batteries\" only in case or spacing"
+      )
+    }
+  })
+}
+
+test "look-alike kinds are refused whatever the shipment, but repeats and plurals aren't"
+    with scenarios {
+  with_tool(() => {
+    write_file("alike", with_kinds(["périssable", "PÉRISSABLE"]))
+    expect run_command("alike shipment") == refused(
+      `alike: "cargo_kinds[4]": "PÉRISSABLE" differs from "périssable" only in case or spacing`
+    )
+
+    write_file("unlike", with_kinds(["lithium battery", "general"]))
+    expect run_command("unlike shipment") == CommandResult { exit_code: 0, stdout: example_output }
   })
 }
 
