@@ -3,15 +3,17 @@
 import ./local_time { instant }
 import ./query { Query, Shipment }
 import ./rules { is_workable, may_carry, connects }
-import ./schedule { Departure, Schedule, holds, is_as_listed, is_listed, is_valid }
+import ./schedule { Departure, Schedule, holds, is_as_listed, is_listed, is_valid, look_alike }
 import ./search { Leg, TieLimit, route_of, search }
 import ./timetable { DepartureListing, Timetable }
 
-// No carrier of this name refuses any of the cargo.
+// No carrier of this name refuses any of the cargo, in any case or spacing.
 spec fn is_allowed(given: Timetable, shipment: Shipment, name: Str) -> Bool {
   every carrier in given.carriers {
     if carrier.name == name {
-      every kind in carrier.refuses { not shipment.cargo.has(kind) }
+      every refused in carrier.refuses {
+        every kind in shipment.cargo { kind != refused and not look_alike(kind, refused) }
+      }
     }
   }
 }

@@ -4,7 +4,7 @@ part proofs/schedule
 import json
 import ./local_time { LocalTime, ZonedTime, instant }
 import ./tariff { Rate, Tariff }
-import ./timetable { CarrierListing, DepartureListing, Name, Terminal, Timetable }
+import ./timetable { CarrierListing, DepartureListing, Name, Terminal, Timetable, spelling_key }
 
 pub data Carrier { name: Name, tariff: Tariff, refuses: List<Name> }
 

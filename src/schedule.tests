@@ -1,4 +1,5 @@
 import json
+import unicode
 
 // The flight lands on the day before it leaves, by the clocks, and is listed ahead of an earlier
 // one.
@@ -70,6 +71,52 @@ test "a carrier can't be listed twice" {
   var given = Timetable.from_json(sample)
   given.carriers.push(given.carriers[0])
   expect Schedule.of(given) fails Invalid { path: "carriers[1]", problem: :repeated("Tern Air") }
+}
+
+fn declaring(take cargo_kinds: List<Name>) -> Timetable {
+  Timetable { currency: "USD", cargo_kinds, terminals: [], carriers: [] }
+}
+
+fn expect_look_alikes(kind: Name, other: Name) {
+  expect Schedule.of(declaring([kind, "general", kind, other])) fails Invalid {
+    path: "cargo_kinds[3]",
+    ..,
+  }
+}
+
+test "a kind can't be declared in two cases, whatever its letters" {
+  for code in unicode.case_pairs() {
+    letter = Char.of(u32(code)) else panic("the pairs are of characters")
+    kind = "1{letter}"
+    for other in [unicode.upper(kind), unicode.lower(kind), unicode.fold_full(kind)] {
+      if other != kind { expect_look_alikes(kind, other) }
+    }
+  }
+}
+
+test "a kind can't be declared again with any space added anywhere" {
+  spaces = " \u{a0}\u{1680}\u{2000}\u{2001}\u{2002}\u{2003}\u{2004}\u{2005}\u{2006}\u{2007}"
+    + "\u{2008}\u{2009}\u{200a}\u{202f}\u{205f}\u{3000}\u{200b}\u{200c}\u{200d}\u{2060}\u{feff}"
+  kind = each("dry ice", "Dry ICE")
+  for space in spaces.chars {
+    for at in 0..=kind.size {
+      expect_look_alikes("dry ice", "{kind[..at]}{space}{kind[at..]}")
+    }
+  }
+}
+
+test "case is ignored even where letters don't pair off one to one" {
+  expect_look_alikes("Gefäße", each("GEFÄSSE", "GEFÄẞE"))
+  expect_look_alikes("ξηρός πάγος", "ΞΗΡΌΣΠΆΓΟΣ")
+  expect_look_alikes("yanıcı", "YANICI")
+  expect_look_alikes("lityum pil", "LİTYUM PİL")
+  expect_look_alikes("périssable", each("PE\u{301}RISSABLE", "pe\u{301}rissable"))
+}
+
+test "kinds that differ in anything else can be declared together" {
+  expect Schedule.of(declaring([
+    "pâte", "pâté", "pate", "pates", "class 1.1", "class 11", "电池", "電池",
+  ])) succeeds
 }
 
 test "a missing, misspelled or impossible value is refused" {

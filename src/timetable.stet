@@ -3,6 +3,7 @@
 //
 // Nothing that keeps cargo safe has a default, so a forgotten field is an error and not a guess.
 import json { Json }
+import unicode
 import ./local_time { LocalTime, UtcOffset }
 import ./tariff { Rate, Tariff }
 
@@ -11,6 +12,18 @@ pub type Name = Text where is_name(it), "can't be blank or hold control characte
 
 pub fn is_name(text: Str) -> Bool {
   not text.is_blank() and not text.chars.any(char => char.is_unsafe_to_print())
+}
+
+// Two kinds of cargo have the same key if they differ only in case or spacing.
+pub fn spelling_key(kind: Str) -> Text {
+  var joined = ""
+  for char in kind.chars {
+    is_zero_width = char is '\u{200b}'..='\u{200d}' | '\u{2060}' | '\u{feff}'
+    if not char.is_space() and not is_zero_width { joined.push_char(char) }
+  }
+
+  // By itself, name_key wouldn't pair the Turkish ı with I, or İ with i.
+  unicode.name_key(unicode.upper(joined)).replace("i\u{307}", "i")
 }
 
 pub type Minutes = Int where it >= 0, "can't be negative"

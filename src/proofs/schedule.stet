@@ -20,8 +20,22 @@ pub spec fn is_valid_carrier(carrier: CarrierListing, given: Timetable) -> Bool 
     and every listing in carrier.departures { is_valid_listing(listing, given.terminals) }
 }
 
+pub spec fn look_alike(kind: Name, other: Name) -> Bool {
+  spelling_key(kind) == spelling_key(other)
+}
+
+// A kind may be repeated, but only in the very same spelling.
+pub spec fn are_spelled_one_way(kinds: [Name]) -> Bool {
+  every kind in kinds {
+    every other in kinds {
+      if look_alike(kind, other) { kind == other }
+    }
+  }
+}
+
 pub spec fn is_valid(given: Timetable) -> Bool {
-  given.terminals.all_distinct(terminal => terminal.code)
+  are_spelled_one_way(given.cargo_kinds)
+    and given.terminals.all_distinct(terminal => terminal.code)
     and given.carriers.all_distinct(carrier => carrier.name)
     and every carrier in given.carriers { is_valid_carrier(carrier, given) }
 }
