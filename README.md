@@ -37,6 +37,10 @@ unknown field is an error.
 
 A shipment has `from`, `to`, `ready`, `weight_kg`, `volume_m3` and `cargo`, which lists its kinds.
 
+**Kinds of cargo** in a refusal or a shipment have to match one in `cargo_kinds` exactly. A schedule is
+refused if it declares two that differ only in case or spacing. Synonyms and plurals aren't caught: if
+both are declared, "lithium battery" travels with a carrier that only refuses "lithium batteries".
+
 **Times** are local to the terminal where they happen, as in `2027-03-01 18:00`. No daylight saving
 rules are built in, so a time at which the terminal isn't on its `utc_offset` has to carry its own,
 as in `2027-03-19 08:00-07:00`. Cargo makes a connection if its arrival plus that terminal's transfer
@@ -79,8 +83,9 @@ Proved of `Schedule.of` and `Query.of` (src/proofs/schedule.stet and src/query.s
   and refusals. It has every listed departure and no other, with its carrier, terminals and rate.
 - Each time keeps its date and clock reading, and has its own offset or else that of the terminal
   where it happens. Times are compared as instants.
-- A timetable is refused just when it repeats a terminal or a carrier, names a terminal or a kind of
-  cargo that isn't declared, or has a departure that goes nowhere or whose times are out of order.
+- A timetable is refused just when it repeats a terminal or a carrier, declares two kinds of cargo that
+  look alike, names a terminal or a kind that isn't declared, or has a departure that goes nowhere or
+  whose times are out of order.
 - A shipment is refused just when it goes nowhere, or names a terminal or a kind that isn't declared.
 - A carrier is marked as refusing the cargo just when it does, with a kind that's in the shipment and
   that it refuses.
@@ -88,7 +93,7 @@ Proved of `Schedule.of` and `Query.of` (src/proofs/schedule.stet and src/query.s
 Proved of `search`, in the terms of src/rules.stet:
 - Each itinerary runs from the origin to the destination, uses no carrier that refuses the cargo, and
   makes every cutoff once transfer time is counted. src/harms.stet proves this again in the terms of
-  the timetable and the shipment as they were given.
+  the timetable and the shipment as they were given, and for refusals that only look like the cargo.
 - No workable itinerary beats one that's returned.
 - Every workable itinerary is beaten by one that's returned, or has the same price and arrival as one.
 - A choice lists different itineraries: all that tie, or else as many as the limit allows.
@@ -107,6 +112,7 @@ only a minimum can add a whole step.
 Only tested:
 - Reading JSON, and the dates, times and numbers in it. All that's proved is that `from_json` passes on
   what the standard library's strict reader gives it.
+- Which kinds of cargo look alike. The claims and the code both take that from `spelling_key`.
 - The order in which ties are listed, and which kind is named when a carrier refuses several.
 - That the command's time keeps in step with the size of its files and its report.
 - That another project can add the library, and run the example above.

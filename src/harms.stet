@@ -92,6 +92,7 @@ proof fn workable_is_safe(given: Timetable, query: Query, route: [Size]) {
   require origin.code == query.shipment.from,
     query.ready.utc() == instant(query.shipment.ready, origin.utc_offset)
   require query.schedule.terminals[query.destination].code == query.shipment.to
+  require every kind in query.shipment.cargo { given.cargo_kinds.has(kind) }
 
   claim is_safe(given, query.shipment, query.schedule, route)
 }

@@ -48,6 +48,7 @@ pub data Invalid { path: Text, problem: Problem }
 
 pub type Problem =
   | repeated(name: Text)
+  | look_alike_cargo(kind: Text, earlier: Text)
   | unknown_terminal(code: Text)
   | unknown_cargo(kind: Text)
   | same_terminal
@@ -58,6 +59,8 @@ pub Invalid is Shown {
   fn text(self) -> Text {
     reason = match @problem {
       :repeated(name) => "\"{name}\" is listed twice"
+      :look_alike_cargo(kind, earlier) =>
+        "\"{kind}\" differs from \"{earlier}\" only in case or spacing"
       :unknown_terminal(code) => "\"{code}\" isn't one of the schedule's terminals"
       :unknown_cargo(kind) => "\"{kind}\" isn't one of the schedule's cargo_kinds"
       :same_terminal => "must differ from \"from\""
@@ -81,6 +84,7 @@ pub fn Schedule.of(given: Timetable) -> Schedule fails Invalid {
 
   terminal_at = positions("terminals", given.terminals.map(terminal => terminal.code))
   _ = positions("carriers", given.carriers.map(carrier => carrier.name))
+  check_spellings(given.cargo_kinds)
   declared = Set.of(given.cargo_kinds)
 
   var carriers = List<Carrier>(), departures = List<Departure>()
@@ -134,6 +138,24 @@ fn positions(path: Str, names: [Name]) -> Map<Text, Size> {
   }
 
   found
+}
+
+// Kinds are compared exactly from here on, so a second spelling of one would slip past a refusal.
+fn check_spellings(kinds: [Name]) {
+  claim succeeds == are_spelled_one_way(kinds)
+
+  var first_at = Map<Text, Size>()
+  for at, kind in kinds {
+    invariant every key, first in first_at { first < at and spelling_key(kinds[first]) == key }
+    invariant every done in kinds[..at] {
+      first_at.get(spelling_key(done)) is some(first) and kinds[first] == done
+    }
+
+    earlier = kinds[first_at.get_or_insert(spelling_key(kind), at)]
+    if kind != earlier {
+      fail Invalid { path: "cargo_kinds[{at}]", problem: :look_alike_cargo(kind, earlier) }
+    }
+  }
 }
 
 // Fails unless each of `kinds` is declared.
