@@ -104,6 +104,110 @@ test "look-alike kinds are refused whatever the shipment, but repeats and plural
   })
 }
 
+const spring = `{"at": "2027-03-14 02:00", "utc_offset": "-07:00"}`
+const autumn = `{"at": "2027-11-07 02:00", "utc_offset": "-08:00"}`
+
+// The example's schedule, with two changes of the clocks at LAX.
+fn with_changes(first: Str = spring, second: Str = autumn) -> Text {
+  schedule_json.replace(
+    `"code": "LAX",`,
+    `"code": "LAX", "clock_changes": ` + "[{first}, {second}],",
+  )
+}
+
+// Runs the example with those changes, and another cutoff for the last truck from LAX.
+fn run_with_cutoff(cutoff: Str) -> CommandResult {
+  write_file("schedule", with_changes().replace("2027-03-19 18:00-07:00", cutoff))
+  run_command("schedule shipment")
+}
+
+test "a cutoff that's missed after the clocks change isn't shown as made" with scenarios {
+  with_tool(() => {
+    output = run_with_cutoff("2027-03-19 13:30").stdout
+    (earlier, some(third)) =
+      output.cut_text("Choice 3 of 3: ") else panic("there are three choices")
+    expect earlier == example_output.cut_text("Choice 3").0
+    expect third.starts_with(
+      "902.35 USD, arrives 2027-03-21 22:00-05:00\n  SHA to LAX by Tern Air TA22"
+    )
+    expect third.contains("Transfer at LAX: 6h, with 17d 9h 30m to spare")
+    expect third.contains("Cutoff             2027-03-19 13:30-07:00")
+  })
+}
+
+test "after the clocks change, a cutoff can be made to the minute, or keep an offset of its own"
+    with scenarios {
+  with_tool(() => {
+    for (cutoff, printed, spare) in [
+      ("14:00", "14:00-07:00", "0m"),
+      ("13:30-08:00", "13:30-08:00", "30m"),
+    ] {
+      expect run_with_cutoff("2027-03-19 {cutoff}").stdout
+        == example_output.replace("18:00-07:00", printed).replace("4h to spare", "{spare} to spare")
+    }
+  })
+}
+
+fn run_from_lax(ready: Str) -> CommandResult {
+  write_file("schedule", with_changes())
+  write_file("shipment", shipment_json.replace("SHA", "LAX").replace("2027-03-01 15:00", ready))
+  run_command("schedule shipment")
+}
+
+test "a ready time is printed with the offset that's then in force" with scenarios {
+  with_tool(() => {
+    for (ready, offset, exit_code) in [
+      ("2027-03-14 01:59", "-08:00", 0),
+      ("2027-03-14 03:00", "-07:00", 0),
+      ("2027-11-07 00:59", "-07:00", 1),
+      ("2027-11-07 02:00", "-08:00", 1),
+      ("2027-11-07 01:30-08:00", "", 1),
+    ] {
+      outcome = run_from_lax(ready)
+      expect outcome.stdout.starts_with("LAX to CHI, ready {ready}{offset}\n")
+      expect outcome.exit_code == exit_code
+    }
+  })
+}
+
+test "a ready time that the clock skips or shows twice is refused" with scenarios {
+  with_tool(() => {
+    for (ready, what) in [
+      ("2027-03-14 02:00", "skipped"),
+      ("2027-03-14 02:59", "skipped"),
+      ("2027-11-07 01:00", "shown twice"),
+      ("2027-11-07 01:59", "shown twice"),
+    ] {
+      expect run_from_lax(ready) == refused(
+        "shipment: \"ready\": is {what} when the clocks change, so give it an offset from UTC"
+      )
+    }
+  })
+}
+
+test "changes of the clocks come a week apart or more, and are written without an offset"
+    with scenarios {
+  with_tool(() => {
+    place = `schedule: "terminals[1].clock_changes[1].at"`
+    too_soon = refused("{place}: must be at least seven days after the change before it")
+    for (schedule, outcome) in [
+      (with_changes(autumn, spring), too_soon),
+      (with_changes(spring, autumn.replace("11-07 02:00", "03-21 01:59")), too_soon),
+      (
+        with_changes(spring, autumn.replace("02:00", "02:00-07:00")),
+        refused("{place}: can't have an offset, since it's read on the clock before the change"),
+      ),
+      (
+        with_changes(spring, autumn.replace("11-07", "03-21")),
+        CommandResult { exit_code: 0, stdout: example_output },
+      ),
+    ] {
+      write_file("schedule", schedule)
+      expect run_command("schedule shipment") == outcome
+    }
+  })
+}
+
 test "five ties are listed, unless --ties says otherwise" with scenarios {
   with_tool(() => {
     var given = Timetable.from_json(schedule_json)
