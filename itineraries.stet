@@ -11,6 +11,8 @@ import ./src/search as searching
 import ./src/tariff
 import ./src/timetable
 
+pub type ClockChange = timetable.ClockChange
+
 // What carriers offer, as it's given.
 pub type Timetable = timetable.Timetable
 pub type Terminal = timetable.Terminal

@@ -7,7 +7,7 @@ import ./query { Query, Shipment }
 import ./schedule { Schedule }
 import ./search { search }
 import ./tariff { CubicCmPerKg, CubicMeters, Kg, Money, MoneyPerKg, Rounding, Tariff }
-import ./timetable { CarrierListing, DepartureListing, Name, Terminal, Timetable }
+import ./timetable { CarrierListing, ClockChange, DepartureListing, Name, Terminal, Timetable }
 
 pub data Trip { services: List<Text>, leg_cents: List<Int>, arrives: Moment }
 
@@ -23,9 +23,36 @@ pub fn terminal_named(given: Timetable, code: Str) -> Terminal {
   given.terminals.first_where(terminal => terminal.code == code) else panic("it's listed")
 }
 
-pub fn instant(local: LocalTime, terminal: Terminal) -> Moment {
-  offset = local.offset else terminal.utc_offset
+fn moment_of(local: LocalTime, offset: UtcOffset) -> Moment {
   local.date.start_of_day() + local.minute * 1m - offset.minutes * 1m
+}
+
+// Plays the terminal's changes of the clocks, up to this moment.
+pub fn offset_in_force(terminal: Terminal, moment: Moment) -> UtcOffset {
+  var offset = terminal.utc_offset
+  for change in terminal.clock_changes {
+    if moment < moment_of(change.at, offset) { break }
+    offset = change.utc_offset
+  }
+
+  offset
+}
+
+// Tries every offset that the terminal ever has, and keeps those at which its clock shows the time.
+fn offsets_showing(local: LocalTime, terminal: Terminal) -> List<UtcOffset> {
+  Set.of(terminal.clock_changes.map(change => change.utc_offset) + [terminal.utc_offset])
+    .keys()
+    .filter(offset => offset_in_force(terminal, moment_of(local, offset)) == offset)
+}
+
+pub fn offset_of(local: LocalTime, terminal: Terminal) -> UtcOffset {
+  if local.offset is some(own) { return own }
+  [offset] = offsets_showing(local, terminal) else panic("an unclear time is drawn with an offset")
+  offset
+}
+
+pub fn instant(local: LocalTime, terminal: Terminal) -> Moment {
+  moment_of(local, offset_of(local, terminal))
 }
 
 // Counts up a step at a time to the weight `grams / per`.
@@ -103,13 +130,42 @@ const offsets: List<Int> = [-600, -210, 0, 345, 780]
 
 fn one_of<T: Copy>(edit rng: random.Rng, values: [T]) -> T { values[rng.below(values.size)] }
 
-// Writes a time, given in minutes from New Year's Eve in UTC, as it's read at this terminal.
+// Times are drawn as minutes from the start of this day in UTC.
+pub const eve = time.Date { year: 2027, month: 12, day: 31 }
+
+// What a clock at this offset shows at such a time.
+pub fn shown_at(minutes: Int, offset: UtcOffset) -> LocalTime {
+  shown = minutes + offset.minutes
+  date = eve.plus_days(shown.floor_div(1440)) else panic("it's within a few weeks")
+  LocalTime { date, minute: shown.floor_mod(1440) }
+}
+
+// Writes a time as it's read at this terminal. It has an offset if it needs one, and at times
+// anyway.
 fn on_clock(edit rng: random.Rng, minutes: Int, terminal: Terminal) -> LocalTime {
-  own: UtcOffset? = if rng.below(8) == 0 { UtcOffset { minutes: 120 } } else { none }
-  shown = minutes + (own else terminal.utc_offset).minutes
-  eve = time.Date { year: 2027, month: 12, day: 31 }
-  date = eve.plus_days(shown.floor_div(1440)) else panic("it's within a few days")
-  LocalTime { date, minute: shown.floor_mod(1440), offset: own }
+  is_foreign = rng.below(8) == 0
+  in_force = offset_in_force(terminal, eve.start_of_day() + minutes * 1m)
+  offset = if is_foreign { UtcOffset { minutes: 120 } } else { in_force }
+  local = shown_at(minutes, offset)
+  if is_foreign or offsets_showing(local, terminal).size > 1 {
+    LocalTime { ..local, offset }
+  } else {
+    local
+  }
+}
+
+// Its clocks may change before the cargo sets out, while it's on its way, and afterwards.
+fn draw_terminal(edit rng: random.Rng, code: Name) -> Terminal {
+  utc_offset = UtcOffset { minutes: one_of(edit rng, offsets) }
+  var clock_changes = List<ClockChange>(), offset = utc_offset
+  for day in [-10, 0, 10] {
+    if rng.below(2) == 0 { continue }
+    at = shown_at(day * 1440 + rng.below(24) * 60, offset)
+    offset.minutes += one_of(edit rng, [-180, -60, 0, 30, 60, 180])
+    clock_changes.push(ClockChange { at, utc_offset: offset })
+  }
+
+  Terminal { code, utc_offset, transfer_minutes: one_of(edit rng, [0, 1, 120, 121]), clock_changes }
 }
 
 fn draw_carrier(edit rng: random.Rng, name: Name, terminals: [Terminal]) -> CarrierListing {
@@ -155,12 +211,7 @@ fn level_prices(edit carriers: List<CarrierListing>) {
 
 pub fn draw_world(seed: Int) -> (Timetable, Shipment) {
   var rng = random.new(seed)
-  terminals = codes.map(code => Terminal {
-    code,
-    utc_offset: UtcOffset { minutes: one_of(edit rng, offsets) },
-    transfer_minutes: one_of(edit rng, [0, 1, 120, 121]),
-  })
-
+  terminals = codes.map(code => draw_terminal(edit rng, code))
   var carriers = ["x", "y", "z"].map(name => draw_carrier(edit rng, name, terminals))
   if rng.below(2) == 0 { level_prices(edit carriers) }
 

@@ -1,7 +1,7 @@
 // Checks a printed report against the model, figure by figure. Like the model, it works on the
 // timetable as it was given, and calls none of the library's code.
 import ./local_time { LocalTime }
-import ./model { Trip, count_up, instant, terminal_named, unbeaten }
+import ./model { Trip, count_up, instant, offset_of, terminal_named, unbeaten }
 import ./query { Shipment }
 import ./tariff { Tariff }
 import ./timetable { CarrierListing, DepartureListing, Terminal, Timetable }
@@ -23,7 +23,7 @@ fn hours_and_minutes(minutes: Int) -> Text {
 }
 
 fn clock(local: LocalTime, terminal: Terminal) -> Text {
-  offset = (local.offset else terminal.utc_offset).minutes
+  offset = offset_of(local, terminal).minutes
   sign = if offset < 0 { "-" } else { "+" }
   "{local.date} {hours_and_minutes(local.minute)}{sign}{hours_and_minutes(offset.abs())}"
 }

@@ -1,7 +1,8 @@
 // Carriers' schedules as the user gives them, in JSON or in code. `Schedule.of` checks that the
 // parts fit together.
 //
-// Nothing that keeps cargo safe has a default, so a forgotten field is an error and not a guess.
+// Apart from `clock_changes`, nothing that keeps cargo safe has a default, so a forgotten field is
+// an error and not a guess.
 import json { Json }
 import unicode
 import ./local_time { LocalTime, UtcOffset }
@@ -37,8 +38,14 @@ pub data Timetable is Json {
 
 pub data Terminal is Json {
   code: Name,
-  utc_offset: UtcOffset,
+  utc_offset: UtcOffset,      // Until the first change of the clocks.
   transfer_minutes: Minutes,  // From cargo's arrival until it can be handed in for another leg.
+  clock_changes: List<ClockChange> = [],
+}
+
+pub data ClockChange is Json {
+  at: LocalTime,          // On the clock that's in force before the change.
+  utc_offset: UtcOffset,  // From that very instant until the next change.
 }
 
 pub data CarrierListing is Json {
