@@ -1,11 +1,12 @@
 // What must never happen to a booker, said of the timetable and the shipment as they were given.
 // The claim follows a whole search, and is worded without rules.stet.
-import ./local_time { instant }
+import ./clock { can_mean, means }
+import ./local_time { LocalTime }
 import ./query { Query, Shipment }
 import ./rules { is_workable, may_carry, connects }
 import ./schedule { Departure, Schedule, holds, is_as_listed, is_listed, is_valid, look_alike }
 import ./search { Leg, TieLimit, route_of, search }
-import ./timetable { DepartureListing, Timetable }
+import ./timetable { DepartureListing, Terminal, Timetable }
 
 // No carrier of this name refuses any of the cargo, in any case or spacing.
 spec fn is_allowed(given: Timetable, shipment: Shipment, name: Str) -> Bool {
@@ -18,14 +19,24 @@ spec fn is_allowed(given: Timetable, shipment: Shipment, name: Str) -> Bool {
   }
 }
 
+// At least this many minutes pass between two times at a terminal, whichever instants they can
+// mean.
+spec fn are_apart(first: LocalTime, second: LocalTime, terminal: Terminal, minutes: Int) -> Bool {
+  every start: Int {
+    every end: Int {
+      if can_mean(first, terminal, start) and can_mean(second, terminal, end) {
+        end - start >= minutes
+      }
+    }
+  }
+}
+
 // The departure leaves from where the cargo is, and its cutoff isn't before the cargo is ready.
 spec fn is_ready_for(given: Timetable, shipment: Shipment, first: Departure) -> Bool {
   every listing: DepartureListing {
     every origin in given.terminals {
       if is_as_listed(first, listing, given.terminals) and origin.code == shipment.from {
-        listing.from == origin.code
-          and instant(shipment.ready, origin.utc_offset)
-            <= instant(listing.cutoff, origin.utc_offset)
+        listing.from == origin.code and are_apart(shipment.ready, listing.cutoff, origin, 0)
       }
     }
   }
@@ -39,8 +50,8 @@ spec fn has_time_for(given: Timetable, departure: Departure, next: Departure) ->
         if is_as_listed(departure, inbound, given.terminals)
             and is_as_listed(next, outbound, given.terminals)
             and hub.code == inbound.to {
-          wait = instant(outbound.cutoff, hub.utc_offset) - instant(inbound.arrives, hub.utc_offset)
-          outbound.from == hub.code and wait >= hub.transfer_minutes
+          outbound.from == hub.code
+            and are_apart(inbound.arrives, outbound.cutoff, hub, hub.transfer_minutes)
         }
       }
     }
@@ -89,8 +100,7 @@ proof fn workable_is_safe(given: Timetable, query: Query, route: [Size]) {
 
   spec origin = query.schedule.terminals[query.origin]
 
-  require origin.code == query.shipment.from,
-    query.ready.utc() == instant(query.shipment.ready, origin.utc_offset)
+  require origin.code == query.shipment.from, means(query.shipment.ready, origin, query.ready.utc())
   require query.schedule.terminals[query.destination].code == query.shipment.to
   require every kind in query.shipment.cargo { given.cargo_kinds.has(kind) }
 

@@ -1,7 +1,8 @@
 // A shipment set against a schedule: which departures it may take, and what each costs.
 import json { Json }
+import ./clock { means }
 import ./local_time { LocalTime, ZonedTime }
-import ./schedule { Departure, Invalid, Schedule, check_cargo }
+import ./schedule { Departure, Invalid, Schedule, check_cargo, is_read_at }
 import ./tariff { Charge, TooLarge, Volume, Weight, billed_price }
 import ./timetable { Name }
 
@@ -46,11 +47,15 @@ spec fn is_refusal(found: Name?, refuses: [Name], cargo: [Name]) -> Bool {
   cargo.has(refused) and refuses.has(refused)
 }
 
-// Fails if the shipment names a terminal or a kind of cargo that the schedule doesn't know.
+// Fails if the shipment names a terminal or a kind of cargo that the schedule doesn't know, or if
+// the origin's clock skips its ready time or shows it twice.
 pub fn Query.of(schedule: Schedule, shipment: Shipment) -> Query fails Invalid {
   claim succeeds
     == (shipment.from != shipment.to
-      and (any terminal in schedule.terminals { terminal.code == shipment.from })
+      and (any terminal in schedule.terminals {
+        terminal.code == shipment.from
+          and any minute: Int { means(shipment.ready, terminal, minute) }
+      })
       and (any terminal in schedule.terminals { terminal.code == shipment.to })
       and every kind in shipment.cargo { schedule.cargo_kinds.has(kind) })
   claim if succeeds {
@@ -58,7 +63,7 @@ pub fn Query.of(schedule: Schedule, shipment: Shipment) -> Query fails Invalid {
       and result.shipment == shipment
       and schedule.terminals[result.origin].code == shipment.from
       and schedule.terminals[result.destination].code == shipment.to
-      and result.ready == shipment.ready.at(schedule.terminals[result.origin].utc_offset)
+      and is_read_at(result.ready, shipment.ready, schedule.terminals[result.origin])
   }
 
   origin = schedule.terminals.find_where(terminal => terminal.code == shipment.from)

@@ -2,7 +2,8 @@
 part proofs/schedule
 
 import json
-import ./local_time { LocalTime, ZonedTime, instant }
+import ./clock { are_valid_changes, means }
+import ./local_time { LocalTime, ZonedTime }
 import ./tariff { Rate, Tariff }
 import ./timetable { CarrierListing, DepartureListing, Name, Terminal, Timetable, spelling_key }
 

@@ -1,16 +1,25 @@
 // What it means for a timetable to be valid, and for a schedule to hold just what it says.
 part of schedule
 
-// The listing joins two different terminals, and its times are in order.
+// Each of the listing's times means one instant, and those are in order.
+spec fn has_valid_times(listing: DepartureListing, from: Terminal, to: Terminal) -> Bool {
+  any cutoff: Int {
+    any departs: Int {
+      any arrives: Int {
+        means(listing.cutoff, from, cutoff)
+          and means(listing.departs, from, departs)
+          and means(listing.arrives, to, arrives)
+          and cutoff <= departs < arrives
+      }
+    }
+  }
+}
+
+// The listing joins two different terminals, and its times are valid there.
 pub spec fn is_valid_listing(listing: DepartureListing, terminals: [Terminal]) -> Bool {
   listing.from != listing.to and any from in terminals {
     any to in terminals {
-      departs = instant(listing.departs, from.utc_offset)
-      from.code == listing.from
-        and to.code == listing.to
-        and instant(listing.cutoff, from.utc_offset)
-          <= departs
-          < instant(listing.arrives, to.utc_offset)
+      from.code == listing.from and to.code == listing.to and has_valid_times(listing, from, to)
     }
   }
 }
@@ -36,16 +45,17 @@ pub spec fn are_spelled_one_way(kinds: [Name]) -> Bool {
 pub spec fn is_valid(given: Timetable) -> Bool {
   are_spelled_one_way(given.cargo_kinds)
     and given.terminals.all_distinct(terminal => terminal.code)
+    and (every terminal in given.terminals { are_valid_changes(terminal.clock_changes) })
     and given.carriers.all_distinct(carrier => carrier.name)
     and every carrier in given.carriers { is_valid_carrier(carrier, given) }
 }
 
-// The time has the date and the clock reading that were written. It's at the terminal's offset,
-// unless it was written with one of its own.
+// The time has the date and the clock reading that were written, and is the one instant that they
+// mean at this terminal.
 pub spec fn is_read_at(zoned: ZonedTime, written: LocalTime, terminal: Terminal) -> Bool {
   zoned.date == written.date
     and zoned.minute == written.minute
-    and zoned.offset == (written.offset else terminal.utc_offset)
+    and means(written, terminal, zoned.utc())
 }
 
 // The departure has all that the listing says, with each time read where it happens.
