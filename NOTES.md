@@ -5,7 +5,6 @@
 - **Does the transfer time apply at the origin?** Taken as no: a shipment's ready time is when it can be handed in there. Nor is it added at the destination.
 - **How many exact ties should be shown?** Their number can grow exponentially with the legs. The caller chooses, five unless told otherwise, and is told whenever there are more.
 - **Is a free round trip back to the origin, before the real journey, a tie to be told of?** Taken as no: it isn't an itinerary, so it's neither listed nor counted. A free round trip from any other terminal on the way is both.
-- **Should a terminal's offset be able to change on a date?** Taken as no: each time after a change of the clocks carries its own offset. If that's forgotten on a cutoff, the cutoff is read an hour out, and a connection that's really missed can be shown. Terminals could list their changes instead.
 - **Should a price that's too large refuse the search, when its leg wouldn't be shown?** Taken as yes. It takes about 9 × 10¹⁶, as from a placeholder rate of 999,999,999,999 on 100 tonnes, and the error doesn't name the leg. Such a leg could be passed over instead, unless it's unbeaten.
 - **May a leg be billed as 0 kg?** Taken as yes: a carrier that rounds down or to the nearest step, with no minimum, carries a small shipment for nothing, and may then beat the others. One step could be the least that's billed instead.
 
@@ -17,6 +16,7 @@
 5. Each leg is priced by its own carrier's divisor, rounding and minimum, and the total is the sum of the legs.
 6. The working that I'm shown is the working that gave the price.
 7. A difference of case or spacing never gets my cargo onto a carrier that refuses it.
+8. Where a terminal lists its clock changes, each time there without an offset is read as the one instant at which its clock shows it, or is refused, so I never miss a cutoff across a change.
 
 ## Other rules
 - Tied itineraries are listed by when they reach their last transfer terminal, earliest first, among those that end with the same leg.
@@ -25,6 +25,8 @@
 - Codes and kinds of cargo are compared exactly, case included. One that isn't declared is an error.
 - In finding kinds of cargo that differ only in case or spacing, zero-width spaces and joiners count as spacing, ß is ss, the Turkish ı and İ are i, and an accented letter is the same whether it's typed as one character or two. Accents themselves count.
 - A schedule is refused if it repeats a terminal or a carrier, or if a departure goes nowhere, has its cutoff after it leaves, or doesn't arrive after it leaves.
+- A change of the clocks may leave the offset as it was.
+- A time that the clock skips or shows twice refuses the schedule, even on a departure that the shipment couldn't use.
 - A shipment needs two different terminals, a weight and a volume above 0, and at least one kind of cargo.
 - Every change of departure takes the transfer time and is billed as a new leg, even with the same carrier. A through service has to be listed as a departure of its own.
 - A rate may be 0.

@@ -24,13 +24,14 @@ are listed are held in memory, so a very large N can use it up.
 It exits with 0 if it found an itinerary, 1 if none is workable, 2 for bad input and 3 if output was lost.
 
 ## The files
-Both are JSON, as in [examples/](examples/). Every field is needed except the two minimums, and an
-unknown field is an error.
+Both are JSON, as in [examples/](examples/). Every field is needed except the two minimums and
+`clock_changes`, and an unknown field is an error.
 
 | In the schedule | Fields |
 |-|-|
 | the top level | `currency` (one for all prices), `cargo_kinds` (every kind that's named anywhere), `terminals`, `carriers` |
-| a terminal | `code`, `utc_offset` (such as `+08:00`), `transfer_minutes` |
+| a terminal | `code`, `utc_offset` (such as `+08:00`), `transfer_minutes`, `clock_changes` |
+| a clock change | `at`, `utc_offset` |
 | a carrier | `name`, `tariff`, `refuses` (kinds of cargo), `departures` |
 | a tariff | `divisor` (cm³ per kg), `rounding` (`up`, `nearest` or `down`), `step_kg`, `minimum_kg`, `minimum_charge` |
 | a departure | `service`, `from`, `to`, `cutoff`, `departs`, `arrives`, `rate_per_kg` |
@@ -41,10 +42,20 @@ A shipment has `from`, `to`, `ready`, `weight_kg`, `volume_m3` and `cargo`, whic
 refused if it declares two that differ only in case or spacing. Synonyms and plurals aren't caught: if
 both are declared, "lithium battery" travels with a carrier that only refuses "lithium batteries".
 
-**Times** are local to the terminal where they happen, as in `2027-03-01 18:00`. No daylight saving
-rules are built in, so a time at which the terminal isn't on its `utc_offset` has to carry its own,
-as in `2027-03-19 08:00-07:00`. Cargo makes a connection if its arrival plus that terminal's transfer
-time is at or before the cutoff.
+**Times** are local to the terminal where they happen, as in `2027-03-01 18:00`. One may carry its own
+offset instead, as in `2027-03-19 08:00-07:00`. Cargo makes a connection if its arrival plus that
+terminal's transfer time is at or before the cutoff. Transfer time and time to spare are elapsed time.
+
+**Clock changes** are only known if the terminal lists them, since no daylight saving rules are built
+in. After a change that isn't listed, a time without its own offset is misread, with no warning.
+
+    "clock_changes": [{"at": "2027-03-14 02:00", "utc_offset": "-07:00"},
+                      {"at": "2027-11-07 02:00", "utc_offset": "-08:00"}]
+
+Each `at` is read on the clock in force before that change. It can't carry an offset, and has to be at
+least seven days (168 hours, as written) after the one before. The new offset holds from that instant
+until the next change, and the terminal's own `utc_offset` holds before the first. A time that the clock
+skips, or shows twice, is refused unless it carries an offset.
 
 **A leg's price** starts from the greater of the actual weight and the volume over the divisor. That's
 rounded to a multiple of `step_kg`, raised to `minimum_kg`, multiplied by the rate, rounded to two
@@ -78,15 +89,17 @@ under 2 seconds and about 700 MB.
 ## What's proved, and what's tested
 The proofs begin at a `Timetable` and a `Shipment`, and end at the choices that `search` returns.
 
-Proved of `Schedule.of` and `Query.of` (src/proofs/schedule.stet and src/query.stet):
+Proved of `Schedule.of` and `Query.of` (src/proofs/schedule.stet, src/clock.stet and src/query.stet):
 - A schedule has the timetable's currency, kinds of cargo and terminals, and each carrier's name, tariff
   and refusals. It has every listed departure and no other, with its carrier, terminals and rate.
-- Each time keeps its date and clock reading, and has its own offset or else that of the terminal
-  where it happens. Times are compared as instants.
+- Each time keeps its date and clock reading. It has its own offset, or else is the one instant at which
+  its terminal's clock shows it, given the listed changes. Times are compared as instants.
 - A timetable is refused just when it repeats a terminal or a carrier, declares two kinds of cargo that
-  look alike, names a terminal or a kind that isn't declared, or has a departure that goes nowhere or
-  whose times are out of order.
-- A shipment is refused just when it goes nowhere, or names a terminal or a kind that isn't declared.
+  look alike, names a terminal or a kind that isn't declared, has a clock change whose `at` carries an
+  offset or comes too soon, or has a departure that goes nowhere or whose times are skipped, shown twice
+  or out of order.
+- A shipment is refused just when it goes nowhere, names a terminal or a kind that isn't declared, or has
+  a ready time that's skipped or shown twice.
 - A carrier is marked as refusing the cargo just when it does, with a kind that's in the shipment and
   that it refuses.
 
@@ -119,8 +132,8 @@ Only tested:
 - The wording and figures of the printed report, the error messages, and the exit codes.
 - That nothing outside `search` crashes.
 
-The tests also compare whole searches, ties and time zones included, with a model that tries every
-chain of departures. They run the command on a hundred of those schedules, and check each line that it
-prints against that model.
+The tests also compare whole searches, ties, time zones and clock changes included, with a model that
+tries every chain of departures. They run the command on a hundred of those schedules, and check each
+line that it prints against that model.
 
 Checked at run time: the limits on single values, such as a weight above 0 or a name that isn't blank.

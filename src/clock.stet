@@ -2,7 +2,7 @@
 //
 // The changes cut time into periods. Period 0 lasts until the first change, and period n begins
 // with the nth.
-import ./local_time { LocalTime, UtcOffset, instant }
+import ./local_time { LocalTime, UtcMinute, UtcOffset, ZonedTime, instant }
 import ./timetable { ClockChange, Terminal }
 
 const utc = UtcOffset { minutes: 0 }
@@ -49,4 +49,66 @@ pub spec fn means(written: LocalTime, terminal: Terminal, minute: Int) -> Bool {
   can_mean(written, terminal, minute) and every other: Int {
     if can_mean(written, terminal, other) { other == minute }
   }
+}
+
+// The date and the clock reading as a number of minutes, whatever the offset.
+pub fn reading(written: LocalTime) -> UtcMinute {
+  written.date.day_number() * 1440 + written.minute
+}
+
+pub type UnclearTime = skipped | shown_twice
+
+// Gives the time the offset that's in force when the terminal's clock shows it, unless it has its
+// own.
+pub fn read_at(written: LocalTime, terminal: Terminal) -> ZonedTime fails UnclearTime {
+  proved require are_valid_changes(terminal.clock_changes)
+  claim if succeeds {
+    result.date == written.date
+      and result.minute == written.minute
+      and means(written, terminal, result.utc())
+  }
+
+  claim if fails :skipped {
+    every minute: Int { not can_mean(written, terminal, minute) }
+  }
+
+  claim if fails :shown_twice {
+    any first: Int {
+      any second: Int {
+        first < second
+          and can_mean(written, terminal, first)
+          and can_mean(written, terminal, second)
+      }
+    }
+  }
+
+  if written.offset is some(own) { return written.at(own) }
+
+  // Earlier periods end before the clock gets this far. Changes are a week apart, and move it by
+  // less than two days, so only this period and the next can show the time.
+  changes = terminal.clock_changes
+  period = changes.partition_point(change => reading(change.at) <= reading(written))
+  zoned = written.at(offset_after(terminal, period))
+  if period > 0 and zoned.utc() < end_of(terminal, period - 1) { fail UnclearTime.skipped }
+  if period < changes.size
+      and written.at(changes[period].utc_offset).utc() >= end_of(terminal, period) {
+    prove can_mean(written, terminal, zoned.utc())
+    prove can_mean(written, terminal, instant(written, offset_in(terminal, period + 1)))
+    fail UnclearTime.shown_twice
+  }
+
+  zoned
+}
+
+fn offset_after(terminal: Terminal, change_count: Size) -> UtcOffset {
+  if change_count == 0 {
+    terminal.utc_offset
+  } else {
+    terminal.clock_changes[change_count - 1].utc_offset
+  }
+}
+
+// Returns the instant of the change that ends this period.
+fn end_of(terminal: Terminal, period: Size) -> UtcMinute {
+  terminal.clock_changes[period].at.at(offset_after(terminal, period)).utc()
 }

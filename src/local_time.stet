@@ -32,7 +32,7 @@ fn minutes_of(text: [u8]) -> MinuteOfDay? {
 }
 
 // Written as 2027-03-01 18:00, or with a T in place of the space. It's read on its terminal's
-// clock, unless it ends with an offset of its own, as times after a change of the clocks do.
+// clock, unless it ends with an offset of its own.
 pub data LocalTime { date: time.Date, minute: MinuteOfDay, offset: UtcOffset? = none }
 
 pub LocalTime is Shown {
@@ -66,17 +66,17 @@ pub ZonedTime is Shown {
   }
 }
 
-// The minute in UTC that a written time means, at a terminal whose clock is normally at `usual`.
-pub spec fn instant(written: LocalTime, usual: UtcOffset) -> Int {
-  ahead_of_utc = (written.offset else usual).minutes
+// The minute in UTC that a written time means, on a clock that's then at `in_force`.
+pub spec fn instant(written: LocalTime, in_force: UtcOffset) -> Int {
+  ahead_of_utc = (written.offset else in_force).minutes
   time.epoch_day(written.date) * 24 * 60 + written.minute - ahead_of_utc
 }
 
-// Returns this time at a terminal whose clock is normally at `usual`.
-pub fn LocalTime.at(self, usual: UtcOffset) -> ZonedTime {
-  claim result.utc() == instant(self, usual)
+// Returns this time on a clock that's then at `in_force`.
+pub fn LocalTime.at(self, in_force: UtcOffset) -> ZonedTime {
+  claim result.utc() == instant(self, in_force)
 
-  ZonedTime { date: @date, minute: @minute, offset: @offset else usual }
+  ZonedTime { date: @date, minute: @minute, offset: @offset else in_force }
 }
 
 // Times are only ever compared by this, and never by what their clocks show.

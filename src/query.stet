@@ -2,7 +2,7 @@
 import json { Json }
 import ./clock { means }
 import ./local_time { LocalTime, ZonedTime }
-import ./schedule { Departure, Invalid, Schedule, check_cargo, is_read_at }
+import ./schedule { Departure, Invalid, Schedule, check_cargo, is_read_at, read_time }
 import ./tariff { Charge, TooLarge, Volume, Weight, billed_price }
 import ./timetable { Name }
 
@@ -73,7 +73,7 @@ pub fn Query.of(schedule: Schedule, shipment: Shipment) -> Query fails Invalid {
   if origin == destination { fail Invalid { path: "to", problem: :same_terminal } }
   check_cargo("cargo", shipment.cargo, Set.of(schedule.cargo_kinds))
 
-  ready = shipment.ready.at(schedule.terminals[origin].utc_offset)
+  ready = read_time("ready", shipment.ready, schedule.terminals[origin])
   cargo = Set.of(shipment.cargo)
   refused_kinds = schedule.carriers.map(carrier => first_refused(cargo, carrier.refuses))
   Query { schedule, shipment, origin, destination, ready, refused_kinds }

@@ -2,10 +2,12 @@
 part proofs/schedule
 
 import json
-import ./clock { are_valid_changes, means }
+import ./clock { are_valid_changes, means, read_at, reading }
 import ./local_time { LocalTime, ZonedTime }
 import ./tariff { Rate, Tariff }
-import ./timetable { CarrierListing, DepartureListing, Name, Terminal, Timetable, spelling_key }
+import ./timetable {
+  CarrierListing, ClockChange, DepartureListing, Name, Terminal, Timetable, spelling_key,
+}
 
 pub data Carrier { name: Name, tariff: Tariff, refuses: List<Name> }
 
@@ -29,6 +31,7 @@ pub type Schedule {
   pub readonly departures: List<Departure>,
 }
   claim @terminals.all_distinct(terminal => terminal.code)
+  claim every terminal in @terminals { are_valid_changes(terminal.clock_changes) }
   claim every departure in @departures { is_sound(departure, @terminals.size, @carriers.size) }
   claim every later in 0..@departures.size {
     every earlier in 0..later {
@@ -55,6 +58,10 @@ pub type Problem =
   | same_terminal
   | cutoff_after_departure
   | arrival_not_after_departure
+  | change_has_offset
+  | change_too_soon
+  | time_skipped
+  | time_shown_twice
 
 pub Invalid is Shown {
   fn text(self) -> Text {
@@ -67,6 +74,10 @@ pub Invalid is Shown {
       :same_terminal => "must differ from \"from\""
       :cutoff_after_departure => "is after the departure"
       :arrival_not_after_departure => "must be after the departure, once time zones are counted"
+      :change_has_offset => "can't have an offset, since it's read on the clock before the change"
+      :change_too_soon => "must be at least seven days after the change before it"
+      :time_skipped => "is skipped when the clocks change, so give it an offset from UTC"
+      :time_shown_twice => "is shown twice when the clocks change, so give it an offset from UTC"
     }
 
     "\"{@path}\": {reason}"
@@ -87,6 +98,7 @@ pub fn Schedule.of(given: Timetable) -> Schedule fails Invalid {
   _ = positions("carriers", given.carriers.map(carrier => carrier.name))
   check_spellings(given.cargo_kinds)
   declared = Set.of(given.cargo_kinds)
+  for at, terminal in given.terminals { check_changes(at, terminal.clock_changes) }
 
   var carriers = List<Carrier>(), departures = List<Departure>()
   for at, carrier in given.carriers {
@@ -170,6 +182,39 @@ pub fn check_cargo(path: Str, kinds: [Name], declared: Set<Name>) {
   }
 }
 
+const minutes_per_week = 7 * 24 * 60
+
+fn check_changes(terminal: Size, changes: [ClockChange]) {
+  claim succeeds == are_valid_changes(changes)
+
+  for row, change in changes {
+    invariant are_valid_changes(changes[..row])
+
+    path = "terminals[{terminal}].clock_changes[{row}].at"
+    if change.at.offset is not none { fail Invalid { path, problem: :change_has_offset } }
+    if row > 0 and reading(change.at) - reading(changes[row - 1].at) < minutes_per_week {
+      fail Invalid { path, problem: :change_too_soon }
+    }
+  }
+}
+
+// Fails unless the time means exactly one instant at this terminal.
+pub fn read_time(path: Str, written: LocalTime, terminal: Terminal) -> ZonedTime {
+  proved require are_valid_changes(terminal.clock_changes)
+  claim succeeds == any minute: Int { means(written, terminal, minute) }
+  claim if succeeds { is_read_at(result, written, terminal) }
+
+  read_at(written, terminal) catch e {
+    fail Invalid {
+      path,
+      problem: match e {
+        :skipped => :time_skipped
+        :shown_twice => :time_shown_twice
+      },
+    }
+  }
+}
+
 // Finds a departure's terminals, and reads each of its times on the clock where it happens.
 fn resolve(
   listing: DepartureListing,
@@ -182,6 +227,7 @@ fn resolve(
   }
 
   proved require every at, terminal in terminals { terminal_at.get(terminal.code) == at }
+  proved require every terminal in terminals { are_valid_changes(terminal.clock_changes) }
   claim succeeds == is_valid_listing(listing, terminals)
   claim if succeeds {
     is_as_listed(result, listing, terminals) and result.carrier == carrier
@@ -195,9 +241,9 @@ fn resolve(
     else fail Invalid { path: "to", problem: :unknown_terminal(listing.to) }
   if from == to { fail Invalid { path: "to", problem: :same_terminal } }
 
-  cutoff = listing.cutoff.at(terminals[from].utc_offset)
-  departs = listing.departs.at(terminals[from].utc_offset)
-  arrives = listing.arrives.at(terminals[to].utc_offset)
+  cutoff = read_time("cutoff", listing.cutoff, terminals[from])
+  departs = read_time("departs", listing.departs, terminals[from])
+  arrives = read_time("arrives", listing.arrives, terminals[to])
   if cutoff.utc() > departs.utc() {
     fail Invalid { path: "cutoff", problem: :cutoff_after_departure }
   }

@@ -1,5 +1,6 @@
 import json
 import unicode
+import ./local_time { UtcOffset }
 
 // The flight lands on the day before it leaves, by the clocks, and is listed ahead of an earlier
 // one.
@@ -53,6 +54,38 @@ test "times that are out of order are refused" {
   expect refusal("03-01 11:00", "03-01 02:01") == ""
   expect refusal("03-01 11:00", "03-01 02:00")
     == `"carriers[0].departures[0].arrives": must be after the departure, once time zones are counted`
+}
+
+test "a departure's time that its own terminal's clock skips or repeats needs an offset" {
+  (field, terminal, written) = each(
+    ("cutoff", 0, "2027-03-01 22:00"),
+    ("departs", 0, "2027-03-02 01:00"),
+    ("arrives", 1, "2027-03-01 11:00"),
+  )
+  (shift, problem) = each((1, Problem.time_skipped), (-1, Problem.time_shown_twice))
+
+  // The clock moves by one minute, so that only this time is unclear.
+  var given = Timetable.from_json(sample)
+  var at = LocalTime.read(written) else panic("the test's time is valid")
+  if shift < 0 { at.minute += 1 }
+  before = given.terminals[terminal].utc_offset
+  given.terminals[terminal].clock_changes = [
+    ClockChange { at, utc_offset: UtcOffset { minutes: before.minutes + shift } },
+  ]
+  expect Schedule.of(given) fails Invalid { path: "carriers[0].departures[0].{field}", problem }
+
+  given.carriers = Timetable.from_json(sample.replace(written, "{written}{before}")).carriers
+  expect Schedule.of(given) succeeds
+}
+
+test "a change of the clocks needs both its fields, and even the first can't have an offset" {
+  expect refusal("90", `90, "clock_changes": []`) == ""
+  expect refusal("90", `90, "clock_changes": [{"at": "2027-04-04 03:00"}]`)
+    == `"terminals[0].clock_changes[0].utc_offset": is needed`
+  expect refusal("90", `90, "clock_changes": [{"utc_offset": "+12:00"}]`)
+    == `"terminals[0].clock_changes[0].at": is needed`
+  expect refusal("90", `90, "clock_changes": [{"at": "2027-04-04 03:00Z", "utc_offset": "+12:00"}]`)
+    .starts_with(`"terminals[0].clock_changes[0].at": can't have an offset`)
 }
 
 test "names that don't fit together are refused" {
@@ -132,7 +165,7 @@ test "a missing, misspelled or impossible value is refused" {
     == `"carriers[0].departures[1].service": can't be blank or hold control characters`
 }
 
-test "no field but the two minimums has a default" {
+test "no field but the two minimums and clock_changes has a default" {
   (name, value) = each(
     ("currency", `"USD"`),
     ("cargo_kinds", `["general", "batteries"]`),

@@ -31,7 +31,7 @@ def names(prefix, count):
     return [f"{prefix}{n:07}" for n in range(count)]
 
 
-def world(departures=1, terminals=1, carriers=1, kinds=1, refusals=1, cargo=1):
+def world(departures=1, terminals=1, carriers=1, kinds=1, refusals=1, cargo=1, changes=0):
     """A schedule and a shipment from A to Z. Nothing is refused, so no lookup can stop early."""
     refused, carried = names("R", refusals), names("C", cargo)
     codes = names("T", terminals) + ["A", "Z"]
@@ -47,6 +47,10 @@ def world(departures=1, terminals=1, carriers=1, kinds=1, refusals=1, cargo=1):
         "terminals": [{"code": code, "utc_offset": "Z", "transfer_minutes": 0} for code in codes],
         "carriers": idle + [busy],
     }
+    # The departures fall in the middle of the changes, so a walk from either end would be long.
+    weekly = [{"at": clock((n - changes // 2) * 7 * 1440), "utc_offset": "Z"} for n in range(changes)]
+    for terminal in schedule["terminals"][-2:]:
+        terminal["clock_changes"] = weekly
     shipment = {
         "from": "A", "to": "Z", "ready": clock(0),
         "weight_kg": 1, "volume_m3": 0.001, "cargo": carried,
@@ -82,7 +86,7 @@ def cases():
     yield "3,000 refused UN numbers", world(departures=100_000, refusals=3_000, cargo=10)
 
     # Work for each item of one list that goes through another list, or the same one, shows here.
-    lists = ["departures", "terminals", "carriers", "kinds", "refusals", "cargo"]
+    lists = ["departures", "terminals", "carriers", "kinds", "refusals", "cargo", "changes"]
     for one, other in itertools.combinations(lists, 2):
         yield f"many {one} and {other}", world(**{one: 50_000, other: 50_000})
 

@@ -1,7 +1,7 @@
 // Does each thing that the README offers, seeing only what another project would.
 import itineraries {
-  CarrierListing, Choice, DepartureListing, Invalid, LocalTime, Query, Schedule, Shipment, Tariff,
-  Terminal, Timetable, TooLarge, UtcOffset, search, write_report,
+  CarrierListing, Choice, ClockChange, DepartureListing, Invalid, LocalTime, Query, Schedule,
+  Shipment, Tariff, Terminal, Timetable, TooLarge, UtcOffset, search, write_report,
 }
 import json
 
@@ -60,6 +60,16 @@ test "a caller can search without JSON, and follow each leg back to its carrier"
   expect leg.charge.chargeable_weight == 10.5
   expect schedule.carriers[departure.carrier].name == "Air"
   expect schedule.terminals[departure.to].code == "B"
+}
+
+test "a caller can list a terminal's changes of the clocks" {
+  var given = timetable()
+  given.terminals[1].clock_changes.push(ClockChange {
+    at: march_first("02:00"),
+    utc_offset: UtcOffset { minutes: 120 },
+  })
+
+  expect "{Schedule.of(given).departures[0].arrives}" == "2027-03-01 12:00+02:00"
 }
 
 test "a caller can choose how many ties are listed" {
