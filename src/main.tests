@@ -208,6 +208,35 @@ test "changes of the clocks come a week apart or more, and are written without a
   })
 }
 
+test "a parcel that rounds to 0 kg is billed for one step, unless there's a minimum weight"
+    with scenarios {
+  with_tool(() => {
+    write_file("shipment", shipment_json.replace("120", "0.2").replace("1.1", "0.001"))
+    (one_step, freight) = ("one step of 1 kg", "1 kg × 6.8 = 6.80 USD")
+    for (minimum, total, weight, price) in [
+      ("", "6.80", one_step, freight),
+      (`, "minimum_charge": 5`, "6.80", one_step, freight),
+      (
+        `, "minimum_charge": 10`,
+        "10.00",
+        one_step,
+        "1 kg × 6.8 = 6.80 USD, raised to the minimum of 10.00 USD",
+      ),
+      (`, "minimum_kg": 0.5`, "3.40", "the minimum of 0.5 kg", "0.5 kg × 6.8 = 3.40 USD"),
+    ] {
+      rules = `"nearest", "step_kg": 1` + minimum
+      write_file("schedule", schedule_json.replace(`"up", "step_kg": 0.5, "minimum_kg": 45`, rules))
+      output = run_command("schedule shipment").stdout
+      expect headlines(output) == ["Choice 1 of 1: {total} USD, arrives 2027-03-02 00:30-06:00"]
+      expect output.contains("by Tern Air TA10: {total} USD")
+      expect output.lines().last_items(2) == [
+        "    Chargeable weight  0.2 kg actual, to the nearest 1 kg = 0 kg, raised to {weight}",
+        "    Price              {price}",
+      ]
+    }
+  })
+}
+
 test "five ties are listed, unless --ties says otherwise" with scenarios {
   with_tool(() => {
     var given = Timetable.from_json(schedule_json)

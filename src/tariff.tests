@@ -44,9 +44,9 @@ test "the minimum weight applies after rounding, and the minimum charge last" {
   expect tariff.charge(3, 0.001, 2).price == 90.4
 }
 
-test "with no minimum, a small shipment can be billed as 0 kg" {
+test "with no minimum, a shipment that rounds to 0 kg is billed for one step" {
   charge = Tariff { ..air, rounding: each(Rounding.down, :nearest) }.charge(0.249, 0.001, 9)
-  expect charge.chargeable_weight == 0 and charge.price == 0
+  expect charge.rounded_weight == 0 and charge.chargeable_weight == 0.5 and charge.price == 4.5
 }
 
 test "half a hundredth rounds up" {
