@@ -71,7 +71,8 @@ pub fn count_up(grams: Int, per: Int, tariff: Tariff) -> Int {
 fn cents(tariff: Tariff, shipment: Shipment, rate: MoneyPerKg) -> Int {
   actual = count_up(shipment.weight_kg.units, 1, tariff)
   by_volume = count_up(shipment.volume_m3.units * 1_000_000, tariff.divisor.units, tariff)
-  grams = max(max(actual, by_volume), tariff.minimum_kg.units)
+  var grams = max(max(actual, by_volume), tariff.minimum_kg.units)
+  if grams == 0 { grams = tariff.step_kg.units }
   freight = grams.mul_div(rate.units, 10_000_000, :half_up) else panic("the numbers are small")
   max(freight, tariff.minimum_charge.units)
 }
@@ -190,7 +191,7 @@ fn draw_carrier(edit rng: random.Rng, name: Name, terminals: [Terminal]) -> Carr
   tariff = Tariff {
     divisor: CubicCmPerKg(1000 * (1 + rng.below(6))),
     rounding: one_of(edit rng, Rounding.all),
-    step_kg: Kg.units(one_of(edit rng, [333, 500, 1000])),
+    step_kg: Kg.units(one_of(edit rng, [333, 500, 1000, 25_000])),
     minimum_kg: Kg(one_of(edit rng, [0, 0, 20])),
     minimum_charge: Money(one_of(edit rng, [0, 0, 10])),
   }

@@ -60,7 +60,12 @@ fn working(given: Timetable, shipment: Shipment, tariff: Tariff, rate: Int) -> L
     weight += ", raised to the minimum of {kg(tariff.minimum_kg.units)}"
   }
 
-  grams = max(rounded, tariff.minimum_kg.units)
+  var grams = max(rounded, tariff.minimum_kg.units)
+  if grams == 0 {
+    grams = tariff.step_kg.units
+    weight += ", raised to one step of {kg(grams)}"
+  }
+
   freight = grams.mul_div(rate, 10_000_000, :half_up) else panic("the numbers are small")
   var price = "{kg(grams)} × {short(rate, 6)} = {money(given, freight)}"
   if freight < tariff.minimum_charge.units {

@@ -60,10 +60,12 @@ pub spec fn leg_price(query: Query, leg: Int) -> Int {
 }
 
 // The charge has the leg's price, and all the working that its own carrier's rules give for it.
+// It's never for 0 kg.
 pub spec fn is_charge_for(query: Query, leg: Int, charge: Charge) -> Bool {
   departure = query.schedule.departures.get(leg) else return false
   tariff = query.schedule.carriers[departure.carrier].tariff
   charge.price.units == leg_price(query, leg)
+    and charge.chargeable_weight > 0
     and is_working(
       charge, tariff, query.shipment.weight_kg, query.shipment.volume_m3, departure.rate,
     )

@@ -135,6 +135,9 @@ pub fn Tariff.charge(self, weight: Weight, volume: Volume, rate: Rate) -> Charge
 
   claim if succeeds { is_working(result, self, weight, volume, rate) }
 
+  // Whatever the tariff, nothing is billed as 0 kg.
+  claim if succeeds { result.chargeable_weight > 0 }
+
   // The volume weight that's shown is exact, unless it's marked as cut, and then it's under a gram
   // short.
   claim if succeeds {
