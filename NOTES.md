@@ -6,7 +6,6 @@
 - **How many exact ties should be shown?** Their number can grow exponentially with the legs. The caller chooses, five unless told otherwise, and is told whenever there are more.
 - **Is a free round trip back to the origin, before the real journey, a tie to be told of?** Taken as no: it isn't an itinerary, so it's neither listed nor counted. A free round trip from any other terminal on the way is both.
 - **Should a price that's too large refuse the search, when its leg wouldn't be shown?** Taken as yes. It takes about 9 × 10¹⁶, as from a placeholder rate of 999,999,999,999 on 100 tonnes, and the error doesn't name the leg. Such a leg could be passed over instead, unless it's unbeaten.
-- **May a leg be billed as 0 kg?** Taken as yes: a carrier that rounds down or to the nearest step, with no minimum, carries a small shipment for nothing, and may then beat the others. One step could be the least that's billed instead.
 
 ## Rules that must always hold
 1. My cargo never travels with a carrier that refuses any kind of it.
@@ -17,6 +16,7 @@
 6. The working that I'm shown is the working that gave the price.
 7. A difference of case or spacing never gets my cargo onto a carrier that refuses it.
 8. Where a terminal lists its clock changes, each time there without an offset is read as the one instant at which its clock shows it, or is refused, so I never miss a cutoff across a change.
+9. No leg is billed as 0 kg.
 
 ## Other rules
 - Tied itineraries are listed by when they reach their last transfer terminal, earliest first, among those that end with the same leg.

@@ -58,9 +58,9 @@ until the next change, and the terminal's own `utc_offset` holds before the firs
 skips, or shows twice, is refused unless it carries an offset.
 
 **A leg's price** starts from the greater of the actual weight and the volume over the divisor. That's
-rounded to a multiple of `step_kg`, raised to `minimum_kg`, multiplied by the rate, rounded to two
-places, and raised to `minimum_charge`. Halves round up. Weights and divisors may have three decimal
-places, and volumes and rates six.
+rounded to a multiple of `step_kg`, and raised to `minimum_kg`. If it's then 0 kg, one `step_kg` is
+billed. That weight is multiplied by the rate, rounded to two places, and raised to `minimum_charge`.
+Halves round up. Weights and divisors may have three decimal places, and volumes and rates six.
 
 ## The library
 It does no input or output. Add it to your project with `stet add DIR freight/itineraries`, where DIR
@@ -113,7 +113,7 @@ Proved of `search`, in the terms of src/rules.stet:
   `has_more_ties` is true just when one is left out. A route that takes the cargo back to its origin
   is never listed, and doesn't count as a tie.
 - Each leg's price, and every figure of its working, is the one that its own carrier's rules give.
-  A choice's price is the sum of its legs.
+  No leg is billed as 0 kg. A choice's price is the sum of its legs.
 - It always ends, and never panics, given the memory. It doesn't refuse a search if each leg's figures,
   and the prices of all the schedule's departures together, fit in 64 bits.
 

@@ -102,7 +102,8 @@ fn weight_working(query: Query, tariff: Tariff, charge: Charge) -> Text {
   var text = "{greater}, {direction} {number(tariff.step_kg)} kg"
   text += " = {number(charge.rounded_weight)} kg"
   if charge.chargeable_weight > charge.rounded_weight {
-    text += ", raised to the minimum of {number(charge.chargeable_weight)} kg"
+    floor = if tariff.minimum_kg > 0 { "the minimum" } else { "one step" }
+    text += ", raised to {floor} of {number(charge.chargeable_weight)} kg"
   }
 
   text

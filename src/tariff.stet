@@ -34,7 +34,7 @@ pub data Charge {
   is_volume_weight_cut: Bool,
   is_by_volume: Bool,     // Whether the volume weight is above the actual weight.
   rounded_weight: Kg,     // The greater of those two, after the carrier's rounding.
-  chargeable_weight: Kg,  // After the carrier's minimum weight.
+  chargeable_weight: Kg,  // After the carrier's minimum weight, or one step in place of 0 kg.
   freight: Price,         // The chargeable weight times the rate.
   price: Price,           // After the carrier's minimum charge.
 }
@@ -62,6 +62,12 @@ pub spec fn rounded_grams(tariff: Tariff, weight: Weight, volume: Volume) -> Int
   }
 }
 
+// A rounded weight after the carrier's minimum, or one step if that would still be nothing.
+pub spec fn chargeable_grams(tariff: Tariff, rounded: Int) -> Int {
+  raised = max(rounded, tariff.minimum_kg.units)
+  if raised == 0 { tariff.step_kg.units } else { raised }
+}
+
 // A weight times a rate, in hundredths.
 pub spec fn freight_for(grams: Int, rate: Rate) -> Int {
   stepped(grams * rate.units, 10_000_000, 1, :nearest)
@@ -73,7 +79,7 @@ pub spec fn billed_price(tariff: Tariff, weight: Weight, volume: Volume, rate: R
 
   claim result >= 0
 
-  chargeable = max(rounded_grams(tariff, weight, volume), tariff.minimum_kg.units)
+  chargeable = chargeable_grams(tariff, rounded_grams(tariff, weight, volume))
   max(freight_for(chargeable, rate), tariff.minimum_charge.units)
 }
 
@@ -91,7 +97,7 @@ pub spec fn is_working(
     and charge.is_volume_weight_cut == (volume.units * 1_000_000 % tariff.divisor.units != 0)
     and charge.is_by_volume == (volume.units * 1_000_000 > weight.units * tariff.divisor.units)
     and charge.rounded_weight.units == rounded_grams(tariff, weight, volume)
-    and charge.chargeable_weight == max(charge.rounded_weight, tariff.minimum_kg)
+    and charge.chargeable_weight.units == chargeable_grams(tariff, charge.rounded_weight.units)
     and charge.freight.units == freight_for(charge.chargeable_weight.units, rate)
     and charge.price == max(charge.freight, tariff.minimum_charge)
 }
@@ -172,7 +178,8 @@ pub fn Tariff.charge(self, weight: Weight, volume: Volume, rate: Rate) -> Charge
   (grams, per) = if is_by_volume { (scaled_volume, divisor) } else { (i128(weight.units), 1) }
 
   rounded_weight = Kg.units(narrow(round_to_step(grams, per, @step_kg.units, @rounding)))
-  chargeable_weight = max(rounded_weight, @minimum_kg)
+  raised_weight = max(rounded_weight, @minimum_kg)
+  chargeable_weight = if raised_weight > 0 { raised_weight } else { @step_kg }
   exact_freight = i128(chargeable_weight.units) * rate.units
   freight = Money.units(narrow((exact_freight + freight_scale / 2) / freight_scale))
   Charge {

@@ -49,6 +49,11 @@ test "with no minimum, a shipment that rounds to 0 kg is billed for one step" {
   expect charge.rounded_weight == 0 and charge.chargeable_weight == 0.5 and charge.price == 4.5
 }
 
+test "one step is still free at a rate of 0" {
+  charge = Tariff { ..air, rounding: :down }.charge(0.2, 0.001, 0)
+  expect charge.chargeable_weight == 0.5 and charge.price == 0
+}
+
 test "half a hundredth rounds up" {
   expect air.charge(1, 0.001, 0.004999).price == 0
   expect air.charge(1, 0.001, 0.005).price == 0.01
