@@ -25,6 +25,10 @@ fn refused(message: Str) -> CommandResult {
   CommandResult { exit_code: 2, stderr: "itineraries: {message}\n" }
 }
 
+fn too_large(leg: Str, departs: Str) -> CommandResult {
+  refused("a weight or a price is too large to work out for {leg}, departing {departs}")
+}
+
 test "the example has three choices, and one for batteries" with scenarios {
   with_tool(() => {
     general = run_command("schedule shipment")
@@ -57,7 +61,8 @@ test "bad input is refused, with its file and place" with scenarios {
 
     write_file("dear", schedule_json.replace("6.8", "1000000"))
     write_file("heavy", shipment_json.replace("120", "100000000000"))
-    expect run_command("dear heavy") == refused("a weight or a price is too large to work out")
+    expect run_command("dear heavy")
+      == too_large("SHA to CHI by Tern Air TA10", "2027-03-02 01:00+08:00")
 
     write_file("broken", schedule_json.replace("2027-03-02 18:00", "2027-03-02 20:01"))
     expect run_command("broken shipment")
@@ -234,6 +239,16 @@ test "a parcel that rounds to 0 kg is billed for one step, unless there's a mini
         "    Price              {price}",
       ]
     }
+  })
+}
+
+test "the leg whose rate stops the search is named" with scenarios {
+  with_tool(() => {
+    var given = Timetable.from_json(schedule_json)
+    given.carriers[2].departures[1].rate_per_kg = 999_999_999_999
+    write_file("schedule", json.encode(given))
+    expect run_changed("120", "100000")
+      == too_large("LAX to CHI by Prairie Road PR3", "2027-03-02 20:00-08:00")
   })
 }
 
