@@ -1,6 +1,6 @@
 // These tests run the real main on a simulated machine.
 import server/scenarios { CommandResult, run_command, start_command, write_file }
-import ./model { draw_world }
+import ./model { draw_world, offset_of, terminal_named, unbeaten }
 import ./model_report { expect_report }
 import ./timetable { Timetable }
 
@@ -249,6 +249,59 @@ test "the leg whose rate stops the search is named" with scenarios {
     write_file("schedule", json.encode(given))
     expect run_changed("120", "100000")
       == too_large("LAX to CHI by Prairie Road PR3", "2027-03-02 20:00-08:00")
+  })
+}
+
+test "the leg is named whichever figure is too large" with scenarios {
+  with_tool(() => {
+    // A second leg's volume weight, its rounded weight, and the total of two prices that each fit.
+    for (schedule, part, changed) in [
+      (schedule_json.replace("3000", "0.001"), "1.1", "1000000000"),
+      (
+        schedule_json
+          .replace("3000", "0.001")
+          .replace(`"step_kg": 1,`, `"step_kg": 5000000000000000,`),
+        "1.1",
+        "9000000",
+      ),
+      (
+        schedule_json.replace("4.1", "500000000000").replace("0.55", "500000000000"),
+        "120",
+        "100000",
+      ),
+    ] {
+      write_file("schedule", schedule)
+      expect run_changed(part, changed)
+        == too_large("LAX to CHI by Prairie Road PR3", "2027-03-02 20:00-08:00")
+    }
+  })
+}
+
+test "a placeholder rate is found on any leg of a drawn itinerary" with scenarios {
+  set_time_limit(120s)
+  with_tool(() => {
+    var tried = 0
+    for seed in 0..30 {
+      (drawn, shipment) = draw_world(seed)
+      trips = unbeaten(drawn, shipment)
+      trip = trips.first() else continue
+      write_file("shipment", json.encode(Shipment { ..shipment, weight_kg: 100_000 }))
+      for at, carrier in drawn.carriers {
+        for row, leg in carrier.departures {
+          if not trip.services.has(leg.service) { continue }
+          var given = copy drawn
+          given.carriers[at].departures[row].rate_per_kg = 999_999_999_999
+          write_file("schedule", json.encode(given))
+
+          departs = leg.departs.at(offset_of(leg.departs, terminal_named(given, leg.from)))
+          expect run_command("schedule shipment")
+            == too_large("{leg.from} to {leg.to} by {carrier.name} {leg.service}", "{departs}")
+          tried += 1
+        }
+      }
+    }
+
+    expect tried >= 20
   })
 }
 
