@@ -60,7 +60,9 @@ skips, or shows twice, is refused unless it carries an offset.
 **A leg's price** starts from the greater of the actual weight and the volume over the divisor. That's
 rounded to a multiple of `step_kg`, and raised to `minimum_kg`. If it's then 0 kg, one `step_kg` is
 billed. That weight is multiplied by the rate, rounded to two places, and raised to `minimum_charge`.
-Halves round up. Weights and divisors may have three decimal places, and volumes and rates six.
+Halves round up. Weights and divisors may have three decimal places, and volumes and rates six. If a figure
+or a total doesn't fit in 64 bits, the search is refused, and the error names the leg. In the library
+that's `TooLarge`, which holds the departure.
 
 ## The library
 It does no input or output. Add it to your project with `stet add DIR freight/itineraries`, where DIR

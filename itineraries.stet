@@ -37,7 +37,8 @@ pub type Charge = tariff.Charge
 // Why input is refused.
 pub type Invalid = schedule.Invalid
 pub type Problem = schedule.Problem
-pub type TooLarge = tariff.TooLarge
+pub type TooLarge = queries.TooLarge
+pub type Overflow = tariff.Overflow  // From `Tariff.charge`, which has no departure to name.
 
 // Single values.
 pub type Name = timetable.Name

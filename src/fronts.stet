@@ -14,7 +14,7 @@ import ./rules {
   arrival_of, avoids_origin, is_tie, can_follow, can_start, connects, end_of, leg_price,
   has_sane_prices, may_carry, price_of, price_of_all,
 }
-import ./tariff { Price, TooLarge }
+import ./tariff { Price }
 
 pub type Ways = Int where 1 <= it <= 1 << 32
 
@@ -100,7 +100,7 @@ fn cheapest_label(query: Query, fronts: [Front], at: Size) -> Label? {
   in_time = front.partition_point(label => transfer <= cutoff - label.arrives)
   if in_time == 0 { return none }
   feed = front[in_time - 1]
-  price = feed.price.checked_add(query.charge(departure).price) else fail TooLarge {}
+  price = feed.price.checked_add(query.charge(departure).price) else fail query.too_large(departure)
   Label { departure: at, feed: in_time - 1, arrives, price, ways: feed.ways }
 }
 

@@ -44,8 +44,8 @@ fn run(options: Options) -> u8 {
   schedule = blaming(options.schedule, () => Schedule.from_json(schedule_text))
   shipment = blaming(options.shipment, () => Shipment.from_json(shipment_text))
   query = blaming(options.shipment, () => Query.of(schedule, shipment))
-  choices = search(query, options.ties) catch _ {
-    fail Failure { exit_code: bad_input, message: "a weight or a price is too large to work out" }
+  choices = search(query, options.ties) catch e {
+    fail Failure { exit_code: bad_input, message: "{e}" }
   }
 
   io.with_stdout(add => report.write(query, choices, add)) catch e {

@@ -3,7 +3,7 @@ import json { Json }
 import ./clock { means }
 import ./local_time { LocalTime, ZonedTime }
 import ./schedule { Departure, Invalid, Schedule, check_cargo, is_read_at, read_time }
-import ./tariff { Charge, TooLarge, Volume, Weight, billed_price }
+import ./tariff { Charge, Overflow, Volume, Weight, billed_price }
 import ./timetable { Name }
 
 pub type Cargo = List<Name> where it.size > 0, "must name at least one kind"
@@ -87,5 +87,26 @@ fn first_refused(cargo: Set<Name>, refuses: [Name]) -> Name? {
 // Prices the shipment on one departure, by the rules of that departure's carrier.
 pub fn Query.charge(self, departure: Departure) -> Charge fails TooLarge {
   tariff = @schedule.carriers[departure.carrier].tariff
-  tariff.charge(@shipment.weight_kg, @shipment.volume_m3, departure.rate)
+  tariff.charge(@shipment.weight_kg, @shipment.volume_m3, departure.rate) catch Overflow(_) {
+    fail @too_large(departure)
+  }
+}
+
+// A figure of this leg's doesn't fit in 64 bits, or a total doesn't once its price is added.
+pub data TooLarge { departure: Departure, carrier: Name, from: Name, to: Name }
+
+pub TooLarge is Shown {
+  fn text(self) -> Text {
+    leg = "{@from} to {@to} by {@carrier} {@departure.service}"
+    "a weight or a price is too large to work out for {leg}, departing {@departure.departs}"
+  }
+}
+
+internal fn Query.too_large(self, departure: Departure) -> TooLarge {
+  TooLarge {
+    departure,
+    carrier: @schedule.carriers[departure.carrier].name,
+    from: @schedule.terminals[departure.from].code,
+    to: @schedule.terminals[departure.to].code,
+  }
 }

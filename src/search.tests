@@ -1,7 +1,6 @@
-import ./query { Shipment }
+import ./query { Shipment, TooLarge }
 import ./samples { march, parcel, timetable_of }
-import ./schedule { Schedule }
-import ./tariff { TooLarge }
+import ./schedule { Departure, Schedule }
 
 // Returns a line such as "F1+F2 30.00" for each choice, with "or" between ties.
 fn found(shipment: Shipment, rows: [Str], max_ties: TieLimit = default_ties) -> List<Text> {
@@ -78,7 +77,7 @@ test "a total that doesn't fit is refused" {
   expect found(heavy, [
     "Air F1 A 01 08:00 B 01 09:00 1000000",
     "Air F2 B 01 12:00 C 01 14:00 1000000",
-  ]) fails TooLarge {}
+  ]) fails TooLarge { departure: Departure { service: "F2", .. }, .. }
 }
 
 test "a price that doesn't fit is refused even on a leg that's beaten" {
@@ -86,7 +85,7 @@ test "a price that doesn't fit is refused even on a leg that's beaten" {
   expect found(heavy, [
     "Air F1 A 01 08:00 B 01 09:00 1",
     "Air F2 A 01 08:00 B 01 10:00 1000000",
-  ]) fails TooLarge {}
+  ]) fails TooLarge { departure: Departure { service: "F2", .. }, .. }
 }
 
 test "exact ties are listed up to the limit, and any more are reported" {

@@ -40,7 +40,7 @@ pub data Charge {
 }
 
 // A weight or a price doesn't fit in 64 bits.
-pub data TooLarge {}
+pub data Overflow {}
 
 // The fraction `grams / per`, as a multiple of `step`.
 pub spec fn stepped(grams: Int, per: Int, step: Int, rounding: Rounding) -> Int {
@@ -133,7 +133,7 @@ fn round_to_step(grams: i128, per: Int, step: Int, rounding: Rounding) -> i128 {
   (grams / unit + if goes_up { 1 } else { 0 }) * step
 }
 
-pub fn Tariff.charge(self, weight: Weight, volume: Volume, rate: Rate) -> Charge fails TooLarge {
+pub fn Tariff.charge(self, weight: Weight, volume: Volume, rate: Rate) -> Charge fails Overflow {
   claim succeeds == fits(self, weight, volume, rate)
   claim if succeeds {
     result.price.units == billed_price(self, weight, volume, rate)
@@ -193,4 +193,4 @@ pub fn Tariff.charge(self, weight: Weight, volume: Volume, rate: Rate) -> Charge
   }
 }
 
-fn narrow(units: i128) -> Int { Int.of(units) else fail TooLarge {} }
+fn narrow(units: i128) -> Int { Int.of(units) else fail Overflow {} }

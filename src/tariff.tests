@@ -60,8 +60,8 @@ test "half a hundredth rounds up" {
 }
 
 test "a figure that doesn't fit is refused" {
-  expect air.charge(1_000_000_000_000, 1, 1_000_000) fails TooLarge {}
-  expect Tariff { ..air, divisor: 0.001 }.charge(1, 1_000_000_000, 0) fails TooLarge {}
+  expect air.charge(1_000_000_000_000, 1, 1_000_000) fails Overflow {}
+  expect Tariff { ..air, divisor: 0.001 }.charge(1, 1_000_000_000, 0) fails Overflow {}
 }
 
 test "any numbers give a price or are refused" (
@@ -70,6 +70,6 @@ test "any numbers give a price or are refused" (
   volume: Volume,
   rate: Rate,
 ) {
-  charge = tariff.charge(weight, volume, rate) catch TooLarge(_) { return }
+  charge = tariff.charge(weight, volume, rate) catch Overflow(_) { return }
   expect charge.price >= tariff.minimum_charge and charge.chargeable_weight >= tariff.minimum_kg
 }

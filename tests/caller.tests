@@ -1,7 +1,7 @@
 // Does each thing that the README offers, seeing only what another project would.
 import itineraries {
-  CarrierListing, Choice, ClockChange, DepartureListing, Invalid, LocalTime, Query, Schedule,
-  Shipment, Tariff, Terminal, Timetable, TooLarge, UtcOffset, search, write_report,
+  CarrierListing, Choice, ClockChange, Departure, DepartureListing, Invalid, LocalTime, Query,
+  Schedule, Shipment, Tariff, Terminal, Timetable, TooLarge, UtcOffset, search, write_report,
 }
 import json
 
@@ -100,5 +100,10 @@ test "a caller can tell the failures apart" {
   expect Query.of(schedule, lost) fails Invalid { path: "to", problem: :unknown_terminal("X") }
 
   heavy = Shipment { ..parcel(), weight_kg: 100_000_000_000_000 }
-  expect search(Query.of(schedule, heavy)) fails TooLarge {}
+  expect search(Query.of(schedule, heavy)) fails TooLarge {
+    departure: Departure { service: "F0", .. },
+    carrier: "Air",
+    from: "A",
+    to: "B",
+  }
 }
