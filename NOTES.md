@@ -1,10 +1,7 @@
 # Notes
 
 ## Open questions about the spec
-- **Is a carrier's "minimum" a weight or a price?** Both are in use, so a carrier may give either or both.
-- **Does the transfer time apply at the origin?** Taken as no: a shipment's ready time is when it can be handed in there. Nor is it added at the destination.
-- **How many exact ties should be shown?** Their number can grow exponentially with the legs. The caller chooses, five unless told otherwise, and is told whenever there are more.
-- **Is a free round trip back to the origin, before the real journey, a tie to be told of?** Taken as no: it isn't an itinerary, so it's neither listed nor counted. A free round trip from any other terminal on the way is both.
+None.
 
 ## Rules that must always hold
 1. My cargo never travels with a carrier that refuses any kind of it.
@@ -18,8 +15,10 @@
 9. No leg is billed as 0 kg.
 
 ## Other rules
+- A carrier's minimum may be a weight, a charge or both.
+- There's no transfer time at the origin or the destination. A shipment's ready time is when it can be handed in.
 - Tied itineraries are listed by when they reach their last transfer terminal, earliest first, among those that end with the same leg.
-- Cargo is never sent back to its origin. That could only tie, and only on legs that are free.
+- Cargo is never sent back to its origin. That could only tie, and only on legs that are free, and it's neither listed nor counted as a tie. A free round trip from any other terminal on the way is both.
 - A search is refused if a weight or a price that it works out doesn't fit in 64 bits, even on a leg that wouldn't have been shown. The error names that leg, or for a total, the leg whose price took it past the limit. Of several such legs, it names the first to arrive.
 - Codes and kinds of cargo are compared exactly, case included. One that isn't declared is an error.
 - In finding kinds of cargo that differ only in case or spacing, zero-width spaces and joiners count as spacing, ß is ss, the Turkish ı and İ are i, and an accented letter is the same whether it's typed as one character or two. Accents themselves count.

@@ -129,6 +129,7 @@ Only tested:
   what the standard library's strict reader gives it.
 - Which kinds of cargo look alike. The claims and the code both take that from `spelling_key`.
 - The order in which ties are listed, and which kind is named when a carrier refuses several.
+- Which field or leg an error names.
 - That the command's time keeps in step with the size of its files and its report.
 - That another project can add the library, and run the example above.
 - The wording and figures of the printed report, the error messages, and the exit codes.
