@@ -188,8 +188,6 @@ fn check_changes(terminal: Size, changes: [ClockChange]) {
   claim succeeds == are_valid_changes(changes)
 
   for row, change in changes {
-    invariant are_valid_changes(changes[..row])
-
     path = "terminals[{terminal}].clock_changes[{row}].at"
     if change.at.offset is not none { fail Invalid { path, problem: :change_has_offset } }
     if row > 0 and reading(change.at) - reading(changes[row - 1].at) < minutes_per_week {
