@@ -121,8 +121,8 @@ Proved of `search`, in the terms of src/rules.stet:
 
 Proved of `Tariff.charge`: each figure in the working follows from the one before, and the volume
 weight is exact unless it's marked as cut. A carrier that rounds up never bills less than either weight.
-Rounding down adds nothing to the greater weight, rounding to the nearest adds at most half a step, and
-only a minimum can add a whole step.
+Rounding down adds nothing to the greater weight, and rounding to the nearest adds at most half a step.
+Billing one step in place of 0 kg adds less than a step, and only a minimum can add a whole one.
 
 Only tested:
 - Reading JSON, and the dates, times and numbers in it. All that's proved is that `from_json` passes on
