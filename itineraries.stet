@@ -20,6 +20,7 @@ pub type CarrierListing = timetable.CarrierListing
 pub type DepartureListing = timetable.DepartureListing
 pub type Tariff = tariff.Tariff
 pub type Rounding = tariff.Rounding
+pub type WeightBreak = tariff.WeightBreak
 
 // A timetable that has been checked, and a shipment to search it for.
 pub type Schedule = schedule.Schedule

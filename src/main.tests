@@ -290,7 +290,9 @@ test "a placeholder rate is found on any leg of a drawn itinerary" with scenario
         for row, leg in carrier.departures {
           if not trip.services.has(leg.service) { continue }
           var given = copy drawn
-          given.carriers[at].departures[row].rate_per_kg = 999_999_999_999
+          edit dear = given.carriers[at].departures[row]
+          dear.rate_per_kg = 999_999_999_999
+          for edit listed in dear.breaks { listed.rate_per_kg = 999_999_999_999 }
           write_file("schedule", json.encode(given))
 
           departs = leg.departs.at(offset_of(leg.departs, terminal_named(given, leg.from)))
@@ -302,6 +304,108 @@ test "a placeholder rate is found on any leg of a drawn itinerary" with scenario
     }
 
     expect tried >= 20
+  })
+}
+
+// Adds a field to the object in the schedule that has this name, code, service or rate.
+fn adding(schedule: Str, after: Str, field: Str, value: Str) -> Text {
+  expect schedule.count("{after},") == 1
+  schedule.replace("{after},", "{after}, \"{field}\": {value},")
+}
+
+fn run_on(schedule: Str, shipment: Str = shipment_json) -> CommandResult {
+  write_file("schedule", schedule)
+  write_file("shipment", shipment)
+  run_command("schedule shipment")
+}
+
+fn totals(output: Str) -> List<Text> { headlines(output).map(line => "{line.words().list()[4]}") }
+
+fn choice_lines(output: Str, number: Int) -> List<Str> {
+  output.split_text("\n\n").list()[number].lines()
+}
+
+const ta10_breaks = `[{"from_kg": 100, "rate_per_kg": 6}, {"from_kg": 300, "rate_per_kg": 3.5}, `
+  + `{"from_kg": 500, "rate_per_kg": 3}]`
+
+fn with_breaks(breaks: Str = ta10_breaks) -> Text {
+  adding(schedule_json, `"TA10"`, "breaks", breaks)
+}
+
+test "a leg is billed at a heavier break if that's cheaper" with scenarios {
+  with_tool(() => {
+    output = run_on(with_breaks()).stdout
+    expect totals(output) == ["1,050.00", "954.20", "254.50"]
+    expect choice_lines(output, 1).last_items(3) == [
+      "    Chargeable weight  183.333… kg by volume, up to the next 0.5 kg = 183.5 kg",
+      "    Weight break       from 300 kg, billed at that weight to save 51.00 USD",
+      "    Price              300 kg × 3.5 = 1,050.00 USD",
+    ]
+
+    dearer = run_on(with_breaks(`[{"from_kg": 100, "rate_per_kg": 7}]`)).stdout
+    expect totals(dearer)[0] == "1,284.50"
+    expect choice_lines(dearer, 1).has("    Weight break       from 100 kg")
+  })
+}
+
+test "the working names the break on either side of each change" with scenarios {
+  with_tool(() => {
+    for (weight, used, price) in [
+      ("80", "", "80 kg × 6.8 = 544.00"),
+      ("99.5", "100 kg, billed at that weight to save 76.60 USD", "100 kg × 6 = 600.00"),
+      ("99.6", "100 kg", "100 kg × 6 = 600.00"),
+      ("175", "100 kg", "175 kg × 6 = 1,050.00"),
+      ("175.5", "300 kg, billed at that weight to save 3.00 USD", "300 kg × 3.5 = 1,050.00"),
+    ] {
+      output =
+        run_on(with_breaks(), shipment_json.replace("120", weight).replace("1.1", "0.1")).stdout
+      lines = choice_lines(output, 1)
+      break_line = if used == "" { "" } else { "    Weight break       from {used}\n" }
+      expect lines[1].contains("TA10")
+      expect lines[7..].join("\n") == "{break_line}    Price              {price} USD"
+    }
+  })
+}
+
+test "a break that saves nothing, or is too large, leaves the report as it was" with scenarios {
+  with_tool(() => {
+    for schedule in [
+      with_breaks("[]"),
+      with_breaks(`[{"from_kg": 100000000, "rate_per_kg": 999999999999}]`),
+      adding(schedule_json, "0.4", "breaks", `[{"from_kg": 400, "rate_per_kg": 0.3}]`),
+    ] {
+      expect run_on(schedule) == CommandResult { exit_code: 0, stdout: example_output }
+    }
+  })
+}
+
+// The schedule is refused even for a shipment that's too late to use any of it.
+fn expect_refused(schedule: Str, field: Str, reason: Str) {
+  for shipment in ["{shipment_json}", shipment_json.replace("03-01", "04-01")] {
+    expect run_on(schedule, shipment) == refused("schedule: \"{field}\": {reason}")
+  }
+}
+
+test "a bad break is refused, and its field is named" with scenarios {
+  with_tool(() => {
+    for (from_kg, rate, field, reason) in [
+      ("100", "5", "from_kg", "must be above that of the break before it"),
+      ("99.999", "5", "from_kg", "must be above that of the break before it"),
+      ("200.0001", "5", "from_kg", "must have at most 3 digits after the point"),
+      ("200", "-5", "rate_per_kg", "can't be negative"),
+      ("200", "5.0000001", "rate_per_kg", "must have at most 6 digits after the point"),
+    ] {
+      second = "\{\"from_kg\": {from_kg}, \"rate_per_kg\": {rate}}"
+      schedule = with_breaks(`[{"from_kg": 100, "rate_per_kg": 6}, ` + "{second}]")
+      expect_refused(schedule, "carriers[0].departures[0].breaks[1].{field}", reason)
+    }
+
+    expect_refused(
+      with_breaks(`[{"from_kg": 0, "rate_per_kg": 6}]`),
+      "carriers[0].departures[0].breaks[0].from_kg",
+      "must be above 0",
+    )
+    expect_refused(with_breaks("null"), "carriers[0].departures[0].breaks", "is null")
   })
 }
 

@@ -6,7 +6,7 @@ import ./local_time { LocalTime, UtcOffset }
 import ./query { Query, Shipment }
 import ./schedule { Schedule }
 import ./search { search }
-import ./tariff { CubicCmPerKg, CubicMeters, Kg, Money, MoneyPerKg, Rounding, Tariff }
+import ./tariff { CubicCmPerKg, CubicMeters, Kg, Money, MoneyPerKg, Rounding, Tariff, WeightBreak }
 import ./timetable { CarrierListing, ClockChange, DepartureListing, Name, Terminal, Timetable }
 
 pub data Trip { services: List<Text>, leg_cents: List<Int>, arrives: Moment }
@@ -68,14 +68,39 @@ pub fn count_up(grams: Int, per: Int, tariff: Tariff) -> Int {
   }
 }
 
-fn cents(tariff: Tariff, shipment: Shipment, rate: MoneyPerKg) -> Int {
+pub fn times_rate(grams: Int, rate: MoneyPerKg) -> Int {
+  grams.mul_div(rate.units, 10_000_000, :half_up) else panic("the numbers are small")
+}
+
+// `from_grams` is that of the break whose rate it is.
+pub data Billing { grams: Int, rate: MoneyPerKg, from_grams: Int?, cents: Int }
+
+// Lists every way that the leg may be billed, starting with its chargeable weight.
+pub fn billings(
+  carrier: CarrierListing,
+  shipment: Shipment,
+  leg: DepartureListing,
+) -> List<Billing> {
+  tariff = carrier.tariff
   actual = count_up(shipment.weight_kg.units, 1, tariff)
   by_volume = count_up(shipment.volume_m3.units * 1_000_000, tariff.divisor.units, tariff)
   var grams = max(max(actual, by_volume), tariff.minimum_kg.units)
   if grams == 0 { grams = tariff.step_kg.units }
-  freight = grams.mul_div(rate.units, 10_000_000, :half_up) else panic("the numbers are small")
-  max(freight, tariff.minimum_charge.units)
+  heavier = leg.breaks.map(listed => listed.from_kg.units).filter(from => from > grams)
+  ([grams] + heavier).map(billed => {
+    var rate = leg.rate_per_kg, from_grams: Int? = none
+    for listed in leg.breaks {
+      if billed >= listed.from_kg.units {
+        (rate, from_grams) = (listed.rate_per_kg, listed.from_kg.units)
+      }
+    }
+
+    freight = max(times_rate(billed, rate), tariff.minimum_charge.units)
+    Billing { grams: billed, rate, from_grams, cents: freight }
+  })
 }
+
+pub fn cheapest(ways: [Billing]) -> Billing { ways.sorted_by(way => (way.cents, way.grams))[0] }
 
 // Returns every workable way to finish `so_far`, for cargo that can be handed in at `at` by
 // `ready`.
@@ -95,7 +120,7 @@ fn finish(
       end = terminal_named(given, leg.to)
       longer = Trip {
         services: so_far.services + [leg.service],
-        leg_cents: so_far.leg_cents + [cents(carrier.tariff, shipment, leg.rate_per_kg)],
+        leg_cents: so_far.leg_cents + [cheapest(billings(carrier, shipment, leg)).cents],
         arrives: instant(leg.arrives, end),
       }
 
@@ -210,6 +235,17 @@ fn level_prices(edit carriers: List<CarrierListing>) {
   }
 }
 
+// Some breaks are on a step and some aren't, and their rates may rise as well as fall.
+fn add_breaks(edit rng: random.Rng, edit carrier: CarrierListing) {
+  for edit leg in carrier.departures {
+    for grams in [2000, 5000, 10_000, 12_345, 20_000, 25_000, 40_000] {
+      if rng.below(5) > 0 { continue }
+      rate = one_of(edit rng, [250_000, 500_000, 1_000_000, 2_000_000, 3_333_333])
+      leg.breaks.push(WeightBreak { from_kg: Kg.units(grams), rate_per_kg: MoneyPerKg.units(rate) })
+    }
+  }
+}
+
 pub fn draw_world(seed: Int) -> (Timetable, Shipment) {
   var rng = random.new(seed)
   terminals = codes.map(code => draw_terminal(edit rng, code))
@@ -223,6 +259,10 @@ pub fn draw_world(seed: Int) -> (Timetable, Shipment) {
     weight_kg: Kg.units(250 * (1 + rng.below(80))),
     volume_m3: CubicMeters.units(1 + rng.below(60_000)),
     cargo: kinds[rng.below(3)..],
+  }
+
+  if rng.below(3) == 0 {
+    for edit carrier in carriers { add_breaks(edit rng, edit carrier) }
   }
 
   (Timetable { currency: "USD", cargo_kinds: kinds, terminals, carriers }, shipment)

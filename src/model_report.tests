@@ -1,9 +1,11 @@
 // Checks a printed report against the model, figure by figure. Like the model, it works on the
 // timetable as it was given, and calls none of the library's code.
 import ./local_time { LocalTime }
-import ./model { Trip, count_up, instant, offset_of, terminal_named, unbeaten }
+import ./model {
+  Trip, billings, cheapest, count_up, instant, offset_of, terminal_named, times_rate, unbeaten,
+}
 import ./query { Shipment }
-import ./tariff { Tariff }
+import ./tariff { MoneyPerKg }
 import ./timetable { CarrierListing, DepartureListing, Terminal, Timetable }
 
 // Writes `units / 10^places` with all its places.
@@ -44,7 +46,13 @@ fn listing_of(given: Timetable, service: Str) -> (CarrierListing, DepartureListi
   panic("the model only uses services that are listed")
 }
 
-fn working(given: Timetable, shipment: Shipment, tariff: Tariff, rate: Int) -> List<Text> {
+fn working(
+  given: Timetable,
+  shipment: Shipment,
+  carrier: CarrierListing,
+  leg: DepartureListing,
+) -> List<Text> {
+  tariff = carrier.tariff
   (cubic_cm, divisor) = (shipment.volume_m3.units, tariff.divisor.units)
   whole_grams = cubic_cm * 1_000_000 / divisor
   is_exact = whole_grams * divisor == cubic_cm * 1_000_000
@@ -60,23 +68,31 @@ fn working(given: Timetable, shipment: Shipment, tariff: Tariff, rate: Int) -> L
     weight += ", raised to the minimum of {kg(tariff.minimum_kg.units)}"
   }
 
-  var grams = max(rounded, tariff.minimum_kg.units)
-  if grams == 0 {
-    grams = tariff.step_kg.units
-    weight += ", raised to one step of {kg(grams)}"
+  if max(rounded, tariff.minimum_kg.units) == 0 {
+    weight += ", raised to one step of {kg(tariff.step_kg.units)}"
   }
 
-  freight = grams.mul_div(rate, 10_000_000, :half_up) else panic("the numbers are small")
-  var price = "{kg(grams)} × {short(rate, 6)} = {money(given, freight)}"
-  if freight < tariff.minimum_charge.units {
-    price += ", raised to the minimum of {money(given, tariff.minimum_charge.units)}"
-  }
-
-  [
+  var lines: List<Text> = [
     "    Volume weight      {cubic_cm.with_commas()} cm³ ÷ {short(divisor, 3)} = {by_volume}",
     "    Chargeable weight  {weight}",
-    "    Price              {price}",
   ]
+
+  ways = billings(carrier, shipment, leg)
+  billed = cheapest(ways)
+  if billed.from_grams is some(from) {
+    saved = ways[0].cents - billed.cents
+    why = if saved > 0 { ", billed at that weight to save {money(given, saved)}" } else { "" }
+    lines.push("    Weight break       from {kg(from)}{why}")
+  }
+
+  price = product(given, billed.grams, billed.rate, tariff.minimum_charge.units)
+  lines + ["    Price              {price}"]
+}
+
+fn product(given: Timetable, grams: Int, rate: MoneyPerKg, minimum: Int) -> Text {
+  cents = times_rate(grams, rate)
+  raised = if cents < minimum { ", raised to the minimum of {money(given, minimum)}" } else { "" }
+  "{kg(grams)} × {short(rate.units, 6)} = {money(given, cents)}{raised}"
 }
 
 fn trip_text(given: Timetable, shipment: Shipment, trip: Trip) -> Text {
@@ -96,7 +112,7 @@ fn trip_text(given: Timetable, shipment: Shipment, trip: Trip) -> Text {
     lines.push("    Cutoff             {clock(leg.cutoff, from)}")
     lines.push("    Departs            {clock(leg.departs, from)}")
     lines.push("    Arrives            {clock(leg.arrives, to)}")
-    lines += working(given, shipment, carrier.tariff, leg.rate_per_kg.units)
+    lines += working(given, shipment, carrier, leg)
   }
 
   lines.join("\n")

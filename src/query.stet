@@ -87,7 +87,9 @@ fn first_refused(cargo: Set<Name>, refuses: [Name]) -> Name? {
 // Prices the shipment on one departure, by the rules of that departure's carrier.
 pub fn Query.charge(self, departure: Departure) -> Charge fails TooLarge {
   tariff = @schedule.carriers[departure.carrier].tariff
-  tariff.charge(@shipment.weight_kg, @shipment.volume_m3, departure.rate) catch Overflow(_) {
+  tariff.charge(
+    @shipment.weight_kg, @shipment.volume_m3, departure.rate, departure.breaks,
+  ) catch Overflow(_) {
     fail @too_large(departure)
   }
 }

@@ -2,7 +2,7 @@
 import ./query { Query }
 import ./schedule { Departure }
 import ./search { Choice, Itinerary, Leg }
-import ./tariff { Charge, Price, Tariff }
+import ./tariff { Charge, Price, Tariff, WeightBreak }
 
 // Passes the report to `add` a piece at a time, since it can be long.
 pub fn write<E>(query: Query, choices: [Choice], add: fn([u8]) fails E) {
@@ -59,16 +59,20 @@ fn leg_text(query: Query, leg: Leg) -> Text {
   carrier = query.schedule.carriers[departure.carrier]
   from = query.schedule.terminals[departure.from].code
   to = query.schedule.terminals[departure.to].code
-  lines = [
+  var lines: List<Text> = [
     "  {from} to {to} by {carrier.name} {departure.service}: {money(query, leg.charge.price)}",
     "    Cutoff             {departure.cutoff}",
     "    Departs            {departure.departs}",
     "    Arrives            {departure.arrives}",
     "    Volume weight      {volume_working(query, carrier.tariff, leg.charge)}",
     "    Chargeable weight  {weight_working(query, carrier.tariff, leg.charge)}",
-    "    Price              {price_working(query, departure, leg.charge)}",
   ]
 
+  if leg.charge.weight_break is some(used) {
+    lines.push("    Weight break       {break_working(query, used, leg.charge)}")
+  }
+
+  lines.push("    Price              {price_working(query, leg.charge)}")
   lines.join("\n") + "\n"
 }
 
@@ -109,8 +113,17 @@ fn weight_working(query: Query, tariff: Tariff, charge: Charge) -> Text {
   text
 }
 
-fn price_working(query: Query, departure: Departure, charge: Charge) -> Text {
-  var text = "{number(charge.chargeable_weight)} kg × {number(departure.rate)}"
+fn break_working(query: Query, used: WeightBreak, charge: Charge) -> Text {
+  var text = "from {number(used.from_kg)} kg"
+  if charge.billed_weight > charge.chargeable_weight {
+    text += ", billed at that weight to save {money(query, charge.saving)}"
+  }
+
+  text
+}
+
+fn price_working(query: Query, charge: Charge) -> Text {
+  var text = "{number(charge.billed_weight)} kg × {number(charge.rate)}"
   text += " = {money(query, charge.freight)}"
   if charge.price > charge.freight {
     text += ", raised to the minimum of {money(query, charge.price)}"

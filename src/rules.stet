@@ -56,7 +56,9 @@ pub spec fn leg_price(query: Query, leg: Int) -> Int {
 
   departure = query.schedule.departures.get(leg) else return 0
   tariff = query.schedule.carriers[departure.carrier].tariff
-  billed_price(tariff, query.shipment.weight_kg, query.shipment.volume_m3, departure.rate)
+  billed_price(
+    tariff, query.shipment.weight_kg, query.shipment.volume_m3, departure.rate, departure.breaks,
+  )
 }
 
 // The charge has the leg's price, and all the working that its own carrier's rules give for it.
@@ -65,9 +67,10 @@ pub spec fn is_charge_for(query: Query, leg: Int, charge: Charge) -> Bool {
   departure = query.schedule.departures.get(leg) else return false
   tariff = query.schedule.carriers[departure.carrier].tariff
   charge.price.units == leg_price(query, leg)
-    and charge.chargeable_weight > 0
+    and charge.billed_weight >= charge.chargeable_weight > 0
     and is_working(
       charge, tariff, query.shipment.weight_kg, query.shipment.volume_m3, departure.rate,
+      departure.breaks,
     )
 }
 
@@ -83,7 +86,10 @@ pub spec fn has_sane_prices(query: Query) -> Bool {
   price_of_all(query, query.schedule.departures.size) < 1 << 63
     and every departure in query.schedule.departures {
       tariff = query.schedule.carriers[departure.carrier].tariff
-      fits(tariff, query.shipment.weight_kg, query.shipment.volume_m3, departure.rate)
+      fits(
+        tariff, query.shipment.weight_kg, query.shipment.volume_m3, departure.rate,
+        departure.breaks,
+      )
     }
 }
 

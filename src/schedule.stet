@@ -4,7 +4,7 @@ part proofs/schedule
 import json
 import ./clock { are_valid_changes, means, read_at, reading }
 import ./local_time { LocalTime, ZonedTime }
-import ./tariff { Rate, Tariff }
+import ./tariff { Rate, Tariff, WeightBreak }
 import ./timetable {
   CarrierListing, ClockChange, DepartureListing, Name, Terminal, Timetable, spelling_key,
 }
@@ -21,6 +21,7 @@ pub data Departure {
   departs: ZonedTime,
   arrives: ZonedTime,
   rate: Rate,
+  breaks: List<WeightBreak> = [],
 }
 
 pub type Schedule {
@@ -62,6 +63,7 @@ pub type Problem =
   | change_too_soon
   | time_skipped
   | time_shown_twice
+  | break_not_heavier
 
 pub Invalid is Shown {
   fn text(self) -> Text {
@@ -78,6 +80,7 @@ pub Invalid is Shown {
       :change_too_soon => "must be at least seven days after the change before it"
       :time_skipped => "is skipped when the clocks change, so give it an offset from UTC"
       :time_shown_twice => "is shown twice when the clocks change, so give it an offset from UTC"
+      :break_not_heavier => "must be above that of the break before it"
     }
 
     "\"{@path}\": {reason}"
@@ -196,6 +199,16 @@ fn check_changes(terminal: Size, changes: [ClockChange]) {
   }
 }
 
+fn check_breaks(breaks: [WeightBreak]) {
+  claim succeeds == are_rising(breaks)
+
+  for row in 1..breaks.size {
+    if breaks[row].from_kg <= breaks[row - 1].from_kg {
+      fail Invalid { path: "breaks[{row}].from_kg", problem: :break_not_heavier }
+    }
+  }
+}
+
 // Fails unless the time means exactly one instant at this terminal.
 pub fn read_time(path: Str, written: LocalTime, terminal: Terminal) -> ZonedTime {
   proved require are_valid_changes(terminal.clock_changes)
@@ -250,6 +263,7 @@ fn resolve(
     fail Invalid { path: "arrives", problem: :arrival_not_after_departure }
   }
 
+  check_breaks(listing.breaks)
   Departure {
     carrier,
     service: listing.service,
@@ -259,5 +273,6 @@ fn resolve(
     departs,
     arrives,
     rate: listing.rate_per_kg,
+    breaks: listing.breaks,
   }
 }

@@ -28,15 +28,22 @@ pub data Tariff is Json {
   minimum_charge: Price = 0,  // For each leg.
 }
 
+// Another rate for a departure, from this weight up.
+pub data WeightBreak is Json { from_kg: Weight, rate_per_kg: Rate }
+
 // The price of one leg, with each step of its working.
 pub data Charge {
   volume_weight: Kg,  // Cut to whole grams to be shown. The price comes from the exact weight.
   is_volume_weight_cut: Bool,
-  is_by_volume: Bool,     // Whether the volume weight is above the actual weight.
-  rounded_weight: Kg,     // The greater of those two, after the carrier's rounding.
+  is_by_volume: Bool,  // Whether the volume weight is above the actual weight.
+  rounded_weight: Kg,  // The greater of those two, after the carrier's rounding.
   chargeable_weight: Kg,  // After the carrier's minimum weight, or one step in place of 0 kg.
-  freight: Price,         // The chargeable weight times the rate.
-  price: Price,           // After the carrier's minimum charge.
+  weight_break: WeightBreak?,  // The one whose rate is used, if any is.
+  billed_weight: Kg,  // The chargeable weight, or a heavier break's if that makes the leg cheaper.
+  saving: Price,  // What being billed at a heavier break saves, or else 0.
+  rate: Rate,  // The break's, or else the departure's own.
+  freight: Price,  // The billed weight times the rate.
+  price: Price,  // After the carrier's minimum charge.
 }
 
 // A weight or a price doesn't fit in 64 bits.
@@ -73,14 +80,78 @@ pub spec fn freight_for(grams: Int, rate: Rate) -> Int {
   stepped(grams * rate.units, 10_000_000, 1, :nearest)
 }
 
+// What a leg would cost if it were billed as this weight at this rate, in hundredths.
+pub spec fn price_at(tariff: Tariff, grams: Int, rate: Rate) -> Int {
+  opaque
+
+  claim result >= 0
+
+  max(freight_for(grams, rate), tariff.minimum_charge.units)
+}
+
+// The last break that a weight reaches.
+pub spec fn break_reached(breaks: [WeightBreak], grams: Int) -> WeightBreak? {
+  breaks.last_where(listed => listed.from_kg.units <= grams)
+}
+
+// What a leg would cost if it were billed as its chargeable weight.
+pub spec fn plain_price(tariff: Tariff, grams: Int, rate: Rate, breaks: [WeightBreak]) -> Int {
+  price_at(tariff, grams, break_reached(breaks, grams)?.rate_per_kg else rate)
+}
+
+// The least of `plain` and the prices at the breaks that are heavier than `grams`.
+pub spec fn lowest_price(tariff: Tariff, grams: Int, plain: Int, breaks: [WeightBreak]) -> Int {
+  claim min(plain, 0) <= result <= plain
+
+  last = breaks.last() else return plain
+  lowest = lowest_price(tariff, grams, plain, breaks[..breaks.size - 1])
+  if last.from_kg.units <= grams { return lowest }
+  min(lowest, price_at(tariff, last.from_kg.units, last.rate_per_kg))
+}
+
 // A leg's price, in hundredths.
-pub spec fn billed_price(tariff: Tariff, weight: Weight, volume: Volume, rate: Rate) -> Int {
+pub spec fn billed_price(
+  tariff: Tariff,
+  weight: Weight,
+  volume: Volume,
+  rate: Rate,
+  breaks: [WeightBreak],
+) -> Int {
   opaque
 
   claim result >= 0
 
   chargeable = chargeable_grams(tariff, rounded_grams(tariff, weight, volume))
-  max(freight_for(chargeable, rate), tariff.minimum_charge.units)
+  lowest_price(tariff, chargeable, plain_price(tariff, chargeable, rate, breaks), breaks)
+}
+
+// The leg is billed as its chargeable weight at the rate which that reaches, or else as a heavier
+// break that makes it cheaper. No heavier break costs less, and no lighter one of them as little.
+pub spec fn is_best_billing(
+  charge: Charge,
+  tariff: Tariff,
+  rate: Rate,
+  breaks: [WeightBreak],
+) -> Bool {
+  chargeable = charge.chargeable_weight
+  plain = plain_price(tariff, chargeable.units, rate, breaks)
+  charge.rate == (charge.weight_break?.rate_per_kg else rate)
+    and charge.saving.units == plain - charge.price.units
+    and (if charge.billed_weight == chargeable {
+      charge.weight_break == break_reached(breaks, chargeable.units)
+    } else {
+      charge.weight_break is some(used)
+        and breaks.has(used)
+        and charge.billed_weight == used.from_kg > chargeable
+        and charge.price.units < plain
+    })
+    and every listed in breaks {
+      if listed.from_kg > chargeable {
+        price = price_at(tariff, listed.from_kg.units, listed.rate_per_kg)
+        price > charge.price.units
+          or price == charge.price.units and listed.from_kg >= charge.billed_weight
+      }
+    }
 }
 
 // Each figure of the charge follows from the shipment, the tariff and the figures before it.
@@ -90,6 +161,7 @@ pub spec fn is_working(
   weight: Weight,
   volume: Volume,
   rate: Rate,
+  breaks: [WeightBreak],
 ) -> Bool {
   opaque
 
@@ -98,17 +170,25 @@ pub spec fn is_working(
     and charge.is_by_volume == (volume.units * 1_000_000 > weight.units * tariff.divisor.units)
     and charge.rounded_weight.units == rounded_grams(tariff, weight, volume)
     and charge.chargeable_weight.units == chargeable_grams(tariff, charge.rounded_weight.units)
-    and charge.freight.units == freight_for(charge.chargeable_weight.units, rate)
+    and is_best_billing(charge, tariff, rate, breaks)
+    and charge.freight.units == freight_for(charge.billed_weight.units, charge.rate)
     and charge.price == max(charge.freight, tariff.minimum_charge)
 }
 
-// Each figure in a leg's working fits in 64 bits.
-pub spec fn fits(tariff: Tariff, weight: Weight, volume: Volume, rate: Rate) -> Bool {
+// Each figure in a leg's working fits in 64 bits. The prices at heavier breaks needn't.
+pub spec fn fits(
+  tariff: Tariff,
+  weight: Weight,
+  volume: Volume,
+  rate: Rate,
+  breaks: [WeightBreak],
+) -> Bool {
   opaque
 
+  rounded = rounded_grams(tariff, weight, volume)
   volume.units * 1_000_000 / tariff.divisor.units < 1 << 63
-    and rounded_grams(tariff, weight, volume) < 1 << 63
-    and billed_price(tariff, weight, volume, rate) < 1 << 63
+    and rounded < 1 << 63
+    and plain_price(tariff, chargeable_grams(tariff, rounded), rate, breaks) < 1 << 63
 }
 
 // A Volume's units are cm³ and a Divisor's are thousandths, so this turns their ratio into grams.
@@ -133,16 +213,22 @@ fn round_to_step(grams: i128, per: Int, step: Int, rounding: Rounding) -> i128 {
   (grams / unit + if goes_up { 1 } else { 0 }) * step
 }
 
-pub fn Tariff.charge(self, weight: Weight, volume: Volume, rate: Rate) -> Charge fails Overflow {
-  claim succeeds == fits(self, weight, volume, rate)
+pub fn Tariff.charge(
+  self,
+  weight: Weight,
+  volume: Volume,
+  rate: Rate,
+  breaks: [WeightBreak] = [],
+) -> Charge fails Overflow {
+  claim succeeds == fits(self, weight, volume, rate, breaks)
   claim if succeeds {
-    result.price.units == billed_price(self, weight, volume, rate)
+    result.price.units == billed_price(self, weight, volume, rate, breaks)
   }
 
-  claim if succeeds { is_working(result, self, weight, volume, rate) }
+  claim if succeeds { is_working(result, self, weight, volume, rate, breaks) }
 
   // Whatever the tariff, nothing is billed as 0 kg.
-  claim if succeeds { result.chargeable_weight > 0 }
+  claim if succeeds { result.billed_weight >= result.chargeable_weight > 0 }
 
   // The volume weight that's shown is exact, unless it's marked as cut, and then it's under a gram
   // short.
@@ -165,7 +251,7 @@ pub fn Tariff.charge(self, weight: Weight, volume: Volume, rate: Rate) -> Charge
     doubled <= 2 * weight.units or doubled * @divisor.units <= 2 * volume.units * 1_000_000
   }
 
-  // Unless the minimum applies, nobody is billed for a whole step more than the greater weight.
+  // Unless the minimum applies, the chargeable weight isn't a whole step above the greater weight.
   claim if succeeds and result.chargeable_weight > @minimum_kg {
     spare = result.chargeable_weight.units - @step_kg.units
     spare < weight.units or spare * @divisor.units < volume.units * 1_000_000
@@ -180,17 +266,50 @@ pub fn Tariff.charge(self, weight: Weight, volume: Volume, rate: Rate) -> Charge
   rounded_weight = Kg.units(narrow(round_to_step(grams, per, @step_kg.units, @rounding)))
   raised_weight = max(rounded_weight, @minimum_kg)
   chargeable_weight = if raised_weight > 0 { raised_weight } else { @step_kg }
-  exact_freight = i128(chargeable_weight.units) * rate.units
-  freight = Money.units(narrow((exact_freight + freight_scale / 2) / freight_scale))
+  reached = breaks.last_where(listed => listed.from_kg <= chargeable_weight)
+  plain = @bill(chargeable_weight, reached?.rate_per_kg else rate, reached)
+  best = @cheapest_bill(plain, breaks)
   Charge {
     volume_weight: Kg.units(narrow(scaled_volume / divisor)),
     is_volume_weight_cut: scaled_volume % divisor != 0,
     is_by_volume,
     rounded_weight,
     chargeable_weight,
-    freight,
-    price: max(freight, @minimum_charge),
+    weight_break: best.weight_break,
+    billed_weight: best.weight,
+    saving: plain.price - best.price,
+    rate: best.rate,
+    freight: best.freight,
+    price: best.price,
   }
+}
+
+// One way to bill a leg.
+data Bill { weight: Weight, rate: Rate, weight_break: WeightBreak?, freight: Price, price: Price }
+
+fn Tariff.bill(self, weight: Weight, rate: Rate, weight_break: WeightBreak?) -> Bill {
+  freight = cost_of(weight, rate)
+  Bill { weight, rate, weight_break, freight, price: max(freight, @minimum_charge) }
+}
+
+// Returns the cheapest of `plain` and the bills at heavier breaks, or of equal ones the lightest.
+fn Tariff.cheapest_bill(self, plain: Bill, breaks: [WeightBreak]) -> Bill {
+  var best = plain
+  for listed in breaks {
+    if listed.from_kg <= plain.weight { continue }
+
+    // A price that doesn't fit is above the plain one, which does.
+    bill = @bill(listed.from_kg, listed.rate_per_kg, listed) catch Overflow(_) { continue }
+    if (bill.price, bill.weight) < (best.price, best.weight) { best = bill }
+  }
+
+  best
+}
+
+// A weight times a rate, to the nearest hundredth.
+fn cost_of(weight: Weight, rate: Rate) -> Price {
+  exact = i128(weight.units) * rate.units
+  Money.units(narrow((exact + freight_scale / 2) / freight_scale))
 }
 
 fn narrow(units: i128) -> Int { Int.of(units) else fail Overflow {} }

@@ -7,6 +7,10 @@ test "dense cargo is billed by its actual weight" {
     is_by_volume: false,
     rounded_weight: 100.5,
     chargeable_weight: 100.5,
+    weight_break: none,
+    billed_weight: 100.5,
+    saving: 0,
+    rate: 2.5,
     freight: 251.25,
     price: 251.25,
   }
@@ -19,6 +23,10 @@ test "bulky cargo is billed by its volume" {
     is_by_volume: true,
     rounded_weight: 167,
     chargeable_weight: 167,
+    weight_break: none,
+    billed_weight: 167,
+    saving: 0,
+    rate: 2,
     freight: 334,
     price: 334,
   }
@@ -64,12 +72,44 @@ test "a figure that doesn't fit is refused" {
   expect Tariff { ..air, divisor: 0.001 }.charge(1, 1_000_000_000, 0) fails Overflow {}
 }
 
+fn from(from_kg: Weight, rate_per_kg: Rate) -> WeightBreak { WeightBreak { from_kg, rate_per_kg } }
+
+test "a break is reached by the chargeable weight, even if its rate is dearer" {
+  breaks = [from(50, 3), from(100, 9)]
+  expect air.charge(49.5, 0.001, 2, breaks).price == 99
+  expect air.charge(49.501, 0.001, 2, breaks).price == 150
+  expect air.charge(1, 0.6, 2, breaks).price == 900
+  expect Tariff { ..air, minimum_kg: 100 }.charge(1, 0.001, 2, breaks).price == 900
+}
+
+test "a heavier break is billed as it's written, and can lie beyond a dearer one" {
+  charge = air.charge(10, 0.001, 9, [from(20, 9), from(30.123, 1), from(40, 1)])
+  expect charge.weight_break == from(30.123, 1) and charge.billed_weight == 30.123
+  expect charge.price == 30.12 and charge.saving == 59.88
+}
+
+test "of equal prices, the lightest weight is billed" {
+  expect air.charge(10, 0.001, 2, [from(20, 1)]).weight_break is none
+  expect air.charge(10, 0.001, 3, [from(20, 1), from(40, 0.5)]).billed_weight == 20
+
+  charge = Tariff { ..air, minimum_charge: 25 }.charge(10, 0.001, 3, [from(20, 1), from(40, 0)])
+  expect charge.billed_weight == 20 and charge.price == 25 and charge.saving == 5
+}
+
+test "only the price at the chargeable weight has to fit" {
+  huge: Rate = 999_999_999_999
+  expect air.charge(10, 0.001, 2, [from(100_000, huge), from(200_000, 0)]).price == 0
+  expect air.charge(100_000, 0.001, huge, [from(1, huge), from(2, 1)]).price == 100_000
+  expect air.charge(100_000, 0.001, huge, [from(200_000, 1)]) fails Overflow {}
+}
+
 test "any numbers give a price or are refused" (
   tariff: Tariff,
   weight: Weight,
   volume: Volume,
   rate: Rate,
+  breaks: List<WeightBreak>,
 ) {
-  charge = tariff.charge(weight, volume, rate) catch Overflow(_) { return }
+  charge = tariff.charge(weight, volume, rate, breaks) catch Overflow(_) { return }
   expect charge.price >= tariff.minimum_charge and charge.chargeable_weight >= tariff.minimum_kg
 }

@@ -6,7 +6,7 @@
 import json { Json }
 import unicode
 import ./local_time { LocalTime, UtcOffset }
-import ./tariff { Rate, Tariff }
+import ./tariff { Rate, Tariff, WeightBreak }
 
 // Names are compared exactly, and printed as they are.
 pub type Name = Text where is_name(it), "can't be blank or hold control characters"
@@ -59,10 +59,11 @@ pub data DepartureListing is Json {
   service: Name,  // A flight or voyage number, which needn't be unique.
   from: Name,
   to: Name,
-  cutoff: LocalTime,   // At `from`.
-  departs: LocalTime,  // At `from`.
-  arrives: LocalTime,  // At `to`.
-  rate_per_kg: Rate,
+  cutoff: LocalTime,               // At `from`.
+  departs: LocalTime,              // At `from`.
+  arrives: LocalTime,              // At `to`.
+  rate_per_kg: Rate,               // Below the first break.
+  breaks: List<WeightBreak> = [],  // From the lightest to the heaviest.
 }
 
 pub fn Timetable.from_json(text: [u8]) -> Timetable fails json.Error {

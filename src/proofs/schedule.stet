@@ -15,9 +15,13 @@ spec fn has_valid_times(listing: DepartureListing, from: Terminal, to: Terminal)
   }
 }
 
-// The listing joins two different terminals, and its times are valid there.
+spec fn are_rising(breaks: [WeightBreak]) -> Bool {
+  every row in 1..breaks.size { breaks[row - 1].from_kg < breaks[row].from_kg }
+}
+
+// The listing joins two different terminals, its times are valid there, and its breaks rise.
 pub spec fn is_valid_listing(listing: DepartureListing, terminals: [Terminal]) -> Bool {
-  listing.from != listing.to and any from in terminals {
+  listing.from != listing.to and are_rising(listing.breaks) and any from in terminals {
     any to in terminals {
       from.code == listing.from and to.code == listing.to and has_valid_times(listing, from, to)
     }
@@ -68,6 +72,7 @@ pub spec fn is_as_listed(
   to = terminals.get(departure.to) else return false
   departure.service == listing.service
     and departure.rate == listing.rate_per_kg
+    and departure.breaks == listing.breaks
     and from.code == listing.from
     and to.code == listing.to
     and is_read_at(departure.cutoff, listing.cutoff, from)
