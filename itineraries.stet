@@ -8,6 +8,7 @@ import ./src/query as queries
 import ./src/report
 import ./src/schedule
 import ./src/search as searching
+import ./src/surcharge
 import ./src/tariff
 import ./src/timetable
 
@@ -18,6 +19,7 @@ pub type Timetable = timetable.Timetable
 pub type Terminal = timetable.Terminal
 pub type CarrierListing = timetable.CarrierListing
 pub type DepartureListing = timetable.DepartureListing
+pub type SurchargeListing = timetable.SurchargeListing
 pub type Tariff = tariff.Tariff
 pub type Rounding = tariff.Rounding
 pub type WeightBreak = tariff.WeightBreak
@@ -26,6 +28,8 @@ pub type WeightBreak = tariff.WeightBreak
 pub type Schedule = schedule.Schedule
 pub type Carrier = schedule.Carrier
 pub type Departure = schedule.Departure
+pub type Surcharge = surcharge.Surcharge
+pub type Basis = surcharge.Basis
 pub type Shipment = queries.Shipment
 pub type Query = queries.Query
 
@@ -34,6 +38,7 @@ pub type Choice = searching.Choice
 pub type Itinerary = searching.Itinerary
 pub type Leg = searching.Leg
 pub type Charge = tariff.Charge
+pub type SurchargeLine = surcharge.SurchargeLine
 
 // Why input is refused.
 pub type Invalid = schedule.Invalid
@@ -44,7 +49,7 @@ pub type Overflow = tariff.Overflow  // From `Tariff.charge`, which has no depar
 // Single values.
 pub type Name = timetable.Name
 pub type Minutes = timetable.Minutes
-pub type Cargo = queries.Cargo
+pub type Cargo = timetable.Cargo
 pub type TieLimit = searching.TieLimit
 pub type LocalTime = local_time.LocalTime
 pub type ZonedTime = local_time.ZonedTime
@@ -57,6 +62,7 @@ pub type Volume = tariff.Volume
 pub type Divisor = tariff.Divisor
 pub type Rate = tariff.Rate
 pub type Price = tariff.Price
+pub type Percentage = surcharge.Percentage
 
 // The units of those values.
 pub type Kg = tariff.Kg
@@ -64,6 +70,7 @@ pub type CubicMeters = tariff.CubicMeters
 pub type CubicCmPerKg = tariff.CubicCmPerKg
 pub type Money = tariff.Money
 pub type MoneyPerKg = tariff.MoneyPerKg
+pub type Percent = surcharge.Percent
 
 // Returns the choices from the earliest to the cheapest, each with up to `max_ties` itineraries.
 pub fn search(query: Query, max_ties: TieLimit = searching.default_ties) -> List<Choice>

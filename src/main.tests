@@ -409,6 +409,105 @@ test "a bad break is refused, and its field is named" with scenarios {
   })
 }
 
+fn with_fuel(schedule: Str, per_kg: Str) -> Text {
+  adding(schedule, `"Tern Air"`, "surcharges", `[{"name": "Fuel", "per_kg": ` + "{per_kg}}]")
+}
+
+const road_surcharges = `[{"name": "Fuel", "percent": 18.5}, {"name": "Documents", "flat": 25}, `
+  + `{"name": "Special care", "flat": 60, "cargo": ["lithium batteries", "perishable"]}]`
+
+fn with_road_surcharges(schedule: Str, surcharges: Str = road_surcharges) -> Text {
+  adding(schedule, `"Prairie Road"`, "surcharges", surcharges)
+}
+
+test "surcharges count in choosing the weight to bill" with scenarios {
+  with_tool(() => {
+    output = run_on(with_fuel(with_breaks(), "0.45")).stdout
+    expect totals(output) == ["1,183.58", "1,036.78", "254.50"]
+    expect choice_lines(output, 1).last_items(3) == [
+      "    Weight break       from 100 kg",
+      "    Freight            183.5 kg × 6 = 1,101.00 USD",
+      "    Surcharge          Fuel: 183.5 kg × 0.45 = 82.58 USD",
+    ]
+
+    cheaper = run_on(with_fuel(with_breaks(), "0.4")).stdout
+    expect totals(cheaper)[0] == "1,170.00"
+    expect choice_lines(cheaper, 1).last_items(3) == [
+      "    Weight break       from 300 kg, billed at that weight to save 4.40 USD",
+      "    Freight            300 kg × 3.5 = 1,050.00 USD",
+      "    Surcharge          Fuel: 300 kg × 0.4 = 120.00 USD",
+    ]
+  })
+}
+
+test "each surcharge that applies is shown, after the minimum charge" with scenarios {
+  with_tool(() => {
+    output = run_on(with_road_surcharges(schedule_json)).stdout
+    expect totals(output) == ["1,247.80", "1,016.54", "307.25"]
+    expect choice_lines(output, 3).has("  LAX to CHI by Prairie Road PR3: 202.75 USD")
+    expect choice_lines(output, 3).last_items(3) == [
+      "    Freight            367 kg × 0.4 = 146.80 USD, raised to the minimum of 150.00 USD",
+      "    Surcharge          Fuel: 18.5% of 150.00 USD = 27.75 USD",
+      "    Surcharge          Documents: 25.00 USD",
+    ]
+
+    for unused in ["[]", `[{"name": "Cold", "flat": 9, "cargo": ["perishable"]}]`] {
+      expect run_on(with_road_surcharges(schedule_json, unused)).stdout == example_output
+    }
+  })
+}
+
+test "a surcharge on kinds of cargo is charged once, and never lifts a refusal" with scenarios {
+  with_tool(() => {
+    schedule = adding(
+      with_road_surcharges(schedule_json),
+      `"Tern Air"`,
+      "surcharges",
+      `[{"name": "Batteries", "flat": 90, "cargo": ["lithium batteries"]}]`,
+    )
+    batteries = run_on(schedule, shipment_json.replace("general", "lithium batteries")).stdout
+    expect batteries.contains("Not used: Tern Air refuses lithium batteries")
+    expect totals(batteries) == ["367.25"]
+    expect batteries.ends_with("\n    Surcharge          Special care: 60.00 USD\n")
+
+    shipment = shipment_json.replace(`"general"`, `"lithium batteries", "perishable"`)
+    both = run_on(schedule, shipment.replace("SHA", "LAX")).stdout
+    expect totals(both) == ["324.19", "262.75"]
+    for number in 1..=2 {
+      expect choice_lines(both, number).count(line => line.contains("Special care")) == 1
+    }
+  })
+}
+
+test "a bad surcharge is refused, and its field is named" with scenarios {
+  with_tool(() => {
+    not_one = "must have exactly one of per_kg, percent and flat"
+    for (fields, field, reason) in [
+      ("", "", not_one),
+      (`, "flat": 1, "percent": 1`, "", not_one),
+      (`, "flat": 0, "per_kg": 0`, "", not_one),
+      (`, "per_kg": 1, "percent": 1`, "", not_one),
+      (`, "per_kg": 1, "percent": 1, "flat": 1`, "", not_one),
+      (`, "percent": -1`, ".percent", "can't be negative"),
+      (`, "per_kg": -1`, ".per_kg", "can't be negative"),
+      (`, "flat": -1`, ".flat", "can't be negative"),
+      (`, "percent": 0.0001`, ".percent", "must have at most 3 digits after the point"),
+      (`, "per_kg": 0.0000001`, ".per_kg", "must have at most 6 digits after the point"),
+      (`, "flat": 0.001`, ".flat", "must have at most 2 digits after the point"),
+      (`, "flat": 1, "cargo": []`, ".cargo", "must name at least one kind"),
+      (`, "flat": 1, "cargo": null`, ".cargo", "is null"),
+      (
+        `, "flat": 1, "cargo": ["Perishable"]`,
+        ".cargo[0]",
+        `"Perishable" isn't one of the schedule's cargo_kinds`,
+      ),
+    ] {
+      schedule = with_road_surcharges(schedule_json, `[{"name": "Fuel"` + "{fields}}]")
+      expect_refused(schedule, "carriers[2].surcharges[0]{field}", reason)
+    }
+  })
+}
+
 test "five ties are listed, unless --ties says otherwise" with scenarios {
   with_tool(() => {
     var given = Timetable.from_json(schedule_json)

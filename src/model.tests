@@ -6,8 +6,11 @@ import ./local_time { LocalTime, UtcOffset }
 import ./query { Query, Shipment }
 import ./schedule { Schedule }
 import ./search { search }
+import ./surcharge { Percent }
 import ./tariff { CubicCmPerKg, CubicMeters, Kg, Money, MoneyPerKg, Rounding, Tariff, WeightBreak }
-import ./timetable { CarrierListing, ClockChange, DepartureListing, Name, Terminal, Timetable }
+import ./timetable {
+  CarrierListing, ClockChange, DepartureListing, Name, SurchargeListing, Terminal, Timetable,
+}
 
 pub data Trip { services: List<Text>, leg_cents: List<Int>, arrives: Moment }
 
@@ -72,8 +75,21 @@ pub fn times_rate(grams: Int, rate: MoneyPerKg) -> Int {
   grams.mul_div(rate.units, 10_000_000, :half_up) else panic("the numbers are small")
 }
 
+pub fn applying(carrier: CarrierListing, shipment: Shipment) -> List<SurchargeListing> {
+  carrier.surcharges.filter(
+    listed => shipment.cargo.any(kind => (listed.cargo else shipment.cargo).has(kind))
+  )
+}
+
+pub fn surcharge_cents(listed: SurchargeListing, grams: Int, freight: Int) -> Int {
+  if listed.per_kg is some(rate) { return times_rate(grams, rate) }
+  if listed.flat is some(amount) { return amount.units }
+  percent = listed.percent else panic("it has one of the three amounts")
+  freight.mul_div(percent.units, 100 * 1000, :half_up) else panic("the numbers are small")
+}
+
 // `from_grams` is that of the break whose rate it is.
-pub data Billing { grams: Int, rate: MoneyPerKg, from_grams: Int?, cents: Int }
+pub data Billing { grams: Int, rate: MoneyPerKg, from_grams: Int?, freight: Int, cents: Int }
 
 // Lists every way that the leg may be billed, starting with its chargeable weight.
 pub fn billings(
@@ -96,7 +112,8 @@ pub fn billings(
     }
 
     freight = max(times_rate(billed, rate), tariff.minimum_charge.units)
-    Billing { grams: billed, rate, from_grams, cents: freight }
+    extra = applying(carrier, shipment).sum(listed => surcharge_cents(listed, billed, freight))
+    Billing { grams: billed, rate, from_grams, freight, cents: freight + extra }
   })
 }
 
@@ -246,6 +263,18 @@ fn add_breaks(edit rng: random.Rng, edit carrier: CarrierListing) {
   }
 }
 
+fn draw_surcharge(edit rng: random.Rng) -> SurchargeListing {
+  var listed = SurchargeListing { name: one_of(edit rng, ["Fuel", "Security"]) }
+  match rng.below(3) {
+    0 => listed.per_kg = MoneyPerKg.units(one_of(edit rng, [0, 5000, 500_000, 1_234_567]))
+    1 => listed.percent = Percent.units(one_of(edit rng, [0, 125, 18_500, 100_000]))
+    else => listed.flat = Money.units(one_of(edit rng, [0, 1, 500]))
+  }
+
+  if rng.below(2) == 0 { listed.cargo = kinds[..1 + rng.below(3)] }
+  listed
+}
+
 pub fn draw_world(seed: Int) -> (Timetable, Shipment) {
   var rng = random.new(seed)
   terminals = codes.map(code => draw_terminal(edit rng, code))
@@ -263,6 +292,12 @@ pub fn draw_world(seed: Int) -> (Timetable, Shipment) {
 
   if rng.below(3) == 0 {
     for edit carrier in carriers { add_breaks(edit rng, edit carrier) }
+  }
+
+  if rng.below(3) == 0 {
+    for edit carrier in carriers {
+      for _ in 0..rng.below(4) { carrier.surcharges.push(draw_surcharge(edit rng)) }
+    }
   }
 
   (Timetable { currency: "USD", cargo_kinds: kinds, terminals, carriers }, shipment)

@@ -2,7 +2,8 @@
 // timetable as it was given, and calls none of the library's code.
 import ./local_time { LocalTime }
 import ./model {
-  Trip, billings, cheapest, count_up, instant, offset_of, terminal_named, times_rate, unbeaten,
+  Trip, applying, billings, cheapest, count_up, instant, offset_of, surcharge_cents, terminal_named,
+  times_rate, unbeaten,
 }
 import ./query { Shipment }
 import ./tariff { MoneyPerKg }
@@ -86,7 +87,22 @@ fn working(
   }
 
   price = product(given, billed.grams, billed.rate, tariff.minimum_charge.units)
-  lines + ["    Price              {price}"]
+  surcharges = applying(carrier, shipment)
+  if surcharges.is_empty() { return lines + ["    Price              {price}"] }
+
+  lines.push("    Freight            {price}")
+  for listed in surcharges {
+    var how = ""
+    if listed.per_kg is some(rate) { how = "{kg(billed.grams)} × {short(rate.units, 6)} = " }
+    if listed.percent is some(percent) {
+      how = "{short(percent.units, 3)}% of {money(given, billed.freight)} = "
+    }
+
+    amount = money(given, surcharge_cents(listed, billed.grams, billed.freight))
+    lines.push("    Surcharge          {listed.name}: {how}{amount}")
+  }
+
+  lines
 }
 
 fn product(given: Timetable, grams: Int, rate: MoneyPerKg, minimum: Int) -> Text {

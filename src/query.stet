@@ -3,10 +3,9 @@ import json { Json }
 import ./clock { means }
 import ./local_time { LocalTime, ZonedTime }
 import ./schedule { Departure, Invalid, Schedule, check_cargo, is_read_at, read_time }
+import ./surcharge { Surcharge, applies }
 import ./tariff { Charge, Overflow, Volume, Weight, billed_price }
-import ./timetable { Name }
-
-pub type Cargo = List<Name> where it.size > 0, "must name at least one kind"
+import ./timetable { Cargo, Name }
 
 pub data Shipment is Json {
   from: Name,
@@ -33,12 +32,19 @@ pub type Query {
 
   // For each carrier, the first kind in the cargo that it refuses, or none if it takes them all.
   pub readonly refused_kinds: List<Name?>,
+
+  // For each carrier, the surcharges that apply to the cargo.
+  pub readonly surcharges: List<List<Surcharge>>,
 }
   claim @origin < @schedule.terminals.size and @destination < @schedule.terminals.size
   claim @origin != @destination
   claim @refused_kinds.size == @schedule.carriers.size
   claim every at, carrier in @schedule.carriers {
     is_refusal(@refused_kinds[at], carrier.refuses, @shipment.cargo)
+  }
+  claim @surcharges.size == @schedule.carriers.size
+  claim every at, carrier in @schedule.carriers {
+    @surcharges[at] == carrier.surcharges.filter(surcharge => applies(surcharge, @shipment.cargo))
   }
 
 // `found` is a kind of the cargo that's refused, and is none only if there's no such kind.
@@ -76,7 +82,10 @@ pub fn Query.of(schedule: Schedule, shipment: Shipment) -> Query fails Invalid {
   ready = read_time("ready", shipment.ready, schedule.terminals[origin])
   cargo = Set.of(shipment.cargo)
   refused_kinds = schedule.carriers.map(carrier => first_refused(cargo, carrier.refuses))
-  Query { schedule, shipment, origin, destination, ready, refused_kinds }
+  surcharges = schedule.carriers.map(
+    carrier => carrier.surcharges.filter(surcharge => surcharge.applies_to(cargo))
+  )
+  Query { schedule, shipment, origin, destination, ready, refused_kinds, surcharges }
 }
 
 // Goes through the refusals and not the cargo, so that many carriers don't multiply a long cargo.
@@ -87,8 +96,9 @@ fn first_refused(cargo: Set<Name>, refuses: [Name]) -> Name? {
 // Prices the shipment on one departure, by the rules of that departure's carrier.
 pub fn Query.charge(self, departure: Departure) -> Charge fails TooLarge {
   tariff = @schedule.carriers[departure.carrier].tariff
+  surcharges = @surcharges[departure.carrier]
   tariff.charge(
-    @shipment.weight_kg, @shipment.volume_m3, departure.rate, departure.breaks,
+    @shipment.weight_kg, @shipment.volume_m3, departure.rate, departure.breaks, surcharges,
   ) catch Overflow(_) {
     fail @too_large(departure)
   }

@@ -2,6 +2,7 @@
 import ./query { Query }
 import ./schedule { Departure }
 import ./search { Choice, Itinerary, Leg }
+import ./surcharge { SurchargeLine }
 import ./tariff { Charge, Price, Tariff, WeightBreak }
 
 // Passes the report to `add` a piece at a time, since it can be long.
@@ -72,7 +73,12 @@ fn leg_text(query: Query, leg: Leg) -> Text {
     lines.push("    Weight break       {break_working(query, used, leg.charge)}")
   }
 
-  lines.push("    Price              {price_working(query, leg.charge)}")
+  label = if leg.charge.surcharges.is_empty() { "Price  " } else { "Freight" }
+  lines.push("    {label}            {freight_working(query, leg.charge)}")
+  for line in leg.charge.surcharges {
+    lines.push("    Surcharge          {line.name}: {surcharge_working(query, leg.charge, line)}")
+  }
+
   lines.join("\n") + "\n"
 }
 
@@ -122,14 +128,23 @@ fn break_working(query: Query, used: WeightBreak, charge: Charge) -> Text {
   text
 }
 
-fn price_working(query: Query, charge: Charge) -> Text {
+fn freight_working(query: Query, charge: Charge) -> Text {
   var text = "{number(charge.billed_weight)} kg × {number(charge.rate)}"
   text += " = {money(query, charge.freight)}"
-  if charge.price > charge.freight {
-    text += ", raised to the minimum of {money(query, charge.price)}"
+  if charge.base_price > charge.freight {
+    text += ", raised to the minimum of {money(query, charge.base_price)}"
   }
 
   text
+}
+
+fn surcharge_working(query: Query, charge: Charge, line: SurchargeLine) -> Text {
+  amount = money(query, line.amount)
+  match line.basis {
+    :per_kg(rate) => "{number(charge.billed_weight)} kg × {number(rate)} = {amount}"
+    :percent(percentage) => "{number(percentage)}% of {money(query, charge.base_price)} = {amount}"
+    :flat(_) => amount
+  }
 }
 
 fn number<D: Decimal>(value: D) -> Text { value.text().without_trailing_zeros().with_commas() }

@@ -57,7 +57,12 @@ pub spec fn leg_price(query: Query, leg: Int) -> Int {
   departure = query.schedule.departures.get(leg) else return 0
   tariff = query.schedule.carriers[departure.carrier].tariff
   billed_price(
-    tariff, query.shipment.weight_kg, query.shipment.volume_m3, departure.rate, departure.breaks,
+    tariff,
+    query.shipment.weight_kg,
+    query.shipment.volume_m3,
+    departure.rate,
+    departure.breaks,
+    query.surcharges[departure.carrier],
   )
 }
 
@@ -69,8 +74,13 @@ pub spec fn is_charge_for(query: Query, leg: Int, charge: Charge) -> Bool {
   charge.price.units == leg_price(query, leg)
     and charge.billed_weight >= charge.chargeable_weight > 0
     and is_working(
-      charge, tariff, query.shipment.weight_kg, query.shipment.volume_m3, departure.rate,
+      charge,
+      tariff,
+      query.shipment.weight_kg,
+      query.shipment.volume_m3,
+      departure.rate,
       departure.breaks,
+      query.surcharges[departure.carrier],
     )
 }
 
@@ -87,8 +97,12 @@ pub spec fn has_sane_prices(query: Query) -> Bool {
     and every departure in query.schedule.departures {
       tariff = query.schedule.carriers[departure.carrier].tariff
       fits(
-        tariff, query.shipment.weight_kg, query.shipment.volume_m3, departure.rate,
+        tariff,
+        query.shipment.weight_kg,
+        query.shipment.volume_m3,
+        departure.rate,
         departure.breaks,
+        query.surcharges[departure.carrier],
       )
     }
 }

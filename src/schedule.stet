@@ -4,12 +4,19 @@ part proofs/schedule
 import json
 import ./clock { are_valid_changes, means, read_at, reading }
 import ./local_time { LocalTime, ZonedTime }
+import ./surcharge { Basis, Surcharge }
 import ./tariff { Rate, Tariff, WeightBreak }
 import ./timetable {
-  CarrierListing, ClockChange, DepartureListing, Name, Terminal, Timetable, spelling_key,
+  CarrierListing, ClockChange, DepartureListing, Name, SurchargeListing, Terminal, Timetable,
+  spelling_key,
 }
 
-pub data Carrier { name: Name, tariff: Tariff, refuses: List<Name> }
+pub data Carrier {
+  name: Name,
+  tariff: Tariff,
+  refuses: List<Name>,
+  surcharges: List<Surcharge> = [],
+}
 
 // `carrier`, `from` and `to` are positions in the schedule's lists.
 pub data Departure {
@@ -64,6 +71,7 @@ pub type Problem =
   | time_skipped
   | time_shown_twice
   | break_not_heavier
+  | not_one_amount
 
 pub Invalid is Shown {
   fn text(self) -> Text {
@@ -81,6 +89,7 @@ pub Invalid is Shown {
       :time_skipped => "is skipped when the clocks change, so give it an offset from UTC"
       :time_shown_twice => "is shown twice when the clocks change, so give it an offset from UTC"
       :break_not_heavier => "must be above that of the break before it"
+      :not_one_amount => "must have exactly one of per_kg, percent and flat"
     }
 
     "\"{@path}\": {reason}"
@@ -111,7 +120,14 @@ pub fn Schedule.of(given: Timetable) -> Schedule fails Invalid {
     invariant has_listings(departures, given, at)
 
     check_cargo("carriers[{at}].refuses", carrier.refuses, declared)
-    carriers.push(Carrier { name: carrier.name, tariff: carrier.tariff, refuses: carrier.refuses })
+    surcharges = read_surcharges(at, carrier.surcharges, declared)
+    carriers.push(Carrier {
+      name: carrier.name,
+      tariff: carrier.tariff,
+      refuses: carrier.refuses,
+      surcharges,
+    })
+
     for row, listing in carrier.departures {
       departure = resolve(listing, at, given.terminals, terminal_at) catch e {
         fail Invalid { ..e, path: "carriers[{at}].departures[{row}].{e.path}" }
@@ -183,6 +199,31 @@ pub fn check_cargo(path: Str, kinds: [Name], declared: Set<Name>) {
       fail Invalid { path: "{path}[{at}]", problem: :unknown_cargo(kind) }
     }
   }
+}
+
+fn read_surcharges(
+  carrier: Size,
+  listings: [SurchargeListing],
+  declared: Set<Name>,
+) -> List<Surcharge> {
+  claim succeeds == every listing in listings { is_valid_surcharge(listing, declared.keys()) }
+  claim if succeeds { are_same_surcharges(result, listings) }
+
+  var surcharges = List<Surcharge>()
+  for row, listing in listings {
+    path = "carriers[{carrier}].surcharges[{row}]"
+    basis: Basis = match (listing.per_kg, listing.percent, listing.flat) {
+      (some(rate), none, none) => :per_kg(rate)
+      (none, some(percentage), none) => :percent(percentage)
+      (none, none, some(amount)) => :flat(amount)
+      else => fail Invalid { path, problem: :not_one_amount }
+    }
+
+    if listing.cargo is some(kinds) { check_cargo("{path}.cargo", kinds, declared) }
+    surcharges.push(Surcharge { name: listing.name, basis, cargo: listing.cargo })
+  }
+
+  surcharges
 }
 
 const minutes_per_week = 7 * 24 * 60

@@ -1,8 +1,9 @@
 // A carrier's weight rules, and the price that they give for one leg.
 //
-// All arithmetic is exact. A weight is rounded once, by the carrier's rule, and a price is rounded
-// once, to the nearest hundredth.
+// All arithmetic is exact. A weight is rounded once, by the carrier's rule, and the freight and
+// each surcharge are rounded once, to the nearest hundredth.
 import json { Json }
+import ./surcharge { Surcharge, SurchargeLine, amount_for, are_lines_for }
 
 pub type Kg = Decimal(3)
 pub type CubicMeters = Decimal(6)
@@ -43,7 +44,9 @@ pub data Charge {
   saving: Price,  // What being billed at a heavier break saves, or else 0.
   rate: Rate,  // The break's, or else the departure's own.
   freight: Price,  // The billed weight times the rate.
-  price: Price,  // After the carrier's minimum charge.
+  base_price: Price,  // The freight after the carrier's minimum charge.
+  surcharges: List<SurchargeLine>,  // Those that apply, in the carrier's order.
+  price: Price,  // The base price and the surcharges.
 }
 
 // A weight or a price doesn't fit in 64 bits.
@@ -81,12 +84,13 @@ pub spec fn freight_for(grams: Int, rate: Rate) -> Int {
 }
 
 // What a leg would cost if it were billed as this weight at this rate, in hundredths.
-pub spec fn price_at(tariff: Tariff, grams: Int, rate: Rate) -> Int {
+pub spec fn price_at(tariff: Tariff, grams: Int, rate: Rate, surcharges: [Surcharge]) -> Int {
   opaque
 
-  claim result >= 0
+  claim if grams >= 0 { result >= 0 }
 
-  max(freight_for(grams, rate), tariff.minimum_charge.units)
+  base = max(freight_for(grams, rate), tariff.minimum_charge.units)
+  base + surcharges.sum(surcharge => amount_for(surcharge.basis, grams, base))
 }
 
 // The last break that a weight reaches.
@@ -95,18 +99,30 @@ pub spec fn break_reached(breaks: [WeightBreak], grams: Int) -> WeightBreak? {
 }
 
 // What a leg would cost if it were billed as its chargeable weight.
-pub spec fn plain_price(tariff: Tariff, grams: Int, rate: Rate, breaks: [WeightBreak]) -> Int {
-  price_at(tariff, grams, break_reached(breaks, grams)?.rate_per_kg else rate)
+pub spec fn plain_price(
+  tariff: Tariff,
+  grams: Int,
+  rate: Rate,
+  breaks: [WeightBreak],
+  surcharges: [Surcharge],
+) -> Int {
+  price_at(tariff, grams, break_reached(breaks, grams)?.rate_per_kg else rate, surcharges)
 }
 
 // The least of `plain` and the prices at the breaks that are heavier than `grams`.
-pub spec fn lowest_price(tariff: Tariff, grams: Int, plain: Int, breaks: [WeightBreak]) -> Int {
+pub spec fn lowest_price(
+  tariff: Tariff,
+  grams: Int,
+  plain: Int,
+  breaks: [WeightBreak],
+  surcharges: [Surcharge],
+) -> Int {
   claim min(plain, 0) <= result <= plain
 
   last = breaks.last() else return plain
-  lowest = lowest_price(tariff, grams, plain, breaks[..breaks.size - 1])
+  lowest = lowest_price(tariff, grams, plain, breaks[..breaks.size - 1], surcharges)
   if last.from_kg.units <= grams { return lowest }
-  min(lowest, price_at(tariff, last.from_kg.units, last.rate_per_kg))
+  min(lowest, price_at(tariff, last.from_kg.units, last.rate_per_kg, surcharges))
 }
 
 // A leg's price, in hundredths.
@@ -116,13 +132,15 @@ pub spec fn billed_price(
   volume: Volume,
   rate: Rate,
   breaks: [WeightBreak],
+  surcharges: [Surcharge],
 ) -> Int {
   opaque
 
   claim result >= 0
 
   chargeable = chargeable_grams(tariff, rounded_grams(tariff, weight, volume))
-  lowest_price(tariff, chargeable, plain_price(tariff, chargeable, rate, breaks), breaks)
+  plain = plain_price(tariff, chargeable, rate, breaks, surcharges)
+  lowest_price(tariff, chargeable, plain, breaks, surcharges)
 }
 
 // The leg is billed as its chargeable weight at the rate which that reaches, or else as a heavier
@@ -132,9 +150,10 @@ pub spec fn is_best_billing(
   tariff: Tariff,
   rate: Rate,
   breaks: [WeightBreak],
+  surcharges: [Surcharge],
 ) -> Bool {
   chargeable = charge.chargeable_weight
-  plain = plain_price(tariff, chargeable.units, rate, breaks)
+  plain = plain_price(tariff, chargeable.units, rate, breaks, surcharges)
   charge.rate == (charge.weight_break?.rate_per_kg else rate)
     and charge.saving.units == plain - charge.price.units
     and (if charge.billed_weight == chargeable {
@@ -147,7 +166,7 @@ pub spec fn is_best_billing(
     })
     and every listed in breaks {
       if listed.from_kg > chargeable {
-        price = price_at(tariff, listed.from_kg.units, listed.rate_per_kg)
+        price = price_at(tariff, listed.from_kg.units, listed.rate_per_kg, surcharges)
         price > charge.price.units
           or price == charge.price.units and listed.from_kg >= charge.billed_weight
       }
@@ -162,6 +181,7 @@ pub spec fn is_working(
   volume: Volume,
   rate: Rate,
   breaks: [WeightBreak],
+  surcharges: [Surcharge],
 ) -> Bool {
   opaque
 
@@ -170,9 +190,14 @@ pub spec fn is_working(
     and charge.is_by_volume == (volume.units * 1_000_000 > weight.units * tariff.divisor.units)
     and charge.rounded_weight.units == rounded_grams(tariff, weight, volume)
     and charge.chargeable_weight.units == chargeable_grams(tariff, charge.rounded_weight.units)
-    and is_best_billing(charge, tariff, rate, breaks)
+    and is_best_billing(charge, tariff, rate, breaks, surcharges)
     and charge.freight.units == freight_for(charge.billed_weight.units, charge.rate)
-    and charge.price == max(charge.freight, tariff.minimum_charge)
+    and charge.base_price == max(charge.freight, tariff.minimum_charge)
+    and are_lines_for(
+      charge.surcharges, surcharges, charge.billed_weight.units, charge.base_price.units,
+    )
+    and charge.price.units
+      == charge.base_price.units + charge.surcharges.sum(line => line.amount.units)
 }
 
 // Each figure in a leg's working fits in 64 bits. The prices at heavier breaks needn't.
@@ -182,13 +207,14 @@ pub spec fn fits(
   volume: Volume,
   rate: Rate,
   breaks: [WeightBreak],
+  surcharges: [Surcharge],
 ) -> Bool {
   opaque
 
   rounded = rounded_grams(tariff, weight, volume)
   volume.units * 1_000_000 / tariff.divisor.units < 1 << 63
     and rounded < 1 << 63
-    and plain_price(tariff, chargeable_grams(tariff, rounded), rate, breaks) < 1 << 63
+    and plain_price(tariff, chargeable_grams(tariff, rounded), rate, breaks, surcharges) < 1 << 63
 }
 
 // A Volume's units are cm³ and a Divisor's are thousandths, so this turns their ratio into grams.
@@ -213,19 +239,24 @@ fn round_to_step(grams: i128, per: Int, step: Int, rounding: Rounding) -> i128 {
   (grams / unit + if goes_up { 1 } else { 0 }) * step
 }
 
+// Each of `surcharges` is charged, so pass only those that apply to the cargo, as `Query.charge`
+// does.
 pub fn Tariff.charge(
   self,
   weight: Weight,
   volume: Volume,
   rate: Rate,
   breaks: [WeightBreak] = [],
+  surcharges: [Surcharge] = [],
 ) -> Charge fails Overflow {
-  claim succeeds == fits(self, weight, volume, rate, breaks)
+  claim succeeds == fits(self, weight, volume, rate, breaks, surcharges)
   claim if succeeds {
-    result.price.units == billed_price(self, weight, volume, rate, breaks)
+    result.price.units == billed_price(self, weight, volume, rate, breaks, surcharges)
   }
 
-  claim if succeeds { is_working(result, self, weight, volume, rate, breaks) }
+  claim if succeeds {
+    is_working(result, self, weight, volume, rate, breaks, surcharges)
+  }
 
   // Whatever the tariff, nothing is billed as 0 kg.
   claim if succeeds { result.billed_weight >= result.chargeable_weight > 0 }
@@ -267,8 +298,8 @@ pub fn Tariff.charge(
   raised_weight = max(rounded_weight, @minimum_kg)
   chargeable_weight = if raised_weight > 0 { raised_weight } else { @step_kg }
   reached = breaks.last_where(listed => listed.from_kg <= chargeable_weight)
-  plain = @bill(chargeable_weight, reached?.rate_per_kg else rate, reached)
-  best = @cheapest_bill(plain, breaks)
+  plain = @bill(chargeable_weight, reached?.rate_per_kg else rate, reached, surcharges)
+  best = @cheapest_bill(plain, breaks, surcharges)
   Charge {
     volume_weight: Kg.units(narrow(scaled_volume / divisor)),
     is_volume_weight_cut: scaled_volume % divisor != 0,
@@ -280,26 +311,54 @@ pub fn Tariff.charge(
     saving: plain.price - best.price,
     rate: best.rate,
     freight: best.freight,
+    base_price: best.base_price,
+    surcharges: surcharges.map(surcharge => SurchargeLine {
+      name: surcharge.name,
+      basis: surcharge.basis,
+      amount: surcharge.basis.amount(best.weight, best.base_price),
+    }),
     price: best.price,
   }
 }
 
 // One way to bill a leg.
-data Bill { weight: Weight, rate: Rate, weight_break: WeightBreak?, freight: Price, price: Price }
+data Bill {
+  weight: Weight,
+  rate: Rate,
+  weight_break: WeightBreak?,
+  freight: Price,
+  base_price: Price,
+  price: Price,
+}
 
-fn Tariff.bill(self, weight: Weight, rate: Rate, weight_break: WeightBreak?) -> Bill {
+fn Tariff.bill(
+  self,
+  weight: Weight,
+  rate: Rate,
+  weight_break: WeightBreak?,
+  surcharges: [Surcharge],
+) -> Bill {
   freight = cost_of(weight, rate)
-  Bill { weight, rate, weight_break, freight, price: max(freight, @minimum_charge) }
+  base_price = max(freight, @minimum_charge)
+  var price = base_price
+  for surcharge in surcharges {
+    price = price.checked_add(surcharge.basis.amount(weight, base_price)) else fail Overflow {}
+  }
+
+  Bill { weight, rate, weight_break, freight, base_price, price }
 }
 
 // Returns the cheapest of `plain` and the bills at heavier breaks, or of equal ones the lightest.
-fn Tariff.cheapest_bill(self, plain: Bill, breaks: [WeightBreak]) -> Bill {
+fn Tariff.cheapest_bill(self, plain: Bill, breaks: [WeightBreak], surcharges: [Surcharge]) -> Bill {
   var best = plain
   for listed in breaks {
     if listed.from_kg <= plain.weight { continue }
 
     // A price that doesn't fit is above the plain one, which does.
-    bill = @bill(listed.from_kg, listed.rate_per_kg, listed) catch Overflow(_) { continue }
+    bill = @bill(listed.from_kg, listed.rate_per_kg, listed, surcharges) catch Overflow(_) {
+      continue
+    }
+
     if (bill.price, bill.weight) < (best.price, best.weight) { best = bill }
   }
 
@@ -307,9 +366,13 @@ fn Tariff.cheapest_bill(self, plain: Bill, breaks: [WeightBreak]) -> Bill {
 }
 
 // A weight times a rate, to the nearest hundredth.
-fn cost_of(weight: Weight, rate: Rate) -> Price {
-  exact = i128(weight.units) * rate.units
-  Money.units(narrow((exact + freight_scale / 2) / freight_scale))
+internal fn cost_of(weight: Weight, rate: Rate) -> Price {
+  round_price(i128(weight.units) * rate.units, freight_scale)
+}
+
+// Rounds the fraction `hundredths / per`, with halves going up.
+internal fn round_price(hundredths: i128, per: Int) -> Price {
+  Money.units(narrow((hundredths + per / 2) / per))
 }
 
 fn narrow(units: i128) -> Int { Int.of(units) else fail Overflow {} }

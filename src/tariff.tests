@@ -1,3 +1,5 @@
+import ./surcharge { Basis }
+
 const air = Tariff { divisor: 6000, rounding: :up, step_kg: 0.5 }
 
 test "dense cargo is billed by its actual weight" {
@@ -12,6 +14,8 @@ test "dense cargo is billed by its actual weight" {
     saving: 0,
     rate: 2.5,
     freight: 251.25,
+    base_price: 251.25,
+    surcharges: [],
     price: 251.25,
   }
 }
@@ -28,6 +32,8 @@ test "bulky cargo is billed by its volume" {
     saving: 0,
     rate: 2,
     freight: 334,
+    base_price: 334,
+    surcharges: [],
     price: 334,
   }
 }
@@ -103,13 +109,49 @@ test "only the price at the chargeable weight has to fit" {
   expect air.charge(100_000, 0.001, huge, [from(200_000, 1)]) fails Overflow {}
 }
 
+fn extras(bases: [Basis]) -> List<Surcharge> {
+  bases.map(basis => Surcharge { name: "Extra", basis, cargo: none })
+}
+
+test "each surcharge is rounded by itself, and a percentage is of the freight alone" {
+  charge = air.charge(1, 0.001, 1, surcharges: extras([
+    :flat(100),
+    :percent(0.5),
+    :percent(0.5),
+    :percent(0.499),
+    :per_kg(0.005),
+    :per_kg(0.004999),
+    :percent(250),
+  ]))
+  expect charge.surcharges.map(line => line.amount) == [100, 0.01, 0.01, 0, 0.01, 0, 2.5]
+  expect charge.price == 103.53
+}
+
+test "surcharges don't count toward the minimum charge" {
+  charge = Tariff { ..air, minimum_charge: 50 }.charge(10, 0.001, 1, surcharges: extras([
+    :flat(60),
+    :percent(10),
+  ]))
+  expect charge.freight == 10 and charge.base_price == 50 and charge.price == 115
+}
+
+test "a surcharge that's too large is refused, unless it's on a heavier break" {
+  most = Money.units(Int.max_value())
+  expect air.charge(1, 0.001, 0, surcharges: extras([:flat(most)])).price == most
+
+  basis = each(Basis.flat(most), :percent(999_999_999_999_999), :per_kg(999_999_999_999))
+  expect air.charge(100_000, 0.001, 1, surcharges: extras([basis])) fails Overflow {}
+  expect air.charge(1, 0.001, 0, [from(100_000, 1)], extras([basis])).weight_break is none
+}
+
 test "any numbers give a price or are refused" (
   tariff: Tariff,
   weight: Weight,
   volume: Volume,
   rate: Rate,
   breaks: List<WeightBreak>,
+  surcharges: List<Surcharge>,
 ) {
-  charge = tariff.charge(weight, volume, rate, breaks) catch Overflow(_) { return }
+  charge = tariff.charge(weight, volume, rate, breaks, surcharges) catch Overflow(_) { return }
   expect charge.price >= tariff.minimum_charge and charge.chargeable_weight >= tariff.minimum_kg
 }

@@ -6,7 +6,8 @@
 import json { Json }
 import unicode
 import ./local_time { LocalTime, UtcOffset }
-import ./tariff { Rate, Tariff, WeightBreak }
+import ./surcharge { Percentage }
+import ./tariff { Price, Rate, Tariff, WeightBreak }
 
 // Names are compared exactly, and printed as they are.
 pub type Name = Text where is_name(it), "can't be blank or hold control characters"
@@ -26,6 +27,8 @@ pub fn spelling_key(kind: Str) -> Text {
   // By itself, name_key wouldn't pair the Turkish ı with I, or İ with i.
   unicode.name_key(unicode.upper(joined)).replace("i\u{307}", "i")
 }
+
+pub type Cargo = List<Name> where it.size > 0, "must name at least one kind"
 
 pub type Minutes = Int where it >= 0, "can't be negative"
 
@@ -53,7 +56,19 @@ pub data CarrierListing is Json {
   tariff: Tariff,
   refuses: List<Name>,
   departures: List<DepartureListing>,
+  surcharges: List<SurchargeListing> = [],
 }
+
+// It needs exactly one of the three amounts.
+pub data SurchargeListing {
+  name: Name,  // It needn't be unique.
+  per_kg: Rate? = none,
+  percent: Percentage? = none,
+  flat: Price? = none,
+  cargo: Cargo? = none,  // Without this, it applies to every shipment.
+}
+
+SurchargeListing is Json { null_is_none = false }
 
 pub data DepartureListing is Json {
   service: Name,  // A flight or voyage number, which needn't be unique.

@@ -28,8 +28,19 @@ pub spec fn is_valid_listing(listing: DepartureListing, terminals: [Terminal]) -
   }
 }
 
+// It has exactly one of the three amounts, and names only kinds of cargo that are declared.
+spec fn is_valid_surcharge(listing: SurchargeListing, declared: [Name]) -> Bool {
+  [listing.per_kg is not none, listing.percent is not none, listing.flat is not none].count(
+    has => has
+  ) == 1
+    and if listing.cargo is some(kinds) {
+      every kind in kinds { declared.has(kind) }
+    }
+}
+
 pub spec fn is_valid_carrier(carrier: CarrierListing, given: Timetable) -> Bool {
   (every kind in carrier.refuses { given.cargo_kinds.has(kind) })
+    and (every listing in carrier.surcharges { is_valid_surcharge(listing, given.cargo_kinds) })
     and every listing in carrier.departures { is_valid_listing(listing, given.terminals) }
 }
 
@@ -107,10 +118,24 @@ pub spec fn has_listings(departures: [Departure], given: Timetable, count: Int) 
   }
 }
 
+spec fn is_same_surcharge(surcharge: Surcharge, listing: SurchargeListing) -> Bool {
+  surcharge.name == listing.name and surcharge.cargo == listing.cargo and match surcharge.basis {
+    :per_kg(rate) => listing.per_kg == rate
+    :percent(percentage) => listing.percent == percentage
+    :flat(amount) => listing.flat == amount
+  }
+}
+
+spec fn are_same_surcharges(surcharges: [Surcharge], listings: [SurchargeListing]) -> Bool {
+  surcharges.size == listings.size
+    and every row, listing in listings { is_same_surcharge(surcharges[row], listing) }
+}
+
 pub spec fn is_same_carrier(carrier: Carrier, listing: CarrierListing) -> Bool {
   carrier.name == listing.name
     and carrier.tariff == listing.tariff
     and carrier.refuses == listing.refuses
+    and are_same_surcharges(carrier.surcharges, listing.surcharges)
 }
 
 // The schedule has all that the timetable says, and nothing else.
