@@ -3,6 +3,7 @@
 // This is what other projects import. The code, its comments and its proofs are in src/.
 pub module
 
+import ./src/handling
 import ./src/local_time
 import ./src/query as queries
 import ./src/report
@@ -17,6 +18,7 @@ pub type ClockChange = timetable.ClockChange
 // What carriers offer, as it's given.
 pub type Timetable = timetable.Timetable
 pub type Terminal = timetable.Terminal
+pub type Handling = handling.Handling
 pub type CarrierListing = timetable.CarrierListing
 pub type DepartureListing = timetable.DepartureListing
 pub type SurchargeListing = timetable.SurchargeListing
@@ -39,6 +41,7 @@ pub type Itinerary = searching.Itinerary
 pub type Leg = searching.Leg
 pub type Charge = tariff.Charge
 pub type SurchargeLine = surcharge.SurchargeLine
+pub type Fee = handling.Fee
 
 // Why input is refused.
 pub type Invalid = schedule.Invalid

@@ -11,7 +11,7 @@ part proofs/fronts, proofs/ties
 import ./local_time { UtcMinute }
 import ./query { Query }
 import ./rules {
-  arrival_of, avoids_origin, is_tie, can_follow, can_start, connects, end_of, leg_price,
+  arrival_of, avoids_origin, is_tie, can_follow, can_start, connects, end_of, fee_at, leg_cost,
   has_sane_prices, may_carry, price_of, price_of_all,
 }
 import ./tariff { Price }
@@ -23,7 +23,7 @@ pub data Label {
   departure: Size,  // The last leg.
   feed: Size?,      // A position in the front that this leg leaves from, or none at the origin.
   arrives: UtcMinute,
-  price: Price,  // Of all the legs.
+  price: Price,  // Of all the legs, and the handling up to and at this terminal.
   ways: Ways,    // How many routes have this price, through this label or one before it.
 }
 
@@ -86,13 +86,8 @@ fn cheapest_label(query: Query, fronts: [Front], at: Size) -> Label? {
   arrives = departure.arrives.utc()
   if departure.from == query.origin {
     if query.ready.utc() > cutoff { return none }
-    return Label {
-      departure: at,
-      feed: none,
-      arrives,
-      price: query.charge(departure).price,
-      ways: 1,
-    }
+    price = add_leg(query, query.fee(query.origin, departure)?.price else 0, at)
+    return Label { departure: at, feed: none, arrives, price, ways: 1 }
   }
 
   front = fronts[departure.from]
@@ -100,8 +95,25 @@ fn cheapest_label(query: Query, fronts: [Front], at: Size) -> Label? {
   in_time = front.partition_point(label => transfer <= cutoff - label.arrives)
   if in_time == 0 { return none }
   feed = front[in_time - 1]
-  price = feed.price.checked_add(query.charge(departure).price) else fail query.too_large(departure)
-  Label { departure: at, feed: in_time - 1, arrives, price, ways: feed.ways }
+  Label {
+    departure: at,
+    feed: in_time - 1,
+    arrives,
+    price: add_leg(query, feed.price, at),
+    ways: feed.ways,
+  }
+}
+
+// Adds a departure's price, and the handling where it arrives, to the price so far.
+fn add_leg(query: Query, so_far: Price, at: Size) -> Price {
+  proved require at < query.schedule.departures.size
+  claim if succeeds { result.units == so_far.units + leg_cost(query, at) }
+  claim if has_sane_prices(query) and so_far.units + leg_cost(query, at) < 1 << 63 { succeeds }
+
+  departure = query.schedule.departures[at]
+  fee = query.fee(departure.to, departure)?.price else 0
+  with_leg = so_far.checked_add(query.charge(departure).price) else fail query.too_large(departure)
+  with_leg.checked_add(fee) else fail query.too_large(departure)
 }
 
 // Adds a label, which arrives no earlier than any in the front, unless it adds nothing to them.
@@ -171,8 +183,8 @@ pub fn route_to(
       and backward[backward.size - 1] == label.departure
     invariant every leg in backward { may_carry(query, leg) }
     invariant every at in 1..backward.size { connects(query, backward[at], backward[at - 1]) }
-    invariant price_of(query, backward) + label.price.units - leg_price(query, label.departure)
-      == fronts[terminal][position].price.units
+    invariant price_of(query, backward) + label.price.units - leg_cost(query, label.departure)
+      == fronts[terminal][position].price.units + fee_at(query, query.origin)
 
     (label, rest) = pick(fronts[query.schedule.departures[label.departure].from], feed, rest)
     backward.push(label.departure)

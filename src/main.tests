@@ -508,6 +508,107 @@ test "a bad surcharge is refused, and its field is named" with scenarios {
   })
 }
 
+fn with_fee(schedule: Str, code: Str, handling: Str) -> Text {
+  adding(schedule, "\"code\": \"{code}\"", "handling", handling)
+}
+
+fn with_fees(schedule: Str, lax_minimum: Str) -> Text {
+  at_sha = with_fee(schedule, "SHA", `{"per_kg": 0.1}`)
+  at_lax = with_fee(at_sha, "LAX", `{"per_kg": 0.15, "minimum_charge": ` + "{lax_minimum}}")
+  with_fee(at_lax, "CHI", `{"per_kg": 0, "minimum_charge": 20}`)
+}
+
+test "handling is charged at the origin, at each transfer and at the destination" with scenarios {
+  with_tool(() => {
+    output = run_on(with_fees(schedule_json, "35")).stdout
+    expect totals(output) == ["1,279.80", "1,021.20", "321.50"]
+
+    (lines, before) = (choice_lines(output, 2), choice_lines(example_output, 2))
+    expect lines.filter(line => not line.starts_with("    ")) == [
+      "Choice 2 of 3: 1,021.20 USD, arrives 2027-03-04 22:00-06:00",
+      "  Handling at SHA: 120 kg × 0.1 = 12.00 USD",
+      "  SHA to LAX by Tern Air TA22: 752.35 USD",
+      "  Transfer at LAX: 6h, with 15h to spare",
+      "  Handling at LAX: 120 kg × 0.15 = 18.00 USD, raised to the minimum of 35.00 USD",
+      "  LAX to CHI by Prairie Road PR3: 201.85 USD",
+      "  Handling at CHI: 120 kg × 0 = 0.00 USD, raised to the minimum of 20.00 USD",
+    ]
+    expect lines[1..].filter(line => not line.starts_with("  Handling")) == before[1..]
+
+    free = run_on(with_fee(schedule_json, "CHI", `{"per_kg": 0}`)).stdout
+    expect free.count("\n  Handling at CHI: 120 kg × 0 = 0.00 USD\n") == 3
+  })
+}
+
+test "itineraries are compared on the whole price" with scenarios {
+  with_tool(() => {
+    fee = `{"per_kg": 0, "minimum_charge": 293.59}`
+    expect totals(run_on(with_fee(schedule_json, "LAX", fee)).stdout)
+      == ["1,247.80", "1,247.79", "548.09"]
+    expect totals(run_on(with_fee(schedule_json, "LAX", fee.replace(".59", ".6"))).stdout)
+      == ["1,247.80", "548.10"]
+
+    output = run_on(with_fees(with_road_surcharges(with_fuel(with_breaks(), "0.4")), "85")).stdout
+    expect totals(output) == ["1,202.00", "424.25"]
+    expect choice_lines(output, 1).has("  SHA to CHI by Tern Air TA10: 1,170.00 USD")
+    expect choice_lines(output, 2)
+        .filter(line => line.contains(" to LAX") or line.contains(" to CHI"))
+      == [
+        "  SHA to LAX by Blue Ocean BO7: 104.50 USD",
+        "  LAX to CHI by Prairie Road PR3: 202.75 USD",
+      ]
+  })
+}
+
+test "bad handling is refused, and its field is named" with scenarios {
+  with_tool(() => {
+    for (handling, field, reason) in [
+      (`{"minimum_charge": 35}`, ".per_kg", "is needed"),
+      (`{"per_kg": -1}`, ".per_kg", "can't be negative"),
+      (`{"per_kg": 0.0000001}`, ".per_kg", "must have at most 6 digits after the point"),
+      (`{"per_kg": 1, "minimum_charge": -1}`, ".minimum_charge", "can't be negative"),
+      (
+        `{"per_kg": 1, "minimum_charge": 0.001}`,
+        ".minimum_charge",
+        "must have at most 2 digits after the point",
+      ),
+      ("null", "", "is null"),
+    ] {
+      expect_refused(
+        with_fee(schedule_json, "LAX", handling),
+        "terminals[1].handling{field}",
+        reason,
+      )
+    }
+  })
+}
+
+test "a fee that's too large, alone or in a total, names a leg at its terminal" with scenarios {
+  with_tool(() => {
+    shipment = shipment_json.replace("120", "100000")
+    for handling in [
+      `{"per_kg": 999999999999}`,
+      `{"per_kg": 0, "minimum_charge": 92233720368547758.07}`,
+    ] {
+      for (code, leg, departs) in [
+        ("SHA", "SHA to LAX by Tern Air TA22", "2027-03-02 01:30+08:00"),
+        ("LAX", "SHA to LAX by Tern Air TA22", "2027-03-02 01:30+08:00"),
+        ("CHI", "SHA to CHI by Tern Air TA10", "2027-03-02 01:00+08:00"),
+      ] {
+        schedule = with_fee(schedule_json, code, handling)
+        expect run_on(schedule, shipment) == too_large(leg, departs)
+        expect run_on(schedule, shipment.replace("03-01", "04-01")).exit_code == 1
+      }
+
+      // Cargo from LAX never comes to SHA.
+      expect run_on(
+        with_fee(schedule_json, "SHA", handling),
+        shipment.replace("SHA", "LAX"),
+      ).exit_code == 0
+    }
+  })
+}
+
 test "five ties are listed, unless --ties says otherwise" with scenarios {
   with_tool(() => {
     var given = Timetable.from_json(schedule_json)

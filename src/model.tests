@@ -2,6 +2,7 @@
 // from the spec, works on the timetable as it was given, and calls none of the library's code.
 import random
 import time
+import ./handling { Handling }
 import ./local_time { LocalTime, UtcOffset }
 import ./query { Query, Shipment }
 import ./schedule { Schedule }
@@ -12,11 +13,14 @@ import ./timetable {
   CarrierListing, ClockChange, DepartureListing, Name, SurchargeListing, Terminal, Timetable,
 }
 
-pub data Trip { services: List<Text>, leg_cents: List<Int>, arrives: Moment }
+// `fee_cents` has a fee for each visit to a terminal that has handling.
+pub data Trip { services: List<Text>, leg_cents: List<Int>, fee_cents: List<Int>, arrives: Moment }
+
+pub fn total_cents(trip: Trip) -> Int { trip.leg_cents.sum() + trip.fee_cents.sum() }
 
 fn Trip.beats(self, other: Trip) -> Bool {
-  price = @leg_cents.sum()
-  other_price = other.leg_cents.sum()
+  price = total_cents(self)
+  other_price = total_cents(other)
   price <= other_price
     and @arrives <= other.arrives
     and (price < other_price or @arrives < other.arrives)
@@ -119,6 +123,11 @@ pub fn billings(
 
 pub fn cheapest(ways: [Billing]) -> Billing { ways.sorted_by(way => (way.cents, way.grams))[0] }
 
+fn fees_at(terminal: Terminal, shipment: Shipment) -> List<Int> {
+  handling = terminal.handling else return []
+  [max(times_rate(shipment.weight_kg.units, handling.per_kg), handling.minimum_charge.units)]
+}
+
 // Returns every workable way to finish `so_far`, for cargo that can be handed in at `at` by
 // `ready`.
 fn finish(
@@ -138,6 +147,7 @@ fn finish(
       longer = Trip {
         services: so_far.services + [leg.service],
         leg_cents: so_far.leg_cents + [cheapest(billings(carrier, shipment, leg)).cents],
+        fee_cents: so_far.fee_cents + fees_at(end, shipment),
         arrives: instant(leg.arrives, end),
       }
 
@@ -157,8 +167,9 @@ fn returns_to_origin(given: Timetable, shipment: Shipment, trip: Trip) -> Bool {
 }
 
 pub fn unbeaten(given: Timetable, shipment: Shipment) -> List<Trip> {
-  ready = instant(shipment.ready, terminal_named(given, shipment.from))
-  start = Trip { services: [], leg_cents: [], arrives: ready }
+  origin = terminal_named(given, shipment.from)
+  ready = instant(shipment.ready, origin)
+  start = Trip { services: [], leg_cents: [], fee_cents: fees_at(origin, shipment), arrives: ready }
   trips = finish(given, shipment, start, shipment.from, ready)
   trips.filter(
     trip => not trips.any(other => other.beats(trip))
@@ -275,9 +286,17 @@ fn draw_surcharge(edit rng: random.Rng) -> SurchargeListing {
   listed
 }
 
+fn draw_handling(edit rng: random.Rng) -> Handling? {
+  if rng.below(3) == 0 { return none }
+  Handling {
+    per_kg: MoneyPerKg.units(one_of(edit rng, [0, 0, 20_000, 500_000, 1_000_000])),
+    minimum_charge: Money(one_of(edit rng, [0, 0, 5, 10])),
+  }
+}
+
 pub fn draw_world(seed: Int) -> (Timetable, Shipment) {
   var rng = random.new(seed)
-  terminals = codes.map(code => draw_terminal(edit rng, code))
+  var terminals = codes.map(code => draw_terminal(edit rng, code))
   var carriers = ["x", "y", "z"].map(name => draw_carrier(edit rng, name, terminals))
   if rng.below(2) == 0 { level_prices(edit carriers) }
 
@@ -300,6 +319,10 @@ pub fn draw_world(seed: Int) -> (Timetable, Shipment) {
     }
   }
 
+  if rng.below(3) == 0 {
+    for edit terminal in terminals { terminal.handling = draw_handling(edit rng) }
+  }
+
   (Timetable { currency: "USD", cargo_kinds: kinds, terminals, carriers }, shipment)
 }
 
@@ -316,10 +339,13 @@ fn compare(seed: Int, max_ties: Int) -> List<Int> {
     shown = choice.itineraries.map(legs => Trip {
       services: legs.map(leg => schedule.departures[leg.departure].service),
       leg_cents: legs.map(leg => leg.charge.price.units),
+      fee_cents: ([choice.origin_fee] + legs.map(leg => leg.arrival_fee)).filter_map(
+        fee => fee?.price.units
+      ),
       arrives: Moment.from_seconds(choice.arrives.utc() * 60),
     })
 
-    expect choice.price.units == tied[0].leg_cents.sum()
+    expect choice.price.units == total_cents(tied[0])
     expect shown.size == min(tied.size, max_ties)
     expect shown.all(trip => tied.has(trip) and shown.count(other => other == trip) == 1)
     expect choice.has_more_ties == (tied.size > max_ties)

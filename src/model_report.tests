@@ -3,7 +3,7 @@
 import ./local_time { LocalTime }
 import ./model {
   Trip, applying, billings, cheapest, count_up, instant, offset_of, surcharge_cents, terminal_named,
-  times_rate, unbeaten,
+  times_rate, total_cents, unbeaten,
 }
 import ./query { Shipment }
 import ./tariff { MoneyPerKg }
@@ -111,6 +111,12 @@ fn product(given: Timetable, grams: Int, rate: MoneyPerKg, minimum: Int) -> Text
   "{kg(grams)} × {short(rate.units, 6)} = {money(given, cents)}{raised}"
 }
 
+fn handling_lines(given: Timetable, shipment: Shipment, code: Str) -> List<Text> {
+  handling = terminal_named(given, code).handling else return []
+  fee = product(given, shipment.weight_kg.units, handling.per_kg, handling.minimum_charge.units)
+  ["  Handling at {code}: {fee}"]
+}
+
 fn trip_text(given: Timetable, shipment: Shipment, trip: Trip) -> Text {
   var lines = List<Text>()
   for at, service in trip.services {
@@ -123,6 +129,7 @@ fn trip_text(given: Timetable, shipment: Shipment, trip: Trip) -> Text {
       lines.push("  Transfer at {leg.from}: {span(from.transfer_minutes)}, with {spare} to spare")
     }
 
+    lines += handling_lines(given, shipment, leg.from)
     price = money(given, trip.leg_cents[at])
     lines.push("  {leg.from} to {leg.to} by {carrier.name} {service}: {price}")
     lines.push("    Cutoff             {clock(leg.cutoff, from)}")
@@ -131,7 +138,7 @@ fn trip_text(given: Timetable, shipment: Shipment, trip: Trip) -> Text {
     lines += working(given, shipment, carrier, leg)
   }
 
-  lines.join("\n")
+  (lines + handling_lines(given, shipment, shipment.to)).join("\n")
 }
 
 fn heading(given: Timetable, shipment: Shipment) -> Text {
@@ -163,7 +170,7 @@ pub fn expect_report(report: Str, given: Timetable, shipment: Shipment, max_ties
   var next = 1
   for at, tied in groups.values() {
     // Ties arrive at one instant, but each may write it with an offset of its own.
-    total = money(given, tied[0].leg_cents.sum())
+    total = money(given, total_cents(tied[0]))
     titles = tied.map(trip => {
       (_, last) = listing_of(given, trip.services[trip.services.size - 1])
       arrives = clock(last.arrives, terminal_named(given, last.to))

@@ -1,6 +1,7 @@
 // A shipment set against a schedule: which departures it may take, and what each costs.
 import json { Json }
 import ./clock { means }
+import ./handling { Fee }
 import ./local_time { LocalTime, ZonedTime }
 import ./schedule { Departure, Invalid, Schedule, check_cargo, is_read_at, read_time }
 import ./surcharge { Surcharge, applies }
@@ -104,7 +105,14 @@ pub fn Query.charge(self, departure: Departure) -> Charge fails TooLarge {
   }
 }
 
-// A figure of this leg's doesn't fit in 64 bits, or a total doesn't once its price is added.
+// The fee at a terminal that this departure reaches or leaves, or none if it has no `handling`.
+internal fn Query.fee(self, terminal: Size, departure: Departure) -> Fee? fails TooLarge {
+  handling = try @schedule.terminals[terminal].handling
+  handling.fee(@shipment.weight_kg) catch Overflow(_) { fail @too_large(departure) }
+}
+
+// A figure of this leg's, or a fee at one of its ends, doesn't fit in 64 bits, or a total doesn't
+// once it's added.
 pub data TooLarge { departure: Departure, carrier: Name, from: Name, to: Name }
 
 pub TooLarge is Shown {

@@ -1,9 +1,10 @@
 // Words a search's choices for a booker, with the working for each leg's price.
+import ./handling { Fee }
 import ./query { Query }
 import ./schedule { Departure }
 import ./search { Choice, Itinerary, Leg }
 import ./surcharge { SurchargeLine }
-import ./tariff { Charge, Price, Tariff, WeightBreak }
+import ./tariff { Charge, Kg, Price, Rate, Tariff, WeightBreak }
 
 // Passes the report to `add` a piece at a time, since it can be long.
 pub fn write<E>(query: Query, choices: [Choice], add: fn([u8]) fails E) {
@@ -14,6 +15,7 @@ pub fn write<E>(query: Query, choices: [Choice], add: fn([u8]) fails E) {
     add("\nChoice {at + 1} of {choices.size}: {total}, arrives {choice.arrives}\n")
     for tie, legs in choice.itineraries {
       if tie > 0 { add("\nOr, for the same price and arrival:\n") }
+      add(handling_line(query, query.origin, choice.origin_fee))
       add(itinerary_text(query, legs))
     }
 
@@ -39,11 +41,13 @@ fn itinerary_text(query: Query, legs: Itinerary) -> Text {
   departures = query.schedule.departures
   var text = ""
   for at, leg in legs {
-    if at > 0 {
-      text += transfer_line(query, departures[legs[at - 1].departure], departures[leg.departure])
+    departure = departures[leg.departure]
+    text += leg_text(query, leg)
+    if legs.get(at + 1) is some(next) {
+      text += transfer_line(query, departure, departures[next.departure])
     }
 
-    text += leg_text(query, leg)
+    text += handling_line(query, departure.to, leg.arrival_fee)
   }
 
   text
@@ -53,6 +57,12 @@ fn transfer_line(query: Query, inbound: Departure, outbound: Departure) -> Text 
   terminal = query.schedule.terminals[inbound.to]
   spare = outbound.cutoff.utc() - inbound.arrives.utc() - terminal.transfer_minutes
   "  Transfer at {terminal.code}: {span(terminal.transfer_minutes)}, with {span(spare)} to spare\n"
+}
+
+fn handling_line(query: Query, at: Size, visit: Fee?) -> Text {
+  fee = visit else return ""
+  working = rate_working(query, query.shipment.weight_kg, fee.rate, fee.by_weight, fee.price)
+  "  Handling at {query.schedule.terminals[at].code}: {working}\n"
 }
 
 fn leg_text(query: Query, leg: Leg) -> Text {
@@ -129,12 +139,13 @@ fn break_working(query: Query, used: WeightBreak, charge: Charge) -> Text {
 }
 
 fn freight_working(query: Query, charge: Charge) -> Text {
-  var text = "{number(charge.billed_weight)} kg × {number(charge.rate)}"
-  text += " = {money(query, charge.freight)}"
-  if charge.base_price > charge.freight {
-    text += ", raised to the minimum of {money(query, charge.base_price)}"
-  }
+  rate_working(query, charge.billed_weight, charge.rate, charge.freight, charge.base_price)
+}
 
+// `price` is the product after any minimum charge.
+fn rate_working(query: Query, weight: Kg, rate: Rate, product: Price, price: Price) -> Text {
+  var text = "{number(weight)} kg × {number(rate)} = {money(query, product)}"
+  if price > product { text += ", raised to the minimum of {money(query, price)}" }
   text
 }
 

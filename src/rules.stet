@@ -3,8 +3,9 @@
 //
 // A route is a list of positions in the schedule's departures. Times are minutes in UTC, and prices
 // are hundredths.
+import ./handling { Fee, fee_for }
 import ./query { Query }
-import ./tariff { Charge, billed_price, fits, is_working }
+import ./tariff { Charge, billed_price, fits, freight_for, is_working }
 
 // The departure's carrier refuses none of the cargo.
 pub spec fn may_carry(query: Query, leg: Int) -> Bool {
@@ -84,14 +85,44 @@ pub spec fn is_charge_for(query: Query, leg: Int, charge: Charge) -> Bool {
     )
 }
 
-pub spec fn price_of(query: Query, route: [Size]) -> Int { route.sum(leg => leg_price(query, leg)) }
+// What one visit to this terminal costs.
+pub spec fn fee_at(query: Query, terminal: Int) -> Int {
+  opaque
+
+  claim result >= 0
+
+  handling = query.schedule.terminals.get(terminal)?.handling else return 0
+  fee_for(handling, query.shipment.weight_kg)
+}
+
+// There's a fee just if the terminal has `handling`, and it has the working for the actual weight.
+pub spec fn is_fee_for(query: Query, terminal: Int, fee: Fee?) -> Bool {
+  handling = query.schedule.terminals.get(terminal)?.handling else return fee is none
+  fee is some(shown)
+    and shown.rate == handling.per_kg
+    and shown.by_weight.units == freight_for(query.shipment.weight_kg.units, handling.per_kg)
+    and shown.price.units == fee_at(query, terminal)
+}
+
+// A leg's price, and the handling where it arrives, which is at a transfer or the destination.
+pub spec fn leg_cost(query: Query, leg: Int) -> Int {
+  claim result >= 0
+
+  departure = query.schedule.departures.get(leg) else return 0
+  leg_price(query, leg) + fee_at(query, departure.to)
+}
+
+// The whole price: the handling at the origin, and each leg with the handling after it.
+pub spec fn price_of(query: Query, route: [Size]) -> Int {
+  fee_at(query, query.origin) + route.sum(leg => leg_cost(query, leg))
+}
 
 // What it would cost to send the shipment on each of the first `count` departures.
 pub spec fn price_of_all(query: Query, count: Int) -> Int {
-  range_list(0, count).sum(leg => leg_price(query, leg))
+  fee_at(query, query.origin) + range_list(0, count).sum(leg => leg_cost(query, leg))
 }
 
-// Every leg's working fits in 64 bits, and so does the price of all of them together.
+// Every leg's working fits in 64 bits, and so does the whole price of all of them together.
 pub spec fn has_sane_prices(query: Query) -> Bool {
   price_of_all(query, query.schedule.departures.size) < 1 << 63
     and every departure in query.schedule.departures {

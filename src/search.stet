@@ -4,25 +4,30 @@ part proofs/search
 import ./fronts {
   Front, are_complete, is_among, is_last_to_arrive, number_of, numbers_all, route_to, scan,
 }
+import ./handling { Fee }
 import ./local_time { ZonedTime }
 import ./query { Query }
 import ./rules {
-  arrival_of, avoids_origin, beats, is_tie, has_sane_prices, is_charge_for, is_workable, price_of,
-  ties,
+  arrival_of, avoids_origin, beats, is_tie, has_sane_prices, is_charge_for, is_fee_for, is_workable,
+  price_of, ties,
 }
 import ./tariff { Charge, Price }
 
-// `departure` is a position in the schedule's departures.
-pub data Leg { departure: Size, charge: Charge }
+pub data Leg {
+  departure: Size,  // A position in the schedule's departures.
+  charge: Charge,
+  arrival_fee: Fee? = none,  // For handling where the leg ends. It isn't part of the leg's price.
+}
 
 pub type Itinerary = List<Leg>
 
 // A price and an arrival that nothing beats, and how to get them.
 pub data Choice {
-  price: Price,
+  price: Price,  // The fee at the origin, and each leg's price and arrival fee.
   arrives: ZonedTime,
   itineraries: List<Itinerary>,  // These tie exactly.
   has_more_ties: Bool,           // Whether the limit on ties left any out.
+  origin_fee: Fee? = none,       // For handling before the first leg, whichever that is.
 }
 
 // How many itineraries to list for one choice. The top of the range is more than memory could hold.
@@ -119,6 +124,7 @@ fn choice_at(query: Query, all_fronts: [Front], position: Size, max_ties: TieLim
     arrives: query.schedule.departures[label.departure].arrives,
     itineraries,
     has_more_ties: label.ways > max_ties,
+    origin_fee: query.fee(query.origin, query.schedule.departures[itineraries[0][0].departure]),
   }
 
   proof has_listed_ties(query, all_fronts, position, max_ties, choice)
@@ -129,8 +135,15 @@ fn priced(query: Query, route: [Size]) -> Itinerary {
   claim if has_sane_prices(query) { succeeds }
   claim if succeeds { route_of(result) == route }
   claim if succeeds {
-    every leg in result { is_charge_for(query, leg.departure, leg.charge) }
+    every leg in result { shows_working(query, leg) }
   }
 
-  route.map(at => Leg { departure: at, charge: query.charge(query.schedule.departures[at]) })
+  route.map(at => {
+    departure = query.schedule.departures[at]
+    Leg {
+      departure: at,
+      charge: query.charge(departure),
+      arrival_fee: query.fee(departure.to, departure),
+    }
+  })
 }

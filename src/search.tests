@@ -1,10 +1,16 @@
+import ./handling { Handling }
 import ./query { Shipment, TooLarge }
 import ./samples { march, parcel, timetable_of }
 import ./schedule { Departure, Schedule }
+import ./timetable { Timetable }
 
 // Returns a line such as "F1+F2 30.00" for each choice, with "or" between ties.
 fn found(shipment: Shipment, rows: [Str], max_ties: TieLimit = default_ties) -> List<Text> {
-  schedule = Schedule.of(timetable_of(rows))
+  found_in(timetable_of(rows), shipment, max_ties)
+}
+
+fn found_in(given: Timetable, shipment: Shipment, max_ties: TieLimit = default_ties) -> List<Text> {
+  schedule = Schedule.of(given)
   search(Query.of(schedule, shipment), max_ties).map(choice => {
     routes = choice.itineraries.map(
       legs => legs.map(leg => schedule.departures[leg.departure].service).join("+")
@@ -121,4 +127,17 @@ test "a free round trip back to the origin is neither listed nor counted as a ti
     ],
     1,
   ) == ["F 20.00"]
+}
+
+test "ties are judged on the whole price, and a round trip pays for handling again" {
+  var given = timetable_of([
+    "Road T A 01 01:00 B 01 02:00 1",
+    "Road out B 01 03:00 East 01 17:00 0",
+    "Road back East 01 18:00 B 01 06:00 0",
+    "Air F B 01 12:00 C 01 14:00 2",
+    "Road direct A 01 08:00 C 01 14:00 3.5",
+  ])
+
+  given.terminals[1].handling = Handling { per_kg: 0.5 }
+  expect found_in(given, parcel("A", "C")) == ["T+F or direct 35.00"]
 }

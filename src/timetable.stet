@@ -5,6 +5,7 @@
 // an error and not a guess.
 import json { Json }
 import unicode
+import ./handling { Handling }
 import ./local_time { LocalTime, UtcOffset }
 import ./surcharge { Percentage }
 import ./tariff { Price, Rate, Tariff, WeightBreak }
@@ -33,18 +34,21 @@ pub type Cargo = List<Name> where it.size > 0, "must name at least one kind"
 pub type Minutes = Int where it >= 0, "can't be negative"
 
 pub data Timetable is Json {
-  currency: Name,           // Every rate and minimum charge is in this one.
+  currency: Name,           // Every rate and amount is in this one.
   cargo_kinds: List<Name>,  // Declared, so that a misspelled kind can't slip past a refusal.
   terminals: List<Terminal>,
   carriers: List<CarrierListing>,
 }
 
-pub data Terminal is Json {
+pub data Terminal {
   code: Name,
   utc_offset: UtcOffset,      // Until the first change of the clocks.
   transfer_minutes: Minutes,  // From cargo's arrival until it can be handed in for another leg.
   clock_changes: List<ClockChange> = [],
+  handling: Handling? = none,
 }
+
+Terminal is Json { null_is_none = false }
 
 pub data ClockChange is Json {
   at: LocalTime,          // On the clock that's in force before the change.

@@ -8,9 +8,10 @@ spec fn is_fed(query: Query, fronts: [Front], label: Label) -> Bool {
     return false
   }
 
-  own_price = leg_price(query, label.departure)
-  position =
-    label.feed else return can_start(query, label.departure) and label.price.units == own_price
+  own_price = leg_cost(query, label.departure)
+  position = label.feed
+    else return can_start(query, label.departure)
+      and label.price.units == fee_at(query, query.origin) + own_price
   departure.from < fronts.size
     and position < fronts[departure.from].size
     and connects(query, fronts[departure.from][position].departure, label.departure)
@@ -104,13 +105,15 @@ spec fn is_cheapest(query: Query, fronts: [Front], leg: Size, found: Label?) -> 
   departure = query.schedule.departures.get(leg) else return false
   if not may_carry(query, leg) or departure.to == query.origin { return true }
   if departure.from == query.origin {
-    return if can_start(query, leg) { costs_at_most(found, leg_price(query, leg)) }
+    return if can_start(query, leg) {
+      costs_at_most(found, fee_at(query, query.origin) + leg_cost(query, leg))
+    }
   }
 
   transfer = query.schedule.terminals[departure.from].transfer_minutes
   departure.from < fronts.size and every feed in fronts[departure.from] {
     if feed.arrives + transfer <= departure.cutoff.utc() {
-      costs_at_most(found, feed.price.units + leg_price(query, leg))
+      costs_at_most(found, feed.price.units + leg_cost(query, leg))
     }
   }
 }

@@ -3,19 +3,28 @@ part of search
 
 pub spec fn route_of(legs: [Leg]) -> [Size] { legs.map(leg => leg.departure) }
 
+// The leg has the working for its own price, and for the handling where it ends.
+pub spec fn shows_working(query: Query, leg: Leg) -> Bool {
+  departure = query.schedule.departures.get(leg.departure) else return false
+  is_charge_for(query, leg.departure, leg.charge)
+    and is_fee_for(query, departure.to, leg.arrival_fee)
+}
+
 // The itinerary is workable, really has the choice's price and arrival, and shows each leg's
 // working.
 pub spec fn delivers(query: Query, legs: [Leg], price: Price, arrives: Int) -> Bool {
   is_workable(query, route_of(legs))
     and price_of(query, route_of(legs)) == price.units
     and arrival_of(query, route_of(legs)) == arrives
-    and every leg in legs { is_charge_for(query, leg.departure, leg.charge) }
+    and every leg in legs { shows_working(query, leg) }
 }
 
 pub spec fn is_real(query: Query, choice: Choice) -> Bool {
-  choice.itineraries.size > 0 and every legs in choice.itineraries {
-    delivers(query, legs, choice.price, choice.arrives.utc())
-  }
+  is_fee_for(query, query.origin, choice.origin_fee)
+    and choice.itineraries.size > 0
+    and every legs in choice.itineraries {
+      delivers(query, legs, choice.price, choice.arrives.utc())
+    }
 }
 
 pub spec fn is_listed(route: [Size], choice: Choice) -> Bool {
