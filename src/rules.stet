@@ -106,6 +106,8 @@ pub spec fn is_fee_for(query: Query, terminal: Int, fee: Fee?) -> Bool {
 
 // A leg's price, and the handling where it arrives, which is at a transfer or the destination.
 pub spec fn leg_cost(query: Query, leg: Int) -> Int {
+  opaque
+
   claim result >= 0
 
   departure = query.schedule.departures.get(leg) else return 0

@@ -143,8 +143,25 @@ pub spec fn billed_price(
   lowest_price(tariff, chargeable, plain, breaks, surcharges)
 }
 
+// Each break above the chargeable weight costs more than `price`, or as much for no less weight.
+pub spec fn beats_breaks(
+  billed: Kg,
+  price: Price,
+  chargeable: Kg,
+  tariff: Tariff,
+  breaks: [WeightBreak],
+  surcharges: [Surcharge],
+) -> Bool {
+  every listed in breaks {
+    if listed.from_kg > chargeable {
+      other = price_at(tariff, listed.from_kg.units, listed.rate_per_kg, surcharges)
+      other > price.units or other == price.units and listed.from_kg >= billed
+    }
+  }
+}
+
 // The leg is billed as its chargeable weight at the rate which that reaches, or else as a heavier
-// break that makes it cheaper. No heavier break costs less, and no lighter one of them as little.
+// break that makes it cheaper, and no other heavier break would be better.
 pub spec fn is_best_billing(
   charge: Charge,
   tariff: Tariff,
@@ -164,13 +181,7 @@ pub spec fn is_best_billing(
         and charge.billed_weight == used.from_kg > chargeable
         and charge.price.units < plain
     })
-    and every listed in breaks {
-      if listed.from_kg > chargeable {
-        price = price_at(tariff, listed.from_kg.units, listed.rate_per_kg, surcharges)
-        price > charge.price.units
-          or price == charge.price.units and listed.from_kg >= charge.billed_weight
-      }
-    }
+    and beats_breaks(charge.billed_weight, charge.price, chargeable, tariff, breaks, surcharges)
 }
 
 // Each figure of the charge follows from the shipment, the tariff and the figures before it.
@@ -312,11 +323,7 @@ pub fn Tariff.charge(
     rate: best.rate,
     freight: best.freight,
     base_price: best.base_price,
-    surcharges: surcharges.map(surcharge => SurchargeLine {
-      name: surcharge.name,
-      basis: surcharge.basis,
-      amount: surcharge.basis.amount(best.weight, best.base_price),
-    }),
+    surcharges: @surcharge_lines(best, surcharges),
     price: best.price,
   }
 }
@@ -331,6 +338,13 @@ data Bill {
   price: Price,
 }
 
+// The bill's figures follow from its weight and its rate.
+spec fn adds_up(bill: Bill, tariff: Tariff, surcharges: [Surcharge]) -> Bool {
+  bill.freight.units == freight_for(bill.weight.units, bill.rate)
+    and bill.base_price == max(bill.freight, tariff.minimum_charge)
+    and bill.price.units == price_at(tariff, bill.weight.units, bill.rate, surcharges)
+}
+
 fn Tariff.bill(
   self,
   weight: Weight,
@@ -338,20 +352,58 @@ fn Tariff.bill(
   weight_break: WeightBreak?,
   surcharges: [Surcharge],
 ) -> Bill {
+  claim succeeds == (price_at(self, weight.units, rate, surcharges) < 1 << 63)
+  claim if succeeds {
+    result.weight == weight
+      and result.rate == rate
+      and result.weight_break == weight_break
+      and adds_up(result, self, surcharges)
+  }
+
   freight = cost_of(weight, rate)
   base_price = max(freight, @minimum_charge)
   var price = base_price
-  for surcharge in surcharges {
+  for at, surcharge in surcharges {
+    invariant price.units
+      == base_price.units
+        + surcharges[..at].sum(done => amount_for(done.basis, weight.units, base_price.units))
+
     price = price.checked_add(surcharge.basis.amount(weight, base_price)) else fail Overflow {}
   }
 
   Bill { weight, rate, weight_break, freight, base_price, price }
 }
 
+// The bill is for one of the breaks, which is heavier than `plain` and costs less.
+spec fn is_cheaper_break(
+  bill: Bill,
+  plain: Bill,
+  tariff: Tariff,
+  breaks: [WeightBreak],
+  surcharges: [Surcharge],
+) -> Bool {
+  bill.weight_break is some(used)
+    and breaks.has(used)
+    and bill.weight == used.from_kg > plain.weight
+    and bill.rate == used.rate_per_kg
+    and bill.price < plain.price
+    and adds_up(bill, tariff, surcharges)
+}
+
 // Returns the cheapest of `plain` and the bills at heavier breaks, or of equal ones the lightest.
 fn Tariff.cheapest_bill(self, plain: Bill, breaks: [WeightBreak], surcharges: [Surcharge]) -> Bill {
+  claim result.price.units
+    == lowest_price(self, plain.weight.units, plain.price.units, breaks, surcharges)
+  claim result == plain or is_cheaper_break(result, plain, self, breaks, surcharges)
+  claim beats_breaks(result.weight, result.price, plain.weight, self, breaks, surcharges)
+
   var best = plain
-  for listed in breaks {
+  for at, listed in breaks {
+    invariant best.price.units
+      == lowest_price(self, plain.weight.units, plain.price.units, breaks[..at], surcharges)
+    invariant best == plain or is_cheaper_break(best, plain, self, breaks, surcharges)
+    invariant beats_breaks(best.weight, best.price, plain.weight, self, breaks[..at], surcharges)
+
     if listed.from_kg <= plain.weight { continue }
 
     // A price that doesn't fit is above the plain one, which does.
@@ -365,8 +417,26 @@ fn Tariff.cheapest_bill(self, plain: Bill, breaks: [WeightBreak], surcharges: [S
   best
 }
 
+fn Tariff.surcharge_lines(self, bill: Bill, surcharges: [Surcharge]) -> List<SurchargeLine> {
+  proved require adds_up(bill, self, surcharges)
+  claim succeeds
+  claim if succeeds {
+    are_lines_for(result, surcharges, bill.weight.units, bill.base_price.units)
+      and bill.price.units == bill.base_price.units + result.sum(line => line.amount.units)
+  }
+
+  surcharges.map(surcharge => SurchargeLine {
+    name: surcharge.name,
+    basis: surcharge.basis,
+    amount: surcharge.basis.amount(bill.weight, bill.base_price),
+  })
+}
+
 // A weight times a rate, to the nearest hundredth.
 internal fn cost_of(weight: Weight, rate: Rate) -> Price {
+  claim succeeds == (freight_for(weight.units, rate) < 1 << 63)
+  claim if succeeds { result.units == freight_for(weight.units, rate) }
+
   round_price(i128(weight.units) * rate.units, freight_scale)
 }
 
