@@ -1,11 +1,13 @@
-// What must never happen to a booker, said of the timetable and the shipment as they were given.
-// The claim follows a whole search, and is worded without rules.stet.
+// What must never happen to a booker. Each claim follows a whole search, and is worded without
+// rules.stet. The first is said of the timetable and the shipment as they were given.
 import ./clock { can_mean, means }
+import ./handling { Fee }
 import ./local_time { LocalTime }
 import ./query { Query, Shipment }
-import ./rules { is_workable, may_carry, connects }
+import ./rules { is_workable, leg_cost, may_carry, connects }
 import ./schedule { Departure, Schedule, holds, is_as_listed, is_listed, is_valid, look_alike }
-import ./search { Leg, TieLimit, route_of, search }
+import ./search { Choice, Leg, TieLimit, is_real, route_of, search, shows_working }
+import ./surcharge { Surcharge }
 import ./timetable { DepartureListing, Terminal, Timetable }
 
 // No carrier of this name refuses any of the cargo, in any case or spacing.
@@ -105,4 +107,73 @@ proof fn workable_is_safe(given: Timetable, query: Query, route: [Size]) {
   require every kind in query.shipment.cargo { given.cargo_kinds.has(kind) }
 
   claim is_safe(given, query.shipment, query.schedule, route)
+}
+
+spec fn cents_in(fee: Fee?) -> Int { fee?.price.units else 0 }
+
+// The sum of the lines that a booker sees for a leg, and for the handling after it.
+spec fn cents_shown(leg: Leg) -> Int {
+  leg.charge.base_price.units
+    + leg.charge.surcharges.sum(line => line.amount.units)
+    + cents_in(leg.arrival_fee)
+}
+
+spec fn is_meant_for(surcharge: Surcharge, shipment: Shipment) -> Bool {
+  if surcharge.cargo is some(kinds) {
+    any kind in shipment.cargo { kinds.has(kind) }
+  }
+}
+
+// The leg shows each of its carrier's surcharges that's meant for this cargo, once, and no other.
+// It shows a fee just if the terminal where it ends has handling.
+spec fn shows_what_applies(query: Query, leg: Leg) -> Bool {
+  departure = query.schedule.departures.get(leg.departure) else return false
+  carrier = query.schedule.carriers[departure.carrier]
+  owed = carrier.surcharges.filter(surcharge => is_meant_for(surcharge, query.shipment))
+  leg.charge.surcharges.size == owed.size
+    and (every at, line in leg.charge.surcharges {
+      line.name == owed[at].name and line.basis == owed[at].basis
+    })
+    and (leg.arrival_fee is none) == (query.schedule.terminals[departure.to].handling is none)
+}
+
+spec fn is_itemized(query: Query, choice: Choice, legs: [Leg]) -> Bool {
+  choice.price.units == cents_in(choice.origin_fee) + legs.sum(leg => cents_shown(leg))
+    and (choice.origin_fee is none) == (query.schedule.terminals[query.origin].handling is none)
+    and every leg in legs { shows_what_applies(query, leg) }
+}
+
+// No charge is hidden in a total, left out of it or counted twice, and none is shown that doesn't
+// apply.
+pub proof fn every_total_is_itemized(query: Query, max_ties: TieLimit) {
+  claim if search(query, max_ties) returns choices {
+    every choice in choices {
+      every legs in choice.itineraries { is_itemized(query, choice, legs) }
+    }
+  }
+
+  if search(query, max_ties) returns choices {
+    prove every choice in choices {
+      every legs in choice.itineraries { is_itemized(query, choice, legs) }
+    } by {
+      real_is_itemized(query, choice, legs)
+    }
+  }
+}
+
+proof fn real_is_itemized(query: Query, choice: Choice, legs: List<Leg>) {
+  require is_real(query, choice), choice.itineraries.has(legs)
+  claim is_itemized(query, choice, legs)
+
+  prove every leg in legs {
+    shows_what_applies(query, leg) and cents_shown(leg) == leg_cost(query, leg.departure)
+  } by {
+    leg_is_itemized(query, leg)
+  }
+}
+
+proof fn leg_is_itemized(query: Query, leg: Leg) {
+  require shows_working(query, leg)
+  claim shows_what_applies(query, leg)
+  claim cents_shown(leg) == leg_cost(query, leg.departure)
 }

@@ -8,8 +8,8 @@ import ./handling { Fee }
 import ./local_time { ZonedTime }
 import ./query { Query }
 import ./rules {
-  arrival_of, avoids_origin, beats, is_tie, has_sane_prices, is_charge_for, is_fee_for, is_workable,
-  price_of, ties,
+  arrival_of, avoids_origin, beats, is_tie, has_sane_fee, has_sane_prices, is_charge_for,
+  is_fee_for, is_workable, price_of, ties,
 }
 import ./tariff { Charge, Price }
 
@@ -140,6 +140,7 @@ fn priced(query: Query, route: [Size]) -> Itinerary {
 
   route.map(at => {
     departure = query.schedule.departures[at]
+    proof has_sane_fee(query, at)
     Leg {
       departure: at,
       charge: query.charge(departure),

@@ -30,6 +30,8 @@ pub spec fn is_valid_listing(listing: DepartureListing, terminals: [Terminal]) -
 
 // It has exactly one of the three amounts, and names only kinds of cargo that are declared.
 spec fn is_valid_surcharge(listing: SurchargeListing, declared: [Name]) -> Bool {
+  opaque
+
   [listing.per_kg is not none, listing.percent is not none, listing.flat is not none].count(
     has => has
   ) == 1
@@ -127,6 +129,8 @@ spec fn is_same_surcharge(surcharge: Surcharge, listing: SurchargeListing) -> Bo
 }
 
 spec fn are_same_surcharges(surcharges: [Surcharge], listings: [SurchargeListing]) -> Bool {
+  opaque
+
   surcharges.size == listings.size
     and every row, listing in listings { is_same_surcharge(surcharges[row], listing) }
 }
