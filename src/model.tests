@@ -371,3 +371,18 @@ test "the drawn worlds often have several choices and large ties" {
   expect worlds.count(ties => ties.size >= 2) >= 60
   expect worlds.count(ties => ties.any(size => size > 4)) >= 10
 }
+
+test "the drawn worlds often show each kind of charge" {
+  legs = List
+    .filled_by(100, seed => {
+      (given, shipment) = draw_world(seed)
+      schedule = Schedule.of(given)
+      search(Query.of(schedule, shipment), 1).flat_map(choice => choice.itineraries[0])
+    })
+    .flat_map(shown => shown)
+
+  expect legs.count(leg => leg.charge.saving > 0) >= 5
+  expect legs.count(leg => leg.charge.weight_break is not none and leg.charge.saving == 0) >= 5
+  expect legs.count(leg => leg.charge.surcharges.size > 1) >= 5
+  expect legs.count(leg => leg.arrival_fee is not none) >= 5
+}

@@ -165,7 +165,7 @@ test "a missing, misspelled or impossible value is refused" {
     == `"carriers[0].departures[1].service": can't be blank or hold control characters`
 }
 
-test "no field but the two minimums and clock_changes has a default" {
+test "a field that isn't optional has no default" {
   (name, value) = each(
     ("currency", `"USD"`),
     ("cargo_kinds", `["general", "batteries"]`),

@@ -68,6 +68,16 @@ def tied_world(counts):
     return schedule, shipment
 
 
+def priced_world(departures=1, cargo=1, breaks=0, surcharges=0, surcharge_kinds=1):
+    """The first departure has the breaks. One surcharge applies, by the last of its kinds."""
+    schedule, shipment = world(departures=departures, cargo=cargo, kinds=surcharge_kinds)
+    carrier, others = schedule["carriers"][-1], names("K", surcharge_kinds)
+    carrier["departures"][0]["breaks"] = [{"from_kg": n + 1, "rate_per_kg": 1} for n in range(breaks)]
+    carrier["surcharges"] = [{"name": "Unused", "flat": 1, "cargo": others[:1]}] * surcharges
+    carrier["surcharges"].append({"name": "Care", "percent": 1, "cargo": others + shipment["cargo"][-1:]})
+    return schedule, shipment
+
+
 def run(schedule, shipment):
     """Returns the processor time taken, and the megabytes read and printed."""
     for name, value in ("schedule.json", schedule), ("shipment.json", shipment):
@@ -89,6 +99,10 @@ def cases():
     lists = ["departures", "terminals", "carriers", "kinds", "refusals", "cargo", "changes"]
     for one, other in itertools.combinations(lists, 2):
         yield f"many {one} and {other}", world(**{one: 50_000, other: 50_000})
+
+    # Which surcharges apply is settled once, and not for each departure or break.
+    for one, other in itertools.combinations(["departures", "cargo", "breaks", "surcharges", "surcharge_kinds"], 2):
+        yield f"many {one} and {other}", priced_world(**{one: 50_000, other: 50_000})
 
     # Ties can meet at a transfer or at the destination, or come from several legs at once.
     for counts in [150_000, 1], [150_000], [1, 150_000], [75_000, 2]:

@@ -18,7 +18,7 @@ def clock(minute, terminal):
     return local.isoformat(" ", "minutes")
 
 
-def run(terminal_count, legs, *options):
+def run(terminal_count, legs, *options, add_charges=lambda schedule: None):
     """Sends 1 kg from the first terminal to the last. A leg is (from, to, cutoff, arrival, price)."""
     terminals = [
         {"code": f"T{n}", "utc_offset": f"{n % 25 - 12:+03}:00", "transfer_minutes": 30}
@@ -34,6 +34,7 @@ def run(terminal_count, legs, *options):
     tariff = {"divisor": 6000, "rounding": "up", "step_kg": 1}
     carrier = {"name": "C", "tariff": tariff, "refuses": [], "departures": departures}
     schedule = {"currency": "USD", "cargo_kinds": ["g"], "terminals": terminals, "carriers": [carrier]}
+    add_charges(schedule)
     shipment = {
         "from": "T0", "to": f"T{terminal_count - 1}", "ready": clock(0, 0),
         "weight_kg": 1, "volume_m3": 0.001, "cargo": ["g"],
@@ -83,6 +84,21 @@ def busy_network(size):
     expected = expected_choices(legs, 99)
     assert len(expected) > 5
     assert choices(run(100, legs)) == expected
+
+    # At its break, a leg's freight is that of the leg listed before it. The fee at T0 is 0.
+    def add_charges(schedule):
+        [carrier] = schedule["carriers"]
+        carrier["surcharges"] = [{"name": "Fuel", "percent": 100}, {"name": "Security", "per_kg": 300}]
+        for n, departure in enumerate(carrier["departures"]):
+            departure["breaks"] = [{"from_kg": 2, "rate_per_kg": legs[n - 1][4] / 2}]
+        for n, terminal in enumerate(schedule["terminals"]):
+            terminal["handling"] = {"per_kg": n % 7 * 100}
+
+    whole = [
+        (a, b, cutoff, arrival, min(2 * price + 300, 2 * legs[n - 1][4] + 600) + b % 7 * 100)
+        for n, (a, b, cutoff, arrival, price) in enumerate(legs)
+    ]
+    assert choices(run(100, legs, add_charges=add_charges)) == expected_choices(whole, 99)
 
 
 def long_chain_of_ties(length):

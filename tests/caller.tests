@@ -1,7 +1,8 @@
 // Does each thing that the README offers, seeing only what another project would.
 import itineraries {
-  CarrierListing, Choice, ClockChange, Departure, DepartureListing, Invalid, LocalTime, Query,
-  Schedule, Shipment, Tariff, Terminal, Timetable, TooLarge, UtcOffset, search, write_report,
+  CarrierListing, Choice, ClockChange, Departure, DepartureListing, Fee, Handling, Invalid,
+  LocalTime, Query, Schedule, Shipment, SurchargeLine, SurchargeListing, Tariff, Terminal,
+  Timetable, TooLarge, UtcOffset, WeightBreak, search, write_report,
 }
 import json
 
@@ -70,6 +71,40 @@ test "a caller can list a terminal's changes of the clocks" {
   })
 
   expect "{Schedule.of(given).departures[0].arrives}" == "2027-03-01 12:00+02:00"
+}
+
+test "a caller can add breaks, surcharges and handling, and gets each of their figures" {
+  var given = timetable()
+  given.carriers[0].departures[2].breaks = [WeightBreak { from_kg: 20, rate_per_kg: 500 }]
+  given.carriers[0].surcharges = [
+    SurchargeListing { name: "Fuel", percent: 10 },
+    SurchargeListing { name: "Batteries", flat: 90, cargo: ["batteries"] },
+    SurchargeListing { name: "Fuel", per_kg: 2 },
+  ]
+  given.terminals[0].handling = Handling { per_kg: 1 }
+  given.terminals[1].handling = Handling { per_kg: 2, minimum_charge: 35 }
+
+  schedule = Schedule.of(given)
+  shipment = parcel()
+  choice = only_choice(search(Query.of(schedule, shipment)))
+  leg = choice.itineraries[0][0]
+  charge = leg.charge
+  expect charge.weight_break == WeightBreak { from_kg: 20, rate_per_kg: 500 }
+  expect charge.chargeable_weight == 10.5 and charge.billed_weight == 20 and charge.rate == 500
+  expect charge.base_price == 10_000 and charge.price == 11_040 and charge.saving == 12_081
+  expect charge.surcharges == [
+    SurchargeLine { name: "Fuel", basis: :percent(10), amount: 1000 },
+    SurchargeLine { name: "Fuel", basis: :per_kg(2), amount: 40 },
+  ]
+  expect choice.origin_fee == Fee { rate: 1, by_weight: 10.1, price: 10.1 }
+  expect leg.arrival_fee == Fee { rate: 2, by_weight: 20.2, price: 35 }
+  expect choice.price == 11_085.1
+
+  given.carriers[0].surcharges[2].flat = 0
+  expect Schedule.of(given) fails Invalid {
+    path: "carriers[0].surcharges[2]",
+    problem: :not_one_amount,
+  }
 }
 
 test "a caller can choose how many ties are listed" {
