@@ -2,6 +2,7 @@
 
 A library, with a small command, that finds every freight itinerary unbeaten on price and arrival
 time. It respects cutoffs, transfer times and refused cargo, and shows how each leg is priced.
+The price is the whole one, with weight breaks, surcharges and terminal handling.
 
     stet build
     tmp/main examples/schedule.json examples/shipment.json
@@ -24,23 +25,26 @@ are listed are held in memory, so a very large N can use it up.
 It exits with 0 if it found an itinerary, 1 if none is workable, 2 for bad input and 3 if output was lost.
 
 ## The files
-Both are JSON, as in [examples/](examples/). Every field is needed except the two minimums and
-`clock_changes`, and an unknown field is an error.
+Both are JSON, as in [examples/](examples/). Every field is needed except those in brackets, and an
+unknown field is an error.
 
 | In the schedule | Fields |
 |-|-|
 | the top level | `currency` (one for all prices), `cargo_kinds` (every kind that's named anywhere), `terminals`, `carriers` |
-| a terminal | `code`, `utc_offset` (such as `+08:00`), `transfer_minutes`, `clock_changes` |
+| a terminal | `code`, `utc_offset` (such as `+08:00`), `transfer_minutes`, [`clock_changes`], [`handling`] |
 | a clock change | `at`, `utc_offset` |
-| a carrier | `name`, `tariff`, `refuses` (kinds of cargo), `departures` |
-| a tariff | `divisor` (cm³ per kg), `rounding` (`up`, `nearest` or `down`), `step_kg`, `minimum_kg`, `minimum_charge` |
-| a departure | `service`, `from`, `to`, `cutoff`, `departs`, `arrives`, `rate_per_kg` |
+| handling | `per_kg`, [`minimum_charge`] |
+| a carrier | `name`, `tariff`, `refuses` (kinds of cargo), `departures`, [`surcharges`] |
+| a surcharge | `name`, exactly one of `per_kg`, `percent` and `flat`, [`cargo`] (at least one kind) |
+| a tariff | `divisor` (cm³ per kg), `rounding` (`up`, `nearest` or `down`), `step_kg`, [`minimum_kg`], [`minimum_charge`] |
+| a departure | `service`, `from`, `to`, `cutoff`, `departs`, `arrives`, `rate_per_kg`, [`breaks`] |
+| a break | `from_kg` (above 0, and above the one before), `rate_per_kg` |
 
 A shipment has `from`, `to`, `ready`, `weight_kg`, `volume_m3` and `cargo`, which lists its kinds.
 
-**Kinds of cargo** in a refusal or a shipment have to match one in `cargo_kinds` exactly. A schedule is
-refused if it declares two that differ only in case or spacing. Synonyms and plurals aren't caught: if
-both are declared, "lithium battery" travels with a carrier that only refuses "lithium batteries".
+**Kinds of cargo** in a refusal, a surcharge or a shipment have to match one in `cargo_kinds` exactly. A
+schedule is refused if it declares two that differ only in case or spacing. Synonyms and plurals aren't
+caught: if both are declared, "lithium battery" travels with a carrier that only refuses "lithium batteries".
 
 **Times** are local to the terminal where they happen, as in `2027-03-01 18:00`. One may carry its own
 offset instead, as in `2027-03-19 08:00-07:00`. Cargo makes a connection if its arrival plus that
@@ -59,10 +63,33 @@ skips, or shows twice, is refused unless it carries an offset.
 
 **A leg's price** starts from the greater of the actual weight and the volume over the divisor. That's
 rounded to a multiple of `step_kg`, and raised to `minimum_kg`. If it's then 0 kg, one `step_kg` is
-billed. That weight is multiplied by the rate, rounded to two places, and raised to `minimum_charge`.
-Halves round up. Weights and divisors may have three decimal places, and volumes and rates six. If a figure
-or a total doesn't fit in 64 bits, the search is refused, and the error names the leg. In the library
-that's `TooLarge`, which holds the departure.
+billed. That's the chargeable weight. The freight is that times the rate, rounded to two places, and
+raised to `minimum_charge`. The leg's price is its freight and its surcharges.
+
+**Weight breaks** change a departure's rate. The chargeable weight gets the rate of the last break that it
+reaches, even if that's dearer, or the departure's own below the first. The leg is billed as a heavier
+break's `from_kg` instead if that makes its price lower, counting the minimum charge and surcharges. Of
+equal prices, the lightest weight is billed.
+
+    "breaks": [{"from_kg": 100, "rate_per_kg": 6}, {"from_kg": 300, "rate_per_kg": 3.5}]
+
+**Surcharges** are added to each of a carrier's legs, and don't count toward its minimum charge. `per_kg`
+is on the weight that's billed, and `percent` is of the freight after the minimum charge. One with `cargo`
+applies once per leg if the shipment has any of those kinds. It never lifts a refusal.
+
+    "surcharges": [{"name": "Fuel", "percent": 18.5},
+                   {"name": "Special care", "flat": 60, "cargo": ["lithium batteries", "perishable"]}]
+
+**Handling** is charged on the actual weight, at the origin, at each transfer and at the destination. It's
+part of the total, but not of any leg's price.
+
+    "handling": {"per_kg": 0.15, "minimum_charge": 35}
+
+**Figures** are exact. Each freight, surcharge and fee is rounded by itself to two places, and halves round
+up. Amounts may have two decimal places, weights, divisors and percentages three, and volumes and rates
+six. If a figure or a total doesn't fit in 64 bits, the search is refused, and the error names the leg.
+In the library that's `TooLarge`, which holds the departure. A heavier break whose price doesn't fit is
+just passed over.
 
 ## The library
 It does no input or output. Add it to your project with `stet add DIR freight/itineraries`, where DIR
@@ -78,34 +105,40 @@ pub fn print_prices(schedule_json: Str, shipment_json: Str) {
     Console.print("{choice.price}, arriving {choice.arrives}")
     for leg in choice.itineraries[0] {
       service = schedule.departures[leg.departure].service
-      Console.print("  {service}: {leg.charge.chargeable_weight} kg for {leg.charge.price}")
+      Console.print("  {service}: {leg.charge.billed_weight} kg for {leg.charge.price}")
     }
   }
 }
 ```
 
+A leg's `charge` has every figure of its working, with its break and surcharges. Handling is in the
+choice's `origin_fee` and each leg's `arrival_fee`.
+
 To do without JSON, build a `Timetable` for `Schedule.of`, and a `Shipment`. `write_report` gives the
 command's wording. The search is one pass over the departures: a million of them take the command
-under 2 seconds and about 700 MB.
+under 2 seconds and about 700 MB. With handling, three surcharges and three breaks on each, it's about
+2 seconds and 900 MB. Every surcharge that applies is worked out for each departure and each heavier
+break, so the time grows with their product.
 
 ## What's proved, and what's tested
 The proofs begin at a `Timetable` and a `Shipment`, and end at the choices that `search` returns.
 
 Proved of `Schedule.of` and `Query.of` (src/proofs/schedule.stet, src/clock.stet and src/query.stet):
-- A schedule has the timetable's currency, kinds of cargo and terminals, and each carrier's name, tariff
-  and refusals. It has every listed departure and no other, with its carrier, terminals and rate.
+- A schedule has the timetable's currency, kinds of cargo and terminals, and each carrier's name, tariff,
+  refusals and surcharges. It has every listed departure and no other, with its carrier, terminals, rate
+  and breaks.
 - Each time keeps its date and clock reading. It has its own offset, or else is the one instant at which
   its terminal's clock shows it, given the listed changes. Times are compared as instants.
 - A timetable is refused just when it repeats a terminal or a carrier, declares two kinds of cargo that
   look alike, names a terminal or a kind that isn't declared, has a clock change whose `at` carries an
-  offset or comes too soon, or has a departure that goes nowhere or whose times are skipped, shown twice
-  or out of order.
+  offset or comes too soon, has a surcharge without exactly one amount, or has a departure that goes
+  nowhere, whose breaks don't rise, or whose times are skipped, shown twice or out of order.
 - A shipment is refused just when it goes nowhere, names a terminal or a kind that isn't declared, or has
   a ready time that's skipped or shown twice.
 - A carrier is marked as refusing the cargo just when it does, with a kind that's in the shipment and
   that it refuses.
 
-Proved of `search`, in the terms of src/rules.stet:
+Proved of `search`, in the terms of src/rules.stet, where an itinerary's price is the whole price:
 - Each itinerary runs from the origin to the destination, uses no carrier that refuses the cargo, and
   makes every cutoff once transfer time is counted. src/harms.stet proves this again in the terms of
   the timetable and the shipment as they were given, and for refusals that only look like the cargo.
@@ -115,14 +148,20 @@ Proved of `search`, in the terms of src/rules.stet:
   `has_more_ties` is true just when one is left out. A route that takes the cargo back to its origin
   is never listed, and doesn't count as a tie.
 - Each leg's price, and every figure of its working, is the one that its own carrier's rules give.
-  No leg is billed as 0 kg. A choice's price is the sum of its legs.
+  No leg is billed as 0 kg.
+- No leg costs more than it would at one of its heavier breaks. It's billed at one only if that's
+  cheaper, and then at the lightest of the cheapest, and the saving is the difference.
+- A choice's price is its legs, with their surcharges, and a fee for each visit to a terminal that has
+  handling. A leg has each of its carrier's surcharges that applies, once and in order, and no other.
+  src/harms.stet proves again that the figures which are returned add up to the total.
 - It always ends, and never panics, given the memory. It doesn't refuse a search if each leg's figures,
-  and the prices of all the schedule's departures together, fit in 64 bits.
+  and the prices of all the schedule's departures together, with their handling, fit in 64 bits.
 
 Proved of `Tariff.charge`: each figure in the working follows from the one before, and the volume
 weight is exact unless it's marked as cut. A carrier that rounds up never bills less than either weight.
 Rounding down adds nothing to the greater weight, and rounding to the nearest adds at most half a step.
-Billing one step in place of 0 kg adds less than a step, and only a minimum can add a whole one.
+Billing one step in place of 0 kg adds less than a step, and only a minimum or a heavier break can add a
+whole one.
 
 Only tested:
 - Reading JSON, and the dates, times and numbers in it. All that's proved is that `from_json` passes on
@@ -130,13 +169,13 @@ Only tested:
 - Which kinds of cargo look alike. The claims and the code both take that from `spelling_key`.
 - The order in which ties are listed, and which kind is named when a carrier refuses several.
 - Which field or leg an error names.
-- That the command's time keeps in step with the size of its files and its report.
+- That the command's time keeps in step with the size of its files and its report, if few surcharges apply.
 - That another project can add the library, and run the example above.
 - The wording and figures of the printed report, the error messages, and the exit codes.
 - That nothing outside `search` crashes.
 
-The tests also compare whole searches, ties, time zones and clock changes included, with a model that
-tries every chain of departures. They run the command on a hundred of those schedules, and check each
-line that it prints against that model.
+The tests also compare whole searches with a model that tries every chain of departures, on schedules
+with ties, time zones, clock changes, breaks, surcharges and handling. They run the command on a hundred
+of those schedules, and check each line that it prints against that model.
 
 Checked at run time: the limits on single values, such as a weight above 0 or a name that isn't blank.
