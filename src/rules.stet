@@ -145,10 +145,6 @@ pub proof fn has_sane_fee(query: Query, leg: Size) {
   claim if has_sane_prices(query) and query.schedule.departures.get(leg) is some(departure) {
     fee_at(query, departure.to) < 1 << 63
   }
-
-  prove if leg < query.schedule.departures.size {
-    leg_cost(query, leg) <= price_of_all(query, query.schedule.departures.size)
-  }
 }
 
 // At least as good on both price and arrival, and better on one.

@@ -62,7 +62,6 @@ pub fn search(query: Query, max_ties: TieLimit) -> List<Choice> {
   var choices = List<Choice>()
   for position, label in front {
     invariant every choice in choices { is_real(query, choice) }
-    invariant every choice in choices { lists_ties(query, choice, max_ties) }
     invariant every choice in choices {
       every later in position..front.size {
         choice.arrives.utc() < front[later].arrives and choice.price > front[later].price

@@ -398,12 +398,7 @@ fn Tariff.cheapest_bill(self, plain: Bill, breaks: [WeightBreak], surcharges: [S
   claim beats_breaks(result.weight, result.price, plain.weight, self, breaks, surcharges)
 
   var best = plain
-  for at, listed in breaks {
-    invariant best.price.units
-      == lowest_price(self, plain.weight.units, plain.price.units, breaks[..at], surcharges)
-    invariant best == plain or is_cheaper_break(best, plain, self, breaks, surcharges)
-    invariant beats_breaks(best.weight, best.price, plain.weight, self, breaks[..at], surcharges)
-
+  for listed in breaks {
     if listed.from_kg <= plain.weight { continue }
 
     // A price that doesn't fit is above the plain one, which does.

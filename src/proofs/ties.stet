@@ -339,7 +339,6 @@ proof fn stays_at_destination(
 
   if at > 0 {
     arrives_later(query, route, at - 1, route.size - 1)
-    prove can_follow(query, route[..at])
     prove price_of(query, route[..at]) <= price_of(query, route)
     prove covers(query, fronts, query.schedule.departures.size, max_ways, route[..at])
   }
