@@ -14,11 +14,13 @@ None.
 8. Where a terminal lists its clock changes, each time there without an offset is read as the one instant at which its clock shows it, or is refused, so I never miss a cutoff across a change.
 9. No leg is billed as 0 kg.
 10. No leg costs more than it would if billed at one of its heavier breaks, and I'm billed for extra weight at a break only when that makes the leg cheaper.
+11. The shorter transfer time is only ever used between two legs of one carrier, at a terminal that gives it.
+12. A schedule without `same_carrier_minutes` gives exactly the report that it gave before there was such a field, about as fast.
 
 ## Other rules
 - A carrier's minimum may be a weight, a charge or both.
 - There's no transfer time at the origin or the destination. A shipment's ready time is when it can be handed in.
-- Tied itineraries are listed by when they reach their last transfer terminal, earliest first, among those that end with the same leg.
+- Tied itineraries are listed by when they reach their last transfer terminal, earliest first, among those that end with the same leg, whichever transfer time each takes.
 - Cargo is never sent back to its origin. That could only tie, and only if the legs and their handling are free, and it's neither listed nor counted as a tie. A free round trip from any other terminal on the way is both. Each visit on a round trip pays that terminal's handling again.
 - A search is refused if a weight or a price that it works out doesn't fit in 64 bits, even on a leg that wouldn't have been shown. The error names that leg, or for a total, the leg whose price or handling took it past the limit. Of several such legs, it names the first to arrive.
 - A handling fee is worked out with the leg that reaches its terminal, or at the origin with the leg that leaves. So one that's too large only refuses the search if the cargo can take such a leg, even to a dead end.
@@ -31,6 +33,6 @@ None.
 - A change of the clocks may leave the offset as it was.
 - A time that the clock skips or shows twice refuses the schedule, even on a departure that the shipment couldn't use.
 - A shipment needs two different terminals, a weight and a volume above 0, and at least one kind of cargo.
-- Every change of departure takes the transfer time and is billed as a new leg, even with the same carrier. A through service has to be listed as a departure of its own.
+- Every change of departure takes a transfer time and is billed as a new leg, even with the same carrier. That time is the terminal's `same_carrier_minutes` if it has one and the two legs have one carrier, and otherwise its `transfer_minutes`. A through service has to be listed as a departure of its own.
 - A rate may be 0.
 - Where ties write their arrival with different offsets, their choice shows it with one of those, which may be that of a tie that isn't listed.
