@@ -609,6 +609,30 @@ test "a fee that's too large, alone or in a total, names a leg at its terminal" 
   })
 }
 
+fn with_same_carrier(schedule: Str, code: Str, minutes: Str) -> Text {
+  adding(schedule, "\"code\": \"{code}\"", "same_carrier_minutes", minutes)
+}
+
+test "a same-carrier time is a whole number from 0 up to the transfer time" with scenarios {
+  with_tool(() => {
+    for minutes in ["0", "360"] {
+      expect run_on(with_same_carrier(schedule_json, "LAX", minutes))
+        == CommandResult { exit_code: 0, stdout: example_output }
+    }
+
+    for (minutes, reason) in [
+      ("361", "can't be above the terminal's transfer_minutes"),
+      ("-1", "can't be negative"),
+      ("90.5", "must be a whole number"),
+      (`"90"`, "must be a whole number"),
+      ("null", "is null"),
+    ] {
+      schedule = with_same_carrier(schedule_json, "LAX", minutes)
+      expect_refused(schedule, "terminals[1].same_carrier_minutes", reason)
+    }
+  })
+}
+
 test "five ties are listed, unless --ties says otherwise" with scenarios {
   with_tool(() => {
     var given = Timetable.from_json(schedule_json)

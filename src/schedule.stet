@@ -40,6 +40,7 @@ pub type Schedule {
 }
   claim @terminals.all_distinct(terminal => terminal.code)
   claim every terminal in @terminals { are_valid_changes(terminal.clock_changes) }
+  claim every terminal in @terminals { has_valid_transfer(terminal) }
   claim every departure in @departures { is_sound(departure, @terminals.size, @carriers.size) }
   claim every later in 0..@departures.size {
     every earlier in 0..later {
@@ -72,6 +73,7 @@ pub type Problem =
   | time_shown_twice
   | break_not_heavier
   | not_one_amount
+  | same_carrier_too_long
 
 pub Invalid is Shown {
   fn text(self) -> Text {
@@ -90,6 +92,7 @@ pub Invalid is Shown {
       :time_shown_twice => "is shown twice when the clocks change, so give it an offset from UTC"
       :break_not_heavier => "must be above that of the break before it"
       :not_one_amount => "must have exactly one of per_kg, percent and flat"
+      :same_carrier_too_long => "can't be above the terminal's transfer_minutes"
     }
 
     "\"{@path}\": {reason}"
@@ -110,7 +113,10 @@ pub fn Schedule.of(given: Timetable) -> Schedule fails Invalid {
   _ = positions("carriers", given.carriers.map(carrier => carrier.name))
   check_spellings(given.cargo_kinds)
   declared = Set.of(given.cargo_kinds)
-  for at, terminal in given.terminals { check_changes(at, terminal.clock_changes) }
+  for at, terminal in given.terminals {
+    check_changes(at, terminal.clock_changes)
+    check_transfer(at, terminal)
+  }
 
   var carriers = List<Carrier>(), departures = List<Departure>()
   for at, carrier in given.carriers {
@@ -237,6 +243,14 @@ fn check_changes(terminal: Size, changes: [ClockChange]) {
     if row > 0 and reading(change.at) - reading(changes[row - 1].at) < minutes_per_week {
       fail Invalid { path, problem: :change_too_soon }
     }
+  }
+}
+
+fn check_transfer(at: Size, terminal: Terminal) {
+  claim succeeds == has_valid_transfer(terminal)
+
+  if terminal.same_carrier_minutes is some(minutes) and minutes > terminal.transfer_minutes {
+    fail Invalid { path: "terminals[{at}].same_carrier_minutes", problem: :same_carrier_too_long }
   }
 }
 

@@ -46,6 +46,9 @@ pub data Terminal {
   transfer_minutes: Minutes,  // From cargo's arrival until it can be handed in for another leg.
   clock_changes: List<ClockChange> = [],
   handling: Handling? = none,
+
+  // Takes the place of `transfer_minutes` between two legs of one carrier, and can't be above it.
+  same_carrier_minutes: Minutes? = none,
 }
 
 Terminal is Json { null_is_none = false }

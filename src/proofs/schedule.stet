@@ -59,10 +59,16 @@ pub spec fn are_spelled_one_way(kinds: [Name]) -> Bool {
   }
 }
 
+// Staying with one carrier never takes longer than changing to another.
+spec fn has_valid_transfer(terminal: Terminal) -> Bool {
+  if terminal.same_carrier_minutes is some(minutes) { minutes <= terminal.transfer_minutes }
+}
+
 pub spec fn is_valid(given: Timetable) -> Bool {
   are_spelled_one_way(given.cargo_kinds)
     and given.terminals.all_distinct(terminal => terminal.code)
     and (every terminal in given.terminals { are_valid_changes(terminal.clock_changes) })
+    and (every terminal in given.terminals { has_valid_transfer(terminal) })
     and given.carriers.all_distinct(carrier => carrier.name)
     and every carrier in given.carriers { is_valid_carrier(carrier, given) }
 }
