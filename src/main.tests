@@ -633,6 +633,40 @@ test "a same-carrier time is a whole number from 0 up to the transfer time" with
   })
 }
 
+const ta31 = `{"service": "TA31", "from": "LAX", "to": "CHI", "rate_per_kg": 1.5, `
+  + `"cutoff": "2027-03-01 23:00", "departs": "2027-03-02 00:30", "arrives": "2027-03-02 06:30"}`
+
+// The example's schedule, with a departure listed ahead of the one that has this service.
+fn with_departure(departure: Str, ahead_of: Str = "TA22") -> Text {
+  next = "\{\"service\": \"{ahead_of}\""
+  schedule_json.replace(next, "{departure}, {next}")
+}
+
+// A choice without each leg's times and working.
+fn outline(output: Str, number: Int) -> List<Str> {
+  choice_lines(output, number).filter(line => not line.starts_with("    "))
+}
+
+test "a same-carrier transfer is marked, even if the full time would have done" with scenarios {
+  with_tool(() => {
+    later = with_departure(
+      ta31.replace("06:30", "12:30").replace("00:30", "06:30").replace("01 23:00", "02 05:00")
+    )
+    for (schedule, transfer) in [
+      (later, "LAX: 6h, with 2h to spare"),
+      (with_same_carrier(later, "LAX", "120"), "LAX (same carrier): 2h, with 6h to spare"),
+      (with_same_carrier(later, "LAX", "360"), "LAX (same carrier): 6h, with 2h to spare"),
+    ] {
+      expect outline(run_on(schedule).stdout, 2) == [
+        "Choice 2 of 4: 1,027.60 USD, arrives 2027-03-02 12:30-06:00",
+        "  SHA to LAX by Tern Air TA22: 752.35 USD",
+        "  Transfer at {transfer}",
+        "  LAX to CHI by Tern Air TA31: 275.25 USD",
+      ]
+    }
+  })
+}
+
 test "five ties are listed, unless --ties says otherwise" with scenarios {
   with_tool(() => {
     var given = Timetable.from_json(schedule_json)

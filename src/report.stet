@@ -55,8 +55,11 @@ fn itinerary_text(query: Query, legs: Itinerary) -> Text {
 
 fn transfer_line(query: Query, inbound: Departure, outbound: Departure) -> Text {
   terminal = query.schedule.terminals[inbound.to]
-  spare = outbound.cutoff.utc() - inbound.arrives.utc() - terminal.transfer_minutes
-  "  Transfer at {terminal.code}: {span(terminal.transfer_minutes)}, with {span(spare)} to spare\n"
+  shorter = if inbound.carrier == outbound.carrier { terminal.same_carrier_minutes } else { none }
+  mark = if shorter is none { "" } else { " (same carrier)" }
+  minutes = shorter else terminal.transfer_minutes
+  spare = outbound.cutoff.utc() - inbound.arrives.utc() - minutes
+  "  Transfer at {terminal.code}{mark}: {span(minutes)}, with {span(spare)} to spare\n"
 }
 
 fn handling_line(query: Query, at: Size, visit: Fee?) -> Text {
