@@ -4,6 +4,10 @@
 // are taken in order of arrival. Whatever can feed one arrives before it does, so is already in a
 // front, and the cheapest feed is the last label that makes the cutoff.
 //
+// A dearer or later arrival can still be the only way to make a short transfer to its own carrier.
+// So a terminal with `same_carrier_minutes` also has a front for each carrier that reaches it,
+// which feeds that carrier's departures.
+//
 // Ties can multiply with each leg, so they're counted here and not listed. Labels with one price
 // stand side by side, and `route_to` turns a number back into a route.
 part proofs/fronts, proofs/ties
@@ -14,39 +18,64 @@ import ./rules {
   arrival_of, avoids_origin, is_tie, can_follow, can_start, connects, end_of, fee_at, leg_cost,
   has_sane_prices, may_carry, price_of, price_of_all,
 }
+import ./schedule { Departure }
 import ./tariff { Price }
+import ./timetable { Minutes }
 
 pub type Ways = Int where 1 <= it <= 1 << 32
 
 // An arrival at a terminal, and the least that it costs.
 pub data Label {
   departure: Size,  // The last leg.
-  feed: Size?,      // A position in the front that this leg leaves from, or none at the origin.
+  feeds: Feeds?,    // None if that leg leaves the origin.
   arrives: UtcMinute,
   price: Price,  // Of all the legs, and the handling up to and at this terminal.
   ways: Ways,    // How many routes have this price, through this label or one before it.
 }
 
+// The cheapest ways to make a departure's cutoff. Each position is that of the last label that's in
+// time, or none if no label at this price is.
+pub data Feeds {
+  price: Price,
+  ways: Int,
+  full: Size?,   // In the terminal's front, with the full transfer time.
+  short: Size?,  // In the carrier's front, with the shorter time.
+  both: Size?,   // In the carrier's front, with the full time. `full` and `short` both count these.
+}
+
 pub type Front = List<Label>
 
-// Returns a front for each terminal. Ways are counted up to `max_ways`.
-pub fn scan(query: Query, max_ways: Ways) -> List<Front> {
+// Whose arrivals a front holds: all those at a terminal, or just one carrier's.
+pub data Place { terminal: Size, carrier: Size? = none }
+
+pub data Fronts { of_terminals: List<Front>, of_carriers: Map<(Size, Size), Front> }
+
+pub fn Fronts.at(self, place: Place) -> [Label] {
+  if place.carrier is some(carrier) { return @of_carriers.get((place.terminal, carrier)) else [] }
+
+  @of_terminals.get(place.terminal) else []
+}
+
+pub fn Fronts.at_destination(self, query: Query) -> [Label] {
+  @at(Place { terminal: query.destination })
+}
+
+// Returns the front of every place. Ways are counted up to `max_ways`.
+pub fn scan(query: Query, max_ways: Ways) -> Fronts {
   claim if has_sane_prices(query) { succeeds }
-  claim if succeeds { are_sound(query, result, query.schedule.departures.size) }
-  claim if succeeds { are_counted(query, result, max_ways) }
-  claim if succeeds {
-    every route: List<Size> {
-      covers(query, result, query.schedule.departures.size, max_ways, route)
-    }
+  claim if succeeds { are_complete(query, result, max_ways) }
+
+  var fronts = Fronts {
+    of_terminals: List.filled(query.schedule.terminals.size, List<Label>()),
+    of_carriers: Map(),
   }
 
-  var fronts = List.filled(query.schedule.terminals.size, List<Label>())
   for at, departure in query.schedule.departures {
     invariant are_sound(query, fronts, at)
     invariant are_counted(query, fronts, max_ways)
     invariant every route: List<Size> { covers(query, fronts, at, max_ways, route) }
 
-    found = cheapest_label(query, fronts, at)
+    found = cheapest_label(query, fronts, at, max_ways)
     prove every route: List<Size> {
       if can_follow(query, route) and route[route.size - 1] == at and departure.to != query.origin {
         costs_at_most(found, price_of(query, route))
@@ -56,21 +85,30 @@ pub fn scan(query: Query, max_ways: Ways) -> List<Front> {
     }
 
     label = found else continue
-    offer(edit fronts[departure.to], label, departure.to == query.destination, max_ways)
+    keep(query, edit fronts, label, max_ways)
   }
 
   fronts
 }
 
+// Offers a label to each front that it belongs in.
+fn keep(query: Query, edit fronts: Fronts, label: Label, max_ways: Ways) {
+  departure = query.schedule.departures[label.departure]
+  is_destination = departure.to == query.destination
+  offer(edit fronts.of_terminals[departure.to], label, is_destination, max_ways)
+  if query.schedule.terminals[departure.to].same_carrier_minutes is not none {
+    edit front = fronts.of_carriers.get_or_insert((departure.to, departure.carrier), [])
+    offer(edit front, label, is_destination, max_ways)
+  }
+}
+
 // Returns the cheapest way to travel on this departure, or none if the cargo can't.
-fn cheapest_label(query: Query, fronts: [Front], at: Size) -> Label? {
+fn cheapest_label(query: Query, fronts: Fronts, at: Size, max_ways: Ways) -> Label? {
   proved require at < query.schedule.departures.size and are_sound(query, fronts, at)
   claim if succeeds and result is some(label) {
-    label.departure == at and is_fed(query, fronts, label)
-  }
-
-  claim if succeeds and result is some(label) {
-    has_last_feed(query, fronts, label) and label.ways == own_ways(query, fronts, label)
+    label.departure == at
+      and is_fed(query, fronts, label)
+      and label.ways == min(own_ways(label), max_ways)
   }
 
   claim if succeeds { is_cheapest(query, fronts, at, result) }
@@ -82,26 +120,57 @@ fn cheapest_label(query: Query, fronts: [Front], at: Size) -> Label? {
     return none
   }
 
-  cutoff = departure.cutoff.utc()
   arrives = departure.arrives.utc()
   if departure.from == query.origin {
-    if query.ready.utc() > cutoff { return none }
+    if query.ready.utc() > departure.cutoff.utc() { return none }
     price = add_leg(query, query.fee(query.origin, departure)?.price else 0, at)
-    return Label { departure: at, feed: none, arrives, price, ways: 1 }
+    return Label { departure: at, feeds: none, arrives, price, ways: 1 }
   }
 
-  front = fronts[departure.from]
-  transfer = query.schedule.terminals[departure.from].transfer_minutes
-  in_time = front.partition_point(label => transfer <= cutoff - label.arrives)
-  if in_time == 0 { return none }
-  feed = front[in_time - 1]
+  feeds = try cheapest_feeds(query, fronts, departure)
   Label {
     departure: at,
-    feed: in_time - 1,
+    feeds,
     arrives,
-    price: add_leg(query, feed.price, at),
-    ways: feed.ways,
+    price: add_leg(query, feeds.price, at),
+    ways: min(feeds.ways, max_ways),
   }
+}
+
+// Returns none if no cargo can make the departure's cutoff.
+fn cheapest_feeds(query: Query, fronts: Fronts, departure: Departure) -> Feeds? {
+  terminal = query.schedule.terminals[departure.from]
+  cutoff = departure.cutoff.utc()
+  front = fronts.at(Place { terminal: departure.from })
+  own = fronts.at(Place { terminal: departure.from, carrier: departure.carrier })
+  in_full = in_time(front, terminal.transfer_minutes, cutoff)
+  in_short = in_time(own, terminal.same_carrier_minutes else terminal.transfer_minutes, cutoff)
+  price = try least_price(in_full, in_short)
+
+  full = last_at(in_full, price)
+  short = last_at(in_short, price)
+  both = last_at(in_time(own, terminal.transfer_minutes, cutoff), price)
+  ways = ways_at(front, full) + ways_at(own, short) - ways_at(own, both)
+  Feeds { price, ways, full, short, both }
+}
+
+// The labels that make the cutoff after this transfer time.
+fn in_time(front: [Label], transfer: Minutes, cutoff: UtcMinute) -> [Label] {
+  front[..front.partition_point(label => transfer <= cutoff - label.arrives)]
+}
+
+fn least_price(front: [Label], other: [Label]) -> Price? {
+  last = front.last() else return other.last()?.price
+  min(last.price, other.last()?.price else last.price)
+}
+
+// The position of the last label, if it has this price.
+fn last_at(front: [Label], price: Price) -> Size? {
+  if front.last()?.price == price { front.size - 1 } else { none }
+}
+
+fn ways_at(front: [Label], feed: Size?) -> Int {
+  if feed is some(position) { front[position].ways } else { 0 }
 }
 
 // Adds a departure's price, and the handling where it arrives, to the price so far.
@@ -146,36 +215,25 @@ fn offer(edit front: Front, label: Label, is_destination: Bool, max_ways: Ways) 
   front.push(Label { ..label, ways })
 }
 
-// Returns the departures of one of the ways that a label counts, from the origin on. They're
-// numbered from 0, and those that reach the last terminal earlier come first.
-pub fn route_to(
-  query: Query,
-  fronts: [Front],
-  terminal: Size,
-  position: Size,
-  way: Size,
-) -> List<Size> {
+// Returns the departures of one of the ways that a label at the destination counts, from the origin
+// on. They're numbered from 0, and those that reach the last terminal earlier come first.
+pub fn route_to(query: Query, fronts: Fronts, position: Size, way: Size) -> List<Size> {
+  spec front = fronts.at_destination(query)
+
   proved require are_sound(query, fronts, query.schedule.departures.size)
   proved require are_numbered(query, fronts)
-  proved require terminal < fronts.size and position < fronts[terminal].size
-  proved require way < fronts[terminal][position].ways
+  proved require position < front.size and way < front[position].ways
   claim never panics
   claim terminates
-  claim number_of(query, fronts, result) == way and avoids_origin(query, result)
-  claim can_follow(query, result) and end_of(query, result) == terminal
-  claim price_of(query, result) == fronts[terminal][position].price.units
-  claim if terminal == query.destination {
-    arrival_of(query, result) == fronts[terminal][position].arrives
-  }
+  claim number_of(query, fronts, result) == way
+  claim is_tie(query, result, front[position].price.units, front[position].arrives)
 
-  var (label, rest) = pick(fronts[terminal], position, way)
+  var (label, rest) = pick(fronts.at_destination(query), position, way)
   var backward: List<Size> = [label.departure]
   spec last_leg = label.departure
-  while label.feed is some(feed) {
+  while label.feeds is some(feeds) {
     decreases label.departure
     invariant is_fed(query, fronts, label)
-    invariant rest < own_ways(query, fronts, label)
-      and number_of(query, fronts, backward) + rest == way
     invariant avoids_origin(query, backward)
     invariant backward.size + label.departure <= query.schedule.departures.size
     invariant backward.size > 0
@@ -184,13 +242,24 @@ pub fn route_to(
     invariant every leg in backward { may_carry(query, leg) }
     invariant every at in 1..backward.size { connects(query, backward[at], backward[at - 1]) }
     invariant price_of(query, backward) + label.price.units - leg_cost(query, label.departure)
-      == fronts[terminal][position].price.units + fee_at(query, query.origin)
+      == front[position].price.units + fee_at(query, query.origin)
 
-    (label, rest) = pick(fronts[query.schedule.departures[label.departure].from], feed, rest)
+    (label, rest) = pick_feed(fronts, query.schedule.departures[label.departure], feeds, rest)
     backward.push(label.departure)
   }
 
   backward.reversed()
+}
+
+// Finds the label before a departure, on one of the ways to make its cutoff. Those that have the
+// full transfer time arrive earlier, so come first.
+fn pick_feed(fronts: Fronts, departure: Departure, feeds: Feeds, way: Size) -> (Label, Size) {
+  front = fronts.at(Place { terminal: departure.from })
+  if feeds.full is some(full) and way < front[full].ways { return pick(front, full, way) }
+
+  own = fronts.at(Place { terminal: departure.from, carrier: departure.carrier })
+  short = feeds.short else panic("a way without the full time has the shorter one")
+  pick(own, short, way - ways_at(front, feeds.full) + ways_at(own, feeds.both))
 }
 
 // Finds which label, of those with one price up to `position`, a way goes through. Returns it with

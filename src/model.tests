@@ -128,21 +128,33 @@ fn fees_at(terminal: Terminal, shipment: Shipment) -> List<Int> {
   [max(times_rate(shipment.weight_kg.units, handling.per_kg), handling.minimum_charge.units)]
 }
 
-// Returns every workable way to finish `so_far`, for cargo that can be handed in at `at` by
-// `ready`.
+// The terminal's own time for a transfer between these two carriers, if it has one.
+pub fn same_carrier_time(terminal: Terminal, arriving: Str, leaving: Str) -> Int? {
+  if arriving != leaving { return none }
+  Int(try terminal.same_carrier_minutes)
+}
+
+// Returns every workable way to finish `so_far`, for cargo that the carrier `brought_by` has left
+// at `at`. At the start, no carrier has.
 fn finish(
   given: Timetable,
   shipment: Shipment,
   so_far: Trip,
   at: Str,
-  ready: Moment,
+  brought_by: Str?,
 ) -> List<Trip> {
+  here = terminal_named(given, at)
   var trips = List<Trip>()
   if at == shipment.to { trips.push(so_far) }
   for carrier in given.carriers {
     if carrier.refuses.any(kind => shipment.cargo.has(kind)) { continue }
+    var ready = so_far.arrives
+    if brought_by is some(name) {
+      ready += (same_carrier_time(here, name, carrier.name) else here.transfer_minutes) * 1m
+    }
+
     for leg in carrier.departures {
-      if leg.from != at or instant(leg.cutoff, terminal_named(given, at)) < ready { continue }
+      if leg.from != at or instant(leg.cutoff, here) < ready { continue }
       end = terminal_named(given, leg.to)
       longer = Trip {
         services: so_far.services + [leg.service],
@@ -151,7 +163,7 @@ fn finish(
         arrives: instant(leg.arrives, end),
       }
 
-      trips += finish(given, shipment, longer, leg.to, longer.arrives + end.transfer_minutes * 1m)
+      trips += finish(given, shipment, longer, leg.to, carrier.name)
     }
   }
 
@@ -170,7 +182,7 @@ pub fn unbeaten(given: Timetable, shipment: Shipment) -> List<Trip> {
   origin = terminal_named(given, shipment.from)
   ready = instant(shipment.ready, origin)
   start = Trip { services: [], leg_cents: [], fee_cents: fees_at(origin, shipment), arrives: ready }
-  trips = finish(given, shipment, start, shipment.from, ready)
+  trips = finish(given, shipment, start, shipment.from, none)
   trips.filter(
     trip => not trips.any(other => other.beats(trip))
       and not returns_to_origin(given, shipment, trip)
@@ -294,6 +306,14 @@ fn draw_handling(edit rng: random.Rng) -> Handling? {
   }
 }
 
+// The full time may grow, so that there's room for several arrivals between the two.
+fn add_same_carrier_time(edit rng: random.Rng, edit terminal: Terminal) {
+  if rng.below(4) == 0 { return }
+  usual = terminal.transfer_minutes
+  terminal.same_carrier_minutes = one_of(edit rng, [0, usual])
+  terminal.transfer_minutes += one_of(edit rng, [0, 120, 240])
+}
+
 pub fn draw_world(seed: Int) -> (Timetable, Shipment) {
   var rng = random.new(seed)
   var terminals = codes.map(code => draw_terminal(edit rng, code))
@@ -321,6 +341,10 @@ pub fn draw_world(seed: Int) -> (Timetable, Shipment) {
 
   if rng.below(3) == 0 {
     for edit terminal in terminals { terminal.handling = draw_handling(edit rng) }
+  }
+
+  if rng.below(2) == 0 {
+    for edit terminal in terminals { add_same_carrier_time(edit rng, edit terminal) }
   }
 
   (Timetable { currency: "USD", cargo_kinds: kinds, terminals, carriers }, shipment)
@@ -370,6 +394,24 @@ test "the drawn worlds often have several choices and large ties" {
   worlds = List.filled_by(300, seed => compare(seed, 4))
   expect worlds.count(ties => ties.size >= 2) >= 60
   expect worlds.count(ties => ties.any(size => size > 4)) >= 10
+}
+
+test "the drawn worlds often have ties that make one departure by both transfer times" {
+  worlds = List.filled_by(300, seed => {
+    (given, shipment) = draw_world(seed)
+    schedule = Schedule.of(given)
+    search(Query.of(schedule, shipment), 20).any(choice => {
+      transfers = choice.itineraries.flat_map(legs => List.filled_by(legs.size - 1, at => {
+        inbound = schedule.departures[legs[at].departure]
+        wait = schedule.departures[legs[at + 1].departure].cutoff.utc() - inbound.arrives.utc()
+        (legs[at + 1].departure, wait < schedule.terminals[inbound.to].transfer_minutes)
+      }))
+
+      transfers.any(((leg, is_short)) => is_short and transfers.has((leg, false)))
+    })
+  })
+
+  expect worlds.count(has_both => has_both) >= 10
 }
 
 test "the drawn worlds often show each kind of charge" {

@@ -2,8 +2,8 @@
 // timetable as it was given, and calls none of the library's code.
 import ./local_time { LocalTime }
 import ./model {
-  Trip, applying, billings, cheapest, count_up, instant, offset_of, surcharge_cents, terminal_named,
-  times_rate, total_cents, unbeaten,
+  Trip, applying, billings, cheapest, count_up, instant, offset_of, same_carrier_time,
+  surcharge_cents, terminal_named, times_rate, total_cents, unbeaten,
 }
 import ./query { Shipment }
 import ./tariff { MoneyPerKg }
@@ -123,10 +123,14 @@ fn trip_text(given: Timetable, shipment: Shipment, trip: Trip) -> Text {
     (carrier, leg) = listing_of(given, service)
     (from, to) = (terminal_named(given, leg.from), terminal_named(given, leg.to))
     if at > 0 {
-      (_, inbound) = listing_of(given, trip.services[at - 1])
+      (bringer, inbound) = listing_of(given, trip.services[at - 1])
       wait = (instant(leg.cutoff, from) - instant(inbound.arrives, from)).seconds() / 60
-      spare = span(wait - from.transfer_minutes)
-      lines.push("  Transfer at {leg.from}: {span(from.transfer_minutes)}, with {spare} to spare")
+      (place, minutes) = match same_carrier_time(from, bringer.name, carrier.name) {
+        some(own) => ("{leg.from} (same carrier)", own)
+        none => ("{leg.from}", Int(from.transfer_minutes))
+      }
+
+      lines.push("  Transfer at {place}: {span(minutes)}, with {span(wait - minutes)} to spare")
     }
 
     lines += handling_lines(given, shipment, leg.from)

@@ -20,11 +20,17 @@ pub spec fn can_start(query: Query, leg: Int) -> Bool {
   departure.from == query.origin and query.ready.utc() <= departure.cutoff.utc()
 }
 
-// Cargo from one departure makes the cutoff of the next, after the terminal's transfer time.
+// Cargo from one departure makes the cutoff of the next, after the terminal's transfer time. That's
+// its `same_carrier_minutes` if it has one, and the two departures have one carrier.
 pub spec fn connects(query: Query, leg: Int, next_leg: Int) -> Bool {
   inbound = query.schedule.departures.get(leg) else return false
   outbound = query.schedule.departures.get(next_leg) else return false
-  transfer = query.schedule.terminals[inbound.to].transfer_minutes
+  terminal = query.schedule.terminals[inbound.to]
+  transfer = match terminal.same_carrier_minutes {
+    some(minutes) if inbound.carrier == outbound.carrier => minutes
+    else => terminal.transfer_minutes
+  }
+
   inbound.to == outbound.from and inbound.arrives.utc() + transfer <= outbound.cutoff.utc()
 }
 

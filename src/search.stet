@@ -2,7 +2,7 @@
 part proofs/search
 
 import ./fronts {
-  Front, are_complete, is_among, is_last_to_arrive, number_of, numbers_all, route_to, scan,
+  Fronts, are_complete, is_among, is_last_to_arrive, number_of, numbers_all, route_to, scan,
 }
 import ./handling { Fee }
 import ./local_time { ZonedTime }
@@ -58,7 +58,7 @@ pub fn search(query: Query, max_ties: TieLimit) -> List<Choice> {
   }
 
   all_fronts = scan(query, max_ties + 1)  // The extra one shows whether any are left out.
-  front = all_fronts[query.destination]
+  front = all_fronts.at_destination(query)
   var choices = List<Choice>()
   for position, label in front {
     invariant every choice in choices { is_real(query, choice) }
@@ -90,19 +90,19 @@ pub fn search(query: Query, max_ties: TieLimit) -> List<Choice> {
 }
 
 // Spells out a label of the destination's front.
-fn choice_at(query: Query, all_fronts: [Front], position: Size, max_ties: TieLimit) -> Choice {
+fn choice_at(query: Query, all_fronts: Fronts, position: Size, max_ties: TieLimit) -> Choice {
   proved require are_complete(query, all_fronts, max_ties + 1)
-  proved require is_last_to_arrive(all_fronts[query.destination], position)
+  proved require is_last_to_arrive(all_fronts.at_destination(query), position)
   claim if has_sane_prices(query) { succeeds }
   claim if succeeds { lists_ties(query, result, max_ties) }
   claim if succeeds {
     is_real(query, result)
-      and result.price == all_fronts[query.destination][position].price
-      and result.arrives.utc() == all_fronts[query.destination][position].arrives
+      and result.price == all_fronts.at_destination(query)[position].price
+      and result.arrives.utc() == all_fronts.at_destination(query)[position].arrives
   }
 
   proof numbers_all(query, all_fronts, max_ties + 1)
-  label = all_fronts[query.destination][position]
+  label = all_fronts.at_destination(query)[position]
   var itineraries = List<Itinerary>()
   for way in 0..min(label.ways, max_ties) {
     invariant every legs in itineraries { delivers(query, legs, label.price, label.arrives) }
@@ -114,7 +114,7 @@ fn choice_at(query: Query, all_fronts: [Front], position: Size, max_ties: TieLim
         and avoids_origin(query, route_of(legs))
     }
 
-    route = route_to(query, all_fronts, query.destination, position, way)
+    route = route_to(query, all_fronts, position, way)
     itineraries.push(priced(query, route))
   }
 

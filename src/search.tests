@@ -129,6 +129,62 @@ test "a free round trip back to the origin is neither listed nor counted as a ti
   ) == ["F 20.00"]
 }
 
+// A transfer at B takes an hour, or 10 minutes with one carrier.
+fn with_short_transfer(rows: [Str]) -> Timetable {
+  var given = timetable_of(rows)
+  given.terminals[1].same_carrier_minutes = 10
+  given
+}
+
+test "a later and dearer arrival is kept for the short transfer that only its carrier makes" {
+  given = with_short_transfer([
+    "Road T1 A 01 08:00 B 01 11:01 1",
+    "Air F1 A 01 08:00 B 01 11:50 5",
+    "Air missed A 01 08:00 B 01 11:51 1",
+    "Air F2 B 01 12:00 C 01 14:00 2",
+  ])
+
+  expect found_in(given, parcel("A", "C")) == ["F1+F2 70.00"]
+}
+
+test "only the two legs at a transfer decide its time" {
+  given = with_short_transfer([
+    "Air F1 A 01 01:00 East 01 15:00 1",
+    "Road T2 East 01 16:00 B 01 11:50 1",
+    "Air F3 B 01 12:00 C 01 13:00 1",
+    "Road T3 B 01 12:00 C 01 14:00 2",
+  ])
+
+  expect found_in(given, parcel("A", "C")) == ["F1+T2+T3 40.00"]
+}
+
+test "ties by either transfer time are each listed once, earliest first" {
+  given = with_short_transfer([
+    "Air short A 01 08:00 B 01 11:50 1",
+    "Road missed A 01 08:00 B 01 11:01 1",
+    "Road full A 01 08:00 B 01 11:00 1",
+    "Air either A 01 08:00 B 01 10:00 1",
+    "Air F B 01 12:00 C 01 14:00 2",
+  ])
+
+  expect found_in(given, parcel("A", "C"), 3) == ["either+F or full+F or short+F 30.00"]
+  expect found_in(given, parcel("A", "C"), 2) == ["either+F or full+F or more 30.00"]
+  expect found_in(given, parcel("A", "C"), 1) == ["either+F or more 30.00"]
+}
+
+test "the full time may be as long as a number can be" {
+  var given = with_short_transfer([
+    "Road T1 A 01 08:00 B 01 09:00 1",
+    "Air F1 A 01 08:00 B 01 11:50 5",
+    "Air F2 B 01 12:00 C 01 14:00 2",
+  ])
+
+  given.terminals[1].transfer_minutes = Int.max_value()
+  expect found_in(given, parcel("A", "C")) == ["F1+F2 70.00"]
+  given.terminals[1].same_carrier_minutes = Int.max_value()
+  expect found_in(given, parcel("A", "C")).is_empty()
+}
+
 test "ties are judged on the whole price, and a round trip pays for handling again" {
   var given = timetable_of([
     "Road T A 01 01:00 B 01 02:00 1",

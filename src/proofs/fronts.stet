@@ -1,21 +1,80 @@
 // What's true of the fronts as the scan builds them.
 part of fronts
 
-// The label's leg can be taken, straight from the origin or after its feed, for the label's price.
-spec fn is_fed(query: Query, fronts: [Front], label: Label) -> Bool {
+// The front that feeds a departure after the full transfer time.
+spec fn full_place(departure: Departure) -> Place { Place { terminal: departure.from } }
+
+// The front that feeds it after the shorter time.
+spec fn short_place(departure: Departure) -> Place {
+  Place { terminal: departure.from, carrier: departure.carrier }
+}
+
+// The latest arrival that makes the cutoff after the full transfer time.
+spec fn full_deadline(query: Query, departure: Departure) -> Int {
+  terminal = query.schedule.terminals.get(departure.from) else return 0
+  departure.cutoff.utc() - terminal.transfer_minutes
+}
+
+// The latest arrival by the departure's own carrier that makes it.
+spec fn short_deadline(query: Query, departure: Departure) -> Int {
+  terminal = query.schedule.terminals.get(departure.from) else return 0
+  departure.cutoff.utc() - (terminal.same_carrier_minutes else terminal.transfer_minutes)
+}
+
+// The leg's arrival belongs in this place's front.
+spec fn arrives_at(query: Query, leg: Int, place: Place) -> Bool {
+  departure = query.schedule.departures.get(leg) else return false
+  departure.to == place.terminal
+    and if place.carrier is some(carrier) {
+      departure.carrier == carrier
+        and query.schedule.terminals[departure.to].same_carrier_minutes is not none
+    }
+}
+
+// `feed` is the last label that's in time, and has this price. If it's none, any in time are
+// dearer.
+spec fn is_last_feed(front: [Label], feed: Size?, deadline: Int, price: Price) -> Bool {
+  position = feed
+    else return every label in front { label.arrives > deadline or label.price > price }
+  position < front.size
+    and front[position].arrives <= deadline
+    and front[position].price == price
+    and every later in position + 1..front.size { front[later].arrives > deadline }
+}
+
+spec fn ways_of(front: [Label], feed: Size?) -> Int {
+  position = feed else return 0
+  front.get(position)?.ways else 0
+}
+
+spec fn are_feeds_for(query: Query, fronts: Fronts, departure: Departure, feeds: Feeds) -> Bool {
+  front = fronts.at(full_place(departure))
+  own = fronts.at(short_place(departure))
+  is_last_feed(front, feeds.full, full_deadline(query, departure), feeds.price)
+    and is_last_feed(own, feeds.short, short_deadline(query, departure), feeds.price)
+    and is_last_feed(own, feeds.both, full_deadline(query, departure), feeds.price)
+    and feeds.ways
+      == ways_of(front, feeds.full) + ways_of(own, feeds.short) - ways_of(own, feeds.both)
+    and feeds.ways >= max(ways_of(front, feeds.full), 1)
+    and if departure.from != query.destination { feeds.ways >= ways_of(own, feeds.short) }
+}
+
+// The label's leg can be taken, straight from the origin or after its feeds, for the label's price.
+spec fn is_fed(query: Query, fronts: Fronts, label: Label) -> Bool {
   departure = query.schedule.departures.get(label.departure) else return false
-  if not may_carry(query, label.departure) or label.arrives != departure.arrives.utc() {
+  if not may_carry(query, label.departure)
+      or label.arrives != departure.arrives.utc()
+      or departure.to == query.origin {
     return false
   }
 
   own_price = leg_cost(query, label.departure)
-  position = label.feed
+  feeds = label.feeds
     else return can_start(query, label.departure)
       and label.price.units == fee_at(query, query.origin) + own_price
-  departure.from < fronts.size
-    and position < fronts[departure.from].size
-    and connects(query, fronts[departure.from][position].departure, label.departure)
-    and label.price.units == fronts[departure.from][position].price.units + own_price
+  departure.from != query.origin
+    and are_feeds_for(query, fronts, departure, feeds)
+    and label.price.units == feeds.price.units + own_price
 }
 
 // Arrivals never get earlier, and prices never rise. At the destination, later means cheaper.
@@ -31,18 +90,18 @@ pub spec fn is_ordered(front: [Label], is_destination: Bool) -> Bool {
   }
 }
 
-// Each label is a real way to reach its terminal, by one of the first `done` departures.
-pub spec fn are_sound(query: Query, fronts: [Front], done: Int) -> Bool {
-  fronts.size == query.schedule.terminals.size
-    and (every terminal in 0..fronts.size {
-      is_ordered(fronts[terminal], terminal == query.destination)
+// Each label is a real way to reach its place, by one of the first `done` departures.
+pub spec fn are_sound(query: Query, fronts: Fronts, done: Int) -> Bool {
+  fronts.of_terminals.size == query.schedule.terminals.size
+    and (every place: Place {
+      is_ordered(fronts.at(place), place.terminal == query.destination)
     })
-    and every terminal in 0..fronts.size {
-      every label in fronts[terminal] {
+    and every place: Place {
+      every label in fronts.at(place) {
         label.departure < done
           and label.price.units <= price_of_all(query, done)
           and is_fed(query, fronts, label)
-          and query.schedule.departures[label.departure].to == terminal
+          and arrives_at(query, label.departure, place)
       }
     }
 }
@@ -65,20 +124,24 @@ pub spec fn stands_for(
       or label.ways == max_ways)
 }
 
-// If the cargo can follow this route, and it ends with one of the first `done` departures, then the
-// front where it ends has a label that stands for it. The origin needs none.
-pub spec fn covers(query: Query, fronts: [Front], done: Int, max_ways: Int, route: [Size]) -> Bool {
+// If the cargo can follow this route, and it ends with one of the first `done` departures, then
+// each front where it ends has a label that stands for it. The origin needs none.
+pub spec fn covers(query: Query, fronts: Fronts, done: Int, max_ways: Int, route: [Size]) -> Bool {
   end = end_of(query, route)
   if can_follow(query, route) and route[route.size - 1] < done and end != query.origin {
-    0 <= end < fronts.size and any label in fronts[end] {
-      stands_for(
-        label,
-        route[route.size - 1],
-        arrival_of(query, route),
-        price_of(query, route),
-        end == query.destination,
-        max_ways,
-      )
+    every place: Place {
+      if arrives_at(query, route[route.size - 1], place) {
+        any label in fronts.at(place) {
+          stands_for(
+            label,
+            route[route.size - 1],
+            arrival_of(query, route),
+            price_of(query, route),
+            end == query.destination,
+            max_ways,
+          )
+        }
+      }
     }
   }
 }
@@ -101,7 +164,7 @@ proof fn has_start(query: Query, route: [Size]) {
 
 // Whenever the cargo can take this departure, straight from the origin or after a label, `found` is
 // a way to take it that costs no more.
-spec fn is_cheapest(query: Query, fronts: [Front], leg: Size, found: Label?) -> Bool {
+spec fn is_cheapest(query: Query, fronts: Fronts, leg: Size, found: Label?) -> Bool {
   departure = query.schedule.departures.get(leg) else return false
   if not may_carry(query, leg) or departure.to == query.origin { return true }
   if departure.from == query.origin {
@@ -110,12 +173,16 @@ spec fn is_cheapest(query: Query, fronts: [Front], leg: Size, found: Label?) -> 
     }
   }
 
-  transfer = query.schedule.terminals[departure.from].transfer_minutes
-  departure.from < fronts.size and every feed in fronts[departure.from] {
-    if feed.arrives + transfer <= departure.cutoff.utc() {
+  (every feed in fronts.at(full_place(departure)) {
+    if feed.arrives <= full_deadline(query, departure) {
       costs_at_most(found, feed.price.units + leg_cost(query, leg))
     }
-  }
+  })
+    and every feed in fronts.at(short_place(departure)) {
+      if feed.arrives <= short_deadline(query, departure) {
+        costs_at_most(found, feed.price.units + leg_cost(query, leg))
+      }
+    }
 }
 
 spec fn costs_at_most(found: Label?, price: Int) -> Bool {
@@ -125,7 +192,7 @@ spec fn costs_at_most(found: Label?, price: Int) -> Bool {
 // The cheapest label for a departure is no dearer than any route that ends with it.
 proof fn beats_route(
   query: Query,
-  fronts: [Front],
+  fronts: Fronts,
   leg: Size,
   max_ways: Int,
   found: Label?,

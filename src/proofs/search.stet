@@ -90,15 +90,15 @@ proof fn is_settled_by_match(query: Query, route: [Size], choices: [Choice]) {
 // Listing the routes by number, from 0 up to the limit, lists the ties.
 proof fn has_listed_ties(
   query: Query,
-  all_fronts: [Front],
+  all_fronts: Fronts,
   position: Size,
   max_ties: TieLimit,
   choice: Choice,
 ) {
   require are_complete(query, all_fronts, max_ties + 1)
-  require is_last_to_arrive(all_fronts[query.destination], position)
+  require is_last_to_arrive(all_fronts.at_destination(query), position)
 
-  spec label = all_fronts[query.destination][position]
+  spec label = all_fronts.at_destination(query)[position]
 
   require choice.price == label.price, choice.arrives.utc() == label.arrives
   require choice.itineraries.size == min(label.ways, max_ties),
@@ -112,7 +112,7 @@ proof fn has_listed_ties(
 
   if choice.has_more_ties {
     numbers_all(query, all_fronts, max_ties + 1)
-    next = route_to(query, all_fronts, query.destination, position, max_ties)
+    next = route_to(query, all_fronts, position, max_ties)
     prove is_tie(query, next, choice.price.units, choice.arrives.utc())
       and not is_listed(next, choice)
   } else {

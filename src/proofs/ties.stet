@@ -12,36 +12,12 @@ pub spec fn ways_before(front: [Label], position: Int) -> Int {
 }
 
 // How many routes go through this label itself.
-spec fn own_ways(query: Query, fronts: [Front], label: Label) -> Int {
-  feed = label.feed else return 1
-  departure = query.schedule.departures.get(label.departure) else return 1
-  front = fronts.get(departure.from) else return 1
-  if feed < front.size { front[feed].ways } else { 1 }
-}
+spec fn own_ways(label: Label) -> Int { label.feeds?.ways else 1 }
 
-// The label is fed from the origin if it leaves there, or else by the last label that's in time.
-spec fn has_last_feed(query: Query, fronts: [Front], label: Label) -> Bool {
-  departure = query.schedule.departures.get(label.departure) else return false
-  feed = label.feed else return departure.from == query.origin
-  front = fronts.get(departure.from) else return false
-  transfer = query.schedule.terminals[departure.from].transfer_minutes
-  departure.from != query.origin and every later in feed + 1..front.size {
-    front[later].arrives + transfer > departure.cutoff.utc()
-  }
-}
-
-spec fn is_counted(
-  query: Query,
-  fronts: [Front],
-  front: [Label],
-  position: Int,
-  max_ways: Int,
-) -> Bool {
+spec fn is_counted(front: [Label], position: Int, max_ways: Int) -> Bool {
   label = front.get(position) else return false
   before = ways_before(front, position)
-  has_last_feed(query, fronts, label)
-    and before < max_ways
-    and label.ways == min(before + own_ways(query, fronts, label), max_ways)
+  before < max_ways and label.ways == min(before + own_ways(label), max_ways)
 }
 
 // No departure has two labels.
@@ -51,19 +27,19 @@ spec fn is_in_scan_order(front: [Label]) -> Bool {
   }
 }
 
-pub spec fn are_counted(query: Query, fronts: [Front], max_ways: Int) -> Bool {
+pub spec fn are_counted(query: Query, fronts: Fronts, max_ways: Int) -> Bool {
   opaque
 
-  fronts.size == query.schedule.terminals.size
-    and fronts[query.origin].size == 0
-    and (every front in fronts { is_in_scan_order(front) })
-    and every front in fronts {
-      every position in 0..front.size { is_counted(query, fronts, front, position, max_ways) }
+  fronts.of_terminals.size == query.schedule.terminals.size
+    and fronts.of_terminals[query.origin].size == 0
+    and (every front in fronts.of_terminals { is_in_scan_order(front) })
+    and every front in fronts.of_terminals {
+      every position in 0..front.size { is_counted(front, position, max_ways) }
     }
 }
 
 // All that's known of the fronts once the scan has ended.
-pub spec fn are_complete(query: Query, fronts: [Front], max_ways: Int) -> Bool {
+pub spec fn are_complete(query: Query, fronts: Fronts, max_ways: Int) -> Bool {
   are_sound(query, fronts, query.schedule.departures.size)
     and are_counted(query, fronts, max_ways)
     and every route: List<Size> {
@@ -72,51 +48,51 @@ pub spec fn are_complete(query: Query, fronts: [Front], max_ways: Int) -> Bool {
 }
 
 // Where this leg's label is, in the front that it arrives at.
-spec fn position_of(query: Query, fronts: [Front], leg: Int) -> Int {
+spec fn position_of(query: Query, fronts: Fronts, leg: Int) -> Int {
   departure = query.schedule.departures.get(leg) else return -1
-  front = fronts.get(departure.to) else return -1
+  front = fronts.of_terminals.get(departure.to) else return -1
   front.find_where(label => label.departure == leg) else -1
 }
 
 // How many tied routes are numbered ahead of those that arrive by this leg.
-spec fn ways_ahead_of(query: Query, fronts: [Front], leg: Int) -> Int {
+spec fn ways_ahead_of(query: Query, fronts: Fronts, leg: Int) -> Int {
   opaque
 
   claim result >= 0
 
   departure = query.schedule.departures.get(leg) else return 0
-  front = fronts.get(departure.to) else return 0
+  front = fronts.of_terminals.get(departure.to) else return 0
   ways_before(front, position_of(query, fronts, leg))
 }
 
 // The number that `route_to` turns into this route.
-pub spec fn number_of(query: Query, fronts: [Front], route: [Size]) -> Int {
+pub spec fn number_of(query: Query, fronts: Fronts, route: [Size]) -> Int {
   route.sum(leg => ways_ahead_of(query, fronts, leg))
 }
 
-proof fn finds_label(query: Query, fronts: [Front], max_ways: Int, terminal: Size, position: Size) {
+proof fn finds_label(query: Query, fronts: Fronts, max_ways: Int, terminal: Size, position: Size) {
   require are_sound(query, fronts, query.schedule.departures.size),
     are_counted(query, fronts, max_ways)
-  require terminal < fronts.size, position < fronts[terminal].size
-  claim position_of(query, fronts, fronts[terminal][position].departure) == position
-  claim ways_ahead_of(query, fronts, fronts[terminal][position].departure)
-    == ways_before(fronts[terminal], position)
-  claim is_counted(query, fronts, fronts[terminal], position, max_ways)
+  require terminal < fronts.of_terminals.size, position < fronts.of_terminals[terminal].size
+  claim position_of(query, fronts, fronts.of_terminals[terminal][position].departure) == position
+  claim ways_ahead_of(query, fronts, fronts.of_terminals[terminal][position].departure)
+    == ways_before(fronts.of_terminals[terminal], position)
+  claim is_counted(fronts.of_terminals[terminal], position, max_ways)
 }
 
 // What `route_to` needs of the counts, whatever their limit was.
-pub spec fn are_numbered(query: Query, fronts: [Front]) -> Bool {
-  every front in fronts {
+pub spec fn are_numbered(query: Query, fronts: Fronts) -> Bool {
+  every front in fronts.of_terminals {
     every position, label in front {
       before = ways_before(front, position)
       ways_ahead_of(query, fronts, label.departure) == before
-        and label.ways <= before + own_ways(query, fronts, label)
+        and label.ways <= before + own_ways(label)
         and avoids_origin(query, [label.departure])
     }
   }
 }
 
-pub proof fn numbers_all(query: Query, fronts: [Front], max_ways: Int) {
+pub proof fn numbers_all(query: Query, fronts: Fronts, max_ways: Int) {
   require are_complete(query, fronts, max_ways)
   claim are_numbered(query, fronts)
 }
@@ -124,7 +100,7 @@ pub proof fn numbers_all(query: Query, fronts: [Front], max_ways: Int) {
 // Among labels with one price, each one's routes are numbered after those of the ones before it.
 proof fn ways_add_up(
   query: Query,
-  fronts: [Front],
+  fronts: Fronts,
   max_ways: Int,
   terminal: Size,
   earlier: Size,
@@ -132,11 +108,11 @@ proof fn ways_add_up(
 ) {
   require are_sound(query, fronts, query.schedule.departures.size),
     are_counted(query, fronts, max_ways)
-  require terminal < fronts.size, earlier < later < fronts[terminal].size
-  require fronts[terminal][earlier].price == fronts[terminal][later].price
-  claim fronts[terminal][earlier].ways
-    <= ways_before(fronts[terminal], later)
-    < fronts[terminal][later].ways
+  require terminal < fronts.of_terminals.size, earlier < later < fronts.of_terminals[terminal].size
+  require fronts.of_terminals[terminal][earlier].price == fronts.of_terminals[terminal][later].price
+  claim fronts.of_terminals[terminal][earlier].ways
+    <= ways_before(fronts.of_terminals[terminal], later)
+    < fronts.of_terminals[terminal][later].ways
   decreases later
 
   if earlier < later - 1 {
@@ -151,14 +127,8 @@ spec fn avoids_destination(query: Query, route: [Size]) -> Bool {
 }
 
 // The route has this label's price, and arrives before any label after it.
-spec fn ties_at(
-  query: Query,
-  fronts: [Front],
-  route: [Size],
-  terminal: Int,
-  position: Int,
-) -> Bool {
-  front = fronts.get(terminal) else return false
+spec fn ties_at(query: Query, fronts: Fronts, route: [Size], terminal: Int, position: Int) -> Bool {
+  front = fronts.of_terminals.get(terminal) else return false
   label = front.get(position) else return false
   can_follow(query, route)
     and avoids_origin(query, route)
@@ -172,22 +142,22 @@ spec fn ties_at(
 // Unless the count reached its limit, a tied route's last leg has a label of its own.
 proof fn has_own_label(
   query: Query,
-  fronts: [Front],
+  fronts: Fronts,
   max_ways: Int,
   route: List<Size>,
   terminal: Size,
   position: Size,
 ) {
   require are_complete(query, fronts, max_ways), ties_at(query, fronts, route, terminal, position)
-  require fronts[terminal][position].ways < max_ways
+  require fronts.of_terminals[terminal][position].ways < max_ways
 
   spec own = position_of(query, fronts, route[route.size - 1])
   claim 0 <= own <= position
-    and fronts[terminal][own].departure == route[route.size - 1]
-    and fronts[terminal][own].price == fronts[terminal][position].price
-    and fronts[terminal][own].ways <= fronts[terminal][position].ways
+    and fronts.of_terminals[terminal][own].departure == route[route.size - 1]
+    and fronts.of_terminals[terminal][own].price == fronts.of_terminals[terminal][position].price
+    and fronts.of_terminals[terminal][own].ways <= fronts.of_terminals[terminal][position].ways
 
-  found = fronts[terminal].find_where(
+  found = fronts.of_terminals[terminal].find_where(
     label => stands_for(
       label,
       route[route.size - 1],
@@ -206,7 +176,7 @@ proof fn has_own_label(
 // Without its last leg, a tied route ties at the feed of that leg's label.
 proof fn ties_at_feed(
   query: Query,
-  fronts: [Front],
+  fronts: Fronts,
   max_ways: Int,
   route: List<Size>,
   terminal: Size,
@@ -215,20 +185,20 @@ proof fn ties_at_feed(
   require are_sound(query, fronts, query.schedule.departures.size),
     are_counted(query, fronts, max_ways)
   require can_follow(query, route), avoids_origin(query, route), avoids_destination(query, route)
-  require terminal < fronts.size, own < fronts[terminal].size
+  require terminal < fronts.of_terminals.size, own < fronts.of_terminals[terminal].size
 
-  spec label = fronts[terminal][own]
+  spec label = fronts.of_terminals[terminal][own]
 
   require label.departure == route[route.size - 1], label.price.units == price_of(query, route)
 
   spec from = query.schedule.departures[label.departure].from
   spec start = route[..route.size - 1]
-  claim (label.feed is none) == (route.size == 1)
-  claim if label.feed is some(feed) { ties_at(query, fronts, start, from, feed) }
+  claim (label.feeds is none) == (route.size == 1)
+  claim if label.feeds?.full is some(feed) { ties_at(query, fronts, start, from, feed) }
   claim number_of(query, fronts, route)
-    == number_of(query, fronts, start) + ways_before(fronts[terminal], own)
+    == number_of(query, fronts, start) + ways_before(fronts.of_terminals[terminal], own)
   claim label.ways
-    == min(ways_before(fronts[terminal], own) + own_ways(query, fronts, label), max_ways)
+    == min(ways_before(fronts.of_terminals[terminal], own) + own_ways(label), max_ways)
 
   finds_label(query, fronts, max_ways, terminal, own)
 }
@@ -236,28 +206,28 @@ proof fn ties_at_feed(
 // A tied route's number is among those that its last leg's label counts.
 proof fn is_numbered(
   query: Query,
-  fronts: [Front],
+  fronts: Fronts,
   max_ways: Int,
   route: List<Size>,
   terminal: Size,
   position: Size,
 ) {
   require are_complete(query, fronts, max_ways), ties_at(query, fronts, route, terminal, position)
-  require fronts[terminal][position].ways < max_ways
+  require fronts.of_terminals[terminal][position].ways < max_ways
 
   spec own = position_of(query, fronts, route[route.size - 1])
   claim 0 <= own <= position
-    and ways_before(fronts[terminal], own)
+    and ways_before(fronts.of_terminals[terminal], own)
       <= number_of(query, fronts, route)
-      < fronts[terminal][own].ways
-      <= fronts[terminal][position].ways
+      < fronts.of_terminals[terminal][own].ways
+      <= fronts.of_terminals[terminal][position].ways
 
   decreases route.size
 
   has_own_label(query, fronts, max_ways, route, terminal, position)
   ties_at_feed(query, fronts, max_ways, route, terminal, own)
-  label = fronts[terminal][own]
-  if label.feed is some(feed) {
+  label = fronts.of_terminals[terminal][own]
+  if label.feeds?.full is some(feed) {
     from = query.schedule.departures[label.departure].from
     is_numbered(query, fronts, max_ways, route[..route.size - 1], from, feed)
   }
@@ -266,7 +236,7 @@ proof fn is_numbered(
 // No two routes that tie at a label have the same number.
 proof fn has_own_number(
   query: Query,
-  fronts: [Front],
+  fronts: Fronts,
   max_ways: Int,
   route: List<Size>,
   other: List<Size>,
@@ -276,7 +246,7 @@ proof fn has_own_number(
   require are_complete(query, fronts, max_ways)
   require ties_at(query, fronts, route, terminal, position),
     ties_at(query, fronts, other, terminal, position)
-  require fronts[terminal][position].ways < max_ways
+  require fronts.of_terminals[terminal][position].ways < max_ways
   require number_of(query, fronts, route) == number_of(query, fronts, other)
   claim route == other
   decreases route.size
@@ -295,8 +265,8 @@ proof fn has_own_number(
   prove own == others
   ties_at_feed(query, fronts, max_ways, route, terminal, own)
   ties_at_feed(query, fronts, max_ways, other, terminal, own)
-  label = fronts[terminal][own]
-  if label.feed is some(feed) {
+  label = fronts.of_terminals[terminal][own]
+  if label.feeds?.full is some(feed) {
     from = query.schedule.departures[label.departure].from
     has_own_number(
       query,
@@ -323,15 +293,15 @@ proof fn arrives_later(query: Query, route: [Size], earlier: Int, later: Int) {
 // A route that left the destination again would be beaten by its own start.
 proof fn stays_at_destination(
   query: Query,
-  fronts: [Front],
+  fronts: Fronts,
   max_ways: Int,
   route: List<Size>,
   position: Size,
   at: Size,
 ) {
-  require are_complete(query, fronts, max_ways), position < fronts[query.destination].size
+  require are_complete(query, fronts, max_ways), position < fronts.at_destination(query).size
 
-  spec label = fronts[query.destination][position]
+  spec label = fronts.at_destination(query)[position]
 
   require is_tie(query, route, label.price.units, label.arrives), at < route.size
 
@@ -352,15 +322,15 @@ pub spec fn is_last_to_arrive(front: [Label], position: Size) -> Bool {
 
 proof fn ties_at_destination(
   query: Query,
-  fronts: [Front],
+  fronts: Fronts,
   max_ways: Int,
   route: List<Size>,
   position: Size,
 ) {
   require are_complete(query, fronts, max_ways),
-    is_last_to_arrive(fronts[query.destination], position)
+    is_last_to_arrive(fronts.at_destination(query), position)
 
-  spec label = fronts[query.destination][position]
+  spec label = fronts.at_destination(query)[position]
 
   require is_tie(query, route, label.price.units, label.arrives)
 
@@ -376,16 +346,16 @@ proof fn ties_at_destination(
 // If the count didn't reach its limit, a list that has a tie for each number has them all.
 pub proof fn is_among(
   query: Query,
-  fronts: [Front],
+  fronts: Fronts,
   max_ways: Int,
   route: List<Size>,
   position: Size,
   listed: [List<Size>],
 ) {
   require are_complete(query, fronts, max_ways),
-    is_last_to_arrive(fronts[query.destination], position)
+    is_last_to_arrive(fronts.at_destination(query), position)
 
-  spec label = fronts[query.destination][position]
+  spec label = fronts.at_destination(query)[position]
 
   require is_tie(query, route, label.price.units, label.arrives)
   require listed.size == label.ways < max_ways
