@@ -667,6 +667,78 @@ test "a same-carrier transfer is marked, even if the full time would have done" 
   })
 }
 
+test "the shorter time makes a connection, even with no time to spare" with scenarios {
+  with_tool(() => {
+    for (minutes, transfer) in [("120", "2h, with 0m"), ("0", "0m, with 2h")] {
+      output = run_on(with_same_carrier(with_departure(ta31), "LAX", minutes)).stdout
+      expect totals(output) == ["1,247.80", "1,027.60", "954.20", "254.50"]
+      expect outline(output, 2) == [
+        "Choice 2 of 4: 1,027.60 USD, arrives 2027-03-02 06:30-06:00",
+        "  SHA to LAX by Tern Air TA22: 752.35 USD",
+        "  Transfer at LAX (same carrier): {transfer} to spare",
+        "  LAX to CHI by Tern Air TA31: 275.25 USD",
+      ]
+      expect choice_lines(output, 3)[1..] == choice_lines(example_output, 2)[1..]
+    }
+  })
+}
+
+test "it's no help if it's missed, between two carriers, or at another terminal" with scenarios {
+  with_tool(() => {
+    for schedule in [
+      with_same_carrier(with_departure(ta31), "LAX", "121"),
+      with_same_carrier(with_departure(ta31, ahead_of: "PR1"), "LAX", "0"),
+      with_same_carrier(with_same_carrier(with_departure(ta31), "SHA", "0"), "CHI", "0"),
+    ] {
+      expect schedule.contains("TA31")
+      expect run_on(schedule) == CommandResult { exit_code: 0, stdout: example_output }
+    }
+  })
+}
+
+test "handling is still charged at a same-carrier transfer" with scenarios {
+  with_tool(() => {
+    schedule = with_same_carrier(with_departure(ta31), "LAX", "120")
+    output = run_on(with_fee(schedule, "LAX", `{"per_kg": 0.15, "minimum_charge": 35}`)).stdout
+    expect totals(output) == ["1,247.80", "1,062.60", "989.20", "289.50"]
+    expect outline(output, 2)[2..4] == [
+      "  Transfer at LAX (same carrier): 2h, with 0m to spare",
+      "  Handling at LAX: 120 kg × 0.15 = 18.00 USD, raised to the minimum of 35.00 USD",
+    ]
+  })
+}
+
+// Ships to DTW, which only Prairie Road reaches, from CHI.
+fn run_to_dtw(minutes_at_chi: Str) -> CommandResult {
+  pr9 = `{"service": "PR9", "from": "CHI", "to": "DTW", "rate_per_kg": 0.5, `
+    + `"cutoff": "2027-03-04 22:30", "departs": "2027-03-04 23:00", "arrives": "2027-03-05 06:00"}`
+  dtw = `{"code": "DTW", "utc_offset": "-05:00", "transfer_minutes": 120}`
+  schedule = with_departure(pr9, ahead_of: "PR1").replace(`180}`, "180}, {dtw}")
+  run_on(
+    with_same_carrier(with_same_carrier(schedule, "LAX", "120"), "CHI", minutes_at_chi),
+    shipment_json.replace("CHI", "DTW"),
+  )
+}
+
+test "each transfer of an itinerary has its own time" with scenarios {
+  with_tool(() => {
+    expect outline(run_to_dtw("30").stdout, 1) == [
+      "Choice 1 of 1: 1,137.70 USD, arrives 2027-03-05 06:00-05:00",
+      "  SHA to LAX by Tern Air TA22: 752.35 USD",
+      "  Transfer at LAX: 6h, with 15h to spare",
+      "  LAX to CHI by Prairie Road PR3: 201.85 USD",
+      "  Transfer at CHI (same carrier): 30m, with 0m to spare",
+      "  CHI to DTW by Prairie Road PR9: 183.50 USD",
+    ]
+    expect outline(run_to_dtw("31").stdout, 1) == [
+      "Choice 1 of 1: 1,431.30 USD, arrives 2027-03-05 06:00-05:00",
+      "  SHA to CHI by Tern Air TA10: 1,247.80 USD",
+      "  Transfer at CHI: 3h, with 2d 19h to spare",
+      "  CHI to DTW by Prairie Road PR9: 183.50 USD",
+    ]
+  })
+}
+
 test "five ties are listed, unless --ties says otherwise" with scenarios {
   with_tool(() => {
     var given = Timetable.from_json(schedule_json)

@@ -107,6 +107,34 @@ test "a caller can add breaks, surcharges and handling, and gets each of their f
   }
 }
 
+test "a caller can give a terminal a shorter time for one carrier" {
+  var given = timetable()
+  given.terminals.push(Terminal { ..given.terminals[1], code: "C" })
+  given.carriers[0].departures.push(DepartureListing {
+    service: "Onward",
+    from: "B",
+    to: "C",
+    cutoff: march_first("12:30"),
+    departs: march_first("13:00"),
+    arrives: march_first("14:00"),
+    rate_per_kg: 2000,
+  })
+
+  shipment = Shipment { ..parcel(), to: "C" }
+  usual = Schedule.of(given)
+  expect search(Query.of(usual, shipment)).is_empty()
+
+  given.terminals[1].same_carrier_minutes = 30
+  shorter = Schedule.of(given)
+  expect only_choice(search(Query.of(shorter, shipment))).price == 42_000
+
+  given.terminals[1].same_carrier_minutes = 61
+  expect Schedule.of(given) fails Invalid {
+    path: "terminals[1].same_carrier_minutes",
+    problem: :same_carrier_too_long,
+  }
+}
+
 test "a caller can choose how many ties are listed" {
   schedule = Schedule.of(timetable())
   shipment = parcel()
