@@ -78,6 +78,22 @@ def priced_world(departures=1, cargo=1, breaks=0, surcharges=0, surcharge_kinds=
     return schedule, shipment
 
 
+def hub_world(carriers, departures):
+    """Each carrier flies into a hub and out of it. All the arrivals tie, but need the shorter time."""
+    schedule, shipment = world()
+    hub = schedule["terminals"][0]
+    hub.update(transfer_minutes=3 * departures * carriers, same_carrier_minutes=0)
+    schedule["carriers"] = [
+        {
+            "name": name, "tariff": TARIFF, "refuses": [],
+            "departures": [departure("A", hub["code"], at * departures + n) for n in range(departures)]
+            + [departure(hub["code"], "Z", (carriers + at) * departures + n) for n in range(departures)],
+        }
+        for at, name in enumerate(names("Line", carriers))
+    ]
+    return schedule, shipment
+
+
 def run(schedule, shipment):
     """Returns the processor time taken, and the megabytes read and printed."""
     for name, value in ("schedule.json", schedule), ("shipment.json", shipment):
@@ -107,6 +123,10 @@ def cases():
     # Ties can meet at a transfer or at the destination, or come from several legs at once.
     for counts in [150_000, 1], [150_000], [1, 150_000], [75_000, 2]:
         yield f"ties of {counts}", tied_world(counts)
+
+    # A departure goes through neither a hub's carriers, nor the arrivals between its two times.
+    for carriers, departures in (1, 75_000), (300, 300), (75_000, 1):
+        yield f"a hub of {carriers} carriers with {departures} flights each", hub_world(carriers, departures)
 
 
 plain_seconds, plain_size = run(*world(departures=100_000))

@@ -11,6 +11,7 @@ import sys
 import time
 
 START = datetime.datetime(2027, 1, 1)
+SHORTER_TIME, FULL_TIME, CUTOFF = range(3)  # Events at the same minute are played in this order.
 
 
 def clock(minute, terminal):
@@ -18,7 +19,7 @@ def clock(minute, terminal):
     return local.isoformat(" ", "minutes")
 
 
-def run(terminal_count, legs, *options, add_charges=lambda schedule: None):
+def run(terminal_count, legs, *options, change=lambda schedule: None):
     """Sends 1 kg from the first terminal to the last. A leg is (from, to, cutoff, arrival, price)."""
     terminals = [
         {"code": f"T{n}", "utc_offset": f"{n % 25 - 12:+03}:00", "transfer_minutes": 30}
@@ -34,7 +35,7 @@ def run(terminal_count, legs, *options, add_charges=lambda schedule: None):
     tariff = {"divisor": 6000, "rounding": "up", "step_kg": 1}
     carrier = {"name": "C", "tariff": tariff, "refuses": [], "departures": departures}
     schedule = {"currency": "USD", "cargo_kinds": ["g"], "terminals": terminals, "carriers": [carrier]}
-    add_charges(schedule)
+    change(schedule)
     shipment = {
         "from": "T0", "to": f"T{terminal_count - 1}", "ready": clock(0, 0),
         "weight_kg": 1, "volume_m3": 0.001, "cargo": ["g"],
@@ -55,16 +56,22 @@ def choices(output):
     return [(int(price.replace(",", "")), arrives) for price, arrives in found]
 
 
-def expected_choices(legs, destination):
+def expected_choices(legs, destination, transfer=30, carrier_of=lambda n: 0, same_carrier_minutes=None):
     """Plays every cutoff and every end of a transfer in order, keeping the best price so far."""
-    events = [(leg[2], 1, n) for n, leg in enumerate(legs)]
-    events += [(leg[3] + 30, 0, n) for n, leg in enumerate(legs)]
+    events = [(leg[2], CUTOFF, n) for n, leg in enumerate(legs)]
+    events += [(leg[3] + transfer, FULL_TIME, n) for n, leg in enumerate(legs)]
+    events += [
+        (leg[3] + same_carrier_minutes[leg[1]], SHORTER_TIME, n)
+        for n, leg in enumerate(legs) if leg[1] in (same_carrier_minutes or {})
+    ]
     waiting = collections.defaultdict(lambda: float("inf"), {0: 0})
     aboard, best = {}, {}
-    for _, is_cutoff, n in sorted(events):
+    for _, kind, n in sorted(events):
         a, b, _, arrival, price = legs[n]
-        if is_cutoff:
-            aboard[n] = waiting[a] + price
+        if kind == CUTOFF:
+            aboard[n] = min(waiting[a], waiting[a, carrier_of(n)]) + price
+        elif kind == SHORTER_TIME:
+            waiting[b, carrier_of(n)] = min(waiting[b, carrier_of(n)], aboard[n])
         elif aboard[n] < waiting[b]:
             waiting[b] = aboard[n]
             if b == destination:
@@ -98,7 +105,24 @@ def busy_network(size):
         (a, b, cutoff, arrival, min(2 * price + 300, 2 * legs[n - 1][4] + 600) + b % 7 * 100)
         for n, (a, b, cutoff, arrival, price) in enumerate(legs)
     ]
-    assert choices(run(100, legs, add_charges=add_charges)) == expected_choices(whole, 99)
+    assert choices(run(100, legs, change=add_charges)) == expected_choices(whole, 99)
+
+    # Three carriers share the legs. A transfer takes a day, but two terminals in three have a shorter time.
+    shorter = {n: n % 5 for n in range(100) if n % 3}
+
+    def share_out(schedule):
+        [carrier] = schedule["carriers"]
+        schedule["carriers"] = [
+            {**carrier, "name": f"C{n}", "departures": carrier["departures"][n::3]} for n in range(3)
+        ]
+        for n, terminal in enumerate(schedule["terminals"]):
+            terminal["transfer_minutes"] = 1440
+            if n in shorter:
+                terminal["same_carrier_minutes"] = shorter[n]
+
+    with_shorter = expected_choices(legs, 99, 1440, lambda n: n % 3, shorter)
+    assert with_shorter != expected_choices(legs, 99, 1440)
+    assert choices(run(100, legs, change=share_out)) == with_shorter
 
 
 def long_chain_of_ties(length):
