@@ -10,7 +10,7 @@
 //
 // Ties can multiply with each leg, so they're counted here and not listed. Labels with one price
 // stand side by side, and `route_to` turns a number back into a route.
-part proofs/fronts, proofs/ties
+part proofs/fronts, proofs/offers, proofs/ties
 
 import ./local_time { UtcMinute }
 import ./query { Query }
@@ -72,7 +72,7 @@ pub fn scan(query: Query, max_ways: Ways) -> Fronts {
 
   for at, departure in query.schedule.departures {
     invariant are_sound(query, fronts, at)
-    invariant are_counted(query, fronts, max_ways)
+    invariant are_counted(fronts, max_ways)
     invariant every route: List<Size> { covers(query, fronts, at, max_ways, route) }
 
     found = cheapest_label(query, fronts, at, max_ways)
@@ -85,7 +85,13 @@ pub fn scan(query: Query, max_ways: Ways) -> Fronts {
     }
 
     label = found else continue
+    spec before = fronts
     keep(query, edit fronts, label, max_ways)
+    proof stays_sound(query, before, fronts, label, max_ways)
+    proof stays_counted(query, before, fronts, label, max_ways)
+    prove every route: List<Size> { covers(query, fronts, at + 1, max_ways, route) } by {
+      stays_covered(query, before, fronts, label, max_ways, route)
+    }
   }
 
   fronts
@@ -93,6 +99,11 @@ pub fn scan(query: Query, max_ways: Ways) -> Fronts {
 
 // Offers a label to each front that it belongs in.
 fn keep(query: Query, edit fronts: Fronts, label: Label, max_ways: Ways) {
+  proved require label.departure < query.schedule.departures.size
+  proved require fronts.of_terminals.size == query.schedule.terminals.size
+  proved require label.ways <= max_ways
+  claim is_kept(query, old fronts, fronts, label, max_ways)
+
   departure = query.schedule.departures[label.departure]
   is_destination = departure.to == query.destination
   offer(edit fronts.of_terminals[departure.to], label, is_destination, max_ways)
@@ -139,6 +150,19 @@ fn cheapest_label(query: Query, fronts: Fronts, at: Size, max_ways: Ways) -> Lab
 
 // Returns none if no cargo can make the departure's cutoff.
 fn cheapest_feeds(query: Query, fronts: Fronts, departure: Departure) -> Feeds? {
+  spec is_destination = departure.from == query.destination
+  spec all = fronts.at(full_place(departure))
+  spec same = fronts.at(short_place(departure))
+
+  proved require departure.from < query.schedule.terminals.size
+  proved require is_ordered(all, is_destination) and is_ordered(same, is_destination)
+  proved require includes(all, same, is_destination)
+  claim if result is some(feeds) { are_feeds_for(query, fronts, departure, feeds) }
+  claim if result is none {
+    (every label in all { label.arrives > full_deadline(query, departure) })
+      and every label in same { label.arrives > short_deadline(query, departure) }
+  }
+
   terminal = query.schedule.terminals[departure.from]
   cutoff = departure.cutoff.utc()
   front = fronts.at(Place { terminal: departure.from })
@@ -150,12 +174,21 @@ fn cheapest_feeds(query: Query, fronts: Fronts, departure: Departure) -> Feeds? 
   full = last_at(in_full, price)
   short = last_at(in_short, price)
   both = last_at(in_time(own, terminal.transfer_minutes, cutoff), price)
+  prove is_last_feed(front, full, full_deadline(query, departure), price)
+  prove is_last_feed(own, short, short_deadline(query, departure), price)
+  prove is_last_feed(own, both, full_deadline(query, departure), price)
+  proof counts_both(front, own, is_destination, full, both, full_deadline(query, departure), price)
+  prove ways_of(own, both) <= ways_of(own, short)
   ways = ways_at(front, full) + ways_at(own, short) - ways_at(own, both)
   Feeds { price, ways, full, short, both }
 }
 
 // The labels that make the cutoff after this transfer time.
 fn in_time(front: [Label], transfer: Minutes, cutoff: UtcMinute) -> [Label] {
+  proved require is_ordered(front, false)
+  claim result.size <= front.size and result == front[..result.size]
+  claim every at, label in front { (at < result.size) == (label.arrives + transfer <= cutoff) }
+
   front[..front.partition_point(label => transfer <= cutoff - label.arrives)]
 }
 
@@ -170,6 +203,9 @@ fn last_at(front: [Label], price: Price) -> Size? {
 }
 
 fn ways_at(front: [Label], feed: Size?) -> Int {
+  proved require if feed is some(position) { position < front.size }
+  claim result == ways_of(front, feed)
+
   if feed is some(position) { front[position].ways } else { 0 }
 }
 
@@ -187,21 +223,8 @@ fn add_leg(query: Query, so_far: Price, at: Size) -> Price {
 
 // Adds a label, which arrives no earlier than any in the front, unless it adds nothing to them.
 fn offer(edit front: Front, label: Label, is_destination: Bool, max_ways: Ways) {
-  proved require is_ordered(front, is_destination)
-  proved require every kept in front { kept.arrives <= label.arrives }
-  claim is_ordered(front, is_destination)
-  proved require label.ways <= max_ways and every kept in front { kept.ways <= max_ways }
-  claim any kept in front {
-    stands_for(kept, label.departure, label.arrives, label.price.units, is_destination, max_ways)
-  }
-
-  claim if front != old front {
-    before = ways_before(front, front.size - 1)
-    before < max_ways and front[front.size - 1].ways == min(before + label.ways, max_ways)
-  }
-
-  claim front == old front
-    or front.size > 0 and front == old front + [Label { ..label, ways: front[front.size - 1].ways }]
+  proved require label.ways <= max_ways
+  claim is_offered(old front, front, label, is_destination, max_ways)
 
   var ways = label.ways
   if front.last() is some(last) and last.price <= label.price {
@@ -221,7 +244,7 @@ pub fn route_to(query: Query, fronts: Fronts, position: Size, way: Size) -> List
   spec front = fronts.at_destination(query)
 
   proved require are_sound(query, fronts, query.schedule.departures.size)
-  proved require are_numbered(query, fronts)
+  proved require are_numbered(fronts)
   proved require position < front.size and way < front[position].ways
   claim never panics
   claim terminates
@@ -234,6 +257,11 @@ pub fn route_to(query: Query, fronts: Fronts, position: Size, way: Size) -> List
   while label.feeds is some(feeds) {
     decreases label.departure
     invariant is_fed(query, fronts, label)
+    invariant rest < own_ways(label)
+      and ways_ahead_of(front, last_leg)
+          + number_by_transfers(query, fronts, backward.reversed())
+          + rest
+        == way
     invariant avoids_origin(query, backward)
     invariant backward.size + label.departure <= query.schedule.departures.size
     invariant backward.size > 0
@@ -244,7 +272,9 @@ pub fn route_to(query: Query, fronts: Fronts, position: Size, way: Size) -> List
     invariant price_of(query, backward) + label.price.units - leg_cost(query, label.departure)
       == front[position].price.units + fee_at(query, query.origin)
 
-    (label, rest) = pick_feed(fronts, query.schedule.departures[label.departure], feeds, rest)
+    (label, rest) = pick_feed(query, fronts, label.departure, feeds, rest)
+    proof numbers_first_transfer(query, fronts, label.departure, backward.reversed())
+    prove (backward + [label.departure]).reversed() == [label.departure] + backward.reversed()
     backward.push(label.departure)
   }
 
@@ -253,7 +283,18 @@ pub fn route_to(query: Query, fronts: Fronts, position: Size, way: Size) -> List
 
 // Finds the label before a departure, on one of the ways to make its cutoff. Those that have the
 // full transfer time arrive earlier, so come first.
-fn pick_feed(fronts: Fronts, departure: Departure, feeds: Feeds, way: Size) -> (Label, Size) {
+fn pick_feed(query: Query, fronts: Fronts, leg: Size, feeds: Feeds, way: Size) -> (Label, Size) {
+  proved require are_sound(query, fronts, query.schedule.departures.size)
+  proved require are_numbered(fronts)
+  proved require leg < query.schedule.departures.size and way < feeds.ways
+  proved require are_feeds_for(query, fronts, query.schedule.departures[leg], feeds)
+  claim never panics
+  claim is_fed(query, fronts, result.0) and result.0.price == feeds.price
+  claim connects(query, result.0.departure, leg) and result.0.departure < leg
+  claim result.1 < own_ways(result.0)
+  claim ways_ahead_at_transfer(query, fronts, result.0.departure, leg) + result.1 == way
+
+  departure = query.schedule.departures[leg]
   front = fronts.at(Place { terminal: departure.from })
   if feeds.full is some(full) and way < front[full].ways { return pick(front, full, way) }
 

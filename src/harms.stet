@@ -44,7 +44,14 @@ spec fn is_ready_for(given: Timetable, shipment: Shipment, first: Departure) -> 
   }
 }
 
+spec fn have_one_carrier(given: Timetable, departure: Departure, next: Departure) -> Bool {
+  arriving = given.carriers.get(departure.carrier) else return false
+  leaving = given.carriers.get(next.carrier) else return false
+  arriving.name == leaving.name
+}
+
 // The next departure leaves from where this one arrives, with the transfer time before its cutoff.
+// Less will only do between two legs of one carrier, and then no less than that terminal gives.
 spec fn has_time_for(given: Timetable, departure: Departure, next: Departure) -> Bool {
   every inbound: DepartureListing {
     every outbound: DepartureListing {
@@ -53,7 +60,10 @@ spec fn has_time_for(given: Timetable, departure: Departure, next: Departure) ->
             and is_as_listed(next, outbound, given.terminals)
             and hub.code == inbound.to {
           outbound.from == hub.code
-            and are_apart(inbound.arrives, outbound.cutoff, hub, hub.transfer_minutes)
+            and (are_apart(inbound.arrives, outbound.cutoff, hub, hub.transfer_minutes)
+              or have_one_carrier(given, departure, next)
+                and hub.same_carrier_minutes is some(minutes)
+                and are_apart(inbound.arrives, outbound.cutoff, hub, minutes))
         }
       }
     }

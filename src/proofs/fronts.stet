@@ -78,32 +78,69 @@ spec fn is_fed(query: Query, fronts: Fronts, label: Label) -> Bool {
 }
 
 // Arrivals never get earlier, and prices never rise. At the destination, later means cheaper.
+// At one price, the counts rise.
 pub spec fn is_ordered(front: [Label], is_destination: Bool) -> Bool {
   every later in 0..front.size {
     every earlier in 0..later {
       front[earlier].arrives <= front[later].arrives
         and front[earlier].price >= front[later].price
-        and if is_destination and front[earlier].price == front[later].price {
-          front[earlier].arrives == front[later].arrives
+        and if front[earlier].price == front[later].price {
+          front[earlier].ways < front[later].ways
+            and if is_destination { front[earlier].arrives == front[later].arrives }
         }
     }
   }
 }
 
-// Each label is a real way to reach its place, by one of the first `done` departures.
+// The terminal's front has a label that's as early and as cheap as one of a carrier's. If it's no
+// cheaper, it counts as many ways, except at the destination, where later ties are dropped.
+spec fn includes_label(kept: Label, label: Label, is_destination: Bool) -> Bool {
+  kept.arrives <= label.arrives
+    and kept.price <= label.price
+    and if kept.price == label.price and not is_destination { kept.ways >= label.ways }
+}
+
+spec fn includes(front: [Label], own: [Label], is_destination: Bool) -> Bool {
+  opaque
+
+  every label in own {
+    any kept in front { includes_label(kept, label, is_destination) }
+  }
+}
+
+// The ways that are taken off for being counted twice really are in the terminal's count.
+proof fn counts_both(
+  front: [Label],
+  own: [Label],
+  is_destination: Bool,
+  full: Size?,
+  both: Size?,
+  deadline: Int,
+  price: Price,
+) {
+  require is_ordered(front, is_destination), includes(front, own, is_destination)
+  require is_last_feed(front, full, deadline, price), is_last_feed(own, both, deadline, price)
+  claim if both is not none { full is not none }
+  claim if not is_destination { ways_of(own, both) <= ways_of(front, full) }
+}
+
+// Each label is a real way to reach this place, by one of the first `done` departures.
+spec fn is_sound_at(query: Query, fronts: Fronts, done: Int, place: Place) -> Bool {
+  front = fronts.at(place)
+  is_destination = place.terminal == query.destination
+  is_ordered(front, is_destination)
+    and includes(fronts.at(Place { terminal: place.terminal }), front, is_destination)
+    and every label in front {
+      label.departure < done
+        and label.price.units <= price_of_all(query, done)
+        and is_fed(query, fronts, label)
+        and arrives_at(query, label.departure, place)
+    }
+}
+
 pub spec fn are_sound(query: Query, fronts: Fronts, done: Int) -> Bool {
   fronts.of_terminals.size == query.schedule.terminals.size
-    and (every place: Place {
-      is_ordered(fronts.at(place), place.terminal == query.destination)
-    })
-    and every place: Place {
-      every label in fronts.at(place) {
-        label.departure < done
-          and label.price.units <= price_of_all(query, done)
-          and is_fed(query, fronts, label)
-          and arrives_at(query, label.departure, place)
-      }
-    }
+    and every place: Place { is_sound_at(query, fronts, done, place) }
 }
 
 // The label is at least as good as arriving by this leg at this price. Unless it's the leg's own
@@ -124,6 +161,19 @@ pub spec fn stands_for(
       or label.ways == max_ways)
 }
 
+spec fn is_covered_by(query: Query, front: [Label], max_ways: Int, route: [Size]) -> Bool {
+  route.size > 0 and any label in front {
+    stands_for(
+      label,
+      route[route.size - 1],
+      arrival_of(query, route),
+      price_of(query, route),
+      end_of(query, route) == query.destination,
+      max_ways,
+    )
+  }
+}
+
 // If the cargo can follow this route, and it ends with one of the first `done` departures, then
 // each front where it ends has a label that stands for it. The origin needs none.
 pub spec fn covers(query: Query, fronts: Fronts, done: Int, max_ways: Int, route: [Size]) -> Bool {
@@ -131,16 +181,7 @@ pub spec fn covers(query: Query, fronts: Fronts, done: Int, max_ways: Int, route
   if can_follow(query, route) and route[route.size - 1] < done and end != query.origin {
     every place: Place {
       if arrives_at(query, route[route.size - 1], place) {
-        any label in fronts.at(place) {
-          stands_for(
-            label,
-            route[route.size - 1],
-            arrival_of(query, route),
-            price_of(query, route),
-            end == query.destination,
-            max_ways,
-          )
-        }
+        is_covered_by(query, fronts.at(place), max_ways, route)
       }
     }
   }
@@ -207,5 +248,14 @@ proof fn beats_route(
   is_ready_for_each_leg(query, route, route.size - 1)
 
   // This is why one pass is enough: the scan has already covered the rest of the route.
-  if route.size > 1 { has_start(query, route) }
+  if route.size > 1 {
+    has_start(query, route)
+    departure = query.schedule.departures[leg]
+    start = route[..route.size - 1]
+    prove price_of(query, route) == price_of(query, start) + leg_cost(query, leg)
+    prove arrives_at(query, start[start.size - 1], full_place(departure))
+    prove arrival_of(query, start) <= full_deadline(query, departure)
+      or arrival_of(query, start) <= short_deadline(query, departure)
+        and arrives_at(query, start[start.size - 1], short_place(departure))
+  }
 }

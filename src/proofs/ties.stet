@@ -27,97 +27,138 @@ spec fn is_in_scan_order(front: [Label]) -> Bool {
   }
 }
 
-pub spec fn are_counted(query: Query, fronts: Fronts, max_ways: Int) -> Bool {
+spec fn is_counted_front(front: [Label], max_ways: Int) -> Bool {
+  is_in_scan_order(front)
+    and every position in 0..front.size { is_counted(front, position, max_ways) }
+}
+
+pub spec fn are_counted(fronts: Fronts, max_ways: Int) -> Bool {
   opaque
 
-  fronts.of_terminals.size == query.schedule.terminals.size
-    and fronts.of_terminals[query.origin].size == 0
-    and (every front in fronts.of_terminals { is_in_scan_order(front) })
-    and every front in fronts.of_terminals {
-      every position in 0..front.size { is_counted(front, position, max_ways) }
-    }
+  every place: Place { is_counted_front(fronts.at(place), max_ways) }
 }
 
 // All that's known of the fronts once the scan has ended.
 pub spec fn are_complete(query: Query, fronts: Fronts, max_ways: Int) -> Bool {
   are_sound(query, fronts, query.schedule.departures.size)
-    and are_counted(query, fronts, max_ways)
+    and are_counted(fronts, max_ways)
     and every route: List<Size> {
       covers(query, fronts, query.schedule.departures.size, max_ways, route)
     }
 }
 
-// Where this leg's label is, in the front that it arrives at.
-spec fn position_of(query: Query, fronts: Fronts, leg: Int) -> Int {
-  departure = query.schedule.departures.get(leg) else return -1
-  front = fronts.of_terminals.get(departure.to) else return -1
+// Where this leg's label is in a front.
+spec fn position_of(front: [Label], leg: Int) -> Int {
   front.find_where(label => label.departure == leg) else -1
 }
 
-// How many tied routes are numbered ahead of those that arrive by this leg.
-spec fn ways_ahead_of(query: Query, fronts: Fronts, leg: Int) -> Int {
+// How many tied routes are numbered ahead of those that reach this front by this leg.
+spec fn ways_ahead_of(front: [Label], leg: Int) -> Int {
   opaque
 
   claim result >= 0
 
-  departure = query.schedule.departures.get(leg) else return 0
-  front = fronts.of_terminals.get(departure.to) else return 0
-  ways_before(front, position_of(query, fronts, leg))
+  ways_before(front, position_of(front, leg))
+}
+
+// How many ways the front has at this price by this time.
+spec fn ways_by(front: [Label], deadline: Int, price: Price) -> Int {
+  opaque
+
+  last = front.find_last_where(label => label.arrives <= deadline) else return 0
+  if front[last].price == price { front[last].ways } else { 0 }
+}
+
+proof fn counts_by_deadline(front: [Label], feed: Size?, deadline: Int, price: Price) {
+  require is_last_feed(front, feed, deadline, price)
+  claim ways_by(front, deadline, price) == ways_of(front, feed)
+}
+
+// How many of the tied routes to `next_leg` are numbered ahead of those that reach it by `leg`.
+spec fn ways_ahead_at_transfer(query: Query, fronts: Fronts, leg: Int, next_leg: Int) -> Int {
+  opaque
+
+  inbound = query.schedule.departures.get(leg) else return 0
+  outbound = query.schedule.departures.get(next_leg) else return 0
+  front = fronts.at(full_place(outbound))
+  deadline = full_deadline(query, outbound)
+  if inbound.arrives.utc() <= deadline { return ways_ahead_of(front, leg) }
+
+  own = fronts.at(short_place(outbound))
+  label = own.get(position_of(own, leg)) else return 0
+  ways_by(front, deadline, label.price)
+    + ways_ahead_of(own, leg)
+    - ways_by(own, deadline, label.price)
+}
+
+// The route's number among those that tie and have the same last leg.
+spec fn number_by_transfers(query: Query, fronts: Fronts, route: [Size]) -> Int {
+  if route.size < 2 { return 0 }
+  number_by_transfers(query, fronts, route[..route.size - 1])
+    + ways_ahead_at_transfer(query, fronts, route[route.size - 2], route[route.size - 1])
+}
+
+// `route_to` builds a route from its end.
+proof fn numbers_first_transfer(query: Query, fronts: Fronts, leg: Size, route: [Size]) {
+  require route.size > 0
+  claim number_by_transfers(query, fronts, [leg] + route)
+    == ways_ahead_at_transfer(query, fronts, leg, route[0])
+      + number_by_transfers(query, fronts, route)
+  decreases route.size
+
+  prove ([leg] + route)[..route.size] == [leg] + route[..route.size - 1]
+
+  if route.size > 1 {
+    numbers_first_transfer(query, fronts, leg, route[..route.size - 1])
+  }
+}
+
+// The route's number among those that tie at this place.
+spec fn number_at(query: Query, fronts: Fronts, place: Place, route: [Size]) -> Int {
+  leg = route.last() else return 0
+  ways_ahead_of(fronts.at(place), leg) + number_by_transfers(query, fronts, route)
 }
 
 // The number that `route_to` turns into this route.
 pub spec fn number_of(query: Query, fronts: Fronts, route: [Size]) -> Int {
-  route.sum(leg => ways_ahead_of(query, fronts, leg))
+  number_at(query, fronts, Place { terminal: query.destination }, route)
 }
 
-proof fn finds_label(query: Query, fronts: Fronts, max_ways: Int, terminal: Size, position: Size) {
-  require are_sound(query, fronts, query.schedule.departures.size),
-    are_counted(query, fronts, max_ways)
-  require terminal < fronts.of_terminals.size, position < fronts.of_terminals[terminal].size
-  claim position_of(query, fronts, fronts.of_terminals[terminal][position].departure) == position
-  claim ways_ahead_of(query, fronts, fronts.of_terminals[terminal][position].departure)
-    == ways_before(fronts.of_terminals[terminal], position)
-  claim is_counted(fronts.of_terminals[terminal], position, max_ways)
+proof fn finds_label(front: [Label], max_ways: Int, position: Size) {
+  require is_counted_front(front, max_ways), position < front.size
+  claim position_of(front, front[position].departure) == position
+  claim ways_ahead_of(front, front[position].departure) == ways_before(front, position)
+  claim is_counted(front, position, max_ways)
+}
+
+spec fn is_numbered_front(front: [Label]) -> Bool {
+  every position, label in front {
+    before = ways_before(front, position)
+    position_of(front, label.departure) == position
+      and ways_ahead_of(front, label.departure) == before
+      and label.ways <= before + own_ways(label)
+  }
 }
 
 // What `route_to` needs of the counts, whatever their limit was.
-pub spec fn are_numbered(query: Query, fronts: Fronts) -> Bool {
-  every front in fronts.of_terminals {
-    every position, label in front {
-      before = ways_before(front, position)
-      ways_ahead_of(query, fronts, label.departure) == before
-        and label.ways <= before + own_ways(label)
-        and avoids_origin(query, [label.departure])
-    }
-  }
+pub spec fn are_numbered(fronts: Fronts) -> Bool {
+  every place: Place { is_numbered_front(fronts.at(place)) }
 }
 
 pub proof fn numbers_all(query: Query, fronts: Fronts, max_ways: Int) {
   require are_complete(query, fronts, max_ways)
-  claim are_numbered(query, fronts)
+  claim are_numbered(fronts)
+
+  prove every place: Place { is_numbered_front(fronts.at(place)) } by {
+    prove is_counted_front(fronts.at(place), max_ways)
+  }
 }
 
 // Among labels with one price, each one's routes are numbered after those of the ones before it.
-proof fn ways_add_up(
-  query: Query,
-  fronts: Fronts,
-  max_ways: Int,
-  terminal: Size,
-  earlier: Size,
-  later: Size,
-) {
-  require are_sound(query, fronts, query.schedule.departures.size),
-    are_counted(query, fronts, max_ways)
-  require terminal < fronts.of_terminals.size, earlier < later < fronts.of_terminals[terminal].size
-  require fronts.of_terminals[terminal][earlier].price == fronts.of_terminals[terminal][later].price
-  claim fronts.of_terminals[terminal][earlier].ways
-    <= ways_before(fronts.of_terminals[terminal], later)
-    < fronts.of_terminals[terminal][later].ways
-  decreases later
-
-  if earlier < later - 1 {
-    ways_add_up(query, fronts, max_ways, terminal, earlier, later - 1)
-  }
+proof fn ways_add_up(front: [Label], is_destination: Bool, earlier: Size, later: Size) {
+  require is_ordered(front, is_destination), earlier < later < front.size
+  require front[earlier].price == front[later].price
+  claim front[earlier].ways <= ways_before(front, later) < front[later].ways
 }
 
 spec fn avoids_destination(query: Query, route: [Size]) -> Bool {
@@ -127,15 +168,15 @@ spec fn avoids_destination(query: Query, route: [Size]) -> Bool {
 }
 
 // The route has this label's price, and arrives before any label after it.
-spec fn ties_at(query: Query, fronts: Fronts, route: [Size], terminal: Int, position: Int) -> Bool {
-  front = fronts.of_terminals.get(terminal) else return false
+spec fn ties_at(query: Query, fronts: Fronts, route: [Size], place: Place, position: Int) -> Bool {
+  front = fronts.at(place)
   label = front.get(position) else return false
   can_follow(query, route)
     and avoids_origin(query, route)
     and avoids_destination(query, route)
-    and end_of(query, route) == terminal
+    and arrives_at(query, route[route.size - 1], place)
     and price_of(query, route) == label.price.units
-    and (if terminal == query.destination { arrival_of(query, route) == label.arrives })
+    and (if place.terminal == query.destination { arrival_of(query, route) == label.arrives })
     and every later in position + 1..front.size { front[later].arrives > arrival_of(query, route) }
 }
 
@@ -145,62 +186,200 @@ proof fn has_own_label(
   fronts: Fronts,
   max_ways: Int,
   route: List<Size>,
-  terminal: Size,
+  place: Place,
   position: Size,
 ) {
-  require are_complete(query, fronts, max_ways), ties_at(query, fronts, route, terminal, position)
-  require fronts.of_terminals[terminal][position].ways < max_ways
+  spec front = fronts.at(place)
 
-  spec own = position_of(query, fronts, route[route.size - 1])
+  require are_complete(query, fronts, max_ways), ties_at(query, fronts, route, place, position)
+  require front[position].ways < max_ways
+
+  spec own = position_of(front, route[route.size - 1])
   claim 0 <= own <= position
-    and fronts.of_terminals[terminal][own].departure == route[route.size - 1]
-    and fronts.of_terminals[terminal][own].price == fronts.of_terminals[terminal][position].price
-    and fronts.of_terminals[terminal][own].ways <= fronts.of_terminals[terminal][position].ways
+    and front[own].departure == route[route.size - 1]
+    and front[own].price == front[position].price
+    and front[own].ways <= front[position].ways
 
-  found = fronts.of_terminals[terminal].find_where(
+  prove is_sound_at(query, fronts, query.schedule.departures.size, place)
+  prove is_covered_by(query, front, max_ways, route)
+  found = front.find_where(
     label => stands_for(
       label,
       route[route.size - 1],
       arrival_of(query, route),
       price_of(query, route),
-      terminal == query.destination,
+      place.terminal == query.destination,
       max_ways,
     )
   )
-  if found is some(at) {
-    finds_label(query, fronts, max_ways, terminal, at)
-    if at < position { ways_add_up(query, fronts, max_ways, terminal, at, position) }
-  }
+  if found is some(at) { finds_label(front, max_ways, at) }
 }
 
-// Without its last leg, a tied route ties at the feed of that leg's label.
+// A route that's in time at the feeds' price ties at the last label that's in time.
+proof fn ties_at_last_feed(
+  query: Query,
+  fronts: Fronts,
+  max_ways: Int,
+  route: List<Size>,
+  place: Place,
+  feed: Size?,
+  deadline: Int,
+  price: Price,
+) {
+  require are_complete(query, fronts, max_ways)
+  require can_follow(query, route), avoids_origin(query, route), avoids_destination(query, route)
+  require arrives_at(query, route[route.size - 1], place), place.terminal != query.destination
+  require is_last_feed(fronts.at(place), feed, deadline, price)
+  require arrival_of(query, route) <= deadline, price_of(query, route) == price.units
+  claim feed is some(position) and ties_at(query, fronts, route, place, position)
+
+  prove is_covered_by(query, fronts.at(place), max_ways, route)
+}
+
+// The route's last transfer has the full time.
+spec fn has_full_time(query: Query, route: [Size]) -> Bool {
+  leg = route.last() else return false
+  departure = query.schedule.departures.get(leg) else return false
+  arrival_of(query, route[..route.size - 1]) <= full_deadline(query, departure)
+}
+
+// The front that feeds the route's last leg.
+spec fn feed_place(query: Query, route: [Size]) -> Place {
+  leg = route.last() else return Place { terminal: 0 }
+  departure = query.schedule.departures.get(leg) else return Place { terminal: 0 }
+  if has_full_time(query, route) { full_place(departure) } else { short_place(departure) }
+}
+
+spec fn feed_position(query: Query, route: [Size], feeds: Feeds) -> Size {
+  (if has_full_time(query, route) { feeds.full } else { feeds.short }) else 0
+}
+
+// The route ends with this label's leg, at its price.
+spec fn goes_through(query: Query, fronts: Fronts, route: [Size], label: Label) -> Bool {
+  can_follow(query, route)
+    and avoids_origin(query, route)
+    and avoids_destination(query, route)
+    and is_fed(query, fronts, label)
+    and label.departure == route[route.size - 1]
+    and label.price.units == price_of(query, route)
+}
+
+// Without its last leg, a tied route ties at one of the feeds of that leg's label.
 proof fn ties_at_feed(
   query: Query,
   fronts: Fronts,
   max_ways: Int,
   route: List<Size>,
-  terminal: Size,
-  own: Size,
+  label: Label,
 ) {
-  require are_sound(query, fronts, query.schedule.departures.size),
-    are_counted(query, fronts, max_ways)
-  require can_follow(query, route), avoids_origin(query, route), avoids_destination(query, route)
-  require terminal < fronts.of_terminals.size, own < fronts.of_terminals[terminal].size
+  require are_complete(query, fronts, max_ways), goes_through(query, fronts, route, label)
 
-  spec label = fronts.of_terminals[terminal][own]
-
-  require label.departure == route[route.size - 1], label.price.units == price_of(query, route)
-
-  spec from = query.schedule.departures[label.departure].from
+  spec departure = query.schedule.departures[label.departure]
   spec start = route[..route.size - 1]
   claim (label.feeds is none) == (route.size == 1)
-  claim if label.feeds?.full is some(feed) { ties_at(query, fronts, start, from, feed) }
-  claim number_of(query, fronts, route)
-    == number_of(query, fronts, start) + ways_before(fronts.of_terminals[terminal], own)
-  claim label.ways
-    == min(ways_before(fronts.of_terminals[terminal], own) + own_ways(label), max_ways)
+  claim if label.feeds is some(feeds) {
+    if has_full_time(query, route) {
+      feeds.full is some(full) and ties_at(query, fronts, start, full_place(departure), full)
+    } else {
+      feeds.short is some(short) and ties_at(query, fronts, start, short_place(departure), short)
+    }
+  }
 
-  finds_label(query, fronts, max_ways, terminal, own)
+  prove (label.feeds is none) == (route.size == 1)
+  if label.feeds is some(feeds) {
+    has_start(query, route)
+    prove price_of(query, start) == feeds.price.units
+    prove avoids_origin(query, start) and avoids_destination(query, start)
+    if has_full_time(query, route) {
+      (place, deadline) = (full_place(departure), full_deadline(query, departure))
+      ties_at_last_feed(query, fronts, max_ways, start, place, feeds.full, deadline, feeds.price)
+    } else {
+      (place, deadline) = (short_place(departure), short_deadline(query, departure))
+      ties_at_last_feed(query, fronts, max_ways, start, place, feeds.short, deadline, feeds.price)
+    }
+  }
+}
+
+// A label that's in time for a departure is numbered by its own front. If it lacks the full time,
+// it comes after all that have it.
+proof fn numbers_transfer(
+  query: Query,
+  fronts: Fronts,
+  leg: Size,
+  feeds: Feeds,
+  is_full: Bool,
+  position: Size,
+) {
+  require are_sound(query, fronts, query.schedule.departures.size), are_numbered(fronts)
+  require leg < query.schedule.departures.size
+
+  spec departure = query.schedule.departures[leg]
+  spec place = if is_full { full_place(departure) } else { short_place(departure) }
+  spec front = fronts.at(place)
+
+  require are_feeds_for(query, fronts, departure, feeds)
+  require position < front.size, front[position].price == feeds.price
+  require is_full == (front[position].arrives <= full_deadline(query, departure))
+
+  claim if not is_full { ways_of(front, feeds.both) <= ways_before(front, position) }
+  claim ways_ahead_at_transfer(query, fronts, front[position].departure, leg)
+    == ways_before(front, position)
+      + if is_full {
+        0
+      } else {
+        ways_of(fronts.at(full_place(departure)), feeds.full) - ways_of(front, feeds.both)
+      }
+
+  prove is_sound_at(query, fronts, query.schedule.departures.size, place)
+  prove is_numbered_front(front)
+  if not is_full {
+    deadline = full_deadline(query, departure)
+    counts_by_deadline(fronts.at(full_place(departure)), feeds.full, deadline, feeds.price)
+    counts_by_deadline(front, feeds.both, deadline, feeds.price)
+    if feeds.both is some(both) {
+      ways_add_up(front, place.terminal == query.destination, both, position)
+    }
+  }
+}
+
+// Where a tied route ties without its last leg, and how its number there gives its own.
+proof fn numbers_by_feed(
+  query: Query,
+  fronts: Fronts,
+  max_ways: Int,
+  route: List<Size>,
+  label: Label,
+  feeds: Feeds,
+) {
+  require are_complete(query, fronts, max_ways), goes_through(query, fronts, route, label)
+  require label.feeds == feeds, feeds.ways < max_ways
+
+  spec departure = query.schedule.departures[label.departure]
+  spec start = route[..route.size - 1]
+  spec is_full = has_full_time(query, route)
+  spec place = feed_place(query, route)
+  spec front = fronts.at(place)
+  spec feed = feed_position(query, route, feeds)
+  spec in_full = ways_of(fronts.at(full_place(departure)), feeds.full)
+  spec shift = if is_full { 0 } else { in_full - ways_of(front, feeds.both) }
+  claim route.size > 1 and ties_at(query, fronts, start, place, feed)
+  claim front[feed].ways < max_ways
+  claim front[feed].ways + shift == if is_full { in_full } else { feeds.ways }
+  claim 0 <= in_full <= feeds.ways
+  claim if not is_full {
+    ways_ahead_of(front, start[start.size - 1]) + shift >= in_full
+  }
+
+  claim number_by_transfers(query, fronts, route) == number_at(query, fronts, place, start) + shift
+
+  ties_at_feed(query, fronts, max_ways, route, label)
+  has_own_label(query, fronts, max_ways, start, place, feed)
+  numbers_all(query, fronts, max_ways)
+  own = position_of(front, start[start.size - 1])
+  prove is_sound_at(query, fronts, query.schedule.departures.size, place)
+  prove front[own].arrives == arrival_of(query, start)
+  numbers_transfer(query, fronts, label.departure, feeds, is_full, own)
+  finds_label(front, max_ways, own)
 }
 
 // A tied route's number is among those that its last leg's label counts.
@@ -209,27 +388,33 @@ proof fn is_numbered(
   fronts: Fronts,
   max_ways: Int,
   route: List<Size>,
-  terminal: Size,
+  place: Place,
   position: Size,
 ) {
-  require are_complete(query, fronts, max_ways), ties_at(query, fronts, route, terminal, position)
-  require fronts.of_terminals[terminal][position].ways < max_ways
+  spec front = fronts.at(place)
 
-  spec own = position_of(query, fronts, route[route.size - 1])
+  require are_complete(query, fronts, max_ways), ties_at(query, fronts, route, place, position)
+  require front[position].ways < max_ways
+
+  spec own = position_of(front, route[route.size - 1])
   claim 0 <= own <= position
-    and ways_before(fronts.of_terminals[terminal], own)
-      <= number_of(query, fronts, route)
-      < fronts.of_terminals[terminal][own].ways
-      <= fronts.of_terminals[terminal][position].ways
+    and ways_before(front, own)
+      <= number_at(query, fronts, place, route)
+      < front[own].ways
+      <= front[position].ways
+  claim ways_ahead_of(front, route[route.size - 1]) == ways_before(front, own)
+  claim goes_through(query, fronts, route, front[own]) and own_ways(front[own]) < max_ways
 
   decreases route.size
 
-  has_own_label(query, fronts, max_ways, route, terminal, position)
-  ties_at_feed(query, fronts, max_ways, route, terminal, own)
-  label = fronts.of_terminals[terminal][own]
-  if label.feeds?.full is some(feed) {
-    from = query.schedule.departures[label.departure].from
-    is_numbered(query, fronts, max_ways, route[..route.size - 1], from, feed)
+  has_own_label(query, fronts, max_ways, route, place, position)
+  finds_label(front, max_ways, own)
+  prove is_sound_at(query, fronts, query.schedule.departures.size, place)
+  ties_at_feed(query, fronts, max_ways, route, front[own])
+  if front[own].feeds is some(feeds) {
+    numbers_by_feed(query, fronts, max_ways, route, front[own], feeds)
+    (start, feed) = (route[..route.size - 1], feed_position(query, route, feeds))
+    is_numbered(query, fronts, max_ways, start, feed_place(query, route), feed)
   }
 }
 
@@ -240,43 +425,48 @@ proof fn has_own_number(
   max_ways: Int,
   route: List<Size>,
   other: List<Size>,
-  terminal: Size,
+  place: Place,
   position: Size,
 ) {
+  spec front = fronts.at(place)
+
   require are_complete(query, fronts, max_ways)
-  require ties_at(query, fronts, route, terminal, position),
-    ties_at(query, fronts, other, terminal, position)
-  require fronts.of_terminals[terminal][position].ways < max_ways
-  require number_of(query, fronts, route) == number_of(query, fronts, other)
+  require ties_at(query, fronts, route, place, position),
+    ties_at(query, fronts, other, place, position)
+  require front[position].ways < max_ways
+  require number_at(query, fronts, place, route) == number_at(query, fronts, place, other)
+
   claim route == other
+
   decreases route.size
 
-  has_own_label(query, fronts, max_ways, route, terminal, position)
-  has_own_label(query, fronts, max_ways, other, terminal, position)
-  is_numbered(query, fronts, max_ways, route, terminal, position)
-  is_numbered(query, fronts, max_ways, other, terminal, position)
-  own = position_of(query, fronts, route[route.size - 1])
-  others = position_of(query, fronts, other[other.size - 1])
+  has_own_label(query, fronts, max_ways, route, place, position)
+  has_own_label(query, fronts, max_ways, other, place, position)
+  is_numbered(query, fronts, max_ways, route, place, position)
+  is_numbered(query, fronts, max_ways, other, place, position)
+  own = position_of(front, route[route.size - 1])
+  others = position_of(front, other[other.size - 1])
+  prove is_sound_at(query, fronts, query.schedule.departures.size, place)
   if own != others {
-    ways_add_up(query, fronts, max_ways, terminal, min(own, others), max(own, others))
+    ways_add_up(front, place.terminal == query.destination, min(own, others), max(own, others))
   }
 
   // Different labels have different ranges of numbers, so both routes end with the same leg.
   prove own == others
-  ties_at_feed(query, fronts, max_ways, route, terminal, own)
-  ties_at_feed(query, fronts, max_ways, other, terminal, own)
-  label = fronts.of_terminals[terminal][own]
-  if label.feeds?.full is some(feed) {
-    from = query.schedule.departures[label.departure].from
-    has_own_number(
-      query,
-      fronts,
-      max_ways,
-      route[..route.size - 1],
-      other[..other.size - 1],
-      from,
-      feed,
-    )
+  ties_at_feed(query, fronts, max_ways, route, front[own])
+  ties_at_feed(query, fronts, max_ways, other, front[own])
+  if front[own].feeds is some(feeds) {
+    numbers_by_feed(query, fronts, max_ways, route, front[own], feeds)
+    numbers_by_feed(query, fronts, max_ways, other, front[own], feeds)
+    (start, other_start) = (route[..route.size - 1], other[..other.size - 1])
+    (from, feed) = (feed_place(query, route), feed_position(query, route, feeds))
+    other_feed = feed_position(query, other, feeds)
+    is_numbered(query, fronts, max_ways, start, from, feed)
+    is_numbered(query, fronts, max_ways, other_start, feed_place(query, other), other_feed)
+
+    // So do the full and the shorter transfer, so both routes are fed from the same front.
+    prove has_full_time(query, route) == has_full_time(query, other)
+    has_own_number(query, fronts, max_ways, start, other_start, from, feed)
   }
 }
 
@@ -334,7 +524,7 @@ proof fn ties_at_destination(
 
   require is_tie(query, route, label.price.units, label.arrives)
 
-  claim ties_at(query, fronts, route, query.destination, position)
+  claim ties_at(query, fronts, route, Place { terminal: query.destination }, position)
 
   prove every at in 0..route.size {
     query.schedule.departures[route[at]].from != query.destination
@@ -366,7 +556,8 @@ pub proof fn is_among(
   claim listed.has(route)
 
   ties_at_destination(query, fronts, max_ways, route, position)
-  is_numbered(query, fronts, max_ways, route, query.destination, position)
+  place = Place { terminal: query.destination }
+  is_numbered(query, fronts, max_ways, route, place, position)
   tie = listed[number_of(query, fronts, route)]
-  has_own_number(query, fronts, max_ways, route, tie, query.destination, position)
+  has_own_number(query, fronts, max_ways, route, tie, place, position)
 }

@@ -1,0 +1,290 @@
+// Why keeping one more label leaves the fronts sound, counted and complete.
+part of fronts
+
+// What `offer` does to one front.
+spec fn is_offered(
+  before: [Label],
+  front: [Label],
+  label: Label,
+  is_destination: Bool,
+  max_ways: Int,
+) -> Bool {
+  if before.last() is some(last)
+      and last.price <= label.price
+      and (last.price < label.price
+        or is_destination and last.arrives != label.arrives
+        or last.ways >= max_ways) {
+    return front == before
+  }
+
+  front.size == before.size + 1
+    and front == before + [Label { ..label, ways: front[before.size].ways }]
+    and front[before.size].ways == min(ways_before(front, before.size) + label.ways, max_ways)
+}
+
+// What `keep` does to them all.
+spec fn is_kept(query: Query, before: Fronts, fronts: Fronts, label: Label, max_ways: Int) -> Bool {
+  fronts.of_terminals.size == before.of_terminals.size and every place: Place {
+    if arrives_at(query, label.departure, place) {
+      is_destination = place.terminal == query.destination
+      is_offered(before.at(place), fronts.at(place), label, is_destination, max_ways)
+    } else {
+      fronts.at(place) == before.at(place)
+    }
+  }
+}
+
+// The scan has found this label for its next departure, and kept it.
+spec fn is_step(query: Query, before: Fronts, fronts: Fronts, label: Label, max_ways: Int) -> Bool {
+  are_sound(query, before, label.departure)
+    and are_counted(before, max_ways)
+    and is_fed(query, before, label)
+    and label.ways == min(own_ways(label), max_ways)
+    and label.price.units <= price_of_all(query, label.departure + 1)
+    and is_kept(query, before, fronts, label, max_ways)
+}
+
+// The front is as it was, or has one more label, which arrives at this time.
+spec fn grows(before: [Label], front: [Label], arrives: Int) -> Bool {
+  before.size <= front.size <= before.size + 1
+    and (every at in 0..before.size { front[at] == before[at] })
+    and if front.size > before.size { front[before.size].arrives == arrives }
+}
+
+proof fn offers_in_order(
+  before: [Label],
+  front: [Label],
+  label: Label,
+  is_destination: Bool,
+  max_ways: Int,
+) {
+  require is_offered(before, front, label, is_destination, max_ways), label.ways <= max_ways
+  require is_ordered(before, is_destination)
+  require every kept in before { kept.arrives <= label.arrives and kept.ways <= max_ways }
+  claim is_ordered(front, is_destination)
+  claim grows(before, front, label.arrives)
+  claim front.size > 0
+    and stands_for(
+      front[front.size - 1],
+      label.departure,
+      label.arrives,
+      label.price.units,
+      is_destination,
+      max_ways,
+    )
+}
+
+// What the step does to one place's front.
+proof fn steps_at(
+  query: Query,
+  before: Fronts,
+  fronts: Fronts,
+  label: Label,
+  max_ways: Int,
+  place: Place,
+) {
+  require is_step(query, before, fronts, label, max_ways)
+
+  spec front = fronts.at(place)
+  spec is_destination = place.terminal == query.destination
+  claim every kept in before.at(place) { kept.arrives <= label.arrives and kept.ways <= max_ways }
+  claim is_ordered(front, is_destination)
+  claim grows(before.at(place), front, label.arrives)
+  claim if arrives_at(query, label.departure, place) {
+    front.size > 0
+      and stands_for(
+        front[front.size - 1],
+        label.departure,
+        label.arrives,
+        label.price.units,
+        is_destination,
+        max_ways,
+      )
+  }
+
+  prove is_sound_at(query, before, label.departure, place)
+  prove is_counted_front(before.at(place), max_ways)
+  prove every kept in before.at(place) { kept.arrives <= label.arrives and kept.ways <= max_ways }
+  if arrives_at(query, label.departure, place) {
+    offers_in_order(before.at(place), front, label, is_destination, max_ways)
+  }
+}
+
+proof fn stays_last_feed(
+  before: [Label],
+  front: [Label],
+  arrives: Int,
+  feed: Size?,
+  deadline: Int,
+  price: Price,
+) {
+  require grows(before, front, arrives), deadline < arrives
+  require is_last_feed(before, feed, deadline, price)
+  claim is_last_feed(front, feed, deadline, price)
+  claim ways_of(front, feed) == ways_of(before, feed)
+}
+
+// The new label arrives too late to feed any departure that has been scanned.
+proof fn stays_fed(query: Query, before: Fronts, fronts: Fronts, arrives: Int, kept: Label) {
+  require every place: Place { grows(before.at(place), fronts.at(place), arrives) }
+  require is_fed(query, before, kept), kept.arrives <= arrives
+  claim is_fed(query, fronts, kept)
+
+  if kept.feeds is some(feeds) {
+    departure = query.schedule.departures[kept.departure]
+    (full, short) = (full_place(departure), short_place(departure))
+    (early, late) = (full_deadline(query, departure), short_deadline(query, departure))
+    stays_last_feed(before.at(full), fronts.at(full), arrives, feeds.full, early, feeds.price)
+    stays_last_feed(before.at(short), fronts.at(short), arrives, feeds.short, late, feeds.price)
+    stays_last_feed(before.at(short), fronts.at(short), arrives, feeds.both, early, feeds.price)
+  }
+}
+
+// A label that a carrier's front is offered goes to the terminal's too.
+proof fn stays_included(
+  before: [Label],
+  front: [Label],
+  own_before: [Label],
+  own: [Label],
+  label: Label,
+  is_destination: Bool,
+  max_ways: Int,
+) {
+  require includes(before, own_before, is_destination), is_ordered(before, is_destination)
+  require every kept in before { kept.arrives <= label.arrives }
+  require is_offered(before, front, label, is_destination, max_ways)
+  require own == own_before or is_offered(own_before, own, label, is_destination, max_ways)
+  claim includes(front, own, is_destination)
+
+  prove grows(before, front, label.arrives) and grows(own_before, own, label.arrives)
+  prove includes(front, own_before, is_destination)
+
+  if own.size > own_before.size {
+    prove if own_before.size > 0 {
+      before.size > 0
+        and before[before.size - 1].price <= own_before[own_before.size - 1].price
+        and if before[before.size - 1].price == own_before[own_before.size - 1].price
+            and not is_destination {
+              before[before.size - 1].ways >= own_before[own_before.size - 1].ways
+            }
+    }
+
+    prove includes_label(front[front.size - 1], own[own_before.size], is_destination)
+  }
+}
+
+proof fn stays_sound_at(
+  query: Query,
+  before: Fronts,
+  fronts: Fronts,
+  label: Label,
+  max_ways: Int,
+  place: Place,
+) {
+  require is_step(query, before, fronts, label, max_ways)
+  require every other: Place { grows(before.at(other), fronts.at(other), label.arrives) }
+  claim is_sound_at(query, fronts, label.departure + 1, place)
+
+  whole = Place { terminal: place.terminal }
+  is_destination = place.terminal == query.destination
+  prove is_sound_at(query, before, label.departure, place)
+  prove is_sound_at(query, before, label.departure, whole)
+  steps_at(query, before, fronts, label, max_ways, place)
+  steps_at(query, before, fronts, label, max_ways, whole)
+  prove includes(fronts.at(whole), fronts.at(place), is_destination) by {
+    if arrives_at(query, label.departure, whole) {
+      stays_included(
+        before.at(whole),
+        fronts.at(whole),
+        before.at(place),
+        fronts.at(place),
+        label,
+        is_destination,
+        max_ways,
+      )
+    }
+  }
+
+  prove price_of_all(query, label.departure) <= price_of_all(query, label.departure + 1)
+  prove every kept in fronts.at(place) {
+    kept.departure <= label.departure
+      and kept.price.units <= price_of_all(query, label.departure + 1)
+      and arrives_at(query, kept.departure, place)
+  }
+
+  prove every kept in fronts.at(place) {
+    is_fed(query, before, kept) and kept.arrives <= label.arrives
+  }
+
+  prove every kept in fronts.at(place) { is_fed(query, fronts, kept) } by {
+    stays_fed(query, before, fronts, label.arrives, kept)
+  }
+}
+
+proof fn stays_sound(query: Query, before: Fronts, fronts: Fronts, label: Label, max_ways: Int) {
+  require is_step(query, before, fronts, label, max_ways)
+  claim are_sound(query, fronts, label.departure + 1)
+
+  prove every place: Place { grows(before.at(place), fronts.at(place), label.arrives) } by {
+    steps_at(query, before, fronts, label, max_ways, place)
+  }
+
+  prove every place: Place { is_sound_at(query, fronts, label.departure + 1, place) } by {
+    stays_sound_at(query, before, fronts, label, max_ways, place)
+  }
+}
+
+proof fn offers_counted(
+  before: [Label],
+  front: [Label],
+  label: Label,
+  is_destination: Bool,
+  max_ways: Int,
+) {
+  require is_offered(before, front, label, is_destination, max_ways)
+  require is_counted_front(before, max_ways), label.ways == min(own_ways(label), max_ways)
+  require every kept in before { kept.departure < label.departure }
+  claim is_counted_front(front, max_ways)
+}
+
+proof fn stays_counted(query: Query, before: Fronts, fronts: Fronts, label: Label, max_ways: Int) {
+  require is_step(query, before, fronts, label, max_ways)
+  claim are_counted(fronts, max_ways)
+
+  prove every place: Place { is_counted_front(fronts.at(place), max_ways) } by {
+    prove is_sound_at(query, before, label.departure, place)
+    if arrives_at(query, label.departure, place) {
+      is_destination = place.terminal == query.destination
+      offers_counted(before.at(place), fronts.at(place), label, is_destination, max_ways)
+    }
+  }
+}
+
+proof fn stays_covered(
+  query: Query,
+  before: Fronts,
+  fronts: Fronts,
+  label: Label,
+  max_ways: Int,
+  route: [Size],
+) {
+  require is_step(query, before, fronts, label, max_ways)
+  require covers(query, before, label.departure, max_ways, route)
+  require if can_follow(query, route) and route[route.size - 1] == label.departure {
+    label.price.units <= price_of(query, route)
+  }
+
+  claim covers(query, fronts, label.departure + 1, max_ways, route)
+
+  if can_follow(query, route)
+      and route[route.size - 1] <= label.departure
+      and end_of(query, route) != query.origin {
+    prove every place: Place {
+      if arrives_at(query, route[route.size - 1], place) {
+        is_covered_by(query, fronts.at(place), max_ways, route)
+      }
+    } by {
+      steps_at(query, before, fronts, label, max_ways, place)
+    }
+  }
+}
