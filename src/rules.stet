@@ -34,6 +34,18 @@ pub spec fn connects(query: Query, leg: Int, next_leg: Int) -> Bool {
   inbound.to == outbound.from and inbound.arrives.utc() + transfer <= outbound.cutoff.utc()
 }
 
+// A terminal's `same_carrier_minutes` never loses a connection that its full time would make.
+pub proof fn full_time_is_enough(query: Query, leg: Size, next_leg: Size) {
+  claim if query.schedule.departures.get(leg) is some(inbound)
+      and query.schedule.departures.get(next_leg) is some(outbound)
+      and inbound.to == outbound.from {
+    wait = outbound.cutoff.utc() - inbound.arrives.utc()
+    if wait >= query.schedule.terminals[inbound.to].transfer_minutes {
+      connects(query, leg, next_leg)
+    }
+  }
+}
+
 // The cargo can follow this route, wherever it ends.
 pub spec fn can_follow(query: Query, route: [Size]) -> Bool {
   route.size > 0
