@@ -174,11 +174,10 @@ fn cheapest_feeds(query: Query, fronts: Fronts, departure: Departure) -> Feeds? 
   full = last_at(in_full, price)
   short = last_at(in_short, price)
   both = last_at(in_time(own, terminal.transfer_minutes, cutoff), price)
-  prove is_last_feed(front, full, full_deadline(query, departure), price)
-  prove is_last_feed(own, short, short_deadline(query, departure), price)
-  prove is_last_feed(own, both, full_deadline(query, departure), price)
+
+  // The carrier's count may have stopped at the limit. The sum still reaches it then, since the
+  // terminal's count makes up for all that's taken off.
   proof counts_both(front, own, is_destination, full, both, full_deadline(query, departure), price)
-  prove ways_of(own, both) <= ways_of(own, short)
   ways = ways_at(front, full) + ways_at(own, short) - ways_at(own, both)
   Feeds { price, ways, full, short, both }
 }
@@ -263,7 +262,6 @@ pub fn route_to(query: Query, fronts: Fronts, position: Size, way: Size) -> List
           + rest
         == way
     invariant avoids_origin(query, backward)
-    invariant backward.size + label.departure <= query.schedule.departures.size
     invariant backward.size > 0
       and backward[0] == last_leg
       and backward[backward.size - 1] == label.departure

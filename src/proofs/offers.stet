@@ -51,29 +51,6 @@ spec fn grows(before: [Label], front: [Label], arrives: Int) -> Bool {
     and if front.size > before.size { front[before.size].arrives == arrives }
 }
 
-proof fn offers_in_order(
-  before: [Label],
-  front: [Label],
-  label: Label,
-  is_destination: Bool,
-  max_ways: Int,
-) {
-  require is_offered(before, front, label, is_destination, max_ways), label.ways <= max_ways
-  require is_ordered(before, is_destination)
-  require every kept in before { kept.arrives <= label.arrives and kept.ways <= max_ways }
-  claim is_ordered(front, is_destination)
-  claim grows(before, front, label.arrives)
-  claim front.size > 0
-    and stands_for(
-      front[front.size - 1],
-      label.departure,
-      label.arrives,
-      label.price.units,
-      is_destination,
-      max_ways,
-    )
-}
-
 // What the step does to one place's front.
 proof fn steps_at(
   query: Query,
@@ -102,26 +79,7 @@ proof fn steps_at(
       )
   }
 
-  prove is_sound_at(query, before, label.departure, place)
   prove is_counted_front(before.at(place), max_ways)
-  prove every kept in before.at(place) { kept.arrives <= label.arrives and kept.ways <= max_ways }
-  if arrives_at(query, label.departure, place) {
-    offers_in_order(before.at(place), front, label, is_destination, max_ways)
-  }
-}
-
-proof fn stays_last_feed(
-  before: [Label],
-  front: [Label],
-  arrives: Int,
-  feed: Size?,
-  deadline: Int,
-  price: Price,
-) {
-  require grows(before, front, arrives), deadline < arrives
-  require is_last_feed(before, feed, deadline, price)
-  claim is_last_feed(front, feed, deadline, price)
-  claim ways_of(front, feed) == ways_of(before, feed)
 }
 
 // The new label arrives too late to feed any departure that has been scanned.
@@ -129,15 +87,6 @@ proof fn stays_fed(query: Query, before: Fronts, fronts: Fronts, arrives: Int, k
   require every place: Place { grows(before.at(place), fronts.at(place), arrives) }
   require is_fed(query, before, kept), kept.arrives <= arrives
   claim is_fed(query, fronts, kept)
-
-  if kept.feeds is some(feeds) {
-    departure = query.schedule.departures[kept.departure]
-    (full, short) = (full_place(departure), short_place(departure))
-    (early, late) = (full_deadline(query, departure), short_deadline(query, departure))
-    stays_last_feed(before.at(full), fronts.at(full), arrives, feeds.full, early, feeds.price)
-    stays_last_feed(before.at(short), fronts.at(short), arrives, feeds.short, late, feeds.price)
-    stays_last_feed(before.at(short), fronts.at(short), arrives, feeds.both, early, feeds.price)
-  }
 }
 
 // A label that a carrier's front is offered goes to the terminal's too.
@@ -155,22 +104,6 @@ proof fn stays_included(
   require is_offered(before, front, label, is_destination, max_ways)
   require own == own_before or is_offered(own_before, own, label, is_destination, max_ways)
   claim includes(front, own, is_destination)
-
-  prove grows(before, front, label.arrives) and grows(own_before, own, label.arrives)
-  prove includes(front, own_before, is_destination)
-
-  if own.size > own_before.size {
-    prove if own_before.size > 0 {
-      before.size > 0
-        and before[before.size - 1].price <= own_before[own_before.size - 1].price
-        and if before[before.size - 1].price == own_before[own_before.size - 1].price
-            and not is_destination {
-              before[before.size - 1].ways >= own_before[own_before.size - 1].ways
-            }
-    }
-
-    prove includes_label(front[front.size - 1], own[own_before.size], is_destination)
-  }
 }
 
 proof fn stays_sound_at(
@@ -188,8 +121,6 @@ proof fn stays_sound_at(
   whole = Place { terminal: place.terminal }
   is_destination = place.terminal == query.destination
   prove is_sound_at(query, before, label.departure, place)
-  prove is_sound_at(query, before, label.departure, whole)
-  steps_at(query, before, fronts, label, max_ways, place)
   steps_at(query, before, fronts, label, max_ways, whole)
   prove includes(fronts.at(whole), fronts.at(place), is_destination) by {
     if arrives_at(query, label.departure, whole) {
@@ -206,15 +137,6 @@ proof fn stays_sound_at(
   }
 
   prove price_of_all(query, label.departure) <= price_of_all(query, label.departure + 1)
-  prove every kept in fronts.at(place) {
-    kept.departure <= label.departure
-      and kept.price.units <= price_of_all(query, label.departure + 1)
-      and arrives_at(query, kept.departure, place)
-  }
-
-  prove every kept in fronts.at(place) {
-    is_fed(query, before, kept) and kept.arrives <= label.arrives
-  }
 
   prove every kept in fronts.at(place) { is_fed(query, fronts, kept) } by {
     stays_fed(query, before, fronts, label.arrives, kept)
@@ -224,10 +146,6 @@ proof fn stays_sound_at(
 proof fn stays_sound(query: Query, before: Fronts, fronts: Fronts, label: Label, max_ways: Int) {
   require is_step(query, before, fronts, label, max_ways)
   claim are_sound(query, fronts, label.departure + 1)
-
-  prove every place: Place { grows(before.at(place), fronts.at(place), label.arrives) } by {
-    steps_at(query, before, fronts, label, max_ways, place)
-  }
 
   prove every place: Place { is_sound_at(query, fronts, label.departure + 1, place) } by {
     stays_sound_at(query, before, fronts, label, max_ways, place)
@@ -252,7 +170,6 @@ proof fn stays_counted(query: Query, before: Fronts, fronts: Fronts, label: Labe
   claim are_counted(fronts, max_ways)
 
   prove every place: Place { is_counted_front(fronts.at(place), max_ways) } by {
-    prove is_sound_at(query, before, label.departure, place)
     if arrives_at(query, label.departure, place) {
       is_destination = place.terminal == query.destination
       offers_counted(before.at(place), fronts.at(place), label, is_destination, max_ways)

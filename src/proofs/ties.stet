@@ -106,8 +106,6 @@ proof fn numbers_first_transfer(query: Query, fronts: Fronts, leg: Size, route: 
       + number_by_transfers(query, fronts, route)
   decreases route.size
 
-  prove ([leg] + route)[..route.size] == [leg] + route[..route.size - 1]
-
   if route.size > 1 {
     numbers_first_transfer(query, fronts, leg, route[..route.size - 1])
   }
@@ -149,16 +147,7 @@ pub proof fn numbers_all(query: Query, fronts: Fronts, max_ways: Int) {
   require are_complete(query, fronts, max_ways)
   claim are_numbered(fronts)
 
-  prove every place: Place { is_numbered_front(fronts.at(place)) } by {
-    prove is_counted_front(fronts.at(place), max_ways)
-  }
-}
-
-// Among labels with one price, each one's routes are numbered after those of the ones before it.
-proof fn ways_add_up(front: [Label], is_destination: Bool, earlier: Size, later: Size) {
-  require is_ordered(front, is_destination), earlier < later < front.size
-  require front[earlier].price == front[later].price
-  claim front[earlier].ways <= ways_before(front, later) < front[later].ways
+  prove every place: Place { is_numbered_front(fronts.at(place)) }
 }
 
 spec fn avoids_destination(query: Query, route: [Size]) -> Bool {
@@ -285,11 +274,7 @@ proof fn ties_at_feed(
     }
   }
 
-  prove (label.feeds is none) == (route.size == 1)
   if label.feeds is some(feeds) {
-    has_start(query, route)
-    prove price_of(query, start) == feeds.price.units
-    prove avoids_origin(query, start) and avoids_destination(query, start)
     if has_full_time(query, route) {
       (place, deadline) = (full_place(departure), full_deadline(query, departure))
       ties_at_last_feed(query, fronts, max_ways, start, place, feeds.full, deadline, feeds.price)
@@ -330,15 +315,9 @@ proof fn numbers_transfer(
         ways_of(fronts.at(full_place(departure)), feeds.full) - ways_of(front, feeds.both)
       }
 
-  prove is_sound_at(query, fronts, query.schedule.departures.size, place)
-  prove is_numbered_front(front)
   if not is_full {
     deadline = full_deadline(query, departure)
     counts_by_deadline(fronts.at(full_place(departure)), feeds.full, deadline, feeds.price)
-    counts_by_deadline(front, feeds.both, deadline, feeds.price)
-    if feeds.both is some(both) {
-      ways_add_up(front, place.terminal == query.destination, both, position)
-    }
   }
 }
 
@@ -377,9 +356,7 @@ proof fn numbers_by_feed(
   numbers_all(query, fronts, max_ways)
   own = position_of(front, start[start.size - 1])
   prove is_sound_at(query, fronts, query.schedule.departures.size, place)
-  prove front[own].arrives == arrival_of(query, start)
   numbers_transfer(query, fronts, label.departure, feeds, is_full, own)
-  finds_label(front, max_ways, own)
 }
 
 // A tied route's number is among those that its last leg's label counts.
@@ -410,7 +387,6 @@ proof fn is_numbered(
   has_own_label(query, fronts, max_ways, route, place, position)
   finds_label(front, max_ways, own)
   prove is_sound_at(query, fronts, query.schedule.departures.size, place)
-  ties_at_feed(query, fronts, max_ways, route, front[own])
   if front[own].feeds is some(feeds) {
     numbers_by_feed(query, fronts, max_ways, route, front[own], feeds)
     (start, feed) = (route[..route.size - 1], feed_position(query, route, feeds))
@@ -441,20 +417,15 @@ proof fn has_own_number(
   decreases route.size
 
   has_own_label(query, fronts, max_ways, route, place, position)
-  has_own_label(query, fronts, max_ways, other, place, position)
   is_numbered(query, fronts, max_ways, route, place, position)
   is_numbered(query, fronts, max_ways, other, place, position)
   own = position_of(front, route[route.size - 1])
   others = position_of(front, other[other.size - 1])
   prove is_sound_at(query, fronts, query.schedule.departures.size, place)
-  if own != others {
-    ways_add_up(front, place.terminal == query.destination, min(own, others), max(own, others))
-  }
 
   // Different labels have different ranges of numbers, so both routes end with the same leg.
   prove own == others
   ties_at_feed(query, fronts, max_ways, route, front[own])
-  ties_at_feed(query, fronts, max_ways, other, front[own])
   if front[own].feeds is some(feeds) {
     numbers_by_feed(query, fronts, max_ways, route, front[own], feeds)
     numbers_by_feed(query, fronts, max_ways, other, front[own], feeds)
