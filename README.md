@@ -31,7 +31,7 @@ unknown field is an error.
 | In the schedule | Fields |
 |-|-|
 | the top level | `currency` (one for all prices), `cargo_kinds` (every kind that's named anywhere), `terminals`, `carriers` |
-| a terminal | `code`, `utc_offset` (such as `+08:00`), `transfer_minutes`, [`clock_changes`], [`handling`] |
+| a terminal | `code`, `utc_offset` (such as `+08:00`), `transfer_minutes`, [`same_carrier_minutes`], [`clock_changes`], [`handling`] |
 | a clock change | `at`, `utc_offset` |
 | handling | `per_kg`, [`minimum_charge`] |
 | a carrier | `name`, `tariff`, `refuses` (kinds of cargo), `departures`, [`surcharges`] |
@@ -49,6 +49,12 @@ caught: if both are declared, "lithium battery" travels with a carrier that only
 **Times** are local to the terminal where they happen, as in `2027-03-01 18:00`. One may carry its own
 offset instead, as in `2027-03-19 08:00-07:00`. Cargo makes a connection if its arrival plus that
 terminal's transfer time is at or before the cutoff. Transfer time and time to spare are elapsed time.
+
+**Staying with one carrier** can be quicker. A terminal's `same_carrier_minutes`, a whole number from 0 up
+to its `transfer_minutes`, is the transfer time there when the leg that arrives and the leg that leaves
+have the same carrier. Prices are as for any transfer. The report marks it, even if the full time would do:
+
+    Transfer at LAX (same carrier): 2h, with 0m to spare
 
 **Clock changes** are only known if the terminal lists them, since no daylight saving rules are built
 in. After a change that isn't listed, a time without its own offset is misread, with no warning.
@@ -131,8 +137,9 @@ Proved of `Schedule.of` and `Query.of` (src/proofs/schedule.stet, src/clock.stet
   its terminal's clock shows it, given the listed changes. Times are compared as instants.
 - A timetable is refused just when it repeats a terminal or a carrier, declares two kinds of cargo that
   look alike, names a terminal or a kind that isn't declared, has a clock change whose `at` carries an
-  offset or comes too soon, has a surcharge without exactly one amount, or has a departure that goes
-  nowhere, whose breaks don't rise, or whose times are skipped, shown twice or out of order.
+  offset or comes too soon, has a `same_carrier_minutes` above that terminal's `transfer_minutes`, has a
+  surcharge without exactly one amount, or has a departure that goes nowhere, whose breaks don't rise, or
+  whose times are skipped, shown twice or out of order.
 - A shipment is refused just when it goes nowhere, names a terminal or a kind that isn't declared, or has
   a ready time that's skipped or shown twice.
 - A carrier is marked as refusing the cargo just when it does, with a kind that's in the shipment and
@@ -142,6 +149,9 @@ Proved of `search`, in the terms of src/rules.stet, where an itinerary's price i
 - Each itinerary runs from the origin to the destination, uses no carrier that refuses the cargo, and
   makes every cutoff once transfer time is counted. src/harms.stet proves this again in the terms of
   the timetable and the shipment as they were given, and for refusals that only look like the cargo.
+- A transfer has less than the full time only between two legs of one carrier, at a terminal that gives
+  `same_carrier_minutes`, and then it has at least that. Every such connection counts as workable, and so
+  does every one that has the full time.
 - No workable itinerary beats one that's returned.
 - Every workable itinerary is beaten by one that's returned, or has the same price and arrival as one.
 - A choice lists different itineraries: all that tie, or else as many as the limit allows.
@@ -171,11 +181,12 @@ Only tested:
 - Which field or leg an error names.
 - That the command's time keeps in step with the size of its files and its report, if few surcharges apply.
 - That another project can add the library, and run the example above.
-- The wording and figures of the printed report, the error messages, and the exit codes.
+- The wording and figures of the printed report, including which transfers are marked as same carrier,
+  and the error messages and exit codes.
 - That nothing outside `search` crashes.
 
 The tests also compare whole searches with a model that tries every chain of departures, on schedules
-with ties, time zones, clock changes, breaks, surcharges and handling. They run the command on a hundred
-of those schedules, and check each line that it prints against that model.
+with ties, time zones, clock changes, same-carrier times, breaks, surcharges and handling. They run the
+command on a hundred of those schedules, and check each line that it prints against that model.
 
 Checked at run time: the limits on single values, such as a weight above 0 or a name that isn't blank.
