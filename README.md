@@ -127,7 +127,9 @@ under 2 seconds and about 700 MB. With handling, three surcharges and three brea
 break, so the time grows with their product.
 
 ## What's proved, and what's tested
-The proofs begin at a `Timetable` and a `Shipment`, and end at the choices that `search` returns.
+The proofs begin at a `Timetable` and a `Shipment`, and end at the choices that `search` returns. They
+take the schedule at its word: they know of no clock change that isn't listed, and two kinds of cargo, or
+two carriers, are the same only if their names are.
 
 Proved of `Schedule.of` and `Query.of` (src/proofs/schedule.stet, src/clock.stet and src/query.stet):
 - A schedule has the timetable's currency, kinds of cargo and terminals, and each carrier's name, tariff,
@@ -135,23 +137,27 @@ Proved of `Schedule.of` and `Query.of` (src/proofs/schedule.stet, src/clock.stet
   and breaks.
 - Each time keeps its date and clock reading. It has its own offset, or else is the one instant at which
   its terminal's clock shows it, given the listed changes. Times are compared as instants.
-- A timetable is refused just when it repeats a terminal or a carrier, declares two kinds of cargo that
-  look alike, names a terminal or a kind that isn't declared, has a clock change whose `at` carries an
-  offset or comes too soon, has a `same_carrier_minutes` above that terminal's `transfer_minutes`, has a
-  surcharge without exactly one amount, or has a departure that goes nowhere, whose breaks don't rise, or
-  whose times are skipped, shown twice or out of order.
-- A shipment is refused just when it goes nowhere, names a terminal or a kind that isn't declared, or has
-  a ready time that's skipped or shown twice.
-- A carrier is marked as refusing the cargo just when it does, with a kind that's in the shipment and
-  that it refuses.
+- A timetable is refused for each of these, and for nothing else:
+  - It repeats a terminal or a carrier, or names a terminal or a kind of cargo that isn't declared.
+  - It declares two kinds of cargo that differ only in case or spacing.
+  - A clock change's `at` carries an offset, or is less than seven days after the one before.
+  - A terminal's `same_carrier_minutes` is above its `transfer_minutes`.
+  - A surcharge doesn't have exactly one amount.
+  - A departure ends where it starts, its breaks don't rise in weight, or its times are out of order.
+  - A departure has a time without an offset that the clock skips or shows twice.
+- A shipment is refused if it ends where it starts, names a terminal or a kind that isn't declared, or has
+  a ready time without an offset that the clock skips or shows twice. It's refused for nothing else.
+- A carrier is marked as refusing the cargo just when it does, and the kind that's named is one of the
+  shipment's that it refuses.
 
-Proved of `search`, in the terms of src/rules.stet, where an itinerary's price is the whole price:
-- Each itinerary runs from the origin to the destination, uses no carrier that refuses the cargo, and
-  makes every cutoff once transfer time is counted. src/harms.stet proves this again in the terms of
-  the timetable and the shipment as they were given, and for refusals that only look like the cargo.
-- A transfer has less than the full time only between two legs of one carrier, at a terminal that gives
-  `same_carrier_minutes`, and then it has at least that. Every such connection counts as workable, and so
-  does every one that has the full time.
+Proved of `search` (src/rules.stet, src/proofs/search.stet and src/harms.stet). An itinerary's price is
+the whole price, with surcharges and handling.
+- Each itinerary that's returned is *workable*: it runs from the origin to the destination, uses no
+  carrier that refuses the cargo, and makes every cutoff once transfer time is counted.
+- A difference of case or spacing never gets cargo onto a carrier that refuses it.
+- The transfer time is the terminal's `same_carrier_minutes` if it gives one and the two legs have one
+  carrier, and otherwise its `transfer_minutes`. The shorter time never loses a connection that the full
+  time would make.
 - No workable itinerary beats one that's returned.
 - Every workable itinerary is beaten by one that's returned, or has the same price and arrival as one.
 - A choice lists different itineraries: all that tie, or else as many as the limit allows.
@@ -160,29 +166,35 @@ Proved of `search`, in the terms of src/rules.stet, where an itinerary's price i
 - Each leg's price, and every figure of its working, is the one that its own carrier's rules give.
   No leg is billed as 0 kg.
 - No leg costs more than it would at one of its heavier breaks. It's billed at one only if that's
-  cheaper, and then at the lightest of the cheapest, and the saving is the difference.
-- A choice's price is its legs, with their surcharges, and a fee for each visit to a terminal that has
-  handling. A leg has each of its carrier's surcharges that applies, once and in order, and no other.
-  src/harms.stet proves again that the figures which are returned add up to the total.
+  cheaper, and then at the lightest of the cheapest. The saving that's given is the difference in price.
+- A choice's price is the sum of the figures returned: its legs, with their surcharges, and a fee for each
+  visit to a terminal that has handling. A leg has each of its carrier's surcharges that applies, once and
+  in order, and no other.
 - It always ends, and never panics, given the memory. It doesn't refuse a search if each leg's figures,
   and the prices of all the schedule's departures together, with their handling, fit in 64 bits.
 
-Proved of `Tariff.charge`: each figure in the working follows from the one before, and the volume
-weight is exact unless it's marked as cut. A carrier that rounds up never bills less than either weight.
-Rounding down adds nothing to the greater weight, and rounding to the nearest adds at most half a step.
-Billing one step in place of 0 kg adds less than a step, and only a minimum or a heavier break can add a
-whole one.
+Proved of `Tariff.charge`, which prices one leg:
+- Each figure in the working follows from those before it. The volume weight is exact, unless it's marked
+  as cut to whole grams.
+- A carrier that rounds up never bills less than the actual weight or the volume weight. Rounding down adds
+  nothing to the greater of the two, and rounding to the nearest adds at most half a step.
+- Only `minimum_kg` or a heavier break can add a whole step or more to the greater weight.
+
+If you call `Tariff.charge` yourself, it doesn't check that the breaks rise, and it adds every surcharge
+that you pass, whatever the cargo. A search sees to both.
 
 Only tested:
 - Reading JSON, and the dates, times and numbers in it. All that's proved is that `from_json` passes on
   what the standard library's strict reader gives it.
-- Which kinds of cargo look alike. The claims and the code both take that from `spelling_key`.
+- Telling whether two kinds of cargo differ only in case or spacing. The proofs above rely on
+  `spelling_key` for that, as the code does. Other near spellings aren't caught, even if they look the
+  same on screen, as with a soft hyphen or a letter from another alphabet.
 - The order in which ties are listed, and which kind is named when a carrier refuses several.
 - Which field or leg an error names.
 - That the command's time keeps in step with the size of its files and its report, if few surcharges apply.
 - That another project can add the library, and run the example above.
-- The wording and figures of the printed report, including which transfers are marked as same carrier,
-  and the error messages and exit codes.
+- The wording and figures of the printed report, including each transfer's time to spare and its
+  "(same carrier)" mark, and the error messages and exit codes.
 - That nothing outside `search` crashes.
 
 The tests also compare whole searches with a model that tries every chain of departures, on schedules
