@@ -109,6 +109,43 @@ test "look-alike kinds are refused whatever the shipment, but repeats and plural
   })
 }
 
+// Declares both spellings, has Tern Air refuse the first, and ships the second.
+fn run_spelled(refused_kind: Str, shipped: Str) -> CommandResult {
+  var given = Timetable.from_json(with_kinds([refused_kind, shipped]))
+  given.carriers[0].refuses.push(refused_kind)
+  write_file("schedule", json.encode(given))
+  run_changed("general", shipped)
+}
+
+test "nor can it travel in another case, or typed another way, if it has accents" with scenarios {
+  with_tool(() => {
+    for (kind, shipped) in [
+      ("t\u{131}bb\u{ee} at\u{131}k", "TIBB\u{130}\u{302} ATIK"),
+      ("t\u{131}bbi\u{302} at\u{131}k", "TIBB\u{130}\u{302} ATIK"),
+      ("\u{3b6}\u{1ff7}\u{3b1}", "\u{396}\u{1ffc}\u{342}\u{391}"),
+      ("\u{3b6}\u{1ff7}\u{3b1}", "\u{3b6}\u{1ff3}\u{342}\u{3b1}"),
+      ("p\u{1ecb}", "P\u{130}\u{323}"),
+      ("\u{cc}", "i\u{307}\u{300}"),
+    ] {
+      expect run_spelled(kind, shipped) == refused(
+        "schedule: \"cargo_kinds[4]\": \"{shipped}\" differs from \"{kind}\" only in case or spacing"
+      )
+    }
+  })
+}
+
+test "a kind that differs in an accent is another kind" with scenarios {
+  with_tool(() => {
+    for (kind, shipped) in [
+      ("p\u{1ecb}", "PI"),
+      ("\u{3b6}\u{1ff7}\u{3b1}", "\u{3b6}\u{1ff6}\u{3b1}"),
+    ] {
+      expect run_spelled(kind, shipped)
+        == CommandResult { exit_code: 0, stdout: example_output.replace("general", shipped) }
+    }
+  })
+}
+
 const spring = `{"at": "2027-03-14 02:00", "utc_offset": "-07:00"}`
 const autumn = `{"at": "2027-11-07 02:00", "utc_offset": "-08:00"}`
 
