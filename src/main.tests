@@ -2,7 +2,7 @@
 import server/scenarios { CommandResult, run_command, start_command, write_file }
 import ./model { draw_world, offset_of, terminal_named, unbeaten }
 import ./model_report { expect_report }
-import ./timetable { Timetable }
+import ./timetable { CarrierListing, Terminal, Timetable }
 
 const schedule_json: Str = embed "../examples/schedule.json"
 const shipment_json: Str = embed "../examples/shipment.json"
@@ -773,6 +773,50 @@ test "each transfer of an itinerary has its own time" with scenarios {
       "  Transfer at CHI: 3h, with 2d 19h to spare",
       "  CHI to DTW by Prairie Road PR9: 183.50 USD",
     ]
+  })
+}
+
+// The example's schedule, with TA10 moved to a fourth carrier that refuses nothing.
+fn with_ta10_under(name: Str) -> Text {
+  var given = Timetable.from_json(schedule_json)
+  ta10 = given.carriers[0].departures.remove(0)
+  given.carriers.push(CarrierListing { ..given.carriers[0], name, refuses: [], departures: [ta10] })
+  json.encode(given)
+}
+
+test "a carrier can't be listed under two spellings" with scenarios {
+  with_tool(() => {
+    batteries = shipment_json.replace("general", "lithium batteries")
+    for name in ["TERN AIR", "TernAir", "Tern Air "] {
+      reason = "\"{name}\" differs from \"Tern Air\" only in case or spacing"
+      expect run_on(with_ta10_under(name), batteries)
+        == refused("schedule: \"carriers[3].name\": {reason}")
+      expect_refused(with_ta10_under(name), "carriers[3].name", reason)
+    }
+
+    expect totals(run_on(with_ta10_under("Tern Air Express"), batteries).stdout)
+      == ["1,247.80", "254.50"]
+  })
+}
+
+// The example's schedule, with a copy of LAX under this code, and the terminal that trucks leave.
+fn with_second_lax(code: Str, trucks_from: Str) -> Text {
+  var given = Timetable.from_json(schedule_json)
+  given.terminals.push(Terminal { ..given.terminals[1], code })
+  for edit truck in given.carriers[2].departures { truck.from = trucks_from }
+  json.encode(given)
+}
+
+test "a terminal can't be listed under two spellings, even if one isn't used" with scenarios {
+  with_tool(() => {
+    for code in ["LAX ", "lax"] {
+      reason = "\"{code}\" differs from \"LAX\" only in case or spacing"
+      expect_refused(with_second_lax(code, code), "terminals[3].code", reason)
+      expect_refused(with_second_lax(code, "LAX"), "terminals[3].code", reason)
+    }
+
+    expect run_on(with_second_lax("LAX2", "LAX"))
+      == CommandResult { exit_code: 0, stdout: example_output }
   })
 }
 
