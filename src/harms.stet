@@ -8,12 +8,12 @@ import ./rules { is_workable, leg_cost, may_carry, connects }
 import ./schedule { Departure, Schedule, holds, is_as_listed, is_listed, is_valid, look_alike }
 import ./search { Choice, Leg, TieLimit, is_real, route_of, search, shows_working }
 import ./surcharge { Surcharge }
-import ./timetable { DepartureListing, Terminal, Timetable }
+import ./timetable { DepartureListing, Name, Terminal, Timetable }
 
-// No carrier of this name refuses any of the cargo, in any case or spacing.
-spec fn is_allowed(given: Timetable, shipment: Shipment, name: Str) -> Bool {
+// No carrier of this name refuses any of the cargo, whatever the case or spacing of either.
+spec fn is_allowed(given: Timetable, shipment: Shipment, name: Name) -> Bool {
   every carrier in given.carriers {
-    if carrier.name == name {
+    if look_alike(carrier.name, name) {
       every refused in carrier.refuses {
         every kind in shipment.cargo { kind != refused and not look_alike(kind, refused) }
       }
@@ -117,6 +117,16 @@ proof fn workable_is_safe(given: Timetable, query: Query, route: [Size]) {
   require every kind in query.shipment.cargo { given.cargo_kinds.has(kind) }
 
   claim is_safe(given, query.shipment, query.schedule, route)
+}
+
+// A difference of case or spacing never splits one terminal in two, which would hide the
+// connections between them.
+pub proof fn no_terminal_is_split(given: Timetable) {
+  claim if Schedule.of(given) returns schedule {
+    every at, terminal in schedule.terminals {
+      every other in schedule.terminals[..at] { not look_alike(terminal.code, other.code) }
+    }
+  }
 }
 
 spec fn cents_in(fee: Fee?) -> Int { fee?.price.units else 0 }
