@@ -10,12 +10,12 @@ None.
 4. No choice that's unbeaten on the whole price and arrival is kept from me. Only exact ties may be left out, and then I'm told.
 5. Each leg is priced by its own carrier's divisor, rounding and minimum, and a total is its legs, with their surcharges, plus its handling fees. Each charge that applies is counted once and shown, and no other.
 6. The working that I'm shown is the working that gave the price.
-7. A difference of case or spacing never gets my cargo onto a carrier that refuses it.
+7. A difference of case or spacing, in a kind of cargo or in a carrier's name, never gets my cargo onto a carrier that refuses it.
 8. Where a terminal lists its clock changes, each time there without an offset is read as the one instant at which its clock shows it, or is refused, so I never miss a cutoff across a change.
 9. No leg is billed as 0 kg.
 10. No leg costs more than it would if billed at one of its heavier breaks, and I'm billed for extra weight at a break only when that makes the leg cheaper.
 11. The shorter transfer time is only ever used between two legs of one carrier, at a terminal that gives it.
-12. A schedule without `same_carrier_minutes` gives exactly the report that it gave before there was such a field, about as fast.
+12. A schedule without `same_carrier_minutes`, if it's accepted, gives exactly the report that it gave before there was such a field, about as fast.
 
 ## Other rules
 - A carrier's minimum may be a weight, a charge or both.
@@ -28,7 +28,7 @@ None.
 - A `null` for `breaks`, `surcharges`, `handling` or any field in them is refused, and isn't taken as leaving the field out.
 - A `percent` may be above 100.
 - Codes and kinds of cargo are compared exactly, case included. One that isn't declared is an error.
-- In finding kinds of cargo that differ only in case or spacing, zero-width spaces and joiners count as spacing, ß is ss, the Turkish ı and İ are i, and an accented letter is the same however its accents are typed. Accents themselves count, but for the dot of an i, and that of a j under another accent. A Greek iota subscript is ι. Capitals can move an accent onto it, so an accent on ι is the same as one on the letter before.
+- In finding kinds of cargo, carriers' names or terminals' codes that differ only in case or spacing, zero-width spaces and joiners count as spacing, ß is ss, the Turkish ı and İ are i, and an accented letter is the same however its accents are typed. Accents themselves count, but for the dot of an i, and that of a j under another accent. A Greek iota subscript is ι. Capitals can move an accent onto it, so an accent on ι is the same as one on the letter before.
 - A schedule is refused if it repeats a terminal or a carrier, or if a departure goes nowhere, has its cutoff after it leaves, or doesn't arrive after it leaves.
 - A change of the clocks may leave the offset as it was.
 - A time that the clock skips or shows twice refuses the schedule, even on a departure that the shipment couldn't use.

@@ -46,6 +46,11 @@ A shipment has `from`, `to`, `ready`, `weight_kg`, `volume_m3` and `cargo`, whic
 schedule is refused if it declares two that differ only in case or spacing. Synonyms and plurals aren't
 caught: if both are declared, "lithium battery" travels with a carrier that only refuses "lithium batteries".
 
+**Carriers and terminals** are judged in the same way: a schedule is refused if two carriers' names, or two
+terminals' codes, differ only in case or spacing. Any other two names are two carriers, each with only its
+own refusals, so "Tern Air Express" takes what only "Tern Air" refuses. A code in a departure or a shipment
+has to match its terminal's exactly.
+
 **Times** are local to the terminal where they happen, as in `2027-03-01 18:00`. One may carry its own
 offset instead, as in `2027-03-19 08:00-07:00`. Cargo makes a connection if its arrival plus that
 terminal's transfer time is at or before the cutoff. Transfer time and time to spare are elapsed time.

@@ -117,6 +117,33 @@ proof fn workable_is_safe(given: Timetable, query: Query, route: [Size]) {
   require every kind in query.shipment.cargo { given.cargo_kinds.has(kind) }
 
   claim is_safe(given, query.shipment, query.schedule, route)
+
+  prove every leg in route {
+    is_allowed(
+      given,
+      query.shipment,
+      query.schedule.carriers[query.schedule.departures[leg].carrier].name,
+    )
+  } by {
+    carrier_is_allowed(given, query.shipment, query.schedule.departures[leg].carrier)
+  }
+}
+
+// No other carrier, and no other kind of cargo, looks like one that the search compared exactly.
+proof fn carrier_is_allowed(given: Timetable, shipment: Shipment, at: Size) {
+  require is_valid(given), at < given.carriers.size
+  require every kind in shipment.cargo {
+    given.cargo_kinds.has(kind) and not given.carriers[at].refuses.has(kind)
+  }
+
+  claim is_allowed(given, shipment, given.carriers[at].name)
+
+  prove every other, carrier in given.carriers {
+    if look_alike(carrier.name, given.carriers[at].name) { other == at }
+  } by {
+    spec names = given.carriers.map(listed => listed.name)
+    prove names.has(names[other]) and names.has(names[at])
+  }
 }
 
 // A difference of case or spacing never splits one terminal in two, which would hide the

@@ -74,13 +74,14 @@ pub type Problem =
   | break_not_heavier
   | not_one_amount
   | same_carrier_too_long
+  | look_alike_name(name: Text, earlier: Text)  // Of a carrier, or a terminal's code.
 
 pub Invalid is Shown {
   fn text(self) -> Text {
     reason = match @problem {
       :repeated(name) => "\"{name}\" is listed twice"
-      :look_alike_cargo(kind, earlier) =>
-        "\"{kind}\" differs from \"{earlier}\" only in case or spacing"
+      :look_alike_cargo(name, earlier) | :look_alike_name(name, earlier) =>
+        "\"{name}\" differs from \"{earlier}\" only in case or spacing"
       :unknown_terminal(code) => "\"{code}\" isn't one of the schedule's terminals"
       :unknown_cargo(kind) => "\"{kind}\" isn't one of the schedule's cargo_kinds"
       :same_terminal => "must differ from \"from\""
@@ -111,7 +112,7 @@ pub fn Schedule.of(given: Timetable) -> Schedule fails Invalid {
 
   terminal_at = positions("terminals", given.terminals.map(terminal => terminal.code))
   _ = positions("carriers", given.carriers.map(carrier => carrier.name))
-  check_spellings(given.cargo_kinds)
+  check_spellings(given)
   declared = Set.of(given.cargo_kinds)
   for at, terminal in given.terminals {
     check_changes(at, terminal.clock_changes)
@@ -178,22 +179,41 @@ fn positions(path: Str, names: [Name]) -> Map<Text, Size> {
   found
 }
 
-// Kinds are compared exactly from here on, so a second spelling of one would slip past a refusal.
-fn check_spellings(kinds: [Name]) {
-  claim succeeds == are_spelled_one_way(kinds)
+// Names are compared exactly from here on, so a second spelling of a kind or a carrier would slip
+// past a refusal, and one of a terminal would hide connections.
+fn check_spellings(given: Timetable) {
+  claim succeeds == has_one_spelling_of_each(given)
+
+  if second_spelling(given.cargo_kinds) is some((at, kind, earlier)) {
+    fail Invalid { path: "cargo_kinds[{at}]", problem: :look_alike_cargo(kind, earlier) }
+  }
+
+  if second_spelling(given.terminals.map(terminal => terminal.code)) is some((at, code, earlier)) {
+    fail Invalid { path: "terminals[{at}].code", problem: :look_alike_name(code, earlier) }
+  }
+
+  if second_spelling(given.carriers.map(carrier => carrier.name)) is some((at, name, earlier)) {
+    fail Invalid { path: "carriers[{at}].name", problem: :look_alike_name(name, earlier) }
+  }
+}
+
+// Finds the first name that differs from an earlier one only in case or spacing, and returns its
+// position and both spellings.
+fn second_spelling(names: [Name]) -> (Size, Name, Name)? {
+  claim (result is none) == are_spelled_one_way(names)
 
   var first_at = Map<Text, Size>()
-  for at, kind in kinds {
-    invariant every key, first in first_at { first < at and spelling_key(kinds[first]) == key }
-    invariant every done in kinds[..at] {
-      first_at.get(spelling_key(done)) is some(first) and kinds[first] == done
+  for at, name in names {
+    invariant every key, first in first_at { first < at and spelling_key(names[first]) == key }
+    invariant every done in names[..at] {
+      first_at.get(spelling_key(done)) is some(first) and names[first] == done
     }
 
-    earlier = kinds[first_at.get_or_insert(spelling_key(kind), at)]
-    if kind != earlier {
-      fail Invalid { path: "cargo_kinds[{at}]", problem: :look_alike_cargo(kind, earlier) }
-    }
+    earlier = names[first_at.get_or_insert(spelling_key(name), at)]
+    if name != earlier { return (at, name, earlier) }
   }
+
+  none
 }
 
 // Fails unless each of `kinds` is declared.

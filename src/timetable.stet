@@ -17,10 +17,10 @@ pub fn is_name(text: Str) -> Bool {
   not text.is_blank() and not text.chars.any(char => char.is_unsafe_to_print())
 }
 
-// Two kinds of cargo have the same key if they differ only in case or spacing.
-pub fn spelling_key(kind: Str) -> Text {
+// Two names have the same key if they differ only in case or spacing.
+pub fn spelling_key(name: Str) -> Text {
   var joined = ""
-  for char in kind.chars {
+  for char in name.chars {
     is_zero_width = char is '\u{200b}'..='\u{200d}' | '\u{2060}' | '\u{feff}'
     if not char.is_space() and not is_zero_width { joined.push_char(char) }
   }

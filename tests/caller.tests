@@ -158,6 +158,13 @@ test "a caller can get the command's wording" {
 test "a caller can tell the failures apart" {
   expect Schedule.from_json("[]") fails json.Error { .. }
 
+  var given = timetable()
+  given.carriers.push(CarrierListing { ..given.carriers[0], name: "AIR" })
+  expect Schedule.of(given) fails Invalid {
+    path: "carriers[1].name",
+    problem: :look_alike_name("AIR", "Air"),
+  }
+
   schedule = Schedule.of(timetable())
   lost = Shipment { ..parcel(), to: "X" }
   expect Query.of(schedule, lost) fails Invalid { path: "to", problem: :unknown_terminal("X") }

@@ -46,17 +46,23 @@ pub spec fn is_valid_carrier(carrier: CarrierListing, given: Timetable) -> Bool 
     and every listing in carrier.departures { is_valid_listing(listing, given.terminals) }
 }
 
-pub spec fn look_alike(kind: Name, other: Name) -> Bool {
-  spelling_key(kind) == spelling_key(other)
+pub spec fn look_alike(name: Name, other: Name) -> Bool {
+  spelling_key(name) == spelling_key(other)
 }
 
-// A kind may be repeated, but only in the very same spelling.
-pub spec fn are_spelled_one_way(kinds: [Name]) -> Bool {
-  every kind in kinds {
-    every other in kinds {
-      if look_alike(kind, other) { kind == other }
+// A name may be repeated, but only in the very same spelling.
+pub spec fn are_spelled_one_way(names: [Name]) -> Bool {
+  every name in names {
+    every other in names {
+      if look_alike(name, other) { name == other }
     }
   }
+}
+
+spec fn has_one_spelling_of_each(given: Timetable) -> Bool {
+  are_spelled_one_way(given.cargo_kinds)
+    and are_spelled_one_way(given.terminals.map(terminal => terminal.code))
+    and are_spelled_one_way(given.carriers.map(carrier => carrier.name))
 }
 
 // Staying with one carrier never takes longer than changing to another.
@@ -65,7 +71,7 @@ spec fn has_valid_transfer(terminal: Terminal) -> Bool {
 }
 
 pub spec fn is_valid(given: Timetable) -> Bool {
-  are_spelled_one_way(given.cargo_kinds)
+  has_one_spelling_of_each(given)
     and given.terminals.all_distinct(terminal => terminal.code)
     and (every terminal in given.terminals { are_valid_changes(terminal.clock_changes) })
     and (every terminal in given.terminals { has_valid_transfer(terminal) })
