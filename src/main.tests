@@ -2,7 +2,8 @@
 import server/scenarios { CommandResult, run_command, start_command, write_file }
 import ./model { draw_world, offset_of, terminal_named, unbeaten }
 import ./model_report { expect_report }
-import ./timetable { CarrierListing, Terminal, Timetable }
+import ./samples { march }
+import ./timetable { CarrierListing, DepartureListing, Terminal, Timetable }
 
 const schedule_json: Str = embed "../examples/schedule.json"
 const shipment_json: Str = embed "../examples/shipment.json"
@@ -779,8 +780,14 @@ test "each transfer of an itinerary has its own time" with scenarios {
 // The example's schedule, with TA10 moved to a fourth carrier that refuses nothing.
 fn with_ta10_under(name: Str) -> Text {
   var given = Timetable.from_json(schedule_json)
-  ta10 = given.carriers[0].departures.remove(0)
-  given.carriers.push(CarrierListing { ..given.carriers[0], name, refuses: [], departures: [ta10] })
+  moved = given.carriers[0].departures.remove(0)
+  given.carriers.push(CarrierListing {
+    ..given.carriers[0],
+    name,
+    refuses: [],
+    departures: [moved],
+  })
+
   json.encode(given)
 }
 
@@ -817,6 +824,51 @@ test "a terminal can't be listed under two spellings, even if one isn't used" wi
 
     expect run_on(with_second_lax("LAX2", "LAX"))
       == CommandResult { exit_code: 0, stdout: example_output }
+  })
+}
+
+fn ta10() -> DepartureListing { Timetable.from_json(schedule_json).carriers[0].departures[0] }
+
+// The example's schedule, with one more departure at the end of a carrier's.
+fn with_last(take departure: DepartureListing, carrier: Size = 0) -> Text {
+  var given = Timetable.from_json(schedule_json)
+  given.carriers[carrier].departures.push(departure)
+  json.encode(given)
+}
+
+test "a carrier can't list a departure twice, even to correct it" with scenarios {
+  with_tool(() => {
+    field = "carriers[0].departures[2]"
+    reason = `has the same service, from, to and departure time as "carriers[0].departures[0]"`
+    for again in [
+      DepartureListing { ..ta10(), cutoff: march("01 14:00"), rate_per_kg: 7.5 },
+      ta10(),
+      DepartureListing { ..ta10(), departs: march("01 17:00Z") },
+    ] {
+      expect_refused(with_last(again), field, reason)
+      expect run_on(with_last(again), shipment_json.replace("general", "lithium batteries"))
+        == refused("schedule: \"{field}\": {reason}")
+    }
+  })
+}
+
+test "a departure with another service, time, end or carrier is another departure" with scenarios {
+  with_tool(() => {
+    first = "  SHA to CHI by Tern Air TA10: 1,247.80 USD"
+    for (schedule, legs) in [
+      (
+        with_last(DepartureListing { ..ta10(), service: "TA10 Express" }),
+        "{first}\n{first.replace("TA10", "TA10 Express")}",
+      ),
+      (with_last(DepartureListing { ..ta10(), departs: march("02 01:01") }), "{first}\n{first}"),
+      (with_last(DepartureListing { ..ta10(), to: "LAX" }), "{first}"),
+      (with_last(ta10(), carrier: 2), "{first}"),
+    ] {
+      output = run_on(schedule).stdout
+      expect totals(output) == ["1,247.80", "954.20", "254.50"]
+      lines = output.cut_text("Choice 2").0.lines()
+      expect lines.filter(line => line.starts_with("  SHA to")).join("\n") == legs
+    }
   })
 }
 
