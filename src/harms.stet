@@ -156,6 +156,34 @@ pub proof fn no_terminal_is_split(given: Timetable) {
   }
 }
 
+// The listing is for this service between these terminals at this instant, whatever else it says.
+spec fn is_entry_for(listing: DepartureListing, departure: Departure, given: Timetable) -> Bool {
+  from = given.terminals.get(departure.from) else return false
+  to = given.terminals.get(departure.to) else return false
+  listing.service == departure.service
+    and listing.from == from.code
+    and listing.to == to.code
+    and can_mean(listing.departs, from, departure.departs.utc())
+}
+
+spec fn has_no_second_entry(departure: Departure, given: Timetable) -> Bool {
+  carrier = given.carriers.get(departure.carrier) else return false
+  every row, listing in carrier.departures {
+    every other_row, other in carrier.departures {
+      if is_entry_for(listing, departure, given) and is_entry_for(other, departure, given) {
+        row == other_row
+      }
+    }
+  }
+}
+
+// A search only offers a schedule's departures, and their carriers list none of those twice.
+pub proof fn no_departure_is_listed_twice(given: Timetable) {
+  claim if Schedule.of(given) returns schedule {
+    every departure in schedule.departures { has_no_second_entry(departure, given) }
+  }
+}
+
 spec fn cents_in(fee: Fee?) -> Int { fee?.price.units else 0 }
 
 // The sum of the lines that a booker sees for a leg, and for the handling after it.
