@@ -16,6 +16,7 @@ None.
 10. No leg costs more than it would if billed at one of its heavier breaks, and I'm billed for extra weight at a break only when that makes the leg cheaper.
 11. The shorter transfer time is only ever used between two legs of one carrier, at a terminal that gives it.
 12. A schedule without `same_carrier_minutes`, if it's accepted, gives exactly the report that it gave before there was such a field, about as fast.
+13. I'm never offered a departure that its carrier lists twice.
 
 ## Other rules
 - A carrier's minimum may be a weight, a charge or both.

@@ -51,6 +51,12 @@ terminals' codes, differ only in case or spacing. Any other two names are two ca
 own refusals, so "Tern Air Express" takes what only "Tern Air" refuses. A code in a departure or a shipment
 has to match its terminal's exactly.
 
+**A departure is listed once.** A schedule is refused if one carrier lists two with exactly the same
+`service`, `from` and `to` that depart at the same instant, whatever else they say. So correct a departure
+by changing its line. If you add a line for one whose time has moved, that isn't caught, and both are
+offered. One flight that's sold at two rates needs two service names. Surcharges may repeat, and each is
+charged.
+
 **Times** are local to the terminal where they happen, as in `2027-03-01 18:00`. One may carry its own
 offset instead, as in `2027-03-19 08:00-07:00`. Cargo makes a connection if its arrival plus that
 terminal's transfer time is at or before the cutoff. Transfer time and time to spare are elapsed time.

@@ -5,7 +5,10 @@ import ./handling { Fee }
 import ./local_time { LocalTime }
 import ./query { Query, Shipment }
 import ./rules { is_workable, leg_cost, may_carry, connects }
-import ./schedule { Departure, Schedule, holds, is_as_listed, is_listed, is_valid, look_alike }
+import ./schedule {
+  Departure, Schedule, are_valid_listings, has_no_repeats, holds, is_as_listed, is_listed,
+  is_repeat, is_valid, look_alike,
+}
 import ./search { Choice, Leg, TieLimit, is_real, route_of, search, shows_working }
 import ./surcharge { Surcharge }
 import ./timetable { DepartureListing, Name, Terminal, Timetable }
@@ -181,6 +184,35 @@ spec fn has_no_second_entry(departure: Departure, given: Timetable) -> Bool {
 pub proof fn no_departure_is_listed_twice(given: Timetable) {
   claim if Schedule.of(given) returns schedule {
     every departure in schedule.departures { has_no_second_entry(departure, given) }
+  }
+
+  if Schedule.of(given) returns schedule {
+    prove every departure in schedule.departures { has_no_second_entry(departure, given) } by {
+      valid_has_no_second_entry(given, departure)
+    }
+  }
+}
+
+proof fn valid_has_no_second_entry(given: Timetable, departure: Departure) {
+  require is_valid(given), departure.carrier < given.carriers.size
+  claim has_no_second_entry(departure, given)
+
+  spec listings = given.carriers[departure.carrier].departures
+  prove are_valid_listings(listings, given.terminals)
+  prove has_no_repeats(listings, given.terminals)
+  prove every listing in listings {
+    if is_entry_for(listing, departure, given) {
+      means(listing.departs, given.terminals[departure.from], departure.departs.utc())
+    }
+  }
+
+  prove every later in 0..listings.size {
+    every earlier in 0..later {
+      not (is_entry_for(listings[later], departure, given)
+        and is_entry_for(listings[earlier], departure, given))
+    }
+  } by {
+    prove not is_repeat(listings[later], listings[earlier], given.terminals)
   }
 }
 

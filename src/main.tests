@@ -875,8 +875,8 @@ test "a departure with another service, time, end or carrier is another departur
 test "five ties are listed, unless --ties says otherwise" with scenarios {
   with_tool(() => {
     var given = Timetable.from_json(schedule_json)
-    for _ in 0..5 {
-      given.carriers[0].departures.push(given.carriers[0].departures[0])
+    for number in 0..5 {
+      given.carriers[0].departures.push(DepartureListing { ..ta10(), service: "TA10-{number}" })
     }
 
     write_file("six", json.encode(given))

@@ -5,7 +5,7 @@ import time
 import ./handling { Handling }
 import ./local_time { LocalTime, UtcOffset }
 import ./query { Query, Shipment }
-import ./schedule { Schedule }
+import ./schedule { Invalid, Schedule }
 import ./search { search }
 import ./surcharge { Percent }
 import ./tariff { CubicCmPerKg, CubicMeters, Kg, Money, MoneyPerKg, Rounding, Tariff, WeightBreak }
@@ -388,6 +388,33 @@ fn compare(seed: Int, max_ties: Int) -> List<Int> {
 
 test "the search finds just what the model does" (seed: Int) {
   for max_ties in [1, 3, 10_000] { _ = compare(seed, max_ties) }
+}
+
+test "a departure that's listed again is refused, however its time is written" (seed: Int) {
+  var (given, _) = draw_world(seed)
+  var rng = random.new(seed)
+  at = rng.below(given.carriers.size)
+  listed = copy given.carriers[at].departures
+  if listed.is_empty() { return }
+
+  row = rng.below(listed.size)
+  from = terminal_named(given, listed[row].from)
+  minutes = (instant(listed[row].departs, from) - eve.start_of_day()).seconds() / 60
+  departs = on_clock(edit rng, minutes, from)
+  other_row = rng.below(listed.size + 1)
+  given.carriers[at].departures.insert(other_row, DepartureListing {
+    ..listed[row],
+    cutoff: departs,
+    departs,
+    rate_per_kg: 9,
+    breaks: [],
+  })
+
+  (earlier, later) = if other_row <= row { (other_row, row + 1) } else { (row, other_row) }
+  expect Schedule.of(given) fails Invalid {
+    path: "carriers[{at}].departures[{later}]",
+    problem: :repeated_departure("carriers[{at}].departures[{earlier}]"),
+  }
 }
 
 test "the drawn worlds often have several choices and large ties" {

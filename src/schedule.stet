@@ -75,6 +75,7 @@ pub type Problem =
   | not_one_amount
   | same_carrier_too_long
   | look_alike_name(name: Text, earlier: Text)  // Of a carrier, or a terminal's code.
+  | repeated_departure(earlier_path: Text)
 
 pub Invalid is Shown {
   fn text(self) -> Text {
@@ -82,6 +83,8 @@ pub Invalid is Shown {
       :repeated(name) => "\"{name}\" is listed twice"
       :look_alike_cargo(name, earlier) | :look_alike_name(name, earlier) =>
         "\"{name}\" differs from \"{earlier}\" only in case or spacing"
+      :repeated_departure(earlier_path) =>
+        "has the same service, from, to and departure time as \"{earlier_path}\""
       :unknown_terminal(code) => "\"{code}\" isn't one of the schedule's terminals"
       :unknown_cargo(kind) => "\"{kind}\" isn't one of the schedule's cargo_kinds"
       :same_terminal => "must differ from \"from\""
@@ -122,10 +125,12 @@ pub fn Schedule.of(given: Timetable) -> Schedule fails Invalid {
   var carriers = List<Carrier>(), departures = List<Departure>()
   for at, carrier in given.carriers {
     invariant carriers.size == at
+    invariant every done in given.carriers[..at] { is_valid_carrier(done, given) }
     invariant departures.size == given.carriers[..at].sum(done => done.departures.size)
     invariant every departure in departures { is_listed(departure, given) }
     invariant has_listings(departures, given, at)
 
+    prove if is_valid(given) { is_valid_carrier(carrier, given) }
     check_cargo("carriers[{at}].refuses", carrier.refuses, declared)
     surcharges = read_surcharges(at, carrier.surcharges, declared)
     carriers.push(Carrier {
@@ -135,13 +140,7 @@ pub fn Schedule.of(given: Timetable) -> Schedule fails Invalid {
       surcharges,
     })
 
-    for row, listing in carrier.departures {
-      departure = resolve(listing, at, given.terminals, terminal_at) catch e {
-        fail Invalid { ..e, path: "carriers[{at}].departures[{row}].{e.path}" }
-      }
-
-      departures.push(departure)
-    }
+    add_departures(edit departures, at, carrier.departures, given.terminals, terminal_at)
   }
 
   departures.sort_by_int(departure => departure.arrives.utc())
@@ -280,6 +279,64 @@ fn check_breaks(breaks: [WeightBreak]) {
   for row in 1..breaks.size {
     if breaks[row].from_kg <= breaks[row - 1].from_kg {
       fail Invalid { path: "breaks[{row}].from_kg", problem: :break_not_heavier }
+    }
+  }
+}
+
+fn add_departures(
+  edit departures: List<Departure>,
+  carrier: Size,
+  listings: [DepartureListing],
+  terminals: [Terminal],
+  terminal_at: Map<Text, Size>,
+) {
+  proved require every code, at in terminal_at {
+    at < terminals.size and terminals[at].code == code
+  }
+
+  proved require every at, terminal in terminals { terminal_at.get(terminal.code) == at }
+  proved require every terminal in terminals { are_valid_changes(terminal.clock_changes) }
+  claim succeeds == are_valid_listings(listings, terminals)
+  claim if succeeds {
+    are_added(old departures, departures, carrier, listings, terminals)
+  }
+
+  start = departures.size
+  for row, listing in listings {
+    invariant are_added(old departures, departures, carrier, listings[..row], terminals)
+    invariant every done in listings[..row] { is_valid_listing(done, terminals) }
+
+    departure = resolve(listing, carrier, terminals, terminal_at) catch e {
+      fail Invalid { ..e, path: "carriers[{carrier}].departures[{row}].{e.path}" }
+    }
+
+    departures.push(departure)
+  }
+
+  proof repeats_match(departures[start..], carrier, listings, terminals)
+  check_repeats(carrier, departures[start..])
+}
+
+// What tells one of a carrier's departures from its others.
+fn identity(departure: Departure) -> (Str, Size, Size, Int) {
+  (departure.service, departure.from, departure.to, departure.departs.utc())
+}
+
+// A second listing is often a correction, which would leave the first on offer.
+fn check_repeats(carrier: Size, departures: [Departure]) {
+  claim succeeds == departures.all_distinct(departure => identity(departure))
+
+  var first_at = Map<(Str, Size, Size, Int), Size>()
+  for row, departure in departures {
+    invariant every key, first in first_at { first < row and identity(departures[first]) == key }
+    invariant every done in 0..row { first_at.get(identity(departures[done])) == done }
+
+    earlier = first_at.get_or_insert(identity(departure), row)
+    if earlier != row {
+      fail Invalid {
+        path: "carriers[{carrier}].departures[{row}]",
+        problem: :repeated_departure("carriers[{carrier}].departures[{earlier}]"),
+      }
     }
   }
 }

@@ -106,6 +106,20 @@ test "a carrier can't be listed twice" {
   expect Schedule.of(given) fails Invalid { path: "carriers[1]", problem: :repeated("Tern Air") }
 }
 
+test "a service may leave two terminals at one instant, or one at one clock time in two zones" {
+  var given = Timetable.from_json(sample)
+  given.terminals.push(Terminal { ..given.terminals[0], code: "WLG" })
+  flight = copy given.carriers[0].departures[0]
+  given.carriers[0].departures += [
+    DepartureListing { ..flight, from: "WLG" },
+    DepartureListing {
+      ..flight,
+      departs: LocalTime { ..flight.departs, offset: UtcOffset { minutes: 720 } },
+    },
+  ]
+  expect Schedule.of(given).departures.size == 4
+}
+
 fn declaring(take cargo_kinds: List<Name>) -> Timetable {
   Timetable { currency: "USD", cargo_kinds, terminals: [], carriers: [] }
 }

@@ -107,7 +107,7 @@ pub data SurchargeListing {
 SurchargeListing is Json { null_is_none = false }
 
 pub data DepartureListing is Json {
-  service: Name,  // A flight or voyage number, which needn't be unique.
+  service: Name,  // A flight or voyage number, which may recur at other times or terminals.
   from: Name,
   to: Name,
   cutoff: LocalTime,               // At `from`.

@@ -20,9 +20,9 @@ def clock(minute):
     return (START + datetime.timedelta(minutes=minute)).isoformat(" ", "minutes")
 
 
-def departure(start, end, minute):
+def departure(start, end, minute, service="S"):
     return {
-        "service": "S", "from": start, "to": end, "rate_per_kg": 1,
+        "service": service, "from": start, "to": end, "rate_per_kg": 1,
         "cutoff": clock(minute), "departs": clock(minute), "arrives": clock(minute + 1),
     }
 
@@ -63,7 +63,8 @@ def tied_world(counts):
     stops = ["A", *names("T", len(counts) - 1), "Z"]
     schedule, shipment = world(terminals=len(counts) - 1)
     schedule["carriers"][-1]["departures"] = [
-        departure(stops[leg], stops[leg + 1], leg) for leg, count in enumerate(counts) for _ in range(count)
+        departure(stops[leg], stops[leg + 1], leg, f"S{n}")
+        for leg, count in enumerate(counts) for n in range(count)
     ]
     return schedule, shipment
 

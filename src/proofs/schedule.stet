@@ -40,10 +40,41 @@ spec fn is_valid_surcharge(listing: SurchargeListing, declared: [Name]) -> Bool 
     }
 }
 
+// The two have one service and the same terminals, and depart at the same instant.
+pub spec fn is_repeat(
+  listing: DepartureListing,
+  other: DepartureListing,
+  terminals: [Terminal],
+) -> Bool {
+  listing.service == other.service
+    and listing.from == other.from
+    and listing.to == other.to
+    and any from in terminals {
+      from.code == listing.from and any minute: Int {
+        means(listing.departs, from, minute) and means(other.departs, from, minute)
+      }
+    }
+}
+
+pub spec fn has_no_repeats(listings: [DepartureListing], terminals: [Terminal]) -> Bool {
+  opaque
+
+  every later in 0..listings.size {
+    every earlier in 0..later { not is_repeat(listings[later], listings[earlier], terminals) }
+  }
+}
+
+pub spec fn are_valid_listings(listings: [DepartureListing], terminals: [Terminal]) -> Bool {
+  opaque
+
+  has_no_repeats(listings, terminals)
+    and every listing in listings { is_valid_listing(listing, terminals) }
+}
+
 pub spec fn is_valid_carrier(carrier: CarrierListing, given: Timetable) -> Bool {
   (every kind in carrier.refuses { given.cargo_kinds.has(kind) })
     and (every listing in carrier.surcharges { is_valid_surcharge(listing, given.cargo_kinds) })
-    and every listing in carrier.departures { is_valid_listing(listing, given.terminals) }
+    and are_valid_listings(carrier.departures, given.terminals)
 }
 
 pub spec fn look_alike(name: Name, other: Name) -> Bool {
@@ -103,6 +134,52 @@ pub spec fn is_as_listed(
     and is_read_at(departure.cutoff, listing.cutoff, from)
     and is_read_at(departure.departs, listing.departs, from)
     and is_read_at(departure.arrives, listing.arrives, to)
+}
+
+// There's one departure of this carrier's for each listing, in the same order.
+spec fn are_read_from(
+  departures: [Departure],
+  carrier: Int,
+  listings: [DepartureListing],
+  terminals: [Terminal],
+) -> Bool {
+  departures.size == listings.size and every row, departure in departures {
+    departure.carrier == carrier
+      and is_as_listed(departure, listings[row], terminals)
+      and is_sound(departure, terminals.size, carrier + 1)
+  }
+}
+
+spec fn are_added(
+  before: [Departure],
+  after: [Departure],
+  carrier: Int,
+  listings: [DepartureListing],
+  terminals: [Terminal],
+) -> Bool {
+  after.size >= before.size
+    and after[..before.size] == before
+    and are_read_from(after[before.size..], carrier, listings, terminals)
+}
+
+// Two listings repeat each other just if their departures have one identity.
+proof fn repeats_match(
+  departures: [Departure],
+  carrier: Size,
+  listings: [DepartureListing],
+  terminals: [Terminal],
+) {
+  require are_read_from(departures, carrier, listings, terminals)
+  require terminals.all_distinct(terminal => terminal.code)
+  claim has_no_repeats(listings, terminals)
+    == departures.all_distinct(departure => identity(departure))
+
+  prove every later in 0..listings.size {
+    every earlier in 0..later {
+      is_repeat(listings[later], listings[earlier], terminals)
+        == (identity(departures[later]) == identity(departures[earlier]))
+    }
+  }
 }
 
 // The departure is one that its carrier lists.
