@@ -2,12 +2,15 @@
 import ./handling { Fee }
 import ./query { Query }
 import ./schedule { Departure }
-import ./search { Choice, Itinerary, Leg }
+import ./search { Choice, Itinerary, Leg, is_real }
 import ./surcharge { SurchargeLine }
 import ./tariff { Charge, Kg, Price, Rate, Tariff, WeightBreak }
 
 // Passes the report to `add` a piece at a time, since it can be long.
 pub fn write<E>(query: Query, choices: [Choice], add: fn([u8]) fails E) {
+  // A report only shows itineraries that are workable and rightly priced for the shipment it names.
+  proved require every choice in choices { is_real(query, choice) }
+
   add(heading(query))
   if choices.is_empty() { add("\nNo itinerary is workable.\n") }
   for at, choice in choices {
