@@ -17,6 +17,7 @@ None.
 11. The shorter transfer time is only ever used between two legs of one carrier, at a terminal that gives it.
 12. A schedule without `same_carrier_minutes`, if it's accepted, gives exactly the report that it gave before there was such a field, about as fast.
 13. I'm never offered a departure that its carrier lists twice.
+14. A report only shows itineraries that are workable and rightly priced for the shipment that it names.
 
 ## Other rules
 - A carrier's minimum may be a weight, a charge or both.
@@ -37,3 +38,4 @@ None.
 - Every change of departure takes a transfer time and is billed as a new leg, even with the same carrier. That time is the terminal's `same_carrier_minutes` if it has one and the two legs have one carrier, and otherwise its `transfer_minutes`. A through service has to be listed as a departure of its own.
 - A rate may be 0.
 - Where ties write their arrival with different offsets, their choice shows it with one of those, which may be that of a tie that isn't listed.
+- `write_report` checks a choice's arrival as an instant, so it may be shown with an offset that the schedule no longer uses.

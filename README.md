@@ -131,8 +131,15 @@ pub fn print_prices(schedule_json: Str, shipment_json: Str) {
 A leg's `charge` has every figure of its working, with its break and surcharges. Handling is in the
 choice's `origin_fee` and each leg's `arrival_fee`.
 
-To do without JSON, build a `Timetable` for `Schedule.of`, and a `Shipment`. `write_report` gives the
-command's wording. The search is one pass over the departures: a million of them take the command
+`write_report` gives the command's wording, for all of a search's choices or just some. It fails with
+`WrongChoice`, before it passes on any text, if an itinerary isn't workable for the query that it's given,
+or its arrival or any figure isn't the one that the query gives. A leg's `departure` is a position in the
+schedule that was searched, so search again after you load another. `write_report` doesn't search: it can't
+tell that a choice is now beaten or has other ties, and given no choices, it says that none is workable.
+
+To do without JSON, build a `Timetable` for `Schedule.of`, and a `Shipment`.
+
+The search is one pass over the departures: a million of them take the command
 under 2 seconds and about 700 MB. With handling, three surcharges and three breaks on each, it's about
 2 seconds and 900 MB. Every surcharge that applies is worked out for each departure and each heavier
 break, so the time grows with their product.

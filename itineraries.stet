@@ -6,6 +6,7 @@ pub module
 import ./src/handling
 import ./src/local_time
 import ./src/query as queries
+import ./src/recheck
 import ./src/report
 import ./src/schedule
 import ./src/search as searching
@@ -47,6 +48,7 @@ pub type Fee = handling.Fee
 pub type Invalid = schedule.Invalid
 pub type Problem = schedule.Problem
 pub type TooLarge = queries.TooLarge
+pub type WrongChoice = recheck.WrongChoice
 pub type Overflow = tariff.Overflow  // From `Tariff.charge`, which has no departure to name.
 
 // Single values.
@@ -83,7 +85,10 @@ pub fn search(query: Query, max_ties: TieLimit = searching.default_ties) -> List
   searching.search(query, max_ties)
 }
 
-// Words the choices as the command does, and passes the text to `add` a piece at a time.
-pub fn write_report<E>(query: Query, choices: [Choice], add: fn([u8]) fails E) fails E {
+// Words the choices as the command does, and passes the text to `add` a piece at a time. Fails
+// before any text if a choice isn't workable, or isn't rightly priced, for this query.
+pub fn write_report<E>(query: Query, choices: [Choice], add: fn([u8]) fails E)
+    fails E | WrongChoice {
+  recheck.check_choices(query, choices)
   report.write(query, choices, add)
 }

@@ -130,7 +130,9 @@ fn choice_at(query: Query, all_fronts: Fronts, position: Size, max_ties: TieLimi
   choice
 }
 
-fn priced(query: Query, route: [Size]) -> Itinerary {
+internal fn priced(query: Query, route: [Size]) -> Itinerary {
+  proved require every at in route { at < query.schedule.departures.size }
+  claim never panics
   claim if has_sane_prices(query) { succeeds }
   claim if succeeds { route_of(result) == route }
   claim if succeeds {

@@ -1,6 +1,6 @@
 // Asks for reports as a program that keeps its choices would.
 import itineraries {
-  Choice, DepartureListing, LocalTime, Query, Schedule, Shipment, Timetable, search, write_report,
+  Choice, DepartureListing, Query, Schedule, Shipment, Timetable, WrongChoice, search, write_report,
 }
 
 const schedule_json: Str = embed "../examples/schedule.json"
@@ -21,7 +21,11 @@ fn reported(
 ) -> Text? {
   schedule = Schedule.of(given)
   var output = List<u8>()
-  write_report(Query.of(schedule, shipment), choices, piece => output.extend(piece)) catch _ {
+  write_report(
+    Query.of(schedule, shipment),
+    choices,
+    piece => output.extend(piece),
+  ) catch WrongChoice(_) {
     expect output.is_empty()
     return none
   }
@@ -63,4 +67,12 @@ test "all of a search's choices can be reported, or some, or none" {
   expect reported(choices) == example_output
   expect reported(choices[2..]) == "{heading}Choice 1 of 1{last}"
   expect reported([]) == "{heading}No itinerary is workable.\n"
+}
+
+test "no text is passed on even if only the last choice is wrong" {
+  var given = Timetable.from_json(schedule_json)
+  given.carriers[1].departures[0].rate_per_kg = 0.096
+  choices = example_choices()
+  expect reported(choices, given) is none
+  expect reported(choices[..2], given) is not none
 }
