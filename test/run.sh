@@ -36,5 +36,18 @@ done
 expect_exit 2 "$PROGRAM" missing late.json
 expect_text err 'no such file or folder'
 
-expect_exit 0 "$PROGRAM" --help
-expect_text out usage
+on_full_disk() { "$@" > /dev/full; }
+for option in --help -h; do
+  expect_exit 0 "$PROGRAM" "$option"
+  diff - out <<'END'
+usage: itineraries [options] SCHEDULE SHIPMENT
+Finds the freight itineraries that no other beats on price and arrival time.
+  SCHEDULE  terminals, carriers and departures, as JSON
+  SHIPMENT  what's to be sent, as JSON
+  --ties N  list up to N itineraries that have the same price and arrival (1 to 1000000000) (5 by default)
+  -h, --help
+END
+
+  expect_exit 3 on_full_disk "$PROGRAM" "$option"
+  expect_text err 'the output is incomplete'
+done
