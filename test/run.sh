@@ -51,3 +51,20 @@ END
   expect_exit 3 on_full_disk "$PROGRAM" "$option"
   expect_text err 'the output is incomplete'
 done
+
+# Whatever the command line, it exits with 3 just if there was something to print that was lost.
+cp "$examples/schedule.json" "$examples/shipment.json" .
+for files in '' schedule.json 'schedule.json shipment.json' 'schedule.json late.json' 'missing late.json'; do
+  for options in '' --help -h --version --completions '--ties 1' '--ties 0' '--ties 1 -h' '-- --help'; do
+    usual_code=0
+    "$PROGRAM" $files $options > usual 2> err || usual_code=$?
+    for lose in on_full_disk without_output; do
+      if [ -s usual ]; then
+        expect_exit 3 "$lose" "$PROGRAM" $files $options
+        expect_text err 'the output is incomplete'
+      else
+        expect_exit "$usual_code" "$lose" "$PROGRAM" $files $options
+      fi
+    done
+  done
+done
