@@ -38,6 +38,10 @@ fn read(file: cli.File) -> List<u8> {
   io.read(file.path()) catch e { fail Failure { exit_code: bad_input, message: e.unquoted() } }
 }
 
+fn lost(e: io.Error) -> Failure {
+  Failure { exit_code: output_lost, message: "the output is incomplete: {e}" }
+}
+
 fn run(options: Options) -> u8 {
   schedule_text = read(options.schedule)
   shipment_text = read(options.shipment)
@@ -48,16 +52,24 @@ fn run(options: Options) -> u8 {
     fail Failure { exit_code: bad_input, message: "{e}" }
   }
 
-  io.with_stdout(add => report.write(query, choices, add)) catch e {
-    fail Failure { exit_code: output_lost, message: "the output is incomplete: {e}" }
-  }
-
+  io.with_stdout(add => report.write(query, choices, add)) catch e { fail lost(e) }
   if choices.is_empty() { none_workable } else { 0 }
 }
 
+// `cli` could print the help, but then losing it would exit with 101.
+fn run_command_line() -> u8 {
+  options = cli.read<Options>("itineraries", prints_help: false) catch e {
+    if e.reason is not :help { return cli.report(e) }
+    help = e.help.map(line => "{line.unquoted()}\n").join("")
+    io.with_stdout(add => add(help)) catch error { fail lost(error) }
+    return 0
+  }
+
+  run(options)
+}
+
 fn main() -> u8 {
-  options = cli.read<Options>("itineraries") catch e { return cli.report(e) }
-  run(options) catch failure {
+  run_command_line() catch failure {
     io.report(failure.exit_code, "itineraries: {system.unquoted_line(failure.message)}")
   }
 }
