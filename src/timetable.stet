@@ -25,6 +25,8 @@ pub fn spelling_key(name: Str) -> Text {
     if not char.is_space() and not is_zero_width { joined.push_char(char) }
   }
 
+  if joined.is_ascii() { return joined.lower_ascii() }  // The same key as below, but sooner.
+
   // Going by way of capitals pairs the Turkish ı with I, which name_key alone wouldn't.
   folded = unicode.name_key(unicode.upper(joined))
 
