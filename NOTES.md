@@ -1,7 +1,7 @@
 # Notes
 
 ## Open questions about the spec
-None.
+- Should "άι" and "αί" be two names? Accents count, but a program that puts Greek in capitals can move an accent from a letter onto the iota after it. Rule 7 comes first, so two names that differ only in that are refused as two spellings.
 
 ## Rules that must always hold
 1. My cargo never travels with a carrier that refuses any kind of it.
@@ -30,7 +30,7 @@ None.
 - A `null` for `breaks`, `surcharges`, `handling` or any field in them is refused, and isn't taken as leaving the field out.
 - A `percent` may be above 100.
 - Codes and kinds of cargo are compared exactly, case included. One that isn't declared is an error.
-- In finding kinds of cargo, carriers' names or terminals' codes that differ only in case or spacing, zero-width spaces and joiners count as spacing, ß is ss, the Turkish ı and İ are i, and an accented letter is the same however its accents are typed. Accents themselves count, but for the dot of an i, and that of a j under another accent. A Greek iota subscript is ι. Capitals can move an accent onto it, so an accent on ι is the same as one on the letter before.
+- In finding kinds of cargo, carriers' names or terminals' codes that differ only in case or spacing, zero-width spaces and joiners count as spacing, ß is ss, the Turkish ı and İ are i, and an accented letter is the same however its accents are typed. Accents themselves count, but for the dot of an i, and that of a j under another accent. A Greek iota subscript is ι, and an accent on ι is the same as one on the letter before.
 - A schedule is refused if it repeats a terminal or a carrier, or if a departure goes nowhere, has its cutoff after it leaves, or doesn't arrive after it leaves.
 - A change of the clocks may leave the offset as it was.
 - A time that the clock skips or shows twice refuses the schedule, even on a departure that the shipment couldn't use.

@@ -43,8 +43,9 @@ unknown field is an error.
 A shipment has `from`, `to`, `ready`, `weight_kg`, `volume_m3` and `cargo`, which lists its kinds.
 
 **Kinds of cargo** in a refusal, a surcharge or a shipment have to match one in `cargo_kinds` exactly. A
-schedule is refused if it declares two that differ only in case or spacing. Synonyms and plurals aren't
-caught: if both are declared, "lithium battery" travels with a carrier that only refuses "lithium batteries".
+schedule is refused if it declares two that differ only in case, in spacing or in how an accent is typed.
+Accents themselves count. Synonyms and plurals aren't caught: if both are declared, "lithium battery"
+travels with a carrier that only refuses "lithium batteries".
 
 **Carriers and terminals** are judged in the same way: a schedule is refused if two carriers' names, or two
 terminals' codes, differ only in case or spacing. Any other two names are two carriers, each with only its
@@ -137,27 +138,29 @@ or its arrival or any figure isn't the one that the query gives. A leg's `depart
 schedule that was searched, so search again after you load another. `write_report` doesn't search: it can't
 tell that a choice is now beaten or has other ties, and given no choices, it says that none is workable.
 
-To do without JSON, build a `Timetable` for `Schedule.of`, and a `Shipment`.
-
-The search is one pass over the departures: a million of them take the command
-under 2 seconds and about 700 MB. With handling, three surcharges and three breaks on each, it's about
-2 seconds and 900 MB. Every surcharge that applies is worked out for each departure and each heavier
-break, so the time grows with their product.
+To do without JSON, build a `Timetable` for `Schedule.of`, and a `Shipment`. The search is one pass over
+the departures: a million of them take the command under 2 seconds and about 700 MB. With handling, three
+surcharges and three breaks on each, it's about 2 seconds and 900 MB. Every surcharge that applies is
+worked out for each departure and each heavier break, so the time grows with their product.
 
 ## What's proved, and what's tested
-The proofs begin at a `Timetable` and a `Shipment`, and end at the choices that `search` returns. They
-take the schedule at its word: they know of no clock change that isn't listed, and two kinds of cargo, or
-two carriers, are the same only if their names are.
+The proofs begin at a `Timetable` and a `Shipment`, and end at the choices that `search` returns or
+that a report is worded from. They take the schedule at its word: they know of no clock change that isn't
+listed, and two kinds of cargo, or two carriers, are the same only if their names are, but for case and
+spacing.
 
-Proved of `Schedule.of` and `Query.of` (src/proofs/schedule.stet, src/clock.stet and src/query.stet):
+Proved of `Schedule.of` and `Query.of` (src/proofs/schedule.stet, src/clock.stet, src/query.stet and
+src/harms.stet):
 - A schedule has the timetable's currency, kinds of cargo and terminals, and each carrier's name, tariff,
   refusals and surcharges. It has every listed departure and no other, with its carrier, terminals, rate
-  and breaks.
+  and breaks. None of them is listed twice by its carrier, and no two terminals' codes differ only in case
+  or spacing.
 - Each time keeps its date and clock reading. It has its own offset, or else is the one instant at which
   its terminal's clock shows it, given the listed changes. Times are compared as instants.
 - A timetable is refused for each of these, and for nothing else:
   - It repeats a terminal or a carrier, or names a terminal or a kind of cargo that isn't declared.
-  - It declares two kinds of cargo that differ only in case or spacing.
+  - Two kinds of cargo, two carriers' names or two terminals' codes differ only in case or spacing.
+  - A carrier lists two departures with the same `service`, `from` and `to` that depart at one instant.
   - A clock change's `at` carries an offset, or is less than seven days after the one before.
   - A terminal's `same_carrier_minutes` is above its `transfer_minutes`.
   - A surcharge doesn't have exactly one amount.
@@ -172,7 +175,8 @@ Proved of `search` (src/rules.stet, src/proofs/search.stet and src/harms.stet). 
 the whole price, with surcharges and handling.
 - Each itinerary that's returned is *workable*: it runs from the origin to the destination, uses no
   carrier that refuses the cargo, and makes every cutoff once transfer time is counted.
-- A difference of case or spacing never gets cargo onto a carrier that refuses it.
+- A difference of case or spacing, in a kind of cargo or in a carrier's name, never gets cargo onto a
+  carrier that refuses it.
 - The transfer time is the terminal's `same_carrier_minutes` if it gives one and the two legs have one
   carrier, and otherwise its `transfer_minutes`. The shorter time never loses a connection that the full
   time would make.
@@ -191,6 +195,12 @@ the whole price, with surcharges and handling.
 - It always ends, and never panics, given the memory. It doesn't refuse a search if each leg's figures,
   and the prices of all the schedule's departures together, with their handling, fit in 64 bits.
 
+Proved of reports (src/report.stet and src/recheck.stet):
+- A report is only worded from itineraries that are workable for its query, and that have the arrival, the
+  total and the working that the query gives. The command's come straight from its search. In
+  `write_report` this is checked on every call, by a check that's proved to let no others through, and
+  never to panic.
+
 Proved of `Tariff.charge`, which prices one leg:
 - Each figure in the working follows from those before it. The volume weight is exact, unless it's marked
   as cut to whole grams.
@@ -204,16 +214,18 @@ that you pass, whatever the cargo. A search sees to both.
 Only tested:
 - Reading JSON, and the dates, times and numbers in it. All that's proved is that `from_json` passes on
   what the standard library's strict reader gives it.
-- Telling whether two kinds of cargo differ only in case or spacing. The proofs above rely on
-  `spelling_key` for that, as the code does. Other near spellings aren't caught, even if they look the
-  same on screen, as with a soft hyphen or a letter from another alphabet.
+- Telling whether two names differ only in case, in spacing or in how an accent is typed. The proofs above
+  rely on `spelling_key` for that, as the code does. Other near spellings aren't caught, even if they look
+  the same on screen, as with a soft hyphen or a letter from another alphabet.
+- That `write_report` accepts any of the choices that a search of the same query returns, and passes on no
+  text when it fails with `WrongChoice`.
 - The order in which ties are listed, and which kind is named when a carrier refuses several.
 - Which field or leg an error names.
 - That the command's time keeps in step with the size of its files and its report, if few surcharges apply.
 - That another project can add the library, and run the example above.
 - The wording and figures of the printed report, including each transfer's time to spare and its
   "(same carrier)" mark, and the error messages and exit codes.
-- That nothing outside `search` crashes.
+- That nothing outside `search` and the check of a report's choices crashes.
 
 The tests also compare whole searches with a model that tries every chain of departures, on schedules
 with ties, time zones, clock changes, same-carrier times, breaks, surcharges and handling. They run the
