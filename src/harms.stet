@@ -6,8 +6,7 @@ import ./local_time { LocalTime }
 import ./query { Query, Shipment }
 import ./rules { is_workable, leg_cost, may_carry, connects }
 import ./schedule {
-  Departure, Schedule, are_valid_listings, has_no_repeats, holds, is_as_listed, is_listed,
-  is_repeat, is_valid, look_alike,
+  Departure, Schedule, are_valid_listings, holds, is_as_listed, is_listed, is_valid, look_alike,
 }
 import ./search { Choice, Leg, TieLimit, is_real, route_of, search, shows_working }
 import ./surcharge { Surcharge }
@@ -140,13 +139,6 @@ proof fn carrier_is_allowed(given: Timetable, shipment: Shipment, at: Size) {
   }
 
   claim is_allowed(given, shipment, given.carriers[at].name)
-
-  prove every other, carrier in given.carriers {
-    if look_alike(carrier.name, given.carriers[at].name) { other == at }
-  } by {
-    spec names = given.carriers.map(listed => listed.name)
-    prove names.has(names[other]) and names.has(names[at])
-  }
 }
 
 // A difference of case or spacing never splits one terminal in two, which would hide the
@@ -199,21 +191,6 @@ proof fn valid_has_no_second_entry(given: Timetable, departure: Departure) {
 
   spec listings = given.carriers[departure.carrier].departures
   prove are_valid_listings(listings, given.terminals)
-  prove has_no_repeats(listings, given.terminals)
-  prove every listing in listings {
-    if is_entry_for(listing, departure, given) {
-      means(listing.departs, given.terminals[departure.from], departure.departs.utc())
-    }
-  }
-
-  prove every later in 0..listings.size {
-    every earlier in 0..later {
-      not (is_entry_for(listings[later], departure, given)
-        and is_entry_for(listings[earlier], departure, given))
-    }
-  } by {
-    prove not is_repeat(listings[later], listings[earlier], given.terminals)
-  }
 }
 
 spec fn cents_in(fee: Fee?) -> Int { fee?.price.units else 0 }

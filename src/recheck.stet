@@ -1,7 +1,7 @@
 // Checks choices that a caller hands back, which may have come from another schedule or shipment.
 import ./handling { Fee }
 import ./query { Query, TooLarge }
-import ./rules { connects, is_fee_for, is_workable, may_carry, price_of }
+import ./rules { connects, is_fee_for, is_workable, price_of }
 import ./search { Choice, Leg, delivers, is_real, priced, route_of, shows_working }
 import ./tariff { Price }
 
@@ -50,7 +50,6 @@ fn still_delivers(query: Query, choice: Choice, legs: [Leg]) -> Bool {
   route = legs.map(leg => leg.departure)
   if not can_take(query, route) { return false }
 
-  prove every leg in route { leg < departures.size } by { prove may_carry(query, leg) }
   departures[route[route.size - 1]].arrives.utc() == choice.arrives.utc()
     and choice.origin_fee == query.fee(query.origin, departures[route[0]])
     and legs == priced(query, route)

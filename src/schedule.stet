@@ -313,7 +313,6 @@ fn add_departures(
     departures.push(departure)
   }
 
-  proof repeats_match(departures[start..], carrier, listings, terminals)
   check_repeats(carrier, departures[start..])
 }
 

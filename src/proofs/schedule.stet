@@ -41,7 +41,7 @@ spec fn is_valid_surcharge(listing: SurchargeListing, declared: [Name]) -> Bool 
 }
 
 // The two have one service and the same terminals, and depart at the same instant.
-pub spec fn is_repeat(
+spec fn is_repeat(
   listing: DepartureListing,
   other: DepartureListing,
   terminals: [Terminal],
@@ -56,7 +56,7 @@ pub spec fn is_repeat(
     }
 }
 
-pub spec fn has_no_repeats(listings: [DepartureListing], terminals: [Terminal]) -> Bool {
+spec fn has_no_repeats(listings: [DepartureListing], terminals: [Terminal]) -> Bool {
   opaque
 
   every later in 0..listings.size {
@@ -160,26 +160,6 @@ spec fn are_added(
   after.size >= before.size
     and after[..before.size] == before
     and are_read_from(after[before.size..], carrier, listings, terminals)
-}
-
-// Two listings repeat each other just if their departures have one identity.
-proof fn repeats_match(
-  departures: [Departure],
-  carrier: Size,
-  listings: [DepartureListing],
-  terminals: [Terminal],
-) {
-  require are_read_from(departures, carrier, listings, terminals)
-  require terminals.all_distinct(terminal => terminal.code)
-  claim has_no_repeats(listings, terminals)
-    == departures.all_distinct(departure => identity(departure))
-
-  prove every later in 0..listings.size {
-    every earlier in 0..later {
-      is_repeat(listings[later], listings[earlier], terminals)
-        == (identity(departures[later]) == identity(departures[earlier]))
-    }
-  }
 }
 
 // The departure is one that its carrier lists.
