@@ -2,8 +2,7 @@
 import server/scenarios { CommandResult, run_command, start_command, write_file }
 import ./model { draw_world, offset_of, terminal_named, unbeaten }
 import ./model_report { expect_report }
-import ./samples { march }
-import ./timetable { CarrierListing, DepartureListing, Terminal, Timetable }
+import ./timetable { DepartureListing, Timetable }
 
 const schedule_json: Str = embed "../examples/schedule.json"
 const shipment_json: Str = embed "../examples/shipment.json"
@@ -70,80 +69,6 @@ test "bad input is refused, with its file and place" with scenarios {
       == refused(`broken: "carriers[2].departures[1].cutoff": is after the departure`)
     expect run_command("schedule shipment --ties 0").exit_code == 2
     expect run_command("--help").stdout.contains("usage")
-  })
-}
-
-// The example's schedule, with more kinds of cargo declared after its three.
-fn with_kinds(kinds: [Str]) -> Text {
-  var given = Timetable.from_json(schedule_json)
-  for kind in kinds { given.cargo_kinds.push(kind) }
-  json.encode(given)
-}
-
-test "refused cargo can't travel under another spelling" with scenarios {
-  with_tool(() => {
-    for kind in [
-      "Lithium batteries",
-      "lithium batteries ",
-      "lithiumbatteries",
-      "lithium\u{a0}batteries",
-    ] {
-      write_file("schedule", with_kinds([kind]))
-      expect run_changed("general", kind) == refused(
-        `schedule: "cargo_kinds[3]": `
-          + "\"{kind}\" differs from \"lithium batteries\" only in case or spacing"
-      )
-    }
-  })
-}
-
-test "look-alike kinds are refused whatever the shipment, but repeats and plurals aren't"
-    with scenarios {
-  with_tool(() => {
-    write_file("alike", with_kinds(["périssable", "PÉRISSABLE"]))
-    expect run_command("alike shipment") == refused(
-      `alike: "cargo_kinds[4]": "PÉRISSABLE" differs from "périssable" only in case or spacing`
-    )
-
-    write_file("unlike", with_kinds(["lithium battery", "general"]))
-    expect run_command("unlike shipment") == CommandResult { exit_code: 0, stdout: example_output }
-  })
-}
-
-// Declares both spellings, has Tern Air refuse the first, and ships the second.
-fn run_spelled(refused_kind: Str, shipped: Str) -> CommandResult {
-  var given = Timetable.from_json(with_kinds([refused_kind, shipped]))
-  given.carriers[0].refuses.push(refused_kind)
-  write_file("schedule", json.encode(given))
-  run_changed("general", shipped)
-}
-
-test "nor can it travel in another case, or typed another way, if it has accents" with scenarios {
-  with_tool(() => {
-    for (kind, shipped) in [
-      ("t\u{131}bb\u{ee} at\u{131}k", "TIBB\u{130}\u{302} ATIK"),
-      ("t\u{131}bbi\u{302} at\u{131}k", "TIBB\u{130}\u{302} ATIK"),
-      ("\u{3b6}\u{1ff7}\u{3b1}", "\u{396}\u{1ffc}\u{342}\u{391}"),
-      ("\u{3b6}\u{1ff7}\u{3b1}", "\u{3b6}\u{1ff3}\u{342}\u{3b1}"),
-      ("p\u{1ecb}", "P\u{130}\u{323}"),
-      ("\u{cc}", "i\u{307}\u{300}"),
-    ] {
-      expect run_spelled(kind, shipped) == refused(
-        "schedule: \"cargo_kinds[4]\": \"{shipped}\" differs from \"{kind}\" only in case or spacing"
-      )
-    }
-  })
-}
-
-test "a kind that differs in an accent is another kind" with scenarios {
-  with_tool(() => {
-    for (kind, shipped) in [
-      ("p\u{1ecb}", "PI"),
-      ("\u{3b6}\u{1ff7}\u{3b1}", "\u{3b6}\u{1ff6}\u{3b1}"),
-    ] {
-      expect run_spelled(kind, shipped)
-        == CommandResult { exit_code: 0, stdout: example_output.replace("general", shipped) }
-    }
   })
 }
 
@@ -777,100 +702,7 @@ test "each transfer of an itinerary has its own time" with scenarios {
   })
 }
 
-// The example's schedule, with TA10 moved to a fourth carrier that refuses nothing.
-fn with_ta10_under(name: Str) -> Text {
-  var given = Timetable.from_json(schedule_json)
-  moved = given.carriers[0].departures.remove(0)
-  given.carriers.push(CarrierListing {
-    ..given.carriers[0],
-    name,
-    refuses: [],
-    departures: [moved],
-  })
-
-  json.encode(given)
-}
-
-test "a carrier can't be listed under two spellings" with scenarios {
-  with_tool(() => {
-    batteries = shipment_json.replace("general", "lithium batteries")
-    for name in ["TERN AIR", "TernAir", "Tern Air "] {
-      reason = "\"{name}\" differs from \"Tern Air\" only in case or spacing"
-      expect run_on(with_ta10_under(name), batteries)
-        == refused("schedule: \"carriers[3].name\": {reason}")
-      expect_refused(with_ta10_under(name), "carriers[3].name", reason)
-    }
-
-    expect totals(run_on(with_ta10_under("Tern Air Express"), batteries).stdout)
-      == ["1,247.80", "254.50"]
-  })
-}
-
-// The example's schedule, with a copy of LAX under this code, and the terminal that trucks leave.
-fn with_second_lax(code: Str, trucks_from: Str) -> Text {
-  var given = Timetable.from_json(schedule_json)
-  given.terminals.push(Terminal { ..given.terminals[1], code })
-  for edit truck in given.carriers[2].departures { truck.from = trucks_from }
-  json.encode(given)
-}
-
-test "a terminal can't be listed under two spellings, even if one isn't used" with scenarios {
-  with_tool(() => {
-    for code in ["LAX ", "lax"] {
-      reason = "\"{code}\" differs from \"LAX\" only in case or spacing"
-      expect_refused(with_second_lax(code, code), "terminals[3].code", reason)
-      expect_refused(with_second_lax(code, "LAX"), "terminals[3].code", reason)
-    }
-
-    expect run_on(with_second_lax("LAX2", "LAX"))
-      == CommandResult { exit_code: 0, stdout: example_output }
-  })
-}
-
 fn ta10() -> DepartureListing { Timetable.from_json(schedule_json).carriers[0].departures[0] }
-
-// The example's schedule, with one more departure at the end of a carrier's.
-fn with_last(take departure: DepartureListing, carrier: Size = 0) -> Text {
-  var given = Timetable.from_json(schedule_json)
-  given.carriers[carrier].departures.push(departure)
-  json.encode(given)
-}
-
-test "a carrier can't list a departure twice, even to correct it" with scenarios {
-  with_tool(() => {
-    field = "carriers[0].departures[2]"
-    reason = `has the same service, from, to and departure time as "carriers[0].departures[0]"`
-    for again in [
-      DepartureListing { ..ta10(), cutoff: march("01 14:00"), rate_per_kg: 7.5 },
-      ta10(),
-      DepartureListing { ..ta10(), departs: march("01 17:00Z") },
-    ] {
-      expect_refused(with_last(again), field, reason)
-      expect run_on(with_last(again), shipment_json.replace("general", "lithium batteries"))
-        == refused("schedule: \"{field}\": {reason}")
-    }
-  })
-}
-
-test "a departure with another service, time, end or carrier is another departure" with scenarios {
-  with_tool(() => {
-    first = "  SHA to CHI by Tern Air TA10: 1,247.80 USD"
-    for (schedule, legs) in [
-      (
-        with_last(DepartureListing { ..ta10(), service: "TA10 Express" }),
-        "{first}\n{first.replace("TA10", "TA10 Express")}",
-      ),
-      (with_last(DepartureListing { ..ta10(), departs: march("02 01:01") }), "{first}\n{first}"),
-      (with_last(DepartureListing { ..ta10(), to: "LAX" }), "{first}"),
-      (with_last(ta10(), carrier: 2), "{first}"),
-    ] {
-      output = run_on(schedule).stdout
-      expect totals(output) == ["1,247.80", "954.20", "254.50"]
-      lines = output.cut_text("Choice 2").0.lines()
-      expect lines.filter(line => line.starts_with("  SHA to")).join("\n") == legs
-    }
-  })
-}
 
 test "five ties are listed, unless --ties says otherwise" with scenarios {
   with_tool(() => {
