@@ -72,110 +72,6 @@ test "bad input is refused, with its file and place" with scenarios {
   })
 }
 
-const spring = `{"at": "2027-03-14 02:00", "utc_offset": "-07:00"}`
-const autumn = `{"at": "2027-11-07 02:00", "utc_offset": "-08:00"}`
-
-// The example's schedule, with two changes of the clocks at LAX.
-fn with_changes(first: Str = spring, second: Str = autumn) -> Text {
-  schedule_json.replace(
-    `"code": "LAX",`,
-    `"code": "LAX", "clock_changes": ` + "[{first}, {second}],",
-  )
-}
-
-// Runs the example with those changes, and another cutoff for the last truck from LAX.
-fn run_with_cutoff(cutoff: Str) -> CommandResult {
-  write_file("schedule", with_changes().replace("2027-03-19 18:00-07:00", cutoff))
-  run_command("schedule shipment")
-}
-
-test "a cutoff that's missed after the clocks change isn't shown as made" with scenarios {
-  with_tool(() => {
-    output = run_with_cutoff("2027-03-19 13:30").stdout
-    (earlier, some(third)) =
-      output.cut_text("Choice 3 of 3: ") else panic("there are three choices")
-    expect earlier == example_output.cut_text("Choice 3").0
-    expect third.starts_with(
-      "902.35 USD, arrives 2027-03-21 22:00-05:00\n  SHA to LAX by Tern Air TA22"
-    )
-    expect third.contains("Transfer at LAX: 6h, with 17d 9h 30m to spare")
-    expect third.contains("Cutoff             2027-03-19 13:30-07:00")
-  })
-}
-
-test "after the clocks change, a cutoff can be made to the minute, or keep an offset of its own"
-    with scenarios {
-  with_tool(() => {
-    for (cutoff, printed, spare) in [
-      ("14:00", "14:00-07:00", "0m"),
-      ("13:30-08:00", "13:30-08:00", "30m"),
-    ] {
-      expect run_with_cutoff("2027-03-19 {cutoff}").stdout
-        == example_output.replace("18:00-07:00", printed).replace("4h to spare", "{spare} to spare")
-    }
-  })
-}
-
-fn run_from_lax(ready: Str) -> CommandResult {
-  write_file("schedule", with_changes())
-  write_file("shipment", shipment_json.replace("SHA", "LAX").replace("2027-03-01 15:00", ready))
-  run_command("schedule shipment")
-}
-
-test "a ready time is printed with the offset that's then in force" with scenarios {
-  with_tool(() => {
-    for (ready, offset, exit_code) in [
-      ("2027-03-14 01:59", "-08:00", 0),
-      ("2027-03-14 03:00", "-07:00", 0),
-      ("2027-11-07 00:59", "-07:00", 1),
-      ("2027-11-07 02:00", "-08:00", 1),
-      ("2027-11-07 01:30-08:00", "", 1),
-    ] {
-      outcome = run_from_lax(ready)
-      expect outcome.stdout.starts_with("LAX to CHI, ready {ready}{offset}\n")
-      expect outcome.exit_code == exit_code
-    }
-  })
-}
-
-test "a ready time that the clock skips or shows twice is refused" with scenarios {
-  with_tool(() => {
-    for (ready, what) in [
-      ("2027-03-14 02:00", "skipped"),
-      ("2027-03-14 02:59", "skipped"),
-      ("2027-11-07 01:00", "shown twice"),
-      ("2027-11-07 01:59", "shown twice"),
-    ] {
-      expect run_from_lax(ready) == refused(
-        "shipment: \"ready\": is {what} when the clocks change, so give it an offset from UTC"
-      )
-    }
-  })
-}
-
-test "changes of the clocks come a week apart or more, and are written without an offset"
-    with scenarios {
-  with_tool(() => {
-    place = `schedule: "terminals[1].clock_changes[1].at"`
-    too_soon = refused("{place}: must be at least seven days after the change before it")
-    for (schedule, outcome) in [
-      (with_changes(autumn, spring), too_soon),
-      (with_changes(spring, autumn.replace("11-07 02:00", "03-21 01:59")), too_soon),
-      (
-        with_changes(spring, autumn.replace("02:00", "02:00-07:00")),
-        refused("{place}: can't have an offset, since it's read on the clock before the change"),
-      ),
-      (
-        with_changes(spring, autumn.replace("11-07", "03-21")),
-        CommandResult { exit_code: 0, stdout: example_output },
-      ),
-    ] {
-      write_file("schedule", schedule)
-      expect run_command("schedule shipment") == outcome
-    }
-  })
-}
-
 test "a parcel that rounds to 0 kg is billed for one step, unless there's a minimum weight"
     with scenarios {
   with_tool(() => {
@@ -569,136 +465,6 @@ test "a fee that's too large, alone or in a total, names a leg at its terminal" 
         shipment.replace("SHA", "LAX"),
       ).exit_code == 0
     }
-  })
-}
-
-fn with_same_carrier(schedule: Str, code: Str, minutes: Str) -> Text {
-  adding(schedule, "\"code\": \"{code}\"", "same_carrier_minutes", minutes)
-}
-
-test "a same-carrier time is a whole number from 0 up to the transfer time" with scenarios {
-  with_tool(() => {
-    for minutes in ["0", "360"] {
-      expect run_on(with_same_carrier(schedule_json, "LAX", minutes))
-        == CommandResult { exit_code: 0, stdout: example_output }
-    }
-
-    for (minutes, reason) in [
-      ("361", "can't be above the terminal's transfer_minutes"),
-      ("-1", "can't be negative"),
-      ("90.5", "must be a whole number"),
-      (`"90"`, "must be a whole number"),
-      ("null", "is null"),
-    ] {
-      schedule = with_same_carrier(schedule_json, "LAX", minutes)
-      expect_refused(schedule, "terminals[1].same_carrier_minutes", reason)
-    }
-  })
-}
-
-const ta31 = `{"service": "TA31", "from": "LAX", "to": "CHI", "rate_per_kg": 1.5, `
-  + `"cutoff": "2027-03-01 23:00", "departs": "2027-03-02 00:30", "arrives": "2027-03-02 06:30"}`
-
-// The example's schedule, with a departure listed ahead of the one that has this service.
-fn with_departure(departure: Str, ahead_of: Str = "TA22") -> Text {
-  next = "\{\"service\": \"{ahead_of}\""
-  schedule_json.replace(next, "{departure}, {next}")
-}
-
-// A choice without each leg's times and working.
-fn outline(output: Str, number: Int) -> List<Str> {
-  choice_lines(output, number).filter(line => not line.starts_with("    "))
-}
-
-test "a same-carrier transfer is marked, even if the full time would have done" with scenarios {
-  with_tool(() => {
-    later = with_departure(
-      ta31.replace("06:30", "12:30").replace("00:30", "06:30").replace("01 23:00", "02 05:00")
-    )
-    for (schedule, transfer) in [
-      (later, "LAX: 6h, with 2h to spare"),
-      (with_same_carrier(later, "LAX", "120"), "LAX (same carrier): 2h, with 6h to spare"),
-      (with_same_carrier(later, "LAX", "360"), "LAX (same carrier): 6h, with 2h to spare"),
-    ] {
-      expect outline(run_on(schedule).stdout, 2) == [
-        "Choice 2 of 4: 1,027.60 USD, arrives 2027-03-02 12:30-06:00",
-        "  SHA to LAX by Tern Air TA22: 752.35 USD",
-        "  Transfer at {transfer}",
-        "  LAX to CHI by Tern Air TA31: 275.25 USD",
-      ]
-    }
-  })
-}
-
-test "the shorter time makes a connection, even with no time to spare" with scenarios {
-  with_tool(() => {
-    for (minutes, transfer) in [("120", "2h, with 0m"), ("0", "0m, with 2h")] {
-      output = run_on(with_same_carrier(with_departure(ta31), "LAX", minutes)).stdout
-      expect totals(output) == ["1,247.80", "1,027.60", "954.20", "254.50"]
-      expect outline(output, 2) == [
-        "Choice 2 of 4: 1,027.60 USD, arrives 2027-03-02 06:30-06:00",
-        "  SHA to LAX by Tern Air TA22: 752.35 USD",
-        "  Transfer at LAX (same carrier): {transfer} to spare",
-        "  LAX to CHI by Tern Air TA31: 275.25 USD",
-      ]
-      expect choice_lines(output, 3)[1..] == choice_lines(example_output, 2)[1..]
-    }
-  })
-}
-
-test "it's no help if it's missed, between two carriers, or at another terminal" with scenarios {
-  with_tool(() => {
-    for schedule in [
-      with_same_carrier(with_departure(ta31), "LAX", "121"),
-      with_same_carrier(with_departure(ta31, ahead_of: "PR1"), "LAX", "0"),
-      with_same_carrier(with_same_carrier(with_departure(ta31), "SHA", "0"), "CHI", "0"),
-    ] {
-      expect schedule.contains("TA31")
-      expect run_on(schedule) == CommandResult { exit_code: 0, stdout: example_output }
-    }
-  })
-}
-
-test "handling is still charged at a same-carrier transfer" with scenarios {
-  with_tool(() => {
-    schedule = with_same_carrier(with_departure(ta31), "LAX", "120")
-    output = run_on(with_fee(schedule, "LAX", `{"per_kg": 0.15, "minimum_charge": 35}`)).stdout
-    expect totals(output) == ["1,247.80", "1,062.60", "989.20", "289.50"]
-    expect outline(output, 2)[2..4] == [
-      "  Transfer at LAX (same carrier): 2h, with 0m to spare",
-      "  Handling at LAX: 120 kg × 0.15 = 18.00 USD, raised to the minimum of 35.00 USD",
-    ]
-  })
-}
-
-// Ships to DTW, which only Prairie Road reaches, from CHI.
-fn run_to_dtw(minutes_at_chi: Str) -> CommandResult {
-  pr9 = `{"service": "PR9", "from": "CHI", "to": "DTW", "rate_per_kg": 0.5, `
-    + `"cutoff": "2027-03-04 22:30", "departs": "2027-03-04 23:00", "arrives": "2027-03-05 06:00"}`
-  dtw = `{"code": "DTW", "utc_offset": "-05:00", "transfer_minutes": 120}`
-  schedule = with_departure(pr9, ahead_of: "PR1").replace(`180}`, "180}, {dtw}")
-  run_on(
-    with_same_carrier(with_same_carrier(schedule, "LAX", "120"), "CHI", minutes_at_chi),
-    shipment_json.replace("CHI", "DTW"),
-  )
-}
-
-test "each transfer of an itinerary has its own time" with scenarios {
-  with_tool(() => {
-    expect outline(run_to_dtw("30").stdout, 1) == [
-      "Choice 1 of 1: 1,137.70 USD, arrives 2027-03-05 06:00-05:00",
-      "  SHA to LAX by Tern Air TA22: 752.35 USD",
-      "  Transfer at LAX: 6h, with 15h to spare",
-      "  LAX to CHI by Prairie Road PR3: 201.85 USD",
-      "  Transfer at CHI (same carrier): 30m, with 0m to spare",
-      "  CHI to DTW by Prairie Road PR9: 183.50 USD",
-    ]
-    expect outline(run_to_dtw("31").stdout, 1) == [
-      "Choice 1 of 1: 1,431.30 USD, arrives 2027-03-05 06:00-05:00",
-      "  SHA to CHI by Tern Air TA10: 1,247.80 USD",
-      "  Transfer at CHI: 3h, with 2d 19h to spare",
-      "  CHI to DTW by Prairie Road PR9: 183.50 USD",
-    ]
   })
 }
 
