@@ -96,6 +96,10 @@ pub fn refused(message: Str) -> CommandResult {
   CommandResult { exit_code: 2, stderr: "itineraries: {message}\n" }
 }
 
+pub fn too_large(leg: Str, departs: Str) -> CommandResult {
+  refused("a weight or a price is too large to work out for {leg}, departing {departs}")
+}
+
 pub fn headlines(output: Str) -> List<Str> {
   output.lines().filter(line => line.starts_with("Choice"))
 }
