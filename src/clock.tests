@@ -33,7 +33,7 @@ test "each time is read as a watched clock shows it" (offsets: [UtcOffset; 4]) {
   expect_as_watched(offsets)
 }
 
-test "even if the clock moves as far as it can, or not at all, every week" {
+test "times are read rightly even if the clock moves as far as it can, or not at all, every week" {
   expect_as_watched([1439, -1439, 1439, 1439, 0, -1439, -1438, -1439].map(minutes => UtcOffset {
     minutes,
   }))

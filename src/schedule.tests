@@ -198,7 +198,7 @@ test "any letter with an accent is one kind, in every case and however it's type
   }
 }
 
-test "so is a letter with several accents, in any order" {
+test "a letter with several accents in any order is one kind, in every case and however it's typed" {
   set_time_limit(120s)
   letter = each("aiIıİĮịîJǰαιῳῼΐ".char_list())
   accents = (accents_above + other_accents).char_list()
@@ -259,7 +259,7 @@ test "a field that isn't optional has no default" {
   expect refusal("\"{name}\": {value},", "").ends_with("{name}\": is needed")
 }
 
-test "nor has the last field of a terminal, a tariff or a departure" {
+test "the last field of a terminal, a tariff or a departure has no default" {
   (name, value) = each(("transfer_minutes", "90"), ("step_kg", "0.5"), ("rate_per_kg", "2.5"))
   expect refusal(", \"{name}\": {value}", "").ends_with("{name}\": is needed")
 }

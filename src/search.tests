@@ -73,7 +73,7 @@ test "a carrier that refuses the cargo is neither used nor allowed to beat anoth
     == ["T1+T2 30.00"]
 }
 
-test "there may be no way at all" {
+test "a search finds nothing if no route reaches the destination" {
   expect found(parcel("A", "C"), []).is_empty()
   expect found(parcel("A", "C"), ["Air F1 A 01 08:00 B 01 09:00 1"]).is_empty()
 }
@@ -172,7 +172,7 @@ test "ties by either transfer time are each listed once, earliest first" {
   expect found_in(given, parcel("A", "C"), 1) == ["either+F or more 30.00"]
 }
 
-test "the full time may be as long as a number can be" {
+test "the full transfer time may be as long as a number can be" {
   var given = with_short_transfer([
     "Road T1 A 01 08:00 B 01 09:00 1",
     "Air F1 A 01 08:00 B 01 11:50 5",

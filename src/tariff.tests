@@ -43,7 +43,7 @@ test "the volume weight isn't rounded before the carrier's rounding" {
   expect air.charge(1, 0.600001, 1).chargeable_weight == 100.5  // 100.00016 kg
 }
 
-test "each way of rounding" {
+test "a weight is rounded up, down or to the nearest step, as the tariff says" {
   nearest = Tariff { ..air, rounding: :nearest }
   expect nearest.charge(10.249, 0.001, 1).chargeable_weight == 10
   expect nearest.charge(10.25, 0.001, 1).chargeable_weight == 10.5

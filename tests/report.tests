@@ -40,19 +40,19 @@ test "choices aren't reported with a schedule that has gained a departure" {
   expect reported(example_choices(), given) is none
 }
 
-test "nor with one that has lost a departure" {
+test "choices aren't reported with a schedule that has lost a departure" {
   var given = Timetable.from_json(schedule_json)
   _ = given.carriers[0].departures.remove(1)
   expect reported(example_choices(), given) is none
 }
 
-test "nor with one whose rate has changed" {
+test "choices aren't reported with a schedule whose rate has changed" {
   var given = Timetable.from_json(schedule_json)
   given.carriers[0].departures[0].rate_per_kg = 7.5
   expect reported(example_choices(), given) is none
 }
 
-test "nor for cargo that's refused, or is ready too late" {
+test "choices aren't reported for cargo that's refused, or is ready too late" {
   (part, changed) = each(("general", "lithium batteries"), ("15:00", "21:01"))
   shipment = Shipment.from_json(shipment_json.replace(part, changed))
   expect reported(example_choices(), shipment: shipment) is none
