@@ -1,7 +1,10 @@
 // Times that are read on a terminal's clock, through its changes.
 import json
 import server/scenarios
-import ./example { Example, example, example_output, last_pr3, lax, printed, refused, with_tool }
+import ./example {
+  Example, choice_lines, example, example_output, last_pr3, lax, outline, printed, refused, ta22,
+  totals, with_tool,
+}
 
 const spring = `{"at": "2027-03-14 02:00", "utc_offset": "-07:00"}`
 const autumn = `{"at": "2027-11-07 02:00", "utc_offset": "-08:00"}`
@@ -92,5 +95,19 @@ test "changes of the clocks come a week apart or more, and are written without a
     ] {
       expect changed.run() == outcome
     }
+  })
+}
+
+test "a time's own offset is used even if its terminal's clock never has it" with scenarios {
+  with_tool(() => {
+    output = example().setting("{ta22}.arrives", `"2027-03-01 21:00Z"`).run().stdout
+    expect totals(output) == ["1,247.80", "954.20", "254.50"]
+    expect choice_lines(output, 2).has("    Arrives            2027-03-01 21:00+00:00")
+    expect outline(output, 2) == [
+      "Choice 2 of 3: 954.20 USD, arrives 2027-03-04 06:00-06:00",
+      "  SHA to LAX by Tern Air TA22: 752.35 USD",
+      "  Transfer at LAX: 6h, with 7h to spare",
+      "  LAX to CHI by Prairie Road PR1: 201.85 USD",
+    ]
   })
 }

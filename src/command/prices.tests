@@ -103,6 +103,18 @@ test "a break that saves nothing, or is too large, leaves the report as it was" 
   })
 }
 
+test "a break at a rate of 0 makes a leg free, however heavy the break is" with scenarios {
+  with_tool(() => {
+    output = with_ta10_breaks(`[{"from_kg": 30000, "rate_per_kg": 0}]`).run().stdout
+    expect outline(output, 1) == [
+      "Choice 1 of 1: 0.00 USD, arrives 2027-03-02 00:30-06:00",
+      "  SHA to CHI by Tern Air TA10: 0.00 USD",
+    ]
+    expect choice_lines(output, 1)
+      .has("    Weight break       from 30,000 kg, billed at that weight to save 1,247.80 USD")
+  })
+}
+
 test "a bad break is refused, and its field is named" with scenarios {
   with_tool(() => {
     for (from_kg, rate, field, reason) in [
@@ -174,6 +186,19 @@ test "a surcharge on kinds of cargo is charged once, and never lifts a refusal" 
     expect totals(both) == ["324.19", "262.75"]
     for number in 1..=2 {
       expect choice_lines(both, number).count(line => line.contains("Special care")) == 1
+    }
+  })
+}
+
+test "a surcharge that's listed twice is charged twice, and shown twice" with scenarios {
+  with_tool(() => {
+    documents = `{"name": "Documents", "flat": 25}`
+    output = example().with_road_surcharges("[{documents}, {documents}]").run().stdout
+    expect totals(output) == ["1,247.80", "1,004.20", "304.50"]
+
+    shown = "    Surcharge          Documents: 25.00 USD"
+    for number in 2..=3 {
+      expect choice_lines(output, number).count(line => line == shown) == 2
     }
   })
 }

@@ -104,6 +104,14 @@ test "a kind that differs in an accent is another kind" with scenarios {
   })
 }
 
+test "an accent on an iota is the same as one on the letter before it" with scenarios {
+  with_tool(() => {
+    (on_alpha, on_iota, plain) = ("\u{3ac}\u{3b9}", "\u{3b1}\u{3af}", "\u{3b1}\u{3b9}")
+    expect declaring([on_alpha, on_iota]).run() == refused_kind(4, on_iota, on_alpha)
+    expect declaring([plain, on_iota]).run() == printed(example_output)
+  })
+}
+
 test "a carrier can't be listed under two spellings" with scenarios {
   with_tool(() => {
     batteries = `["lithium batteries"]`

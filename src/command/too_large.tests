@@ -4,7 +4,8 @@ import server/scenarios { run_command, write_file }
 import ../model { draw_world, offset_of, terminal_named, unbeaten }
 import ../query { Shipment }
 import ./example {
-  Example, chi, example, first_pr3, lax, pr1, prairie_road, sha, ta22, too_large, with_tool,
+  Example, chi, example, first_pr3, lax, pr1, prairie_road, sha, ta10, ta22, tern_air, too_large,
+  totals, with_tool,
 }
 
 fn heavy() -> Example { example().shipping("weight_kg", "100000") }
@@ -85,5 +86,21 @@ test "a fee that's too large, alone or in a total, names a leg at its terminal" 
       from_lax = heavy().shipping("from", `"LAX"`)
       expect from_lax.setting("{sha}.handling", handling).run().exit_code == 0
     }
+  })
+}
+
+test "too large a fee at a dead end refuses the search, if the cargo can get there" with scenarios {
+  with_tool(() => {
+    anc = `{"code": "ANC", "utc_offset": "-09:00", "transfer_minutes": 60, `
+      + `"handling": {"per_kg": 999999999999}}`
+    dead_end = heavy()
+      .adding("terminals", anc)
+      .copying(ta10, to: "{tern_air}.departures")
+      .setting("{tern_air}.departures[2].service", `"TA40"`)
+      .setting("{tern_air}.departures[2].to", `"ANC"`)
+    expect dead_end.run() == too_large("SHA to ANC by Tern Air TA40", "2027-03-02 01:00+08:00")
+
+    missed = dead_end.shipping("ready", `"2027-03-01 21:01"`).run()
+    expect totals(missed.stdout) == ["465,000.00", "49,500.00"]
   })
 }
