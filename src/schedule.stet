@@ -4,11 +4,11 @@ part proofs/schedule
 import json
 import ./clock { are_valid_changes, means, read_at, reading }
 import ./local_time { LocalTime, ZonedTime }
+import ./spelling { spelling_key }
 import ./surcharge { Basis, Surcharge }
 import ./tariff { Rate, Tariff, WeightBreak }
 import ./timetable {
   CarrierListing, ClockChange, DepartureListing, Name, SurchargeListing, Terminal, Timetable,
-  spelling_key,
 }
 
 pub data Carrier {
