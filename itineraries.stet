@@ -4,6 +4,7 @@
 pub module
 
 import ./src/handling
+import ./src/invalid
 import ./src/local_time
 import ./src/query as queries
 import ./src/recheck
@@ -14,11 +15,10 @@ import ./src/surcharge
 import ./src/tariff
 import ./src/timetable
 
-pub type ClockChange = timetable.ClockChange
-
 // What carriers offer, as it's given.
 pub type Timetable = timetable.Timetable
 pub type Terminal = timetable.Terminal
+pub type ClockChange = timetable.ClockChange
 pub type Handling = handling.Handling
 pub type CarrierListing = timetable.CarrierListing
 pub type DepartureListing = timetable.DepartureListing
@@ -45,8 +45,8 @@ pub type SurchargeLine = surcharge.SurchargeLine
 pub type Fee = handling.Fee
 
 // Why input is refused.
-pub type Invalid = schedule.Invalid
-pub type Problem = schedule.Problem
+pub type Invalid = invalid.Invalid
+pub type Problem = invalid.Problem
 pub type TooLarge = queries.TooLarge
 pub type WrongChoice = recheck.WrongChoice
 pub type Overflow = tariff.Overflow  // From `Tariff.charge`, which has no departure to name.

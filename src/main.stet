@@ -5,9 +5,10 @@ import cli
 import io
 import json
 import system
+import ./invalid { Invalid }
 import ./query { Query, Shipment }
 import ./report
-import ./schedule { Invalid, Schedule }
+import ./schedule { Schedule }
 import ./search { TieLimit, default_ties, search }
 
 // Finds the freight itineraries that no other beats on price and arrival time.

@@ -3,9 +3,10 @@
 import random
 import time
 import ./handling { Handling }
+import ./invalid { Invalid }
 import ./local_time { LocalTime, UtcOffset }
 import ./query { Query, Shipment }
-import ./schedule { Invalid, Schedule }
+import ./schedule { Schedule }
 import ./search { search }
 import ./surcharge { Percent }
 import ./tariff { CubicCmPerKg, CubicMeters, Kg, Money, MoneyPerKg, Rounding, Tariff, WeightBreak }

@@ -2,8 +2,9 @@
 import json { Json }
 import ./clock { means }
 import ./handling { Fee }
+import ./invalid { Invalid }
 import ./local_time { LocalTime, ZonedTime }
-import ./schedule { Departure, Invalid, Schedule, check_cargo, is_read_at, read_time }
+import ./schedule { Departure, Schedule, check_cargo, is_read_at, read_time }
 import ./surcharge { Surcharge, applies }
 import ./tariff { Charge, Overflow, Volume, Weight, billed_price }
 import ./timetable { Cargo, Name }

@@ -1,4 +1,5 @@
 import json
+import ./invalid { Problem }
 import ./local_time { UtcOffset }
 
 // The flight lands on the day before it leaves, by the clocks, and is listed ahead of an earlier

@@ -1,5 +1,6 @@
 // Tries spellings as kinds of cargo in a schedule, which is where a user would meet them.
-import ./schedule { Invalid, Schedule }
+import ./invalid { Invalid }
+import ./schedule { Schedule }
 import ./timetable { Name, Timetable }
 
 fn declaring(take cargo_kinds: List<Name>) -> Timetable {
