@@ -67,15 +67,14 @@ pub fn Schedule.of(given: Timetable) -> Schedule fails Invalid {
   claim succeeds == is_valid(given)
   claim if succeeds { holds(result, given) }
 
-  terminal_at = positions("terminals", given.terminals.map(terminal => terminal.code))
-  _ = positions("carriers", given.carriers.map(carrier => carrier.name))
-  check_spellings(given)
   declared = Set.of(given.cargo_kinds)
+  check_names(given, declared)
   for at, terminal in given.terminals {
     check_changes(at, terminal.clock_changes)
     check_transfer(at, terminal)
   }
 
+  terminal_at = positions_by_code(given.terminals)
   var carriers = List<Carrier>(), departures = List<Departure>()
   for at, carrier in given.carriers {
     invariant carriers.size == at
@@ -105,4 +104,20 @@ pub fn Schedule.of(given: Timetable) -> Schedule fails Invalid {
     carriers,
     departures,
   }
+}
+
+fn positions_by_code(terminals: [Terminal]) -> Map<Text, Size> {
+  proved require terminals.all_distinct(terminal => terminal.code)
+  claim every at, terminal in terminals { result.get(terminal.code) == at }
+  claim every code, at in result { at < terminals.size and terminals[at].code == code }
+
+  var found = Map<Text, Size>()
+  found.reserve(terminals.size)
+  for at, terminal in terminals {
+    invariant every code, position in found { position < at and terminals[position].code == code }
+
+    found[terminal.code] = at
+  }
+
+  found
 }

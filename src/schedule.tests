@@ -106,6 +106,26 @@ test "a carrier can't be listed twice" {
   expect Schedule.of(given) fails Invalid { path: "carriers[1]", problem: :repeated("Tern Air") }
 }
 
+test "of several mistakes in names, exact repeats are named before second spellings" {
+  var given = Timetable.from_json(sample)
+  given.cargo_kinds += ["general", "General", "General"]
+  given.terminals += [Terminal { ..given.terminals[0], code: "akl" }, given.terminals[1]]
+  given.carriers += [CarrierListing { ..given.carriers[0], name: "TernAir" }, given.carriers[0]]
+  expect Schedule.of(given) fails Invalid { path: "terminals[3]", .. }
+
+  given.terminals.truncate(3)
+  expect Schedule.of(given) fails Invalid { path: "carriers[2]", .. }
+
+  given.carriers.truncate(2)
+  expect Schedule.of(given) fails Invalid { path: "cargo_kinds[3]", .. }
+
+  given.cargo_kinds.truncate(3)
+  expect Schedule.of(given) fails Invalid { path: "terminals[2].code", .. }
+
+  given.terminals.truncate(2)
+  expect Schedule.of(given) fails Invalid { path: "carriers[1].name", .. }
+}
+
 test "a service may leave two terminals at one instant, or one at one clock time in two zones" {
   var given = Timetable.from_json(sample)
   given.terminals.push(Terminal { ..given.terminals[0], code: "WLG" })

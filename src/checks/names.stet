@@ -1,63 +1,68 @@
 // Checks that names are listed once and spelled one way, and that kinds of cargo are declared.
 part of schedule
 
-// Maps each name to its position, and fails if one is repeated.
-fn positions(path: Str, names: [Name]) -> Map<Text, Size> {
-  claim succeeds == names.all_distinct(name => name)
-  claim if succeeds {
-    every at, name in names { result.get(name) == at }
-  }
-
-  claim if succeeds {
-    every name, at in result { at < names.size and names[at] == name }
-  }
-
-  var found = Map<Text, Size>()
-  for at, name in names {
-    invariant every seen, position in found { position < at and names[position] == seen }
-
-    if found.has(name) {
-      fail Invalid { path: "{path}[{at}]", problem: :repeated(name) }
-    }
-
-    found[name] = at
-  }
-
-  found
-}
-
 // Names are compared exactly from here on, so a second spelling of a kind or a carrier would slip
 // past a refusal, and one of a terminal would hide connections.
-fn check_spellings(given: Timetable) {
-  claim succeeds == has_one_spelling_of_each(given)
+fn check_names(given: Timetable, declared: Set<Name>) {
+  proved require declared == Set.of(given.cargo_kinds)
+  claim succeeds
+    == (has_one_spelling_of_each(given)
+      and given.terminals.all_distinct(terminal => terminal.code)
+      and given.carriers.all_distinct(carrier => carrier.name))
 
-  if second_spelling(given.cargo_kinds) is some((at, kind, earlier)) {
+  codes = given.terminals.map(terminal => terminal.code)
+  names = given.carriers.map(carrier => carrier.name)
+  check_listed_once("terminals", codes)
+  check_listed_once("carriers", names)
+
+  // A kind may be declared again in the very same spelling, so only different ones are compared.
+  if second_spelling(declared.keys()) is some((_, kind, earlier)) {
+    at = given.cargo_kinds.find(kind) else panic("a declared kind is in the list")
     fail Invalid { path: "cargo_kinds[{at}]", problem: :look_alike_cargo(kind, earlier) }
   }
 
-  if second_spelling(given.terminals.map(terminal => terminal.code)) is some((at, code, earlier)) {
+  if second_spelling(codes) is some((at, code, earlier)) {
     fail Invalid { path: "terminals[{at}].code", problem: :look_alike_name(code, earlier) }
   }
 
-  if second_spelling(given.carriers.map(carrier => carrier.name)) is some((at, name, earlier)) {
+  if second_spelling(names) is some((at, name, earlier)) {
     fail Invalid { path: "carriers[{at}].name", problem: :look_alike_name(name, earlier) }
+  }
+}
+
+fn check_listed_once(path: Str, names: [Name]) {
+  claim succeeds == names.all_distinct(name => name)
+
+  if first_repeat(names) is some((at, _)) {
+    fail Invalid { path: "{path}[{at}]", problem: :repeated(names[at]) }
   }
 }
 
 // Finds the first name that differs from an earlier one only in case or spacing, and returns its
 // position and both spellings.
 fn second_spelling(names: [Name]) -> (Size, Name, Name)? {
+  proved require names.all_distinct(name => name)
   claim (result is none) == are_spelled_one_way(names)
 
-  var first_at = Map<Text, Size>()
-  for at, name in names {
-    invariant every key, first in first_at { first < at and spelling_key(names[first]) == key }
-    invariant every done in names[..at] {
-      first_at.get(spelling_key(done)) is some(first) and names[first] == done
-    }
+  (at, earlier) = try first_repeat(names.map(name => spelling_key(name)))
+  (at, names[at], names[earlier])
+}
 
-    earlier = names[first_at.get_or_insert(spelling_key(name), at)]
-    if name != earlier { return (at, name, earlier) }
+// Finds the first text that equals an earlier one, and returns its position and the earlier one's.
+fn first_repeat(texts: [Text]) -> (Size, Size)? {
+  claim (result is none) == texts.all_distinct(text => text)
+  claim if result is some((at, earlier)) {
+    earlier < at < texts.size and texts[at] == texts[earlier]
+  }
+
+  var first_at = Map<Str, Size>()
+  first_at.reserve(texts.size)
+  for at, text in texts {
+    invariant every seen, first in first_at { first < at and texts[first] == seen }
+    invariant every done in 0..at { first_at.get(texts[done]) == done }
+
+    earlier = first_at.get_or_insert(text, at)
+    if earlier != at { return (at, earlier) }
   }
 
   none
