@@ -3,9 +3,11 @@
 // This is what other projects import. The code, its comments and its proofs are in src/.
 pub module
 
+import ./src/arithmetic
 import ./src/handling
 import ./src/invalid
 import ./src/local_time
+import ./src/name
 import ./src/query as queries
 import ./src/recheck
 import ./src/report
@@ -14,6 +16,7 @@ import ./src/search as searching
 import ./src/surcharge
 import ./src/tariff
 import ./src/timetable
+import ./src/units
 
 // What carriers offer, as it's given.
 pub type Timetable = timetable.Timetable
@@ -24,7 +27,7 @@ pub type CarrierListing = timetable.CarrierListing
 pub type DepartureListing = timetable.DepartureListing
 pub type SurchargeListing = timetable.SurchargeListing
 pub type Tariff = tariff.Tariff
-pub type Rounding = tariff.Rounding
+pub type Rounding = arithmetic.Rounding
 pub type WeightBreak = tariff.WeightBreak
 
 // A timetable that has been checked, and a shipment to search it for.
@@ -49,32 +52,32 @@ pub type Invalid = invalid.Invalid
 pub type Problem = invalid.Problem
 pub type TooLarge = queries.TooLarge
 pub type WrongChoice = recheck.WrongChoice
-pub type Overflow = tariff.Overflow  // From `Tariff.charge`, which has no departure to name.
+pub type Overflow = arithmetic.Overflow  // From `Tariff.charge`, which has no departure to name.
 
 // Single values.
-pub type Name = timetable.Name
+pub type Name = name.Name
 pub type Minutes = timetable.Minutes
-pub type Cargo = timetable.Cargo
+pub type Cargo = name.Cargo
 pub type TieLimit = searching.TieLimit
 pub type LocalTime = local_time.LocalTime
 pub type ZonedTime = local_time.ZonedTime
 pub type UtcOffset = local_time.UtcOffset
 pub type UtcMinute = local_time.UtcMinute
 pub type MinuteOfDay = local_time.MinuteOfDay
-pub type Weight = tariff.Weight
-pub type MinimumWeight = tariff.MinimumWeight
-pub type Volume = tariff.Volume
-pub type Divisor = tariff.Divisor
-pub type Rate = tariff.Rate
-pub type Price = tariff.Price
+pub type Weight = units.Weight
+pub type MinimumWeight = units.MinimumWeight
+pub type Volume = units.Volume
+pub type Divisor = units.Divisor
+pub type Rate = units.Rate
+pub type Price = units.Price
 pub type Percentage = surcharge.Percentage
 
 // The units of those values.
-pub type Kg = tariff.Kg
-pub type CubicMeters = tariff.CubicMeters
-pub type CubicCmPerKg = tariff.CubicCmPerKg
-pub type Money = tariff.Money
-pub type MoneyPerKg = tariff.MoneyPerKg
+pub type Kg = units.Kg
+pub type CubicMeters = units.CubicMeters
+pub type CubicCmPerKg = units.CubicCmPerKg
+pub type Money = units.Money
+pub type MoneyPerKg = units.MoneyPerKg
 pub type Percent = surcharge.Percent
 
 // Returns the choices from the earliest to the cheapest, each with up to `max_ties` itineraries.

@@ -15,12 +15,12 @@ part proofs/fronts, proofs/offers, proofs/ties
 import ./local_time { UtcMinute }
 import ./query { Query }
 import ./rules {
-  arrival_of, avoids_origin, is_tie, can_follow, can_start, connects, end_of, fee_at, leg_cost,
-  has_sane_prices, may_carry, price_of, price_of_all,
+  arrival_of, avoids_origin, can_follow, can_start, connects, end_of, fee_at, has_sane_prices,
+  is_tie, leg_cost, may_carry, price_of, price_of_all,
 }
 import ./schedule { Departure }
-import ./tariff { Price }
 import ./timetable { Minutes }
+import ./units { Price }
 
 pub type Ways = Int where 1 <= it <= 1 << 32
 

@@ -1,6 +1,7 @@
 // What a terminal charges each time that cargo passes through it.
 import json { Json }
-import ./tariff { Price, Rate, Weight, cost_of, freight_for }
+import ./arithmetic { cost_of, freight_for }
+import ./units { Price, Rate, Weight }
 
 pub data Handling is Json {
   per_kg: Rate,  // On the actual weight.

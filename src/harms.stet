@@ -3,14 +3,15 @@
 import ./clock { can_mean, means }
 import ./handling { Fee }
 import ./local_time { LocalTime }
+import ./name { Name }
 import ./query { Query, Shipment }
-import ./rules { is_workable, leg_cost, may_carry, connects }
+import ./rules { connects, is_workable, leg_cost, may_carry }
 import ./schedule {
   Departure, Schedule, are_valid_listings, holds, is_as_listed, is_listed, is_valid, look_alike,
 }
 import ./search { Choice, Leg, TieLimit, is_real, route_of, search, shows_working }
 import ./surcharge { Surcharge }
-import ./timetable { DepartureListing, Name, Terminal, Timetable }
+import ./timetable { DepartureListing, Terminal, Timetable }
 
 // No carrier of this name refuses any of the cargo, whatever the case or spacing of either.
 spec fn is_allowed(given: Timetable, shipment: Shipment, name: Name) -> Bool {

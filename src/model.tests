@@ -2,17 +2,20 @@
 // from the spec, works on the timetable as it was given, and calls none of the library's code.
 import random
 import time
+import ./arithmetic { Rounding }
 import ./handling { Handling }
 import ./invalid { Invalid }
 import ./local_time { LocalTime, UtcOffset }
+import ./name { Name }
 import ./query { Query, Shipment }
 import ./schedule { Schedule }
 import ./search { search }
 import ./surcharge { Percent }
-import ./tariff { CubicCmPerKg, CubicMeters, Kg, Money, MoneyPerKg, Rounding, Tariff, WeightBreak }
+import ./tariff { Tariff, WeightBreak }
 import ./timetable {
-  CarrierListing, ClockChange, DepartureListing, Name, SurchargeListing, Terminal, Timetable,
+  CarrierListing, ClockChange, DepartureListing, SurchargeListing, Terminal, Timetable,
 }
+import ./units { CubicCmPerKg, CubicMeters, Kg, Money, MoneyPerKg }
 
 // `fee_cents` has a fee for each visit to a terminal that has handling.
 pub data Trip { services: List<Text>, leg_cents: List<Int>, fee_cents: List<Int>, arrives: Moment }

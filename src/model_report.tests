@@ -6,8 +6,8 @@ import ./model {
   surcharge_cents, terminal_named, times_rate, total_cents, unbeaten,
 }
 import ./query { Shipment }
-import ./tariff { MoneyPerKg }
 import ./timetable { CarrierListing, DepartureListing, Terminal, Timetable }
+import ./units { MoneyPerKg }
 
 // Writes `units / 10^places` with all its places.
 fn fixed(units: Int, places: Int) -> Text {

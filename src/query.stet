@@ -1,13 +1,15 @@
 // A shipment set against a schedule: which departures it may take, and what each costs.
 import json { Json }
+import ./arithmetic { Overflow }
 import ./clock { means }
 import ./handling { Fee }
 import ./invalid { Invalid }
 import ./local_time { LocalTime, ZonedTime }
+import ./name { Cargo, Name }
 import ./schedule { Departure, Schedule, check_cargo, is_read_at, read_time }
 import ./surcharge { Surcharge, applies }
-import ./tariff { Charge, Overflow, Volume, Weight, billed_price }
-import ./timetable { Cargo, Name }
+import ./tariff { Charge, billed_price }
+import ./units { Volume, Weight }
 
 pub data Shipment is Json {
   from: Name,

@@ -3,7 +3,7 @@ import ./handling { Fee }
 import ./query { Query, TooLarge }
 import ./rules { connects, is_fee_for, is_workable, price_of }
 import ./search { Choice, Leg, delivers, is_real, priced, route_of, shows_working }
-import ./tariff { Price }
+import ./units { Price }
 
 // The choice at this position has no itinerary, or one that isn't workable for the query, or its
 // arrival or a figure isn't the one that the query gives.

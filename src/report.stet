@@ -4,7 +4,8 @@ import ./query { Query }
 import ./schedule { Departure }
 import ./search { Choice, Itinerary, Leg, is_real }
 import ./surcharge { SurchargeLine }
-import ./tariff { Charge, Kg, Price, Rate, Tariff, WeightBreak }
+import ./tariff { Charge, Tariff, WeightBreak }
+import ./units { Kg, Price, Rate }
 
 // Passes the report to `add` a piece at a time, since it can be long.
 pub fn write<E>(query: Query, choices: [Choice], add: fn([u8]) fails E) {

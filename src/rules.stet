@@ -3,9 +3,10 @@
 //
 // A route is a list of positions in the schedule's departures. Times are minutes in UTC, and prices
 // are hundredths.
+import ./arithmetic { freight_for }
 import ./handling { Fee, fee_for }
 import ./query { Query }
-import ./tariff { Charge, billed_price, fits, freight_for, is_working }
+import ./tariff { Charge, billed_price, fits, is_working }
 
 // The departure's carrier refuses none of the cargo.
 pub spec fn may_carry(query: Query, leg: Int) -> Bool {

@@ -1,8 +1,10 @@
 // Builds small schedules for the other tests.
 import ./local_time { LocalTime, UtcOffset }
+import ./name { Name }
 import ./query { Shipment }
-import ./tariff { MoneyPerKg, Tariff }
-import ./timetable { CarrierListing, DepartureListing, Name, Terminal, Timetable }
+import ./tariff { Tariff }
+import ./timetable { CarrierListing, DepartureListing, Terminal, Timetable }
+import ./units { MoneyPerKg }
 
 // Reads a time in March 2027, such as "01 18:00".
 pub fn march(text: Str) -> LocalTime {

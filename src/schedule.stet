@@ -5,12 +5,14 @@ import json
 import ./clock { are_valid_changes, means, read_at, reading }
 import ./invalid { Invalid }
 import ./local_time { LocalTime, ZonedTime }
+import ./name { Name }
 import ./spelling { spelling_key }
 import ./surcharge { Basis, Surcharge }
-import ./tariff { Rate, Tariff, WeightBreak }
+import ./tariff { Tariff, WeightBreak }
 import ./timetable {
-  CarrierListing, ClockChange, DepartureListing, Name, SurchargeListing, Terminal, Timetable,
+  CarrierListing, ClockChange, DepartureListing, SurchargeListing, Terminal, Timetable,
 }
+import ./units { Rate }
 
 pub data Carrier {
   name: Name,

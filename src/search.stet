@@ -8,10 +8,11 @@ import ./handling { Fee }
 import ./local_time { ZonedTime }
 import ./query { Query }
 import ./rules {
-  arrival_of, avoids_origin, beats, is_tie, has_sane_fee, has_sane_prices, is_charge_for,
-  is_fee_for, is_workable, price_of, ties,
+  arrival_of, avoids_origin, beats, has_sane_fee, has_sane_prices, is_charge_for, is_fee_for,
+  is_tie, is_workable, price_of, ties,
 }
-import ./tariff { Charge, Price }
+import ./tariff { Charge }
+import ./units { Price }
 
 pub data Leg {
   departure: Size,  // A position in the schedule's departures.

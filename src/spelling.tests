@@ -1,7 +1,8 @@
 // Tries spellings as kinds of cargo in a schedule, which is where a user would meet them.
 import ./invalid { Invalid }
+import ./name { Name }
 import ./schedule { Schedule }
-import ./timetable { Name, Timetable }
+import ./timetable { Timetable }
 
 fn declaring(take cargo_kinds: List<Name>) -> Timetable {
   Timetable { currency: "USD", cargo_kinds, terminals: [], carriers: [] }

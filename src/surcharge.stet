@@ -1,6 +1,7 @@
 // What a carrier adds to the freight on each of its legs.
-import ./tariff { Price, Rate, Weight, cost_of, freight_for, round_price, stepped }
-import ./timetable { Cargo, Name }
+import ./arithmetic { cost_of, freight_for, round_price, stepped }
+import ./name { Cargo, Name }
+import ./units { Price, Rate, Weight }
 
 pub type Percent = Decimal(3)
 pub type Percentage = Percent where it >= 0, "can't be negative"

@@ -3,23 +3,9 @@
 // All arithmetic is exact. A weight is rounded once, by the carrier's rule, and the freight and
 // each surcharge are rounded once, to the nearest hundredth.
 import json { Json }
+import ./arithmetic { Overflow, Rounding, cost_of, freight_for, narrow, round_to_step, stepped }
 import ./surcharge { Surcharge, SurchargeLine, amount_for, are_lines_for }
-
-pub type Kg = Decimal(3)
-pub type CubicMeters = Decimal(6)
-pub type Money = Decimal(2)
-pub type CubicCmPerKg = Decimal(3)
-pub type MoneyPerKg = Decimal(6)
-
-pub type Weight = Kg where it > 0, "must be above 0"
-pub type MinimumWeight = Kg where it >= 0, "can't be negative"
-pub type Volume = CubicMeters where it > 0, "must be above 0"
-pub type Price = Money where it >= 0, "can't be negative"
-pub type Divisor = CubicCmPerKg where it > 0, "must be above 0"
-pub type Rate = MoneyPerKg where it >= 0, "can't be negative"
-
-// `nearest` takes a weight that's exactly halfway to the step above.
-pub type Rounding = up | nearest | down
+import ./units { Divisor, Kg, MinimumWeight, Price, Rate, Volume, Weight }
 
 pub data Tariff is Json {
   divisor: Divisor,  // The cubic centimeters that count as one kilogram, such as 6000 by air.
@@ -49,20 +35,6 @@ pub data Charge {
   price: Price,  // The base price and the surcharges.
 }
 
-// A weight or a price doesn't fit in 64 bits.
-pub data Overflow {}
-
-// The fraction `grams / per`, as a multiple of `step`.
-pub spec fn stepped(grams: Int, per: Int, step: Int, rounding: Rounding) -> Int {
-  unit = per * step
-  if unit <= 0 { return 0 }
-  match rounding {
-    :up => (grams + unit - 1) / unit * step
-    :nearest => (2 * grams + unit) / (2 * unit) * step
-    :down => grams / unit * step
-  }
-}
-
 // The greater of the actual weight and the volume weight, after the carrier's rounding.
 pub spec fn rounded_grams(tariff: Tariff, weight: Weight, volume: Volume) -> Int {
   if weight.units * tariff.divisor.units >= volume.units * 1_000_000 {
@@ -76,11 +48,6 @@ pub spec fn rounded_grams(tariff: Tariff, weight: Weight, volume: Volume) -> Int
 pub spec fn chargeable_grams(tariff: Tariff, rounded: Int) -> Int {
   raised = max(rounded, tariff.minimum_kg.units)
   if raised == 0 { tariff.step_kg.units } else { raised }
-}
-
-// A weight times a rate, in hundredths.
-pub spec fn freight_for(grams: Int, rate: Rate) -> Int {
-  stepped(grams * rate.units, 10_000_000, 1, :nearest)
 }
 
 // What a leg would cost if it were billed as this weight at this rate, in hundredths.
@@ -230,25 +197,6 @@ pub spec fn fits(
 
 // A Volume's units are cm³ and a Divisor's are thousandths, so this turns their ratio into grams.
 const volume_scale = 1_000_000
-
-// Grams times a Rate's millionths, divided by this, are hundredths.
-const freight_scale = 10_000_000
-
-// Rounds the fraction `grams / per` to a multiple of `step`.
-fn round_to_step(grams: i128, per: Int, step: Int, rounding: Rounding) -> i128 {
-  require 0 <= grams <= 1 << 100, per > 0, step > 0
-  claim result == stepped(grams, per, step, rounding)
-
-  unit = i128(per) * step
-  left_over = grams % unit
-  goes_up = match rounding {
-    :up => left_over > 0
-    :nearest => left_over >= unit - left_over
-    :down => false
-  }
-
-  (grams / unit + if goes_up { 1 } else { 0 }) * step
-}
 
 // Each of `surcharges` is charged, so pass only those that apply to the cargo, as `Query.charge`
 // does.
@@ -426,18 +374,3 @@ fn Tariff.surcharge_lines(self, bill: Bill, surcharges: [Surcharge]) -> List<Sur
     amount: surcharge.basis.amount(bill.weight, bill.base_price),
   })
 }
-
-// A weight times a rate, to the nearest hundredth.
-internal fn cost_of(weight: Weight, rate: Rate) -> Price {
-  claim succeeds == (freight_for(weight.units, rate) < 1 << 63)
-  claim if succeeds { result.units == freight_for(weight.units, rate) }
-
-  round_price(i128(weight.units) * rate.units, freight_scale)
-}
-
-// Rounds the fraction `hundredths / per`, with halves going up.
-internal fn round_price(hundredths: i128, per: Int) -> Price {
-  Money.units(narrow((hundredths + per / 2) / per))
-}
-
-fn narrow(units: i128) -> Int { Int.of(units) else fail Overflow {} }

@@ -1,4 +1,5 @@
 import ./surcharge { Basis }
+import ./units { Money }
 
 const air = Tariff { divisor: 6000, rounding: :up, step_kg: 0.5 }
 

@@ -6,17 +6,10 @@
 import json { Json }
 import ./handling { Handling }
 import ./local_time { LocalTime, UtcOffset }
+import ./name { Cargo, Name }
 import ./surcharge { Percentage }
-import ./tariff { Price, Rate, Tariff, WeightBreak }
-
-// Names are compared exactly, and printed as they are.
-pub type Name = Text where is_name(it), "can't be blank or hold control characters"
-
-pub fn is_name(text: Str) -> Bool {
-  not text.is_blank() and not text.chars.any(char => char.is_unsafe_to_print())
-}
-
-pub type Cargo = List<Name> where it.size > 0, "must name at least one kind"
+import ./tariff { Tariff, WeightBreak }
+import ./units { Price, Rate }
 
 pub type Minutes = Int where it >= 0, "can't be negative"
 
