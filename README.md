@@ -81,8 +81,8 @@ skips, or shows twice, is refused unless it carries an offset.
 
 **A leg's price** starts from the greater of the actual weight and the volume over the divisor. That's
 rounded to a multiple of `step_kg`, and raised to `minimum_kg`. If it's then 0 kg, one `step_kg` is
-billed. That's the chargeable weight. The freight is that times the rate, rounded to two places, and
-raised to `minimum_charge`. The leg's price is its freight and its surcharges.
+billed. That's the chargeable weight. The freight is that times the rate, rounded to two places. The base
+price is the freight, raised to `minimum_charge`. The leg's price is its base price and its surcharges.
 
 **Weight breaks** change a departure's rate. The chargeable weight gets the rate of the last break that it
 reaches, even if that's dearer, or the departure's own below the first. The leg is billed as a heavier
@@ -92,7 +92,7 @@ equal prices, the lightest weight is billed.
     "breaks": [{"from_kg": 100, "rate_per_kg": 6}, {"from_kg": 300, "rate_per_kg": 3.5}]
 
 **Surcharges** are added to each of a carrier's legs, and don't count toward its minimum charge. `per_kg`
-is on the weight that's billed, and `percent` is of the freight after the minimum charge. One with `cargo`
+is on the weight that's billed, and `percent` is of the base price. One with `cargo`
 applies once per leg if the shipment has any of those kinds. It never lifts a refusal.
 
     "surcharges": [{"name": "Fuel", "percent": 18.5},

@@ -19,7 +19,7 @@ pub spec fn stepped(grams: Int, per: Int, step: Int, rounding: Rounding) -> Int 
 }
 
 // A weight times a rate, in hundredths.
-pub spec fn freight_for(grams: Int, rate: Rate) -> Int {
+pub spec fn weight_times_rate(grams: Int, rate: Rate) -> Int {
   stepped(grams * rate.units, 10_000_000, 1, :nearest)
 }
 
@@ -40,14 +40,14 @@ internal fn round_to_step(grams: i128, per: Int, step: Int, rounding: Rounding) 
 }
 
 // Grams times a Rate's millionths, divided by this, are hundredths.
-const freight_scale = 10_000_000
+const rate_scale = 10_000_000
 
 // A weight times a rate, to the nearest hundredth.
-internal fn cost_of(weight: Weight, rate: Rate) -> Price {
-  claim succeeds == (freight_for(weight.units, rate) < 1 << 63)
-  claim if succeeds { result.units == freight_for(weight.units, rate) }
+internal fn price_by_weight(weight: Weight, rate: Rate) -> Price {
+  claim succeeds == (weight_times_rate(weight.units, rate) < 1 << 63)
+  claim if succeeds { result.units == weight_times_rate(weight.units, rate) }
 
-  round_price(i128(weight.units) * rate.units, freight_scale)
+  round_price(i128(weight.units) * rate.units, rate_scale)
 }
 
 // Rounds the fraction `hundredths / per`, with halves going up.

@@ -16,7 +16,7 @@ import ./local_time { UtcMinute }
 import ./query { Query }
 import ./rules {
   arrival_of, avoids_origin, can_follow, can_start, connects, end_of, fee_at, has_sane_prices,
-  is_tie, leg_cost, may_carry, price_of, price_of_all,
+  is_tie, leg_price_with_fee, may_carry, price_of, price_of_all,
 }
 import ./schedule { Departure }
 import ./timetable { Minutes }
@@ -211,8 +211,10 @@ fn ways_at(front: [Label], feed: Size?) -> Int {
 // Adds a departure's price, and the handling where it arrives, to the price so far.
 fn add_leg(query: Query, so_far: Price, at: Size) -> Price {
   proved require at < query.schedule.departures.size
-  claim if succeeds { result.units == so_far.units + leg_cost(query, at) }
-  claim if has_sane_prices(query) and so_far.units + leg_cost(query, at) < 1 << 63 { succeeds }
+  claim if succeeds { result.units == so_far.units + leg_price_with_fee(query, at) }
+  claim if has_sane_prices(query) and so_far.units + leg_price_with_fee(query, at) < 1 << 63 {
+    succeeds
+  }
 
   departure = query.schedule.departures[at]
   fee = query.fee(departure.to, departure)?.price else 0
@@ -267,7 +269,9 @@ pub fn route_to(query: Query, fronts: Fronts, position: Size, way: Size) -> List
       and backward[backward.size - 1] == label.departure
     invariant every leg in backward { may_carry(query, leg) }
     invariant every at in 1..backward.size { connects(query, backward[at], backward[at - 1]) }
-    invariant price_of(query, backward) + label.price.units - leg_cost(query, label.departure)
+    invariant price_of(query, backward)
+        + label.price.units
+        - leg_price_with_fee(query, label.departure)
       == front[position].price.units + fee_at(query, query.origin)
 
     (label, rest) = pick_feed(query, fronts, label.departure, feeds, rest)

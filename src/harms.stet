@@ -5,7 +5,7 @@ import ./handling { Fee }
 import ./local_time { LocalTime }
 import ./name { Name }
 import ./query { Query, Shipment }
-import ./rules { connects, is_workable, leg_cost, may_carry }
+import ./rules { connects, is_workable, leg_price_with_fee, may_carry }
 import ./schedule {
   Departure, Schedule, are_valid_listings, holds, is_as_listed, is_listed, is_valid, look_alike,
 }
@@ -251,7 +251,7 @@ proof fn real_is_itemized(query: Query, choice: Choice, legs: List<Leg>) {
   claim is_itemized(query, choice, legs)
 
   prove every leg in legs {
-    shows_what_applies(query, leg) and cents_shown(leg) == leg_cost(query, leg.departure)
+    shows_what_applies(query, leg) and cents_shown(leg) == leg_price_with_fee(query, leg.departure)
   } by {
     leg_is_itemized(query, leg)
   }
@@ -260,5 +260,5 @@ proof fn real_is_itemized(query: Query, choice: Choice, legs: List<Leg>) {
 proof fn leg_is_itemized(query: Query, leg: Leg) {
   require shows_working(query, leg)
   claim shows_what_applies(query, leg)
-  claim cents_shown(leg) == leg_cost(query, leg.departure)
+  claim cents_shown(leg) == leg_price_with_fee(query, leg.departure)
 }

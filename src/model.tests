@@ -89,15 +89,15 @@ pub fn applying(carrier: CarrierListing, shipment: Shipment) -> List<SurchargeLi
   )
 }
 
-pub fn surcharge_cents(listed: SurchargeListing, grams: Int, freight: Int) -> Int {
+pub fn surcharge_cents(listed: SurchargeListing, grams: Int, base_price: Int) -> Int {
   if listed.per_kg is some(rate) { return times_rate(grams, rate) }
   if listed.flat is some(amount) { return amount.units }
   percent = listed.percent else panic("it has one of the three amounts")
-  freight.mul_div(percent.units, 100 * 1000, :half_up) else panic("the numbers are small")
+  base_price.mul_div(percent.units, 100 * 1000, :half_up) else panic("the numbers are small")
 }
 
 // `from_grams` is that of the break whose rate it is.
-pub data Billing { grams: Int, rate: MoneyPerKg, from_grams: Int?, freight: Int, cents: Int }
+pub data Billing { grams: Int, rate: MoneyPerKg, from_grams: Int?, base_price: Int, cents: Int }
 
 // Lists every way that the leg may be billed, starting with its chargeable weight.
 pub fn billings(
@@ -119,9 +119,9 @@ pub fn billings(
       }
     }
 
-    freight = max(times_rate(billed, rate), tariff.minimum_charge.units)
-    extra = applying(carrier, shipment).sum(listed => surcharge_cents(listed, billed, freight))
-    Billing { grams: billed, rate, from_grams, freight, cents: freight + extra }
+    base_price = max(times_rate(billed, rate), tariff.minimum_charge.units)
+    extra = applying(carrier, shipment).sum(listed => surcharge_cents(listed, billed, base_price))
+    Billing { grams: billed, rate, from_grams, base_price, cents: base_price + extra }
   })
 }
 

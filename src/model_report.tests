@@ -95,10 +95,10 @@ fn working(
     var how = ""
     if listed.per_kg is some(rate) { how = "{kg(billed.grams)} × {short(rate.units, 6)} = " }
     if listed.percent is some(percent) {
-      how = "{short(percent.units, 3)}% of {money(given, billed.freight)} = "
+      how = "{short(percent.units, 3)}% of {money(given, billed.base_price)} = "
     }
 
-    amount = money(given, surcharge_cents(listed, billed.grams, billed.freight))
+    amount = money(given, surcharge_cents(listed, billed.grams, billed.base_price))
     lines.push("    Surcharge          {listed.name}: {how}{amount}")
   }
 

@@ -3,7 +3,7 @@
 //
 // A route is a list of positions in the schedule's departures. Times are minutes in UTC, and prices
 // are hundredths.
-import ./arithmetic { freight_for }
+import ./arithmetic { weight_times_rate }
 import ./handling { Fee, fee_for }
 import ./query { Query }
 import ./tariff { Charge, billed_price, fits, is_working }
@@ -71,6 +71,7 @@ pub spec fn arrival_of(query: Query, route: [Size]) -> Int {
   departure.arrives.utc()
 }
 
+// What the carrier charges for a leg, with its surcharges but with no handling.
 pub spec fn leg_price(query: Query, leg: Int) -> Int {
   claim result >= 0
 
@@ -119,12 +120,12 @@ pub spec fn is_fee_for(query: Query, terminal: Int, fee: Fee?) -> Bool {
   handling = query.schedule.terminals.get(terminal)?.handling else return fee is none
   fee is some(shown)
     and shown.rate == handling.per_kg
-    and shown.by_weight.units == freight_for(query.shipment.weight_kg.units, handling.per_kg)
+    and shown.by_weight.units == weight_times_rate(query.shipment.weight_kg.units, handling.per_kg)
     and shown.price.units == fee_at(query, terminal)
 }
 
 // A leg's price, and the handling where it arrives, which is at a transfer or the destination.
-pub spec fn leg_cost(query: Query, leg: Int) -> Int {
+pub spec fn leg_price_with_fee(query: Query, leg: Int) -> Int {
   opaque
 
   claim result >= 0
@@ -135,12 +136,12 @@ pub spec fn leg_cost(query: Query, leg: Int) -> Int {
 
 // The whole price: the handling at the origin, and each leg with the handling after it.
 pub spec fn price_of(query: Query, route: [Size]) -> Int {
-  fee_at(query, query.origin) + route.sum(leg => leg_cost(query, leg))
+  fee_at(query, query.origin) + route.sum(leg => leg_price_with_fee(query, leg))
 }
 
 // What it would cost to send the shipment on each of the first `count` departures.
 pub spec fn price_of_all(query: Query, count: Int) -> Int {
-  fee_at(query, query.origin) + range_list(0, count).sum(leg => leg_cost(query, leg))
+  fee_at(query, query.origin) + range_list(0, count).sum(leg => leg_price_with_fee(query, leg))
 }
 
 // Every leg's working fits in 64 bits, and so does the whole price of all of them together.

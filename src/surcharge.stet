@@ -1,5 +1,5 @@
-// What a carrier adds to the freight on each of its legs.
-import ./arithmetic { cost_of, freight_for, round_price, stepped }
+// What a carrier adds to the base price of each of its legs.
+import ./arithmetic { price_by_weight, weight_times_rate, round_price, stepped }
 import ./name { Cargo, Name }
 import ./units { Price, Rate, Weight }
 
@@ -8,7 +8,7 @@ pub type Percentage = Percent where it >= 0, "can't be negative"
 
 pub type Basis =
   | per_kg(Rate)         // On the weight that's billed.
-  | percent(Percentage)  // Of the freight after the minimum charge.
+  | percent(Percentage)  // Of the base price, which is the freight after the minimum charge.
   | flat(Price)
 
 // With `cargo`, it only applies to a shipment that has any of those kinds.
@@ -22,14 +22,14 @@ pub spec fn applies(surcharge: Surcharge, cargo: [Name]) -> Bool {
   any kind in kinds { cargo.has(kind) }
 }
 
-// A surcharge in hundredths, on a leg that's billed as `grams` for a freight of `base`.
+// A surcharge in hundredths, on a leg that's billed as `grams` and has the base price `base`.
 pub spec fn amount_for(basis: Basis, grams: Int, base: Int) -> Int {
   opaque
 
   claim if grams >= 0 and base >= 0 { result >= 0 }
 
   match basis {
-    :per_kg(rate) => freight_for(grams, rate)
+    :per_kg(rate) => weight_times_rate(grams, rate)
     :percent(percentage) => stepped(base * percentage.units, 100_000, 1, :nearest)
     :flat(amount) => amount.units
   }
@@ -64,7 +64,7 @@ internal fn Basis.amount(self, billed_weight: Weight, base_price: Price) -> Pric
   }
 
   match self {
-    :per_kg(rate) => cost_of(billed_weight, rate)
+    :per_kg(rate) => price_by_weight(billed_weight, rate)
     :percent(percentage) => round_price(i128(base_price.units) * percentage.units, percent_scale)
     :flat(amount) => amount
   }

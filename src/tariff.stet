@@ -1,9 +1,14 @@
 // A carrier's weight rules, and the price that they give for one leg.
 //
+// A leg's freight is its billed weight times its rate. Its base price is the freight, raised to the
+// minimum charge, and its price is the base price plus its surcharges.
+//
 // All arithmetic is exact. A weight is rounded once, by the carrier's rule, and the freight and
 // each surcharge are rounded once, to the nearest hundredth.
 import json { Json }
-import ./arithmetic { Overflow, Rounding, cost_of, freight_for, narrow, round_to_step, stepped }
+import ./arithmetic {
+  Overflow, Rounding, price_by_weight, weight_times_rate, narrow, round_to_step, stepped,
+}
 import ./surcharge { Surcharge, SurchargeLine, amount_for, are_lines_for }
 import ./units { Divisor, Kg, MinimumWeight, Price, Rate, Volume, Weight }
 
@@ -56,7 +61,7 @@ pub spec fn price_at(tariff: Tariff, grams: Int, rate: Rate, surcharges: [Surcha
 
   claim if grams >= 0 { result >= 0 }
 
-  base = max(freight_for(grams, rate), tariff.minimum_charge.units)
+  base = max(weight_times_rate(grams, rate), tariff.minimum_charge.units)
   base + surcharges.sum(surcharge => amount_for(surcharge.basis, grams, base))
 }
 
@@ -169,7 +174,7 @@ pub spec fn is_working(
     and charge.rounded_weight.units == rounded_grams(tariff, weight, volume)
     and charge.chargeable_weight.units == chargeable_grams(tariff, charge.rounded_weight.units)
     and is_best_billing(charge, tariff, rate, breaks, surcharges)
-    and charge.freight.units == freight_for(charge.billed_weight.units, charge.rate)
+    and charge.freight.units == weight_times_rate(charge.billed_weight.units, charge.rate)
     and charge.base_price == max(charge.freight, tariff.minimum_charge)
     and are_lines_for(
       charge.surcharges, surcharges, charge.billed_weight.units, charge.base_price.units,
@@ -288,7 +293,7 @@ data Bill {
 
 // The bill's figures follow from its weight and its rate.
 spec fn adds_up(bill: Bill, tariff: Tariff, surcharges: [Surcharge]) -> Bool {
-  bill.freight.units == freight_for(bill.weight.units, bill.rate)
+  bill.freight.units == weight_times_rate(bill.weight.units, bill.rate)
     and bill.base_price == max(bill.freight, tariff.minimum_charge)
     and bill.price.units == price_at(tariff, bill.weight.units, bill.rate, surcharges)
 }
@@ -308,7 +313,7 @@ fn Tariff.bill(
       and adds_up(result, self, surcharges)
   }
 
-  freight = cost_of(weight, rate)
+  freight = price_by_weight(weight, rate)
   base_price = max(freight, @minimum_charge)
   var price = base_price
   for at, surcharge in surcharges {

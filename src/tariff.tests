@@ -114,7 +114,7 @@ fn extras(bases: [Basis]) -> List<Surcharge> {
   bases.map(basis => Surcharge { name: "Extra", basis, cargo: none })
 }
 
-test "each surcharge is rounded by itself, and a percentage is of the freight alone" {
+test "each surcharge is rounded by itself, and a percentage is of the base price alone" {
   charge = air.charge(1, 0.001, 1, surcharges: extras([
     :flat(100),
     :percent(0.5),

@@ -68,7 +68,7 @@ spec fn is_fed(query: Query, fronts: Fronts, label: Label) -> Bool {
     return false
   }
 
-  own_price = leg_cost(query, label.departure)
+  own_price = leg_price_with_fee(query, label.departure)
   feeds = label.feeds
     else return can_start(query, label.departure)
       and label.price.units == fee_at(query, query.origin) + own_price
@@ -210,18 +210,18 @@ spec fn is_cheapest(query: Query, fronts: Fronts, leg: Size, found: Label?) -> B
   if not may_carry(query, leg) or departure.to == query.origin { return true }
   if departure.from == query.origin {
     return if can_start(query, leg) {
-      costs_at_most(found, fee_at(query, query.origin) + leg_cost(query, leg))
+      costs_at_most(found, fee_at(query, query.origin) + leg_price_with_fee(query, leg))
     }
   }
 
   (every feed in fronts.at(full_place(departure)) {
     if feed.arrives <= full_deadline(query, departure) {
-      costs_at_most(found, feed.price.units + leg_cost(query, leg))
+      costs_at_most(found, feed.price.units + leg_price_with_fee(query, leg))
     }
   })
     and every feed in fronts.at(short_place(departure)) {
       if feed.arrives <= short_deadline(query, departure) {
-        costs_at_most(found, feed.price.units + leg_cost(query, leg))
+        costs_at_most(found, feed.price.units + leg_price_with_fee(query, leg))
       }
     }
 }
@@ -252,7 +252,7 @@ proof fn beats_route(
     has_start(query, route)
     departure = query.schedule.departures[leg]
     start = route[..route.size - 1]
-    prove price_of(query, route) == price_of(query, start) + leg_cost(query, leg)
+    prove price_of(query, route) == price_of(query, start) + leg_price_with_fee(query, leg)
     prove arrives_at(query, start[start.size - 1], full_place(departure))
     prove arrival_of(query, start) <= full_deadline(query, departure)
       or arrival_of(query, start) <= short_deadline(query, departure)
