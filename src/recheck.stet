@@ -3,6 +3,7 @@ import ./handling { Fee }
 import ./query { Query, TooLarge }
 import ./rules { connects, is_fee_for, is_workable, price_of }
 import ./search { Choice, Leg, delivers, is_real, priced, route_of, shows_working }
+import ./transfer { transfer_at }
 import ./units { Price }
 
 // The choice at this position has no itinerary, or one that isn't workable for the query, or its
@@ -79,10 +80,8 @@ fn can_connect(query: Query, leg: Size, next_leg: Size) -> Bool {
 
   inbound = query.schedule.departures[leg]
   outbound = query.schedule.departures[next_leg]
-  terminal = query.schedule.terminals[inbound.to]
-  shorter = if inbound.carrier == outbound.carrier { terminal.same_carrier_minutes } else { none }
-  wait = outbound.cutoff.utc() - inbound.arrives.utc()
-  inbound.to == outbound.from and wait >= (shorter else terminal.transfer_minutes)
+  transfer = transfer_at(query.schedule.terminals[inbound.to], inbound, outbound)
+  inbound.to == outbound.from and transfer.available >= transfer.needed
 }
 
 // Returns the origin's fee plus each leg's price and fee, or none if that doesn't fit.

@@ -5,6 +5,7 @@ import ./schedule { Departure }
 import ./search { Choice, Itinerary, Leg, is_real }
 import ./surcharge { SurchargeLine }
 import ./tariff { Charge, Tariff, WeightBreak }
+import ./transfer { transfer_at }
 import ./units { Kg, Price, Rate }
 
 // Passes the report to `add` a piece at a time, since it can be long.
@@ -59,11 +60,10 @@ fn itinerary_text(query: Query, legs: Itinerary) -> Text {
 
 fn transfer_line(query: Query, inbound: Departure, outbound: Departure) -> Text {
   terminal = query.schedule.terminals[inbound.to]
-  shorter = if inbound.carrier == outbound.carrier { terminal.same_carrier_minutes } else { none }
-  mark = if shorter is none { "" } else { " (same carrier)" }
-  minutes = shorter else terminal.transfer_minutes
-  spare = outbound.cutoff.utc() - inbound.arrives.utc() - minutes
-  "  Transfer at {terminal.code}{mark}: {span(minutes)}, with {span(spare)} to spare\n"
+  transfer = transfer_at(terminal, inbound, outbound)
+  mark = if transfer.is_short { " (same carrier)" } else { "" }
+  spare = transfer.available - transfer.needed
+  "  Transfer at {terminal.code}{mark}: {span(transfer.needed)}, with {span(spare)} to spare\n"
 }
 
 fn handling_line(query: Query, at: Size, visit: Fee?) -> Text {
