@@ -6,7 +6,8 @@
 //
 // A dearer or later arrival can still be the only way to make a short transfer to its own carrier.
 // So a terminal with `same_carrier_minutes` also has a front for each carrier that reaches it,
-// which feeds that carrier's departures.
+// which feeds that carrier's departures. A departure's full front is its terminal's, which feeds it
+// after the full transfer time. Its short front is its carrier's, which does after the shorter one.
 //
 // Ties can multiply with each leg, so they're counted here and not listed. Labels with one price
 // stand side by side, and `route_to` turns a number back into a route.
@@ -38,9 +39,9 @@ pub data Label {
 pub data Feeds {
   price: Price,
   ways: Int,
-  full: Size?,   // In the terminal's front, with the full transfer time.
-  short: Size?,  // In the carrier's front, with the shorter time.
-  both: Size?,   // In the carrier's front, with the full time. `full` and `short` both count these.
+  full: Size?,   // In the full front, with the full transfer time.
+  short: Size?,  // In the short front, with the shorter time.
+  both: Size?,   // In the short front, with the full time. `full` and `short` both count these.
 }
 
 pub type Front = List<Label>
@@ -108,8 +109,8 @@ fn keep(query: Query, edit fronts: Fronts, label: Label, max_ways: Ways) {
   is_destination = departure.to == query.destination
   offer(edit fronts.of_terminals[departure.to], label, is_destination, max_ways)
   if query.schedule.terminals[departure.to].same_carrier_minutes is not none {
-    edit front = fronts.of_carriers.get_or_insert((departure.to, departure.carrier), [])
-    offer(edit front, label, is_destination, max_ways)
+    edit short_front = fronts.of_carriers.get_or_insert((departure.to, departure.carrier), [])
+    offer(edit short_front, label, is_destination, max_ways)
   }
 }
 
@@ -151,34 +152,51 @@ fn cheapest_label(query: Query, fronts: Fronts, at: Size, max_ways: Ways) -> Lab
 // Returns none if no cargo can make the departure's cutoff.
 fn cheapest_feeds(query: Query, fronts: Fronts, departure: Departure) -> Feeds? {
   spec is_destination = departure.from == query.destination
-  spec all = fronts.at(full_place(departure))
-  spec same = fronts.at(short_place(departure))
 
   proved require departure.from < query.schedule.terminals.size
-  proved require is_ordered(all, is_destination) and is_ordered(same, is_destination)
-  proved require includes(all, same, is_destination)
+  proved require is_ordered(fronts.at(full_place(departure)), is_destination)
+  proved require is_ordered(fronts.at(short_place(departure)), is_destination)
+  proved require includes(
+    fronts.at(full_place(departure)),
+    fronts.at(short_place(departure)),
+    is_destination,
+  )
   claim if result is some(feeds) { are_feeds_for(query, fronts, departure, feeds) }
   claim if result is none {
-    (every label in all { label.arrives > full_deadline(query, departure) })
-      and every label in same { label.arrives > short_deadline(query, departure) }
+    (every label in fronts.at(full_place(departure)) {
+      label.arrives > full_deadline(query, departure)
+    })
+      and every label in fronts.at(short_place(departure)) {
+        label.arrives > short_deadline(query, departure)
+      }
   }
 
   terminal = query.schedule.terminals[departure.from]
+  full_time = terminal.transfer_minutes
+  short_time = terminal.same_carrier_minutes else full_time
   cutoff = departure.cutoff.utc()
-  front = fronts.at(Place { terminal: departure.from })
-  own = fronts.at(Place { terminal: departure.from, carrier: departure.carrier })
-  in_full = in_time(front, terminal.transfer_minutes, cutoff)
-  in_short = in_time(own, terminal.same_carrier_minutes else terminal.transfer_minutes, cutoff)
-  price = try least_price(in_full, in_short)
+  full_front = fronts.at(Place { terminal: departure.from })
+  short_front = fronts.at(Place { terminal: departure.from, carrier: departure.carrier })
+  full_in_time = in_time(full_front, full_time, cutoff)
+  short_in_time = in_time(short_front, short_time, cutoff)
+  price = try least_price(full_in_time, short_in_time)
 
-  full = last_at(in_full, price)
-  short = last_at(in_short, price)
-  both = last_at(in_time(own, terminal.transfer_minutes, cutoff), price)
+  full = last_at(full_in_time, price)
+  short = last_at(short_in_time, price)
+  both = last_at(in_time(short_front, full_time, cutoff), price)
 
   // The carrier's count may have stopped at the limit. The sum still reaches it then, since the
   // terminal's count makes up for all that's taken off.
-  proof counts_both(front, own, is_destination, full, both, full_deadline(query, departure), price)
-  ways = ways_at(front, full) + ways_at(own, short) - ways_at(own, both)
+  proof counts_both(
+    full_front,
+    short_front,
+    is_destination,
+    full,
+    both,
+    full_deadline(query, departure),
+    price,
+  )
+  ways = ways_at(full_front, full) + ways_at(short_front, short) - ways_at(short_front, both)
   Feeds { price, ways, full, short, both }
 }
 
@@ -297,12 +315,12 @@ fn pick_feed(query: Query, fronts: Fronts, leg: Size, feeds: Feeds, way: Size) -
   claim ways_ahead_at_transfer(query, fronts, result.0.departure, leg) + result.1 == way
 
   departure = query.schedule.departures[leg]
-  front = fronts.at(Place { terminal: departure.from })
-  if feeds.full is some(full) and way < front[full].ways { return pick(front, full, way) }
+  full_front = fronts.at(Place { terminal: departure.from })
+  if feeds.full is some(full) and way < full_front[full].ways { return pick(full_front, full, way) }
 
-  own = fronts.at(Place { terminal: departure.from, carrier: departure.carrier })
+  short_front = fronts.at(Place { terminal: departure.from, carrier: departure.carrier })
   short = feeds.short else panic("a way without the full time has the shorter one")
-  pick(own, short, way - ways_at(front, feeds.full) + ways_at(own, feeds.both))
+  pick(short_front, short, way - ways_at(full_front, feeds.full) + ways_at(short_front, feeds.both))
 }
 
 // Finds which label, of those with one price up to `position`, a way goes through. Returns it with

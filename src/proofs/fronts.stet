@@ -48,15 +48,17 @@ spec fn ways_of(front: [Label], feed: Size?) -> Int {
 }
 
 spec fn are_feeds_for(query: Query, fronts: Fronts, departure: Departure, feeds: Feeds) -> Bool {
-  front = fronts.at(full_place(departure))
-  own = fronts.at(short_place(departure))
-  is_last_feed(front, feeds.full, full_deadline(query, departure), feeds.price)
-    and is_last_feed(own, feeds.short, short_deadline(query, departure), feeds.price)
-    and is_last_feed(own, feeds.both, full_deadline(query, departure), feeds.price)
+  full_front = fronts.at(full_place(departure))
+  short_front = fronts.at(short_place(departure))
+  is_last_feed(full_front, feeds.full, full_deadline(query, departure), feeds.price)
+    and is_last_feed(short_front, feeds.short, short_deadline(query, departure), feeds.price)
+    and is_last_feed(short_front, feeds.both, full_deadline(query, departure), feeds.price)
     and feeds.ways
-      == ways_of(front, feeds.full) + ways_of(own, feeds.short) - ways_of(own, feeds.both)
-    and feeds.ways >= max(ways_of(front, feeds.full), 1)
-    and if departure.from != query.destination { feeds.ways >= ways_of(own, feeds.short) }
+      == ways_of(full_front, feeds.full)
+        + ways_of(short_front, feeds.short)
+        - ways_of(short_front, feeds.both)
+    and feeds.ways >= max(ways_of(full_front, feeds.full), 1)
+    and if departure.from != query.destination { feeds.ways >= ways_of(short_front, feeds.short) }
 }
 
 // The label's leg can be taken, straight from the origin or after its feeds, for the label's price.
@@ -100,28 +102,29 @@ spec fn includes_label(kept: Label, label: Label, is_destination: Bool) -> Bool 
     and if kept.price == label.price and not is_destination { kept.ways >= label.ways }
 }
 
-spec fn includes(front: [Label], own: [Label], is_destination: Bool) -> Bool {
+spec fn includes(full_front: [Label], short_front: [Label], is_destination: Bool) -> Bool {
   opaque
 
-  every label in own {
-    any kept in front { includes_label(kept, label, is_destination) }
+  every label in short_front {
+    any kept in full_front { includes_label(kept, label, is_destination) }
   }
 }
 
 // The ways that are taken off for being counted twice really are in the terminal's count.
 proof fn counts_both(
-  front: [Label],
-  own: [Label],
+  full_front: [Label],
+  short_front: [Label],
   is_destination: Bool,
   full: Size?,
   both: Size?,
   deadline: Int,
   price: Price,
 ) {
-  require is_ordered(front, is_destination), includes(front, own, is_destination)
-  require is_last_feed(front, full, deadline, price), is_last_feed(own, both, deadline, price)
+  require is_ordered(full_front, is_destination), includes(full_front, short_front, is_destination)
+  require is_last_feed(full_front, full, deadline, price),
+    is_last_feed(short_front, both, deadline, price)
   claim if both is not none { full is not none }
-  claim if not is_destination { ways_of(own, both) <= ways_of(front, full) }
+  claim if not is_destination { ways_of(short_front, both) <= ways_of(full_front, full) }
 }
 
 // Each label is a real way to reach this place, by one of the first `done` departures.

@@ -91,19 +91,21 @@ proof fn stays_fed(query: Query, before: Fronts, fronts: Fronts, arrives: Int, k
 
 // A label that a carrier's front is offered goes to the terminal's too.
 proof fn stays_included(
-  before: [Label],
-  front: [Label],
-  own_before: [Label],
-  own: [Label],
+  full_before: [Label],
+  full_front: [Label],
+  short_before: [Label],
+  short_front: [Label],
   label: Label,
   is_destination: Bool,
   max_ways: Int,
 ) {
-  require includes(before, own_before, is_destination), is_ordered(before, is_destination)
-  require every kept in before { kept.arrives <= label.arrives }
-  require is_offered(before, front, label, is_destination, max_ways)
-  require own == own_before or is_offered(own_before, own, label, is_destination, max_ways)
-  claim includes(front, own, is_destination)
+  require includes(full_before, short_before, is_destination),
+    is_ordered(full_before, is_destination)
+  require every kept in full_before { kept.arrives <= label.arrives }
+  require is_offered(full_before, full_front, label, is_destination, max_ways)
+  require short_front == short_before
+    or is_offered(short_before, short_front, label, is_destination, max_ways)
+  claim includes(full_front, short_front, is_destination)
 }
 
 proof fn stays_sound_at(

@@ -80,15 +80,15 @@ spec fn ways_ahead_at_transfer(query: Query, fronts: Fronts, leg: Int, next_leg:
 
   inbound = query.schedule.departures.get(leg) else return 0
   outbound = query.schedule.departures.get(next_leg) else return 0
-  front = fronts.at(full_place(outbound))
+  full_front = fronts.at(full_place(outbound))
   deadline = full_deadline(query, outbound)
-  if inbound.arrives.utc() <= deadline { return ways_ahead_of(front, leg) }
+  if inbound.arrives.utc() <= deadline { return ways_ahead_of(full_front, leg) }
 
-  own = fronts.at(short_place(outbound))
-  label = own.get(position_of(own, leg)) else return 0
-  ways_by(front, deadline, label.price)
-    + ways_ahead_of(own, leg)
-    - ways_by(own, deadline, label.price)
+  short_front = fronts.at(short_place(outbound))
+  label = short_front.get(position_of(short_front, leg)) else return 0
+  ways_by(full_front, deadline, label.price)
+    + ways_ahead_of(short_front, leg)
+    - ways_by(short_front, deadline, label.price)
 }
 
 // The route's number among those that tie and have the same last leg.
@@ -183,11 +183,11 @@ proof fn has_own_label(
   require are_complete(query, fronts, max_ways), ties_at(query, fronts, route, place, position)
   require front[position].ways < max_ways
 
-  spec own = position_of(front, route[route.size - 1])
-  claim 0 <= own <= position
-    and front[own].departure == route[route.size - 1]
-    and front[own].price == front[position].price
-    and front[own].ways <= front[position].ways
+  spec label_at = position_of(front, route[route.size - 1])
+  claim 0 <= label_at <= position
+    and front[label_at].departure == route[route.size - 1]
+    and front[label_at].price == front[position].price
+    and front[label_at].ways <= front[position].ways
 
   prove is_sound_at(query, fronts, query.schedule.departures.size, place)
   prove is_covered_by(query, front, max_ways, route)
@@ -339,14 +339,14 @@ proof fn numbers_by_feed(
   spec place = feed_place(query, route)
   spec front = fronts.at(place)
   spec feed = feed_position(query, route, feeds)
-  spec in_full = ways_of(fronts.at(full_place(departure)), feeds.full)
-  spec shift = if is_full { 0 } else { in_full - ways_of(front, feeds.both) }
+  spec full_ways = ways_of(fronts.at(full_place(departure)), feeds.full)
+  spec shift = if is_full { 0 } else { full_ways - ways_of(front, feeds.both) }
   claim route.size > 1 and ties_at(query, fronts, start, place, feed)
   claim front[feed].ways < max_ways
-  claim front[feed].ways + shift == if is_full { in_full } else { feeds.ways }
-  claim 0 <= in_full <= feeds.ways
+  claim front[feed].ways + shift == if is_full { full_ways } else { feeds.ways }
+  claim 0 <= full_ways <= feeds.ways
   claim if not is_full {
-    ways_ahead_of(front, start[start.size - 1]) + shift >= in_full
+    ways_ahead_of(front, start[start.size - 1]) + shift >= full_ways
   }
 
   claim number_by_transfers(query, fronts, route) == number_at(query, fronts, place, start) + shift
@@ -354,9 +354,9 @@ proof fn numbers_by_feed(
   ties_at_feed(query, fronts, max_ways, route, label)
   has_own_label(query, fronts, max_ways, start, place, feed)
   numbers_all(query, fronts, max_ways)
-  own = position_of(front, start[start.size - 1])
+  label_at = position_of(front, start[start.size - 1])
   prove is_sound_at(query, fronts, query.schedule.departures.size, place)
-  numbers_transfer(query, fronts, label.departure, feeds, is_full, own)
+  numbers_transfer(query, fronts, label.departure, feeds, is_full, label_at)
 }
 
 // A tied route's number is among those that its last leg's label counts.
@@ -373,22 +373,22 @@ proof fn is_numbered(
   require are_complete(query, fronts, max_ways), ties_at(query, fronts, route, place, position)
   require front[position].ways < max_ways
 
-  spec own = position_of(front, route[route.size - 1])
-  claim 0 <= own <= position
-    and ways_before(front, own)
+  spec label_at = position_of(front, route[route.size - 1])
+  claim 0 <= label_at <= position
+    and ways_before(front, label_at)
       <= number_at(query, fronts, place, route)
-      < front[own].ways
+      < front[label_at].ways
       <= front[position].ways
-  claim ways_ahead_of(front, route[route.size - 1]) == ways_before(front, own)
-  claim goes_through(query, fronts, route, front[own]) and own_ways(front[own]) < max_ways
+  claim ways_ahead_of(front, route[route.size - 1]) == ways_before(front, label_at)
+  claim goes_through(query, fronts, route, front[label_at]) and own_ways(front[label_at]) < max_ways
 
   decreases route.size
 
   has_own_label(query, fronts, max_ways, route, place, position)
-  finds_label(front, max_ways, own)
+  finds_label(front, max_ways, label_at)
   prove is_sound_at(query, fronts, query.schedule.departures.size, place)
-  if front[own].feeds is some(feeds) {
-    numbers_by_feed(query, fronts, max_ways, route, front[own], feeds)
+  if front[label_at].feeds is some(feeds) {
+    numbers_by_feed(query, fronts, max_ways, route, front[label_at], feeds)
     (start, feed) = (route[..route.size - 1], feed_position(query, route, feeds))
     is_numbered(query, fronts, max_ways, start, feed_place(query, route), feed)
   }
@@ -419,16 +419,16 @@ proof fn has_own_number(
   has_own_label(query, fronts, max_ways, route, place, position)
   is_numbered(query, fronts, max_ways, route, place, position)
   is_numbered(query, fronts, max_ways, other, place, position)
-  own = position_of(front, route[route.size - 1])
-  others = position_of(front, other[other.size - 1])
+  label_at = position_of(front, route[route.size - 1])
+  other_label_at = position_of(front, other[other.size - 1])
   prove is_sound_at(query, fronts, query.schedule.departures.size, place)
 
   // Different labels have different ranges of numbers, so both routes end with the same leg.
-  prove own == others
-  ties_at_feed(query, fronts, max_ways, route, front[own])
-  if front[own].feeds is some(feeds) {
-    numbers_by_feed(query, fronts, max_ways, route, front[own], feeds)
-    numbers_by_feed(query, fronts, max_ways, other, front[own], feeds)
+  prove label_at == other_label_at
+  ties_at_feed(query, fronts, max_ways, route, front[label_at])
+  if front[label_at].feeds is some(feeds) {
+    numbers_by_feed(query, fronts, max_ways, route, front[label_at], feeds)
+    numbers_by_feed(query, fronts, max_ways, other, front[label_at], feeds)
     (start, other_start) = (route[..route.size - 1], other[..other.size - 1])
     (from, feed) = (feed_place(query, route), feed_position(query, route, feeds))
     other_feed = feed_position(query, other, feeds)
