@@ -89,9 +89,9 @@ pub fn read_at(written: LocalTime, terminal: Terminal) -> ZonedTime fails Unclea
   changes = terminal.clock_changes
   period = changes.partition_point(change => reading(change.at) <= reading(written))
   zoned = written.at(offset_after(terminal, period))
-  if period > 0 and zoned.utc() < end_of(terminal, period - 1) { fail UnclearTime.skipped }
+  if period > 0 and zoned.utc() < period_end(terminal, period - 1) { fail UnclearTime.skipped }
   if period < changes.size
-      and written.at(changes[period].utc_offset).utc() >= end_of(terminal, period) {
+      and written.at(changes[period].utc_offset).utc() >= period_end(terminal, period) {
     prove can_mean(written, terminal, zoned.utc())
     prove can_mean(written, terminal, instant(written, offset_in(terminal, period + 1)))
     fail UnclearTime.shown_twice
@@ -109,6 +109,6 @@ fn offset_after(terminal: Terminal, change_count: Size) -> UtcOffset {
 }
 
 // Returns the instant of the change that ends this period.
-fn end_of(terminal: Terminal, period: Size) -> UtcMinute {
+fn period_end(terminal: Terminal, period: Size) -> UtcMinute {
   terminal.clock_changes[period].at.at(offset_after(terminal, period)).utc()
 }

@@ -16,8 +16,8 @@ part proofs/fronts, proofs/offers, proofs/ties
 import ./local_time { UtcMinute }
 import ./query { Query }
 import ./rules {
-  arrival_of, avoids_origin, can_follow, can_start, connects, end_of, fee_at, has_sane_prices,
-  is_tie, leg_price_with_fee, may_carry, price_of, price_of_all,
+  arrival_of, avoids_origin, can_follow, can_start, connects, last_terminal, fee_at,
+  has_sane_prices, is_tie, leg_price_with_fee, may_carry, price_of, price_of_all,
 }
 import ./schedule { Departure }
 import ./timetable { Minutes }

@@ -1,13 +1,18 @@
-// What must never happen to a booker. Each claim follows a whole search, and is worded without
-// rules.stet. The first is said of the timetable and the shipment as they were given.
+// What must never happen to a booker. The four public claims are worded without rules.stet, which
+// only the lemmas that prove them use.
+//
+// `every_itinerary_is_safe` follows a whole search from the timetable and the shipment as they were
+// given, and `every_total_is_itemized` follows one from its query. `no_terminal_is_split` and
+// `no_departure_is_listed_twice` only load a schedule.
 import ./clock { can_mean, means }
 import ./handling { Fee }
 import ./local_time { LocalTime }
 import ./name { Name }
 import ./query { Query, Shipment }
-import ./rules { connects, is_workable, leg_price_with_fee, may_carry }
+import ./rules { is_workable, leg_price_with_fee }
 import ./schedule {
-  Departure, Schedule, are_valid_listings, holds, is_as_listed, is_listed, is_valid, look_alike,
+  Departure, Schedule, are_valid_listings, holds, is_as_listed, is_in_timetable, is_valid,
+  look_alike,
 }
 import ./search { Choice, Leg, TieLimit, is_real, route_of, search, shows_working }
 import ./surcharge { Surcharge }
@@ -78,7 +83,7 @@ spec fn is_safe(given: Timetable, shipment: Shipment, schedule: Schedule, route:
   route.size > 0
     and (every leg in route {
       leg < departures.size
-        and is_listed(departures[leg], given)
+        and is_in_timetable(departures[leg], given)
         and is_allowed(given, shipment, schedule.carriers[departures[leg].carrier].name)
     })
     and is_ready_for(given, shipment, departures[route[0]])

@@ -8,7 +8,7 @@ import ./local_time { LocalTime, ZonedTime }
 import ./name { Cargo, Name }
 import ./schedule { Departure, Schedule, check_cargo, is_read_at, read_time }
 import ./surcharge { Surcharge, applies }
-import ./tariff { Charge, billed_price }
+import ./tariff { Charge }
 import ./units { Volume, Weight }
 
 pub data Shipment is Json {
@@ -97,7 +97,9 @@ fn first_refused(cargo: Set<Name>, refuses: [Name]) -> Name? {
   cargo.key_at(try refuses.filter_map(kind => cargo.position(kind)).min())
 }
 
-// Prices the shipment on one departure, by the rules of that departure's carrier.
+// Prices the shipment on one departure, by the rules of that departure's carrier. The departure has
+// to be from this query's own schedule. Given another's, this can use the wrong carrier's tariff,
+// or panic.
 pub fn Query.charge(self, departure: Departure) -> Charge fails TooLarge {
   tariff = @schedule.carriers[departure.carrier].tariff
   surcharges = @surcharges[departure.carrier]

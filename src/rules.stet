@@ -6,7 +6,7 @@
 import ./arithmetic { weight_times_rate }
 import ./handling { Fee, fee_for }
 import ./query { Query }
-import ./tariff { Charge, billed_price, fits, is_working }
+import ./tariff { Charge, billed_price, fits, follows_tariff }
 
 // The departure's carrier refuses none of the cargo.
 pub spec fn may_carry(query: Query, leg: Int) -> Bool {
@@ -56,10 +56,10 @@ pub spec fn can_follow(query: Query, route: [Size]) -> Bool {
 }
 
 pub spec fn is_workable(query: Query, route: [Size]) -> Bool {
-  can_follow(query, route) and end_of(query, route) == query.destination
+  can_follow(query, route) and last_terminal(query, route) == query.destination
 }
 
-pub spec fn end_of(query: Query, route: [Size]) -> Int {
+pub spec fn last_terminal(query: Query, route: [Size]) -> Int {
   leg = route.last() else return -1
   departure = query.schedule.departures.get(leg) else return -1
   departure.to
@@ -94,7 +94,7 @@ pub spec fn is_charge_for(query: Query, leg: Int, charge: Charge) -> Bool {
   tariff = query.schedule.carriers[departure.carrier].tariff
   charge.price.units == leg_price(query, leg)
     and charge.billed_weight >= charge.chargeable_weight > 0
-    and is_working(
+    and follows_tariff(
       charge,
       tariff,
       query.shipment.weight_kg,

@@ -82,7 +82,7 @@ pub fn Schedule.of(given: Timetable) -> Schedule fails Invalid {
     invariant carriers.size == at
     invariant every done in given.carriers[..at] { is_valid_carrier(done, given) }
     invariant departures.size == given.carriers[..at].sum(done => done.departures.size)
-    invariant every departure in departures { is_listed(departure, given) }
+    invariant every departure in departures { is_in_timetable(departure, given) }
     invariant has_listings(departures, given, at)
 
     prove if is_valid(given) { is_valid_carrier(carrier, given) }

@@ -157,7 +157,7 @@ pub spec fn is_best_billing(
 }
 
 // Each figure of the charge follows from the shipment, the tariff and the figures before it.
-pub spec fn is_working(
+pub spec fn follows_tariff(
   charge: Charge,
   tariff: Tariff,
   weight: Weight,
@@ -219,7 +219,7 @@ pub fn Tariff.charge(
   }
 
   claim if succeeds {
-    is_working(result, self, weight, volume, rate, breaks, surcharges)
+    follows_tariff(result, self, weight, volume, rate, breaks, surcharges)
   }
 
   // Whatever the tariff, nothing is billed as 0 kg.

@@ -171,7 +171,7 @@ spec fn is_covered_by(query: Query, front: [Label], max_ways: Int, route: [Size]
       route[route.size - 1],
       arrival_of(query, route),
       price_of(query, route),
-      end_of(query, route) == query.destination,
+      last_terminal(query, route) == query.destination,
       max_ways,
     )
   }
@@ -180,7 +180,7 @@ spec fn is_covered_by(query: Query, front: [Label], max_ways: Int, route: [Size]
 // If the cargo can follow this route, and it ends with one of the first `done` departures, then
 // each front where it ends has a label that stands for it. The origin needs none.
 pub spec fn covers(query: Query, fronts: Fronts, done: Int, max_ways: Int, route: [Size]) -> Bool {
-  end = end_of(query, route)
+  end = last_terminal(query, route)
   if can_follow(query, route) and route[route.size - 1] < done and end != query.origin {
     every place: Place {
       if arrives_at(query, route[route.size - 1], place) {
@@ -243,7 +243,7 @@ proof fn beats_route(
   route: [Size],
 ) {
   require can_follow(query, route), route[route.size - 1] == leg
-  require end_of(query, route) != query.origin
+  require last_terminal(query, route) != query.origin
   require is_cheapest(query, fronts, leg, found)
   require covers(query, fronts, leg, max_ways, route[..route.size - 1])
   claim costs_at_most(found, price_of(query, route))

@@ -197,7 +197,7 @@ proof fn stays_covered(
 
   if can_follow(query, route)
       and route[route.size - 1] <= label.departure
-      and end_of(query, route) != query.origin {
+      and last_terminal(query, route) != query.origin {
     prove every place: Place {
       if arrives_at(query, route[route.size - 1], place) {
         is_covered_by(query, fronts.at(place), max_ways, route)

@@ -163,7 +163,7 @@ spec fn are_added(
 }
 
 // The departure is one that its carrier lists.
-pub spec fn is_listed(departure: Departure, given: Timetable) -> Bool {
+pub spec fn is_in_timetable(departure: Departure, given: Timetable) -> Bool {
   carrier = given.carriers.get(departure.carrier) else return false
   any listing in carrier.departures { is_as_listed(departure, listing, given.terminals) }
 }
@@ -219,6 +219,6 @@ pub spec fn holds(schedule: Schedule, given: Timetable) -> Bool {
     and schedule.carriers.size == given.carriers.size
     and (every at, carrier in given.carriers { is_same_carrier(schedule.carriers[at], carrier) })
     and schedule.departures.size == given.carriers.sum(carrier => carrier.departures.size)
-    and (every departure in schedule.departures { is_listed(departure, given) })
+    and (every departure in schedule.departures { is_in_timetable(departure, given) })
     and has_listings(schedule.departures, given, given.carriers.size)
 }

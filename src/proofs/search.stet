@@ -27,7 +27,7 @@ pub spec fn is_real(query: Query, choice: Choice) -> Bool {
     }
 }
 
-pub spec fn is_listed(route: [Size], choice: Choice) -> Bool {
+pub spec fn is_in_choice(route: [Size], choice: Choice) -> Bool {
   any legs in choice.itineraries { route_of(legs) == route }
 }
 
@@ -43,7 +43,7 @@ pub spec fn lists_ties(query: Query, choice: Choice, max_ties: Int) -> Bool {
     and (if choice.has_more_ties { listed.size == max_ties })
     and choice.has_more_ties == any route: List<Size> {
       is_tie(query, route, choice.price.units, choice.arrives.utc())
-        and not is_listed(route, choice)
+        and not is_in_choice(route, choice)
     }
 }
 
@@ -114,10 +114,12 @@ proof fn has_listed_ties(
     numbers_all(query, all_fronts, max_ties + 1)
     next = route_to(query, all_fronts, position, max_ties)
     prove is_tie(query, next, choice.price.units, choice.arrives.utc())
-      and not is_listed(next, choice)
+      and not is_in_choice(next, choice)
   } else {
     prove every route: List<Size> {
-      if is_tie(query, route, choice.price.units, choice.arrives.utc()) { is_listed(route, choice) }
+      if is_tie(query, route, choice.price.units, choice.arrives.utc()) {
+        is_in_choice(route, choice)
+      }
     } by {
       is_among(
         query,

@@ -360,7 +360,7 @@ proof fn numbers_by_feed(
 }
 
 // A tied route's number is among those that its last leg's label counts.
-proof fn is_numbered(
+proof fn numbers_route(
   query: Query,
   fronts: Fronts,
   max_ways: Int,
@@ -390,7 +390,7 @@ proof fn is_numbered(
   if front[label_at].feeds is some(feeds) {
     numbers_by_feed(query, fronts, max_ways, route, front[label_at], feeds)
     (start, feed) = (route[..route.size - 1], feed_position(query, route, feeds))
-    is_numbered(query, fronts, max_ways, start, feed_place(query, route), feed)
+    numbers_route(query, fronts, max_ways, start, feed_place(query, route), feed)
   }
 }
 
@@ -417,8 +417,8 @@ proof fn has_own_number(
   decreases route.size
 
   has_own_label(query, fronts, max_ways, route, place, position)
-  is_numbered(query, fronts, max_ways, route, place, position)
-  is_numbered(query, fronts, max_ways, other, place, position)
+  numbers_route(query, fronts, max_ways, route, place, position)
+  numbers_route(query, fronts, max_ways, other, place, position)
   label_at = position_of(front, route[route.size - 1])
   other_label_at = position_of(front, other[other.size - 1])
   prove is_sound_at(query, fronts, query.schedule.departures.size, place)
@@ -432,8 +432,8 @@ proof fn has_own_number(
     (start, other_start) = (route[..route.size - 1], other[..other.size - 1])
     (from, feed) = (feed_place(query, route), feed_position(query, route, feeds))
     other_feed = feed_position(query, other, feeds)
-    is_numbered(query, fronts, max_ways, start, from, feed)
-    is_numbered(query, fronts, max_ways, other_start, feed_place(query, other), other_feed)
+    numbers_route(query, fronts, max_ways, start, from, feed)
+    numbers_route(query, fronts, max_ways, other_start, feed_place(query, other), other_feed)
 
     // So do the full and the shorter transfer, so both routes are fed from the same front.
     prove has_full_time(query, route) == has_full_time(query, other)
@@ -528,7 +528,7 @@ pub proof fn is_among(
 
   ties_at_destination(query, fronts, max_ways, route, position)
   place = Place { terminal: query.destination }
-  is_numbered(query, fronts, max_ways, route, place, position)
+  numbers_route(query, fronts, max_ways, route, place, position)
   tie = listed[number_of(query, fronts, route)]
   has_own_number(query, fronts, max_ways, route, tie, place, position)
 }
