@@ -4,7 +4,8 @@ part of schedule
 // Names are compared exactly from here on, so a second spelling of a kind or a carrier would slip
 // past a refusal, and one of a terminal would hide connections.
 fn check_names(given: Timetable, declared: Set<Name>) {
-  proved require declared == Set.of(given.cargo_kinds)
+  proved require every kind in declared { given.cargo_kinds.has(kind) }
+  proved require every kind in given.cargo_kinds { declared.has(kind) }
   claim succeeds
     == (has_one_spelling_of_each(given)
       and given.terminals.all_distinct(terminal => terminal.code)
@@ -16,6 +17,7 @@ fn check_names(given: Timetable, declared: Set<Name>) {
   check_listed_once("carriers", names)
 
   // A kind may be declared again in the very same spelling, so only different ones are compared.
+  proof repeats_add_no_spelling(declared.keys(), given.cargo_kinds)
   if second_spelling(declared.keys()) is some((_, kind, earlier)) {
     at = given.cargo_kinds.find(kind) else panic("a declared kind is in the list")
     fail Invalid { path: "cargo_kinds[{at}]", problem: :look_alike_cargo(kind, earlier) }
