@@ -69,13 +69,13 @@ pub fn Schedule.of(given: Timetable) -> Schedule fails Invalid {
   claim succeeds == is_valid(given)
   claim if succeeds { holds(result, given) }
 
-  declared = Set.of(given.cargo_kinds)
-  check_names(given, declared)
+  check_names(given)
   for at, terminal in given.terminals {
     check_changes(at, terminal.clock_changes)
     check_transfer(at, terminal)
   }
 
+  declared = Set.of(given.cargo_kinds)
   terminal_at = positions_by_code(given.terminals)
   var carriers = List<Carrier>(), departures = List<Departure>()
   for at, carrier in given.carriers {
@@ -108,12 +108,12 @@ pub fn Schedule.of(given: Timetable) -> Schedule fails Invalid {
   }
 }
 
-fn positions_by_code(terminals: [Terminal]) -> Map<Text, Size> {
+fn positions_by_code(terminals: [Terminal]) -> Map<Str, Size> {
   proved require terminals.all_distinct(terminal => terminal.code)
   claim every at, terminal in terminals { result.get(terminal.code) == at }
   claim every code, at in result { at < terminals.size and terminals[at].code == code }
 
-  var found = Map<Text, Size>()
+  var found = Map<Str, Size>()
   found.reserve(terminals.size)
   for at, terminal in terminals {
     invariant every code, position in found { position < at and terminals[position].code == code }

@@ -6,7 +6,7 @@ fn add_departures(
   carrier: Size,
   listings: [DepartureListing],
   terminals: [Terminal],
-  terminal_at: Map<Text, Size>,
+  terminal_at: Map<Str, Size>,
 ) {
   proved require every code, at in terminal_at {
     at < terminals.size and terminals[at].code == code
@@ -39,7 +39,7 @@ fn resolve(
   listing: DepartureListing,
   carrier: Size,
   terminals: [Terminal],
-  terminal_at: Map<Text, Size>,
+  terminal_at: Map<Str, Size>,
 ) -> Departure {
   proved require every code, at in terminal_at {
     at < terminals.size and terminals[at].code == code

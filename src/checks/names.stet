@@ -3,9 +3,7 @@ part of schedule
 
 // Names are compared exactly from here on, so a second spelling of a kind or a carrier would slip
 // past a refusal, and one of a terminal would hide connections.
-fn check_names(given: Timetable, declared: Set<Name>) {
-  proved require every kind in declared { given.cargo_kinds.has(kind) }
-  proved require every kind in given.cargo_kinds { declared.has(kind) }
+fn check_names(given: Timetable) {
   claim succeeds
     == (has_one_spelling_of_each(given)
       and given.terminals.all_distinct(terminal => terminal.code)
@@ -16,18 +14,15 @@ fn check_names(given: Timetable, declared: Set<Name>) {
   check_listed_once("terminals", codes)
   check_listed_once("carriers", names)
 
-  // A kind may be declared again in the very same spelling, so only different ones are compared.
-  proof repeats_add_no_spelling(declared.keys(), given.cargo_kinds)
-  if second_spelling(declared.keys()) is some((_, kind, earlier)) {
-    at = given.cargo_kinds.find(kind) else panic("a declared kind is in the list")
+  if first_clash(given.cargo_kinds, :second_spelling) is some((at, kind, earlier)) {
     fail Invalid { path: "cargo_kinds[{at}]", problem: :look_alike_cargo(kind, earlier) }
   }
 
-  if second_spelling(codes) is some((at, code, earlier)) {
+  if first_clash(codes, :second_spelling) is some((at, code, earlier)) {
     fail Invalid { path: "terminals[{at}].code", problem: :look_alike_name(code, earlier) }
   }
 
-  if second_spelling(names) is some((at, name, earlier)) {
+  if first_clash(names, :second_spelling) is some((at, name, earlier)) {
     fail Invalid { path: "carriers[{at}].name", problem: :look_alike_name(name, earlier) }
   }
 }
@@ -35,36 +30,47 @@ fn check_names(given: Timetable, declared: Set<Name>) {
 fn check_listed_once(path: Str, names: [Name]) {
   claim succeeds == names.all_distinct(name => name)
 
-  if first_repeat(names) is some((at, _)) {
-    fail Invalid { path: "{path}[{at}]", problem: :repeated(names[at]) }
+  if first_clash(names, :repeat) is some((at, name, _)) {
+    fail Invalid { path: "{path}[{at}]", problem: :repeated(name) }
   }
 }
 
-// Finds the first name that differs from an earlier one only in case or spacing, and returns its
-// position and both spellings.
-fn second_spelling(names: [Name]) -> (Size, Name, Name)? {
-  proved require names.all_distinct(name => name)
-  claim (result is none) == are_spelled_one_way(names)
+// How a name can clash with an earlier one.
+type Clash =
+  | repeat           // It's the very same.
+  | second_spelling  // It differs, but only in case or spacing.
 
-  (at, earlier) = try first_repeat(names.map(name => spelling_key(name)))
-  (at, names[at], names[earlier])
+// Names can only clash if they have the same key.
+fn Clash.key(self, name: Name) -> Text {
+  match self {
+    :repeat => name
+    :second_spelling => spelling_key(name)
+  }
 }
 
-// Finds the first text that equals an earlier one, and returns its position and the earlier one's.
-fn first_repeat(texts: [Text]) -> (Size, Size)? {
-  claim (result is none) == texts.all_distinct(text => text)
-  claim if result is some((at, earlier)) {
-    earlier < at < texts.size and texts[at] == texts[earlier]
-  }
+// Finds the first name that clashes with an earlier one, and returns its position and both names.
+// A spelling's key can be slow to work out, so none is until the walk reaches it.
+fn first_clash(names: [Name], clash: Clash) -> (Size, Name, Name)? {
+  claim if clash is :repeat { (result is none) == names.all_distinct(name => name) }
+  claim if clash is :second_spelling { (result is none) == are_spelled_one_way(names) }
 
-  var first_at = Map<Str, Size>()
-  first_at.reserve(texts.size)
-  for at, text in texts {
-    invariant every seen, first in first_at { first < at and texts[first] == seen }
-    invariant every done in 0..at { first_at.get(texts[done]) == done }
+  var first_at = Map<Text, Size>()
+  first_at.reserve(names.size)
+  for at, name in names {
+    invariant every key, first in first_at { first < at and clash.key(names[first]) == key }
+    invariant every done in 0..at {
+      first_at.get(clash.key(names[done])) is some(first)
+        and names[first] == names[done]
+        and if clash is :repeat { first == done }
+    }
 
-    earlier = first_at.get_or_insert(text, at)
-    if earlier != at { return (at, earlier) }
+    first = first_at.get_or_insert(clash.key(name), at)
+    does_clash = match clash {
+      :repeat => first != at
+      :second_spelling => names[first] != name
+    }
+
+    if does_clash { return (at, name, names[first]) }
   }
 
   none

@@ -90,12 +90,6 @@ pub spec fn are_spelled_one_way(names: [Name]) -> Bool {
   }
 }
 
-proof fn repeats_add_no_spelling(different: [Name], names: [Name]) {
-  require every name in different { names.has(name) }
-  require every name in names { different.has(name) }
-  claim are_spelled_one_way(different) == are_spelled_one_way(names)
-}
-
 spec fn has_one_spelling_of_each(given: Timetable) -> Bool {
   are_spelled_one_way(given.cargo_kinds)
     and are_spelled_one_way(given.terminals.map(terminal => terminal.code))
