@@ -82,7 +82,7 @@ test "the shorter transfer time makes a connection, even with no time to spare" 
   })
 }
 
-test "the shorter transfer time is no help if it's missed, between two carriers, or at another terminal"
+test "a same-carrier time is no help if missed, between two carriers, or at another terminal"
     with scenarios {
   with_tool(() => {
     for changed in [
