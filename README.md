@@ -1,32 +1,73 @@
 # itineraries
 
-A library, with a small command, that finds every freight itinerary unbeaten on price and arrival
-time. It respects cutoffs, transfer times and refused cargo, and shows how each leg is priced.
-The price is the whole one, with weight breaks, surcharges and terminal handling.
+This is a library, with a small command, for people who book freight. You give it your carriers'
+schedules and one shipment, and it shows you each way of sending the shipment that's worth considering,
+with the working for every price.
 
-    stet build
-    tmp/main examples/schedule.json examples/shipment.json
+An *itinerary* is a chain of departures, called *legs*, from the shipment's origin to its destination.
+Each departure has a *cutoff*, which is the latest time at which its terminal accepts cargo for it. An
+itinerary is *workable* if the cargo makes every cutoff, allowing for the time that each transfer takes,
+and none of its carriers refuses that kind of cargo.
 
-That prints three choices, from the earliest to the cheapest ([examples/output.txt](examples/output.txt)):
+One itinerary *beats* another if it's at least as good on both price and arrival time, and better on one.
+The search finds the workable itineraries that no other beats, so the only reason to take a later one is
+that it's cheaper. The price that's compared is the whole price, with every surcharge and handling fee.
 
-    Choice 1 of 3: 1,247.80 USD, arrives 2027-03-02 00:30-06:00
-      SHA to CHI by Tern Air TA10: 1,247.80 USD
-        Cutoff             2027-03-01 21:00+08:00
-        Departs            2027-03-02 01:00+08:00
-        Arrives            2027-03-02 00:30-06:00
-        Volume weight      1,100,000 cm³ ÷ 6,000 = 183.333… kg
-        Chargeable weight  183.333… kg by volume, up to the next 0.5 kg = 183.5 kg
-        Price              183.5 kg × 6.8 = 1,247.80 USD
+## Running a search
+The command reads a schedule and a shipment from two JSON files. The example's schedule,
+[examples/schedule.json](examples/schedule.json), has an airline, a shipping line and a trucker. Its
+shipment, [examples/shipment.json](examples/shipment.json), is 120 kg of general cargo that can be handed
+in at Shanghai from 15:00 on 1 March, and has to go to Chicago:
 
-Itineraries with exactly the same price and arrival are listed under one choice, up to five of them,
-or N with `--ties N`. The output says when there are more. Ties can double with each leg, and all that
-are listed are held in memory, so a very large N can use it up.
+```json
+{
+  "from": "SHA",
+  "to": "CHI",
+  "ready": "2027-03-01 15:00",
+  "weight_kg": 120,
+  "volume_m3": 1.1,
+  "cargo": ["general"]
+}
+```
 
-It exits with 0 if it found an itinerary, 1 if none is workable, 2 for bad input and 3 if output was lost.
+From this folder, build the command and run it:
 
-## The files
-Both are JSON, as in [examples/](examples/). Every field is needed except those in brackets, and an
-unknown field is an error.
+```sh
+stet build
+tmp/main examples/schedule.json examples/shipment.json
+```
+
+It prints three *choices*, from the earliest to the cheapest, which cost 1,247.80, 954.20 and 254.50 USD.
+The whole report is in [examples/output.txt](examples/output.txt), and it begins like this:
+
+```text
+SHA to CHI, ready 2027-03-01 15:00+08:00
+Cargo: general; 120 kg, 1.1 m³
+
+Choice 1 of 3: 1,247.80 USD, arrives 2027-03-02 00:30-06:00
+  SHA to CHI by Tern Air TA10: 1,247.80 USD
+    Cutoff             2027-03-01 21:00+08:00
+    Departs            2027-03-02 01:00+08:00
+    Arrives            2027-03-02 00:30-06:00
+    Volume weight      1,100,000 cm³ ÷ 6,000 = 183.333… kg
+    Chargeable weight  183.333… kg by volume, up to the next 0.5 kg = 183.5 kg
+    Price              183.5 kg × 6.8 = 1,247.80 USD
+```
+
+This cargo is bulky, so the airline bills it by a weight that's figured from its volume, and not by its
+actual 120 kg.
+
+Itineraries with exactly the same price and arrival are *ties*, and are listed under one choice. The
+command lists up to five of them, or N with `--ties N`, and says when there are more. It never sends
+cargo back to its origin, even where that would tie.
+
+The command exits with 0 if it found an itinerary, 1 if none is workable, 2 if the input is bad and 3 if
+output was lost.
+
+## Writing the files
+A shipment has the six fields shown above. `ready` is when the cargo can be handed in, and `cargo` lists
+every kind that's in it. A schedule has the fields below. Every field is needed except those in brackets,
+and an unknown field is an error.
 
 | In the schedule | Fields |
 |-|-|
@@ -38,29 +79,30 @@ unknown field is an error.
 | a surcharge | `name`, exactly one of `per_kg`, `percent` and `flat`, [`cargo`] (at least one kind) |
 | a tariff | `divisor` (cm³ per kg), `rounding` (`up`, `nearest` or `down`), `step_kg`, [`minimum_kg`], [`minimum_charge`] |
 | a departure | `service`, `from`, `to`, `cutoff`, `departs`, `arrives`, `rate_per_kg`, [`breaks`] |
-| a break | `from_kg` (above 0, and above the one before), `rate_per_kg` |
+| a weight break, which is another rate for heavier cargo | `from_kg` (above 0, and above the one before), `rate_per_kg` |
 
-A shipment has `from`, `to`, `ready`, `weight_kg`, `volume_m3` and `cargo`, which lists its kinds.
+Amounts of money may have two decimal places. Weights, divisors and percentages may have three, and
+volumes and rates six.
 
-**Kinds of cargo** in a refusal, a surcharge or a shipment have to match one in `cargo_kinds` exactly. A
-schedule is refused if it declares two that differ only in case, in spacing or in how an accent is typed.
-Accents themselves count. Synonyms and plurals aren't caught: if both are declared, "lithium battery"
-travels with a carrier that only refuses "lithium batteries".
+### Names
+A terminal's code in a departure or a shipment has to match one in `terminals` exactly. A kind of cargo in
+a refusal, a surcharge or a shipment has to match one in `cargo_kinds` exactly.
 
-**Carriers and terminals** are judged in the same way: a schedule is refused if two carriers' names, or two
-terminals' codes, differ only in case or spacing. Any other two names are two carriers, each with only its
-own refusals, so "Tern Air Express" takes what only "Tern Air" refuses. A code in a departure or a shipment
-has to match its terminal's exactly.
+A second spelling could get cargo past a refusal. So a schedule is refused if two kinds of cargo, two
+carriers' names or two terminals' codes differ only in case, in spacing or in how an accent is typed.
+Accents themselves count, apart from the exceptions in [NOTES.md](NOTES.md).
 
-**A departure is listed once.** A schedule is refused if one carrier lists two with exactly the same
+A departure is listed once. A schedule is refused if one carrier lists two with exactly the same
 `service`, `from` and `to` that depart at the same instant, whatever else they say. So correct a departure
-by changing its line. If you add a line for one whose time has moved, that isn't caught, and both are
-offered. One flight that's sold at two rates needs two service names. Surcharges may repeat, and each is
-charged.
+by changing its line, and give two service names to one flight that's sold at two rates.
 
-**Times** are local to the terminal where they happen, as in `2027-03-01 18:00`. One may carry its own
-offset instead, as in `2027-03-19 08:00-07:00`. Cargo makes a connection if its arrival plus that
-terminal's transfer time is at or before the cutoff. Transfer time and time to spare are elapsed time.
+### Times
+Times are local to the terminal where they happen, as in `2027-03-01 18:00`. One may carry its own offset
+instead, as in `2027-03-19 08:00-07:00`. A departure's cutoff can't be after it leaves, and it has to
+arrive after it leaves.
+
+Cargo makes a connection if its arrival plus that terminal's `transfer_minutes` is at or before the
+cutoff. Transfer time and time to spare are elapsed time.
 
 **Staying with one carrier** can be quicker. A terminal's `same_carrier_minutes`, a whole number from 0 up
 to its `transfer_minutes`, is the transfer time there when the leg that arrives and the leg that leaves
@@ -68,8 +110,7 @@ have the same carrier. Prices are as for any transfer. The report marks it, even
 
     Transfer at LAX (same carrier): 2h, with 0m to spare
 
-**Clock changes** are only known if the terminal lists them, since no daylight saving rules are built
-in. After a change that isn't listed, a time without its own offset is misread, with no warning.
+**Clock changes,** such as those for daylight saving, are listed by each terminal that has them:
 
     "clock_changes": [{"at": "2027-03-14 02:00", "utc_offset": "-07:00"},
                       {"at": "2027-11-07 02:00", "utc_offset": "-08:00"}]
@@ -77,41 +118,45 @@ in. After a change that isn't listed, a time without its own offset is misread, 
 Each `at` is read on the clock in force before that change. It can't carry an offset, and has to be at
 least seven days (168 hours, as written) after the one before. The new offset holds from that instant
 until the next change, and the terminal's own `utc_offset` holds before the first. A time that the clock
-skips, or shows twice, is refused unless it carries an offset.
+skips, or shows twice, is refused unless it carries an offset, even on a departure that the shipment
+couldn't use.
 
-**A leg's price** starts from the greater of the actual weight and the volume over the divisor. That's
-rounded to a multiple of `step_kg`, and raised to `minimum_kg`. If it's then 0 kg, one `step_kg` is
-billed. That's the chargeable weight. The freight is that times the rate, rounded to two places. The base
-price is the freight, raised to `minimum_charge`. The leg's price is its base price and its surcharges.
+### Prices
+Each leg is priced by its own carrier's tariff, in these steps:
+1. The *volume weight* is the shipment's volume divided by the `divisor`.
+2. The *chargeable weight* is the greater of that and the actual weight, rounded to a multiple of
+   `step_kg` and raised to `minimum_kg`. If it's then 0 kg, one `step_kg` is billed.
+3. The *freight* is the chargeable weight times the departure's rate. A weight break can change either of
+   those, as described below.
+4. The *base price* is the freight, raised to `minimum_charge`.
+5. The leg's *price* is its base price plus its surcharges.
 
-**Weight breaks** change a departure's rate. The chargeable weight gets the rate of the last break that it
-reaches, even if that's dearer, or the departure's own below the first. The leg is billed as a heavier
-break's `from_kg` instead if that makes its price lower, counting the minimum charge and surcharges. Of
-equal prices, the lightest weight is billed.
+An itinerary's whole price is its legs' prices plus its handling fees. The arithmetic is exact. Each
+freight, surcharge and fee is rounded by itself to two places, and halves round up.
+
+**Weight breaks** give a departure another rate from a certain weight up. The chargeable weight gets the
+rate of the last break that it reaches, even if that's dearer, or the departure's own below the first. The
+leg is billed as a heavier break's `from_kg` instead if that makes its price lower, counting the minimum
+charge and surcharges. Of equal prices, the lightest weight is billed.
 
     "breaks": [{"from_kg": 100, "rate_per_kg": 6}, {"from_kg": 300, "rate_per_kg": 3.5}]
 
 **Surcharges** are added to each of a carrier's legs, and don't count toward its minimum charge. `per_kg`
-is on the weight that's billed, and `percent` is of the base price. One with `cargo`
-applies once per leg if the shipment has any of those kinds. It never lifts a refusal.
+is on the weight that's billed, and `percent` is of the base price. One with `cargo` applies once per leg
+if the shipment has any of those kinds, and never lifts a refusal. Surcharges may repeat, and each is
+charged.
 
     "surcharges": [{"name": "Fuel", "percent": 18.5},
                    {"name": "Special care", "flat": 60, "cargo": ["lithium batteries", "perishable"]}]
 
-**Handling** is charged on the actual weight, at the origin, at each transfer and at the destination. It's
-part of the total, but not of any leg's price.
+**Handling** is a terminal's fee on the actual weight. It's charged at the origin, at each transfer and at
+the destination, and isn't part of any leg's price.
 
     "handling": {"per_kg": 0.15, "minimum_charge": 35}
 
-**Figures** are exact. Each freight, surcharge and fee is rounded by itself to two places, and halves round
-up. Amounts may have two decimal places, weights, divisors and percentages three, and volumes and rates
-six. If a figure or a total doesn't fit in 64 bits, the search is refused, and the error names the leg.
-In the library that's `TooLarge`, which holds the departure. A heavier break whose price doesn't fit is
-just passed over.
-
-## The library
-It does no input or output. Add it to your project with `stet add DIR freight/itineraries`, where DIR
-is this folder. [itineraries.stet](itineraries.stet) lists what you can then import.
+## Using the library
+The library does no input or output. Add it to your project with `stet add DIR freight/itineraries`, where
+DIR is this folder. [itineraries.stet](itineraries.stet) lists what you can then import.
 
 ```stet
 import freight/itineraries { Query, Schedule, Shipment, search }
@@ -130,27 +175,69 @@ pub fn print_prices(schedule_json: Str, shipment_json: Str) {
 ```
 
 A leg's `charge` has every figure of its working, with its break and surcharges. Handling is in the
-choice's `origin_fee` and each leg's `arrival_fee`.
+choice's `origin_fee` and each leg's `arrival_fee`. To do without JSON, build a `Shipment`, and a
+`Timetable` for `Schedule.of` to check.
 
 `write_report` gives the command's wording, for all of a search's choices or just some. It fails with
 `WrongChoice`, before it passes on any text, if an itinerary isn't workable for the query that it's given,
-or its arrival or any figure isn't the one that the query gives. A leg's `departure` is a position in the
-schedule that was searched, so search again after you load another. `write_report` doesn't search: it can't
-tell that a choice is now beaten or has other ties, and given no choices, it says that none is workable.
+or its arrival or any figure isn't the one that the query gives.
 
-To do without JSON, build a `Timetable` for `Schedule.of`, and a `Shipment`. The search is one pass over
-the departures: a million of them take the command under 2 seconds and about 700 MB. With handling, three
-surcharges and three breaks on each, it's about 2 seconds and 900 MB. Every surcharge that applies is
-worked out for each departure and each heavier break, so the time grows with their product.
+## Limits
+**The schedule is taken at its word.**
+- No daylight saving rules are built in. After a clock change that isn't listed, a time without its own
+  offset is misread, with no warning.
+- A time's own offset isn't checked against its terminal's clock. A wrong one moves the time, and can make
+  or lose a connection.
+- Synonyms and plurals aren't caught. If both are declared, "lithium battery" travels with a carrier that
+  only refuses "lithium batteries". In the same way, "Tern Air Express" and "Tern Air" are two carriers,
+  each with only its own refusals.
+- Nor are other near spellings caught, even if they look the same on screen, as with a soft hyphen or a
+  letter from another alphabet.
+- If you add a second line for a departure whose time has moved, both are offered.
+- A break at a rate of 0 can make a leg free, however heavy that break is.
 
-## What's proved, and what's tested
-The proofs begin at a `Timetable` and a `Shipment`, and end at the choices that `search` returns or
-that a report is worded from. They take the schedule at its word: they know of no clock change that isn't
-listed, and two kinds of cargo, or two carriers, are the same only if their names are, but for case and
-spacing.
+**Numbers have a fixed form.**
+- Every currency has two decimal places.
+- If a figure or a total doesn't fit in 64 bits, the search is refused, and the error names the leg. In the
+  library that's `TooLarge`, which holds the departure. A heavier break whose price doesn't fit is just
+  passed over.
 
-Proved of `Schedule.of` and `Query.of` (src/proofs/schedule.stet, src/clock.stet, src/query.stet and
-src/harms.stet):
+**Some searches take more time or memory.** The search is one pass over the departures, and a million of
+them take the command under 2 seconds and about 700 MB. With handling, three surcharges and three breaks on
+each, it's about 2 seconds and 900 MB.
+- Every surcharge that applies is worked out for each departure and each heavier break, so time grows with
+  their product.
+- Time also grows with a leg's breaks times the choices that use it.
+- Ties can double with each leg, and all that are listed are held in memory, so a very large `--ties` can
+  use it up.
+
+**The library relies on its caller for a few things.**
+- `Query.charge` needs a departure from its query's own schedule. Given another's, it can use the wrong
+  carrier's tariff, or panic.
+- `Tariff.charge` doesn't check that the breaks rise, and it adds every surcharge that you pass, whatever
+  the cargo. A search sees to both.
+- A leg's `departure` is a position in the schedule that was searched, so search again after you load
+  another.
+- `write_report` doesn't search. It can't tell that a choice is now beaten or has other ties, and given no
+  choices, it says that none is workable.
+
+## What's proved, and what's only tested
+The search and its prices are proved, which means that these things hold for every schedule and shipment.
+Each itinerary that a search returns is workable, is beaten by no other, and is priced by its carriers' own
+rules. None that's unbeaten is missing, except for ties that are beyond your limit or go back to the origin.
+
+The steps on either side are only tested. Those are reading the JSON, counting the minutes in a date,
+telling that two names are one name spelled twice, and wording the report and the errors. So is the speed.
+
+`stet prove --thorough` checks the proofs, and `stet test --thorough --scripts` runs the tests. The rest of
+this section gives the details.
+
+### Proved
+The proofs begin at a `Timetable` and a `Shipment`, and end at the choices that `search` returns or that a
+report is worded from. They take the schedule at its word, as the limits above describe.
+
+These are proved of loading a schedule and a shipment (src/proofs/schedule.stet, src/clock.stet,
+src/query.stet and src/harms.stet):
 - A schedule has the timetable's currency, kinds of cargo and terminals, and each carrier's name, tariff,
   refusals and surcharges. It has every listed departure and no other, with its carrier, terminals, rate
   and breaks. None of them is listed twice by its carrier, and no two terminals' codes differ only in case
@@ -171,17 +258,14 @@ src/harms.stet):
 - A carrier is marked as refusing the cargo just when it does, and the kind that's named is one of the
   shipment's that it refuses.
 
-Proved of `search` (src/rules.stet, src/proofs/search.stet and src/harms.stet). An itinerary's price is
-the whole price, with surcharges and handling.
-- Each itinerary that's returned is *workable*: it runs from the origin to the destination, uses no
-  carrier that refuses the cargo, and makes every cutoff once transfer time is counted.
+These are proved of `search` (src/rules.stet, src/proofs/search.stet and src/harms.stet):
+- Each itinerary that's returned is workable, and no workable itinerary beats it.
+- Every workable itinerary is beaten by one that's returned, or has the same price and arrival as one.
 - A difference of case or spacing, in a kind of cargo or in a carrier's name, never gets cargo onto a
   carrier that refuses it.
 - The transfer time is the terminal's `same_carrier_minutes` if it gives one and the two legs have one
   carrier, and otherwise its `transfer_minutes`. The shorter time never loses a connection that the full
   time would make.
-- No workable itinerary beats one that's returned.
-- Every workable itinerary is beaten by one that's returned, or has the same price and arrival as one.
 - A choice lists different itineraries: all that tie, or else as many as the limit allows.
   `has_more_ties` is true just when one is left out. A route that takes the cargo back to its origin
   is never listed, and doesn't count as a tie.
@@ -195,40 +279,39 @@ the whole price, with surcharges and handling.
 - It always ends, and never panics, given the memory. It doesn't refuse a search if each leg's figures,
   and the prices of all the schedule's departures together, with their handling, fit in 64 bits.
 
-Proved of reports (src/report.stet and src/recheck.stet):
-- A report is only worded from itineraries that are workable for its query, and that have the arrival, the
-  total and the working that the query gives. The command's come straight from its search. In
-  `write_report` this is checked on every call, by a check that's proved to let no others through, and
-  never to panic.
-
-Proved of `Tariff.charge`, which prices one leg:
+These are proved of `Tariff.charge`, which prices one leg (src/tariff.stet):
 - Each figure in the working follows from those before it. The volume weight is exact, unless it's marked
   as cut to whole grams.
 - A carrier that rounds up never bills less than the actual weight or the volume weight. Rounding down adds
   nothing to the greater of the two, and rounding to the nearest adds at most half a step.
 - Only `minimum_kg` or a heavier break can add a whole step or more to the greater weight.
 
-If you call `Tariff.charge` yourself, it doesn't check that the breaks rise, and it adds every surcharge
-that you pass, whatever the cargo. A search sees to both.
+A report is only worded from itineraries that are workable for its query, and that have the arrival, the
+total and the working that the query gives (src/report.stet and src/recheck.stet). For the command, that's
+proved, since its choices come straight from its search. In `write_report` it's checked on every call, by a
+check that's proved to let no others through, and never to panic.
 
-Only tested:
-- Reading JSON, and the dates, times and numbers in it. All that's proved is that `from_json` passes on
-  what the standard library's strict reader gives it.
-- Telling whether two names differ only in case, in spacing or in how an accent is typed. The proofs above
-  rely on `spelling_key` for that, as the code does. Other near spellings aren't caught, even if they look
-  the same on screen, as with a soft hyphen or a letter from another alphabet.
-- That `write_report` accepts any of the choices that a search of the same query returns, and passes on no
-  text when it fails with `WrongChoice`.
-- The order in which ties are listed, and which kind is named when a carrier refuses several.
-- Which field or leg an error names.
-- That the command's time keeps in step with the size of its files and its report, if few surcharges apply.
-- That another project can add the library, and run the example above.
-- The wording and figures of the printed report, including each transfer's time to spare and its
-  "(same carrier)" mark, and the error messages and exit codes.
-- That nothing outside `search` and the check of a report's choices crashes.
+The limits on single values, such as a weight above 0 or a name that isn't blank, are checked at run time.
 
-The tests also compare whole searches with a model that tries every chain of departures, on schedules
+### Only tested
+- JSON is read rightly, with the dates, times and numbers in it. All that's proved is that `from_json`
+  passes on what the standard library's strict reader gives it.
+- A date, a clock reading and an offset give the right instant. The proofs rely on the same calendar
+  arithmetic as the code.
+- Names that differ only in case, in spacing or in how an accent is typed are recognized. The proofs rely
+  on `spelling_key` for that, as the code does.
+- `write_report` accepts any of the choices that a search of the same query returns, and passes on no text
+  when it fails with `WrongChoice`.
+- Ties are listed in the order that NOTES.md gives. When a carrier refuses several kinds of the cargo, the
+  one that's named is the first of them in the shipment.
+- The printed report has the right wording and figures, including each transfer's time to spare and its
+  "(same carrier)" mark.
+- The exit codes and error messages are right, and each error names the right field or leg.
+- Within the limits above, the command's time keeps in step with the size of its files and its report.
+- Nothing outside `search` and the check of a report's choices crashes, within those same limits.
+- This page's search gives the output that's shown, and another project can add the library and run the
+  code above.
+
+The tests also compare whole searches with a slow model that tries every chain of departures, on schedules
 with ties, time zones, clock changes, same-carrier times, breaks, surcharges and handling. They run the
 command on a hundred of those schedules, and check each line that it prints against that model.
-
-Checked at run time: the limits on single values, such as a weight above 0 or a name that isn't blank.

@@ -22,6 +22,12 @@ examples=$(dirname "$0")/../examples
 expect_exit 0 "$PROGRAM" "$examples/schedule.json" "$examples/shipment.json"
 diff "$examples/output.txt" out
 
+# The README shows the example's shipment, and how its report begins.
+readme_block() { sed -n "/^\`\`\`$1\$/,/^\`\`\`\$/p" "$examples/../README.md" | grep -v '^```'; }
+readme_block json | diff "$examples/shipment.json" -
+readme_block text > shown
+head -n "$(wc -l < shown)" out | diff shown -
+
 sed 's/2027-03-01/2027-04-01/' "$examples/shipment.json" > late.json
 expect_exit 1 "$PROGRAM" "$examples/schedule.json" late.json
 expect_text out 'No itinerary is workable.'
