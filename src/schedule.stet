@@ -115,11 +115,7 @@ fn positions_by_code(terminals: [Terminal]) -> Map<Str, Size> {
 
   var found = Map<Str, Size>()
   found.reserve(terminals.size)
-  for at, terminal in terminals {
-    invariant every code, position in found { position < at and terminals[position].code == code }
-
-    found[terminal.code] = at
-  }
+  for at, terminal in terminals { found[terminal.code] = at }
 
   found
 }

@@ -138,8 +138,6 @@ proof fn stays_sound_at(
     }
   }
 
-  prove price_of_all(query, label.departure) <= price_of_all(query, label.departure + 1)
-
   prove every kept in fronts.at(place) { is_fed(query, fronts, kept) } by {
     stays_fed(query, before, fronts, label.arrives, kept)
   }
@@ -154,29 +152,11 @@ proof fn stays_sound(query: Query, before: Fronts, fronts: Fronts, label: Label,
   }
 }
 
-proof fn offers_counted(
-  before: [Label],
-  front: [Label],
-  label: Label,
-  is_destination: Bool,
-  max_ways: Int,
-) {
-  require is_offered(before, front, label, is_destination, max_ways)
-  require is_counted_front(before, max_ways), label.ways == min(own_ways(label), max_ways)
-  require every kept in before { kept.departure < label.departure }
-  claim is_counted_front(front, max_ways)
-}
-
 proof fn stays_counted(query: Query, before: Fronts, fronts: Fronts, label: Label, max_ways: Int) {
   require is_step(query, before, fronts, label, max_ways)
   claim are_counted(fronts, max_ways)
 
-  prove every place: Place { is_counted_front(fronts.at(place), max_ways) } by {
-    if arrives_at(query, label.departure, place) {
-      is_destination = place.terminal == query.destination
-      offers_counted(before.at(place), fronts.at(place), label, is_destination, max_ways)
-    }
-  }
+  prove every place: Place { is_counted_front(fronts.at(place), max_ways) }
 }
 
 proof fn stays_covered(

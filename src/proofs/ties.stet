@@ -69,11 +69,6 @@ spec fn ways_by(front: [Label], deadline: Int, price: Price) -> Int {
   if front[last].price == price { front[last].ways } else { 0 }
 }
 
-proof fn counts_by_deadline(front: [Label], feed: Size?, deadline: Int, price: Price) {
-  require is_last_feed(front, feed, deadline, price)
-  claim ways_by(front, deadline, price) == ways_of(front, feed)
-}
-
 // How many of the tied routes to `next_leg` are numbered ahead of those that reach it by `leg`.
 spec fn ways_ahead_at_transfer(query: Query, fronts: Fronts, leg: Int, next_leg: Int) -> Int {
   opaque
@@ -314,11 +309,6 @@ proof fn numbers_transfer(
       } else {
         ways_of(fronts.at(full_place(departure)), feeds.full) - ways_of(front, feeds.both)
       }
-
-  if not is_full {
-    deadline = full_deadline(query, departure)
-    counts_by_deadline(fronts.at(full_place(departure)), feeds.full, deadline, feeds.price)
-  }
 }
 
 // Where a tied route ties without its last leg, and how its number there gives its own.
